@@ -1,0 +1,71 @@
+// What the shopper wants besides a low price, and how a plan is chosen to suit her.
+import json { Json }
+import time { Date }
+import ./catalog { ItemId, Shop, ShopId }
+import ./plan { Plan }
+
+pub type Parcels = Int where it >= 1
+
+// `pins` has the only shop that each pinned item may come from.
+pub data Preferences {
+  pins: Map<ItemId, ShopId> = Map(),
+  max_parcels: Parcels? = none,
+  deadline: Date? = none,
+}
+
+pub Preferences is Json
+
+// Every order is taken to be placed today.
+pub fn Preferences.is_in_time(self, shop: Shop, today: Date) -> Bool {
+  last_day = @deadline else return true
+  shop.days <= time.days_between(today, last_day)
+}
+
+pub fn Preferences.pins_allow(self, item: ItemId, shop: ShopId) -> Bool {
+  (@pins.get(item) else shop) == shop
+}
+
+spec fn suits(plan: Plan, wanted: Preferences, today: Date) -> Bool {
+  (if wanted.max_parcels is some(cap) { plan.orders.size <= cap }) and every order in plan.orders {
+    (if wanted.deadline is some(day) { today.day_number() + order.shop.days <= day.day_number() })
+      and every line in order.lines {
+        if wanted.pins.get(line.item.id) is some(trusted) { order.shop.id == trusted }
+      }
+  }
+}
+
+pub fn Preferences.are_met_by(self, plan: Plan, today: Date) -> Bool {
+  claim result == suits(plan, self, today)
+
+  if @max_parcels is some(cap) and plan.orders.size > cap { return false }
+  plan.orders.all(
+    order => @is_in_time(order.shop, today)
+      and order.lines.all(line => @pins_allow(line.item.id, order.shop.id))
+  )
+}
+
+// Returns the position of the best plan that meets the preferences.
+pub fn Preferences.choose(self, plans: [Plan], today: Date) -> Size? {
+  claim (result is none) == every plan in plans { not suits(plan, self, today) }
+  claim if result is some(chosen) { chosen < plans.size and suits(plans[chosen], self, today) }
+
+  // No plan that would suit her gets more of the list, or as much of it for less.
+  claim if result is some(chosen) {
+    every plan in plans {
+      if suits(plan, self, today) {
+        plan.unavailable.size > plans[chosen].unavailable.size
+          or (plan.unavailable.size == plans[chosen].unavailable.size
+            and plan.total >= plans[chosen].total)
+      }
+    }
+  }
+
+  var best: Size? = none
+  for at, plan in plans {
+    if not @are_met_by(plan, today) { continue }
+    if best is some(leader) and not plan.is_better_than(plans[leader]) { continue }
+    best = at
+  }
+
+  best
+}
