@@ -21,11 +21,7 @@ pub fn Cart.new(market: Market) -> Cart {
 // Buys each item where it's cheapest, with no thought for shipping or minimums.
 pub fn Cart.cheapest_of_each(market: Market) -> Cart {
   var cart = Cart(market)
-  for at, need in market.needs {
-    mix = cheapest_mix(need.packs(), need.needed) else panic("a market's needs can be met")
-    cart.add_all(market, at, mix.counts)
-  }
-
+  for at, need in market.needs { cart.add_all(market, at, need.cheapest().counts) }
   cart
 }
 

@@ -2,7 +2,7 @@
 import time { Date }
 import ../rules/catalog { Catalog, Item, Shop }
 import ../rules/preferences { Preferences }
-import ./packs { Pack }
+import ./packs { Mix, Pack, cheapest_mix }
 
 // This many packs reach any quantity, and any threshold even at a cent each.
 const plenty = 10_000_000
@@ -47,6 +47,10 @@ fn sources_of(item: Item, shops: [Shop], wanted: Preferences) -> List<Source> {
 }
 
 pub fn Need.packs(self) -> List<Pack> { @sources.map(source => source.pack) }
+
+pub fn Need.cheapest(self) -> Mix {
+  cheapest_mix(@packs(), @needed) else panic("a market's needs can be met")
+}
 
 fn Need.can_be_met(self) -> Bool {
   @sources.sum(source => min(@needed, source.pack.size * source.pack.stock)) >= @needed
