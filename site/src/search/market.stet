@@ -52,6 +52,13 @@ pub fn Need.cheapest(self) -> Mix {
   cheapest_mix(@packs(), @needed) else panic("a market's needs can be met")
 }
 
+// `counts` has the packs taken from each source.
+pub fn Need.units_in(self, counts: [Int]) -> Int {
+  var units = 0
+  for at, source in @sources { units += counts[at] * source.pack.size }
+  units
+}
+
 fn Need.can_be_met(self) -> Bool {
   @sources.sum(source => min(@needed, source.pack.size * source.pack.stock)) >= @needed
 }
