@@ -6,7 +6,7 @@
 // discounts are. Good discounts make that bound tight, and show which items are worth moving.
 import ./ways { Way }
 
-const rounds = 40
+pub const rounds = 40
 
 // A basket has to hold `target` cents of goods, and then pays `fee` for shipping.
 pub data Goal { target: Int, fee: Int }

@@ -37,6 +37,10 @@ pub fn Cart.add_all(edit self, market: Market, need: Int, counts: [Int]) {
   for source, count in counts { @add(market, need, source, count) }
 }
 
+pub fn Cart.remove_all(edit self, market: Market, need: Int) {
+  for source in 0..@counts[need].size { @add(market, need, source, -@counts[need][source]) }
+}
+
 // Adds the cheapest spare packs that bring a shop's goods up to `target`. Returns false, and adds
 // nothing, if the shop hasn't enough left.
 pub fn Cart.top_up(edit self, market: Market, shop: Int, target: Int) -> Bool {

@@ -4,20 +4,41 @@ import time { Date }
 import ../rules/catalog { Catalog }
 import ../rules/plan { Plan }
 import ../rules/preferences { Preferences }
-import ./cart { Cart }
-import ./lineups { lineups }
+import ./assign { Progress }
+import ./goals { explore }
+import ./lineups { Lineup, lineups }
 import ./market { Market }
 
-pub fn search(catalog: Catalog, wanted: Preferences, today: Date) -> Plan {
+// This is about a second's work. Forty items from six shops seldom need a tenth of it.
+pub const full_effort = 60_000_000
+
+pub fn search(
+  catalog: Catalog,
+  wanted: Preferences,
+  today: Date,
+  effort: Int = full_effort,
+) -> Plan {
   whole = Market.of(catalog, wanted, today)
-  var best = Plan.buy_nothing(catalog)
+  var best = Plan.buy_nothing(catalog), effort_left = effort
   for lineup in lineups(whole, wanted.max_parcels else whole.shops.size) {
+    unavailable = catalog.items.size - whole.needs.size + lineup.unmet
+    gets_more = unavailable < best.unavailable.size
+    if unavailable > best.unavailable.size or (effort_left <= 0 and not gets_more) { break }
+
     market = whole.limited_to(lineup.shops)
-    var cart = Cart.cheapest_of_each(market)
-    if not cart.meet_minimums(market) { continue }
-    plan = Plan.of(catalog, cart.lines(market, catalog)) else panic("the search broke a rule")
-    if plan.is_better_than(best) { best = plan }
+    ceiling = if gets_more { Int.max_value() } else { total_to_beat(best, lineup) }
+    var progress = Progress { ceiling, effort: effort_left }
+    explore(market, edit progress)
+    effort_left = progress.effort
+
+    cart = progress.best else continue
+    best = Plan.of(catalog, cart.lines(market, catalog)) else panic("the search broke a rule")
   }
 
   best
+}
+
+// A tie will do, if it takes fewer parcels.
+fn total_to_beat(best: Plan, lineup: Lineup) -> Int {
+  best.total.units + if lineup.shops.size < best.orders.size { 1 } else { 0 }
 }

@@ -1,5 +1,6 @@
 import ../fixtures { catalog_of, item, january, offer, shop }
 import ../rules/catalog { Item, Shop }
+import ./brute_force
 
 // Gives each order as "shop: item×units", and then the total.
 fn solve(shops: [Shop], items: [Item], wanted: Preferences = Preferences {}) -> Text {
@@ -34,4 +35,49 @@ test "under a parcel cap, the shop that has more of the list wins, whatever it c
 test "an item is split when the cheap shop runs out" {
   items = [item(1, 25, [offer(1, 1.00, of: 10, stock: 2), offer(2, 0.50)])]
   expect solve([shop(1), shop(2)], items) == "Shop 1: 1×20, Shop 2: 1×5 = 4.50"
+}
+
+test "a bigger pack is bought if the free shipping is worth more than the difference" {
+  seller = shop(1, shipping: 5.00, free_from: 20.00)
+  expect solve([seller], [item(1, 10, [offer(1, 18.00, of: 10), offer(1, 22.99, of: 15)])])
+    == "Shop 1: 1×15 = 22.99"
+  expect solve([seller], [item(1, 10, [offer(1, 18.00, of: 10), offer(1, 23.01, of: 15)])])
+    == "Shop 1: 1×10 = 23.00"
+}
+
+test "one more of a cheap item is bought to earn free shipping, if it's in stock" {
+  seller = shop(1, shipping: 5.00, free_from: 20.00)
+  kit = item(1, 1, [offer(1, 18.00)])
+  expect solve([seller], [kit, item(2, 1, [offer(1, 1.25)])]) == "Shop 1: 1×1 2×2 = 20.50"
+  expect solve([seller], [kit, item(2, 1, [offer(1, 1.25, stock: 1)])]) == "Shop 1: 1×1 2×1 = 24.25"
+}
+
+test "an item moves to a dearer shop to earn free shipping there" {
+  shops = [shop(1, shipping: 5.00, free_from: 20.00), shop(2)]
+  items = [
+    item(1, 1, [offer(1, 16.00)]),
+    item(2, 1, [offer(1, 4.00), offer(2, 3.00)]),
+    item(3, 1, [offer(2, 1.00)]),
+  ]
+  expect solve(shops, items) == "Shop 1: 1×1 2×1, Shop 2: 3×1 = 21.00"
+}
+
+test "with no effort to spend, the whole list is still bought" {
+  items = [item(1, 1, [offer(1, 1.00)]), item(2, 1, [offer(2, 1.00)])]
+  plan = search(
+    catalog_of([shop(1, minimum: 3.00), shop(2)], items),
+    Preferences {},
+    january(8),
+    effort: 0,
+  )
+  expect plan.unavailable.is_empty() and plan.total == 4.00
+}
+
+test "on small lists, it does as well as trying everything" (seed: u32) {
+  set_time_limit(120s)
+  (catalog, wanted) = brute_force.small_problem(seed)
+  plan = search(catalog, wanted, january(1))
+  expect wanted.are_met_by(plan, january(1))
+  expect (plan.unavailable.size, plan.total.units, plan.orders.size)
+    == brute_force.best(catalog, wanted)
 }

@@ -1,0 +1,78 @@
+// A slow and obvious model of the search, which shares none of its code or that of the rules.
+import random
+import ../fixtures { catalog_of, item, january, offer, shop }
+import ../rules/catalog { Catalog, Item, Offer, Shop }
+import ../rules/money { Money }
+import ../rules/preferences { Preferences }
+
+// Returns three shops and three items. Stocks are small, so that every purchase can be tried.
+pub fn small_problem(seed: u32) -> (Catalog, Preferences) {
+  var dice = random.new(seed), shops = List<Shop>(), items = List<Item>(), wanted = Preferences {}
+  for id in 0..3 {
+    var made = shop(id, shipping: Money.units(dice.below(4) * 9), days: dice.below(5))
+    if dice.below(4) > 0 { made.free_from = Money.units(dice.below(120)) }
+    if dice.below(2) > 0 { made.minimum = Money.units(dice.below(70)) }
+    shops.push(made)
+  }
+
+  for id in 0..3 {
+    var offers = List<Offer>()
+    for _ in 0..(if id == 0 { 3 } else { 2 }) {
+      price = Money.units(dice.below(40))
+      offers.push(offer(dice.below(3), price, of: 1 + dice.below(3), stock: min(3, dice.below(6))))
+    }
+
+    items.push(item(id, 1 + dice.below(4), offers))
+    if dice.below(8) == 0 { wanted.pins[id] = dice.below(3) }
+  }
+
+  if dice.below(3) == 0 { wanted.max_parcels = 1 + dice.below(2) }
+  if dice.below(4) == 0 { wanted.deadline = january(1 + dice.below(5)) }
+  (catalog_of(shops, items), wanted)
+}
+
+// Returns the least (items left out, cents, parcels) of any purchase that's made on January 1.
+pub fn best(catalog: Catalog, wanted: Preferences) -> (Int, Int, Int) {
+  var purchases = 1, least = (catalog.items.size, 0, 0)
+  for sold in catalog.items.flat_map(it => it.offers) { purchases *= choices_of(sold) }
+  for code in 0..purchases {
+    if score(catalog, wanted, code) is some(found) and found < least { least = found }
+  }
+
+  least
+}
+
+fn choices_of(sold: Offer) -> Int { 1 + (sold.stock else panic("every stock is given")) }
+
+// `code` has a digit for each offer, which is how many packs are bought.
+fn score(catalog: Catalog, wanted: Preferences, code: Int) -> (Int, Int, Int)? {
+  var digits = code, left_out = 0, cents = [0; 3], is_used = [false; 3]
+  for needed in catalog.items {
+    var units = 0
+    for sold in needed.offers {
+      packs = digits % choices_of(sold)
+      digits /= choices_of(sold)
+      if packs == 0 { continue }
+      if wanted.pins.get(needed.id) is some(trusted) and trusted != sold.shop { return none }
+      units += packs * sold.pack_size
+      cents[sold.shop] += packs * sold.price.units
+      is_used[sold.shop] = true
+    }
+
+    if 0 < units < needed.needed { return none }
+    if units == 0 { left_out += 1 }
+  }
+
+  var total = 0, parcels = 0
+  for at, seller in catalog.shops {
+    if not is_used[at] { continue }
+    if cents[at] < seller.minimum.units { return none }
+    if wanted.deadline is some(last) and 1 + seller.days > last.day { return none }
+    is_free = seller.free_from is some(threshold) and cents[at] >= threshold.units
+    total += cents[at] + if is_free { 0 } else { seller.shipping.units }
+    parcels += 1
+  }
+
+  if parcels > (wanted.max_parcels else 3) { return none }
+  (left_out, total, parcels)
+}
