@@ -52,9 +52,7 @@ pub fn assign(
   settled = max(all.count(choice => choice.options.size == 1), all.size - max_open_choices)
 
   var cart = Cart(market)
-  for choice in all[..settled] {
-    cart.add_all(market, choice.need, choice.options[0].way.counts)
-  }
+  for choice in all[..settled] { cart.set(market, choice.need, choice.options[0].way.counts) }
 
   choices = all[settled..]
   reach = reach_of(choices, goals.size)
@@ -94,9 +92,9 @@ fn Walk.descend(self, depth: Int, bound: F64, edit cart: Cart, edit progress: Pr
       return
     }
 
-    cart.add_all(@market, choice.need, option.way.counts)
+    cart.set(@market, choice.need, option.way.counts)
     @descend(depth + 1, bound + option.regret, edit cart, edit progress)
-    cart.remove_all(@market, choice.need)
+    cart.clear(@market, choice.need)
   }
 }
 

@@ -21,23 +21,23 @@ pub fn Cart.new(market: Market) -> Cart {
 // Buys each item where it's cheapest, with no thought for shipping or minimums.
 pub fn Cart.cheapest_of_each(market: Market) -> Cart {
   var cart = Cart(market)
-  for at, need in market.needs { cart.add_all(market, at, need.cheapest().counts) }
+  for at, need in market.needs { cart.set(market, at, need.cheapest().counts) }
   cart
 }
 
 // A negative count puts packs back.
-pub fn Cart.add(edit self, market: Market, need: Int, source: Int, count: Int) {
+fn Cart.add(edit self, market: Market, need: Int, source: Int, count: Int) {
   from = market.needs[need].sources[source]
   @counts[need][source] += count
   @cents_at[from.shop] += count * from.pack.cents
   @packs_at[from.shop] += count
 }
 
-pub fn Cart.add_all(edit self, market: Market, need: Int, counts: [Int]) {
-  for source, count in counts { @add(market, need, source, count) }
+pub fn Cart.set(edit self, market: Market, need: Int, counts: [Int]) {
+  for source, count in counts { @add(market, need, source, count - @counts[need][source]) }
 }
 
-pub fn Cart.remove_all(edit self, market: Market, need: Int) {
+pub fn Cart.clear(edit self, market: Market, need: Int) {
   for source in 0..@counts[need].size { @add(market, need, source, -@counts[need][source]) }
 }
 

@@ -8,6 +8,7 @@ import ./assign { Progress }
 import ./goals { explore }
 import ./lineups { Lineup, lineups }
 import ./market { Market }
+import ./polish { polish }
 
 // This is about a second's work. Forty items from six shops seldom need a tenth of it.
 pub const full_effort = 60_000_000
@@ -31,7 +32,8 @@ pub fn search(
     explore(market, edit progress)
     effort_left = progress.effort
 
-    cart = progress.best else continue
+    var cart = progress.best else continue
+    polish(edit cart, market)
     best = Plan.of(catalog, cart.lines(market, catalog)) else panic("the search broke a rule")
   }
 

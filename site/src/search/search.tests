@@ -81,3 +81,9 @@ test "on small lists, it does as well as trying everything" (seed: u32) {
   expect (plan.unavailable.size, plan.total.units, plan.orders.size)
     == brute_force.best(catalog, wanted)
 }
+
+test "a large quantity is split just where a minimum is met" {
+  shops = [shop(1), shop(2, minimum: 44.00)]
+  items = [item(1, 1000, [offer(1, 0.10, stock: 700), offer(2, 0.11)])]
+  expect solve(shops, items) == "Shop 1: 1×600, Shop 2: 1×400 = 104.00"
+}
