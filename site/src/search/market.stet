@@ -1,6 +1,6 @@
 // The catalog as the search sees it: only what can be used, in cents, with positions for ids.
 import time { Date }
-import ../rules/catalog { Catalog, Item, Shop }
+import ../rules/catalog { Catalog, Item, Offer, Shop }
 import ../rules/preferences { Preferences }
 import ./packs { Mix, Pack, cheapest_mix }
 
@@ -39,11 +39,14 @@ fn sources_of(item: Item, shops: [Shop], wanted: Preferences) -> List<Source> {
   for position, offer in item.offers {
     shop = shops.find_where(it => it.id == offer.shop) else continue
     if offer.stock == 0 or not wanted.pins_allow(item.id, offer.shop) { continue }
-    pack = Pack { size: offer.pack_size, cents: offer.price.units, stock: offer.stock else plenty }
-    sources.push(Source { shop, position, pack })
+    sources.push(Source { shop, position, pack: pack_of(offer) })
   }
 
   sources
+}
+
+pub fn pack_of(offer: Offer) -> Pack {
+  Pack { size: offer.pack_size, cents: offer.price.units, stock: offer.stock else plenty }
 }
 
 pub fn Need.packs(self) -> List<Pack> { @sources.map(source => source.pack) }

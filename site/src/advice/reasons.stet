@@ -1,0 +1,30 @@
+// Why an item is unavailable.
+import time { Date }
+import ../rules/catalog { Catalog, Item, supply }
+import ../rules/preferences { Preferences }
+import ../search/market { Market }
+
+pub type Reason = no_offers | low_stock(units: Int) | pinned | too_late | minimum | parcel_cap
+
+// Returns the first thing that stands in the way of an item that the search left out.
+pub fn reason_for(item: Item, catalog: Catalog, wanted: Preferences, today: Date) -> Reason {
+  if item.offers.is_empty() { return :no_offers }
+
+  in_stock = supply(item.offers, item.needed)
+  if in_stock < item.needed { return :low_stock(in_stock) }
+
+  trusted = item.offers.filter(offer => wanted.pins_allow(item.id, offer.shop))
+  if supply(trusted, item.needed) < item.needed { return :pinned }
+
+  in_time = trusted.filter(
+    offer => catalog.shop(offer.shop) is some(shop) and wanted.is_in_time(shop, today)
+  )
+  if supply(in_time, item.needed) < item.needed { return :too_late }
+
+  market = Market.of(catalog, wanted, today)
+  if market.needs.any(need => catalog.items[need.item].id == item.id) {
+    :parcel_cap
+  } else {
+    :minimum
+  }
+}

@@ -1,0 +1,99 @@
+// Finds where an order spends more on an item than it had to, and says what that's for.
+import ../rules/catalog { Item, Offer, ShopId }
+import ../rules/money { Money }
+import ../rules/order { Line, Order }
+import ../rules/plan { Plan }
+import ../rules/preferences { Preferences }
+import ../search/market { pack_of }
+import ../search/packs { cheapest_mix }
+
+pub type Aim = free_shipping | minimum
+
+pub type Tactic = spare_packs(count: Int) | bigger_pack | other_packs | moved_from(shop: Text)
+
+pub data Stretch { item: Item, tactic: Tactic, extra: Money }
+
+// Returns what the order is as large as it is for, and how much its goods could drop by.
+pub fn aim_of(order: Order) -> (Aim, Money)? {
+  shop = order.shop
+  if shop.free_from is some(threshold)
+      and order.shipping < shop.shipping
+      and threshold > shop.minimum {
+    return (:free_shipping, order.goods - threshold)
+  }
+
+  if shop.minimum > 0 { (:minimum, order.goods - shop.minimum) } else { none }
+}
+
+// Returns only the stretches that the order would miss its aim without.
+pub fn stretches(order: Order, plan: Plan, wanted: Preferences) -> List<Stretch> {
+  (_, slack) = aim_of(order) else return []
+  var found = List<Stretch>()
+  for item in plan.catalog.items {
+    lines = order.lines.filter(line => line.item.id == item.id)
+    if lines.is_empty() { continue }
+
+    if within_shop(item, lines, plan) is some(stretch) and stretch.extra > slack {
+      found.push(stretch)
+    } else if cost_of(lines) > slack and not wanted.pins.has(item.id) {
+      if between_shops(item, lines, plan) is some(stretch) { found.push(stretch) }
+    }
+  }
+
+  found
+}
+
+// Compares the lines with the cheapest way for the same shop to supply its part of the item.
+fn within_shop(item: Item, lines: [Line], plan: Plan) -> Stretch? {
+  surplus = plan.units_of(item.id) - item.needed
+  offers = offers_at(item, lines[0].offer.shop)
+  plain = try cheapest_mix(offers.map(pack_of), lines.sum(line => line.units()) - surplus)
+
+  var largest_plain = 0
+  for at, count in plain.counts {
+    if count > 0 { largest_plain = max(largest_plain, offers[at].pack_size) }
+  }
+
+  spares = count_spares(lines, surplus)
+  tactic = if spares > 0 {
+    Tactic.spare_packs(spares)
+  } else if lines.any(line => line.offer.pack_size > largest_plain) {
+    Tactic.bigger_pack
+  } else {
+    Tactic.other_packs
+  }
+
+  Stretch { item, tactic, extra: cost_of(lines) - Money.units(plain.cents) }
+}
+
+fn count_spares(lines: [Line], surplus: Int) -> Int {
+  var spares = 0, left = surplus
+  for line in lines {
+    packs = min(line.packs, left / line.offer.pack_size)
+    spares += packs
+    left -= packs * line.offer.pack_size
+  }
+
+  spares
+}
+
+// Looks for a lower price on the whole item, at another shop that's sending a parcel anyway.
+fn between_shops(item: Item, lines: [Line], plan: Plan) -> Stretch? {
+  others = plan.orders.map(order => order.shop).filter(shop => shop.id != lines[0].offer.shop)
+  rivals = others.filter_map(shop => {
+    mix = try cheapest_mix(offers_at(item, shop.id).map(pack_of), item.needed)
+    some(Stretch {
+      item,
+      tactic: :moved_from(shop.name),
+      extra: cost_of(lines) - Money.units(mix.cents),
+    })
+  })
+
+  rivals.filter(rival => rival.extra > 0).max_by(rival => rival.extra)
+}
+
+fn offers_at(item: Item, shop: ShopId) -> List<Offer> {
+  item.offers.filter(offer => offer.shop == shop)
+}
+
+fn cost_of(lines: [Line]) -> Money { lines.sum(line => line.cost()) }

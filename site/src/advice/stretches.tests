@@ -1,0 +1,37 @@
+import ../fixtures { catalog_of, item, january, offer, shop }
+import ../search/search { search }
+
+// Shop 1 ships free from 20.00, and its order is the one that's explained.
+fn explain(items: [Item], wanted: Preferences = Preferences {}) -> List<(Int, Tactic, Money)> {
+  catalog = catalog_of([shop(1, shipping: 5.00, free_from: 20.00), shop(2)], items)
+  plan = search(catalog, wanted, january(8))
+  stretches(plan.orders[0], plan, wanted).map(it => (it.item.id, it.tactic, it.extra))
+}
+
+test "spare packs, a bigger pack and a dearer mix are told apart" {
+  expect explain([item(1, 1, [offer(1, 17.00)]), item(2, 1, [offer(1, 1.25)])])
+    == [(2, :spare_packs(2), 2.50)]
+  exact = offer(1, 18.00, of: 10)
+  expect explain([item(1, 10, [exact, offer(1, 21.00, of: 15)])]) == [(1, :bigger_pack, 3.00)]
+  expect explain([item(1, 10, [exact, offer(1, 10.00, of: 5)])]) == [(1, :other_packs, 2.00)]
+}
+
+test "a moved item is pointed out, unless it's pinned there" {
+  items = [
+    item(1, 1, [offer(1, 16.00)]),
+    item(2, 1, [offer(1, 4.00), offer(2, 3.10)]),
+    item(3, 1, [offer(2, 1.00)]),
+  ]
+  expect explain(items) == [(2, :moved_from("Shop 2"), 0.90)]
+  expect explain(items, wanted: Preferences { pins: Map.of([2], id => (id, 1)) }).is_empty()
+}
+
+test "a big pack that's simply the cheapest isn't a stretch" {
+  expect explain([item(1, 10, [offer(1, 25.00, of: 15), offer(1, 3.00)])]).is_empty()
+}
+
+test "an order that pays for shipping may still be aiming at its minimum" {
+  seller = shop(1, shipping: 5.00, free_from: 90.00, minimum: 10.00)
+  plan = search(catalog_of([seller], [item(1, 1, [offer(1, 4.00)])]), Preferences {}, january(8))
+  expect aim_of(plan.orders[0]) == some((:minimum, 2.00))
+}
