@@ -15,6 +15,27 @@ pub data Preferences {
 
 pub Preferences is Json
 
+pub type Preference = pin(ItemId) | parcel_cap | deadline
+
+// Returns those that are set.
+pub fn Preferences.each(self) -> List<Preference> {
+  var set = @pins.keys().map(item => Preference.pin(item))
+  if @max_parcels is not none { set.push(:parcel_cap) }
+  if @deadline is not none { set.push(:deadline) }
+  set
+}
+
+pub fn Preferences.without(self, one: Preference) -> Preferences {
+  var rest = self
+  match one {
+    :pin(item) => rest.pins.retain((pinned, _) => pinned != item)
+    :parcel_cap => rest.max_parcels = none
+    :deadline => rest.deadline = none
+  }
+
+  rest
+}
+
 // Every order is taken to be placed today.
 pub fn Preferences.is_in_time(self, shop: Shop, today: Date) -> Bool {
   last_day = @deadline else return true
@@ -25,7 +46,7 @@ pub fn Preferences.pins_allow(self, item: ItemId, shop: ShopId) -> Bool {
   (@pins.get(item) else shop) == shop
 }
 
-spec fn suits(plan: Plan, wanted: Preferences, today: Date) -> Bool {
+pub spec fn suits(plan: Plan, wanted: Preferences, today: Date) -> Bool {
   (if wanted.max_parcels is some(cap) { plan.orders.size <= cap }) and every order in plan.orders {
     (if wanted.deadline is some(day) { today.day_number() + order.shop.days <= day.day_number() })
       and every line in order.lines {

@@ -11,6 +11,7 @@ type Explorer { market: Market, ways: List<List<Way>> }
 
 // Looks for carts that order from all of the market's shops.
 pub fn explore(market: Market, edit progress: Progress) {
+  progress.effort -= 200 * market.needs.size
   var plain = Cart.cheapest_of_each(market)
   if plain.cents_at.sum() >= progress.ceiling or not plain.meet_minimums(market) { return }
   progress.consider(plain, market)

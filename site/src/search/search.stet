@@ -5,13 +5,14 @@ import ../rules/catalog { Catalog }
 import ../rules/plan { Plan }
 import ../rules/preferences { Preferences }
 import ./assign { Progress }
+import ./cart { Cart }
 import ./goals { explore }
 import ./lineups { Lineup, lineups }
 import ./market { Market }
 import ./polish { polish }
 
-// This is about a second's work. Forty items from six shops seldom need a tenth of it.
-pub const full_effort = 60_000_000
+// Forty items from six shops seldom need a third of this.
+pub const full_effort = 20_000_000
 
 pub fn search(
   catalog: Catalog,
@@ -38,6 +39,14 @@ pub fn search(
   }
 
   best
+}
+
+// The obvious plan, to compare with: each item where it's cheapest, topped up to any minimums.
+pub fn cheapest_of_each(catalog: Catalog, wanted: Preferences, today: Date) -> Plan? {
+  market = Market.of(catalog, wanted, today)
+  var cart = Cart.cheapest_of_each(market)
+  if not cart.meet_minimums(market) { return none }
+  Plan.of(catalog, cart.lines(market, catalog))
 }
 
 // A tie will do, if it takes fewer parcels.
