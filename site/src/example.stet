@@ -103,7 +103,7 @@ fn add_materials(edit list: Catalog) {
     at(finch, 5, 8.20),
     at(acres, 5, 7.15),
   ])
-  add(edit list, "Foam board", 4, "sheets", [
+  add(edit list, "Foam board", 4, "", [
     at(depot, 1, 3.90),
     at(depot, 5, 15.65),
     at(finch, 1, 3.95),
@@ -120,7 +120,7 @@ fn add_materials(edit list: Catalog) {
     at(finch, 10, 4.35),
     at(acres, 10, 3.95),
   ])
-  add(edit list, "Styrene sheet", 6, "sheets", [
+  add(edit list, "Styrene sheet", 6, "", [
     at(depot, 2, 3.20),
     at(depot, 3, 4.15),
     at(boat, 3, 3.15),
@@ -132,7 +132,7 @@ fn add_materials(edit list: Catalog) {
     at(boat, 5, 3.10),
     at(acres, 5, 4.25),
   ])
-  add(edit list, "Brick paper", 4, "sheets", [
+  add(edit list, "Brick paper", 4, "", [
     at(depot, 2, 2.45),
     at(depot, 5, 5.70),
     at(acres, 5, 5.65),
@@ -255,7 +255,7 @@ fn add_sundries(edit list: Catalog) {
     at(depot, 5, 1.85),
     at(pot, 5, 1.75),
   ])
-  add(edit list, "Masking tape", 2, "rolls", [
+  add(edit list, "Masking tape", 2, "", [
     at(finch, 3, 7.05),
     at(depot, 1, 2.35),
     at(sparks, 1, 2.35),

@@ -25,7 +25,7 @@ pub fn Preferences.each(self) -> List<Preference> {
   set
 }
 
-pub fn Preferences.without(self, one: Preference) -> Preferences {
+pub fn Preferences.without(take self, one: Preference) -> Preferences {
   var rest = self
   match one {
     :pin(item) => rest.pins.retain((pinned, _) => pinned != item)

@@ -1,0 +1,40 @@
+// What the page tests share. Their clock starts on Monday, March 1, 2027.
+import json
+import test_tabs { BrowserTab, css, open_blank_tab, wait }
+import ./fixtures { catalog_of, offer }
+import ./rules/catalog { Catalog, Item, Shop }
+import ./rules/project { Project }
+
+// By hand, the best plan takes two packs of screws, the paint and a spare glue from Alder, for
+// 20.50 and no shipping. The wire is only at Birch, for 6.00 and 3.00 shipping.
+pub fn workshop() -> Catalog {
+  alder = Shop { id: 1, name: "Alder", shipping: 5.00, free_from: 20.00, days: 2 }
+  birch = Shop { id: 2, name: "Birch", shipping: 3.00, free_from: 40.00, days: 9 }
+  catalog_of(
+    [alder, birch],
+    [
+      Item {
+        id: 1,
+        name: "Screws",
+        needed: 15,
+        offers: [offer(1, 4.00, of: 10), offer(2, 11.25, of: 20)],
+      },
+      Item { id: 2, name: "Paint", needed: 250, unit: "ml", offers: [offer(1, 9.50, of: 250)] },
+      Item { id: 3, name: "Glue", needed: 1, offers: [offer(1, 1.50, stock: 2)] },
+      Item { id: 4, name: "Wire", needed: 10, unit: "m", offers: [offer(2, 3.00, of: 5)] },
+    ],
+  )
+}
+
+pub fn open_with(catalog: Catalog) -> BrowserTab {
+  tab = open_blank_tab()
+  tab.store(:local, "project", json.encode(Project { catalog }))
+  tab.visit("/")
+  settle()
+  tab
+}
+
+// Waits for the search.
+pub fn settle() { wait(100ms) }
+
+pub fn read(tab: BrowserTab, selector: Str) -> List<Text> { tab.texts(css(selector)) }

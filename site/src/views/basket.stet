@@ -1,0 +1,101 @@
+// One shop's order, drawn as a receipt.
+import icons { Icon }
+import ../advice/report { Report }
+import ../advice/stretches { Aim, Stretch, aim_of, stretches }
+import ../rules/order { Line, Order }
+import ../rules/plan { Plan }
+import ./shop_name { color_of }
+import ./words { price, quantity }
+
+pub view Basket(order: Order, report: Report) {
+  <article class="basket shop-{color_of(order.shop.id)}" aria-label={order.shop.name}>
+    <header>
+      <hgroup>
+        <h3>{order.shop.name}</h3>
+        <p>"Arrives {words.arrival(report.today, order.shop.days)}"</p>
+      </hgroup>
+    </header>
+    <ul class="lines">
+      for line in order.lines key (line.item.id, line.position) {
+        <BasketLine line={line} plan={report.plan}/>
+      }
+    </ul>
+    <dl>
+      <div><dt>"Goods"</dt><dd class="amount">{price(order.goods)}</dd></div>
+      <div>
+        <dt>"Shipping"</dt>
+        <dd class="amount">
+          if order.shipping == 0 { "Free" } else { {price(order.shipping)} }
+        </dd>
+      </div>
+      <div class="total"><dt>"Total"</dt><dd class="amount">{price(order.total)}</dd></div>
+    </dl>
+    <Threshold order={order}/>
+    if aim_of(order) is some((aim, _)) {
+      <Stretches aim={aim} found={stretches(order, report.plan, report.wanted)}/>
+    }
+  </article>
+}
+
+view BasketLine(line: Line, plan: Plan) {
+  <li>
+    <div>
+      <span class="name">{line.item.name}</span>
+      <small>"{words.packs(line)}{remark(line, plan)}"</small>
+    </div>
+    <span class="amount">{price(line.cost())}</span>
+  </li>
+}
+
+fn remark(line: Line, plan: Plan) -> Text {
+  (item, units) = (line.item, plan.units_of(line.item.id))
+  if units > line.units() { return " · {quantity(units, item)} in all" }
+  if units > item.needed { " · {quantity(units - item.needed, item)} spare" } else { "" }
+}
+
+view Threshold(order: Order) {
+  threshold = order.shop.free_from else return
+
+  if order.shop.shipping == 0 or threshold == 0 { return }
+
+  <div class="threshold">
+    <div class="track" aria-hidden="true">
+      <div style.width="{min(100, order.goods.units * 100 / threshold.units)}%"></div>
+    </div>
+    <small>
+      match order.short_of_free() {
+        some(gap) => "{price(gap)} short of free shipping at {price(threshold)}"
+        none => "Ships free from {price(threshold)}"
+      }
+    </small>
+  </div>
+}
+
+view Stretches(aim: Aim, found: [Stretch]) {
+  if found.is_empty() { return }
+
+  <div class="stretches">
+    <h4>
+      <Icon name={icons.lightbulb}/>
+      match aim {
+        :free_shipping => "To earn free shipping"
+        :minimum => "To reach the minimum order"
+      }
+    </h4>
+    <ul>
+      for stretch in found key stretch.item.id {
+        <li><b>"{stretch.item.name}: "</b>{describe(stretch)}</li>
+      }
+    </ul>
+  </div>
+}
+
+fn describe(stretch: Stretch) -> Text {
+  extra = price(stretch.extra)
+  match stretch.tactic {
+    :spare_packs(count) => "{count.with_noun("extra pack", "extra packs")}, for {extra} more"
+    :bigger_pack => "a bigger pack, for {extra} more"
+    :other_packs => "a different mix of packs, for {extra} more"
+    :moved_from(shop) => "{extra} more than at {shop}"
+  }
+}

@@ -1,0 +1,80 @@
+// The answer: what it all comes to, what can't be had, and a basket for each shop.
+import ../advice/reasons { reason_for }
+import ../advice/report { Report }
+import ../rules/catalog { Item }
+import ../state/planner
+import ./basket { Basket }
+import ./shop_name { ShopName, color_of }
+import ./words { price, quantity }
+
+pub view Baskets() {
+  if planner.report is some(report) {
+    <div class="answer" class.stale={planner.is_stale}>
+      <Summary report={report}/>
+      if not report.plan.unavailable.is_empty() { <Unavailable report={report}/> }
+      <div class="baskets">
+        for order in report.plan.orders key order.shop.id {
+          <Basket order={order} report={report}/>
+        }
+      </div>
+    </div>
+  } else {
+    <p class="empty">"Comparing the shops…"</p>
+  }
+}
+
+view Summary(report: Report) {
+  plan = report.plan
+
+  <section class="summary paper">
+    <h2>{headline(report)}</h2>
+    if report.saving is some(saving) {
+      <p class="saving">
+        <b>"{price(saving)} less"</b>" than buying each item wherever it's cheapest."
+      </p>
+    }
+    if plan.total > 0 {
+      <div class="shares" aria-hidden="true">
+        for order in plan.orders key order.shop.id {
+          <div class="shop-{color_of(order.shop.id)}" style.flex-grow="{order.total.units}"></div>
+        }
+      </div>
+      <ul class="legend">
+        for order in plan.orders key order.shop.id {
+          <li><ShopName shop={order.shop}/>" "<b class="amount">{price(order.total)}</b></li>
+        }
+      </ul>
+    }
+  </section>
+}
+
+fn headline(report: Report) -> Text {
+  plan = report.plan
+  slowest = plan.orders.map(order => order.shop.days).max() else return "Nothing can be ordered yet"
+  listed = plan.catalog.items.size
+  part = if plan.unavailable.is_empty() { "" } else { "{listed - plan.unavailable.size} of " }
+  (items, parcels) =
+    (listed.with_noun("item", "items"), plan.orders.size.with_noun("parcel", "parcels"))
+  "{part}{items} in {parcels}, here by {words.arrival(report.today, slowest)}"
+}
+
+view Unavailable(report: Report) {
+  <section class="unavailable paper">
+    <h3>"{report.plan.unavailable.size.with_noun("item is", "items are")} unavailable"</h3>
+    <ul>
+      for item in report.plan.unavailable { <li><b>"{item.name}: "</b>{why_not(item, report)}</li> }
+    </ul>
+  </section>
+}
+
+fn why_not(item: Item, report: Report) -> Text {
+  match reason_for(item, report.plan.catalog, report.wanted, report.today) {
+    :no_offers => "no shop offers it yet"
+    :low_stock(0) => "out of stock everywhere"
+    :low_stock(units) => "only {quantity(units, item)} in stock, of {quantity(item.needed, item)}"
+    :pinned => "the shop it's pinned to hasn't enough"
+    :too_late => "not enough can arrive by your date"
+    :minimum => "its shop's minimum order is out of reach"
+    :parcel_cap => "left out to keep to your parcel limit"
+  }
+}
