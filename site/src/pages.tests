@@ -35,6 +35,6 @@ pub fn open_with(catalog: Catalog) -> BrowserTab {
 }
 
 // Waits for the search.
-pub fn settle() { wait(100ms) }
+pub fn settle() { wait(1s) }
 
 pub fn read(tab: BrowserTab, selector: Str) -> List<Text> { tab.texts(css(selector)) }

@@ -1,6 +1,9 @@
 // The project, which is kept in the browser's storage.
 import storage
+import time { Date }
 import ../example
+import ../rules/catalog { ItemId, ShopId }
+import ../rules/preferences { Parcels, Preferences }
 import ../rules/project { Project }
 
 live saved = storage.slot("project", Project { catalog: example.catalog(), is_example: true })
@@ -8,3 +11,13 @@ live saved = storage.slot("project", Project { catalog: example.catalog(), is_ex
 pub live project = @saved.value
 pub live catalog = @project.catalog
 pub live wanted = @project.wanted
+
+fn change(make_change: pure fn(edit Project)) { @saved.change(make_change) }
+
+pub fn toggle_pin(item: ItemId, shop: ShopId) { change(it => it.toggle_pin(item, shop)) }
+
+pub fn cap_parcels(cap: Parcels?) { change(it => it.wanted.max_parcels = cap) }
+
+pub fn set_deadline(day: Date?) { change(it => it.wanted.deadline = day) }
+
+pub fn clear_preferences() { change(it => it.wanted = Preferences {}) }

@@ -20,7 +20,7 @@ h3 { color: var(--shop); font-family: var(--font-heading); font-size: 1.3rem }
 small { display: block; color: var(--muted-foreground) }
 ul { display: grid; margin: 0; padding: 0; list-style: none }
 
-.lines { gap: 0.45rem }
+.lines { gap: 0.45rem; margin-inline-start: -0.3rem }
 .lines li { display: flex; align-items: start; gap: 0.4rem; margin: 0; line-height: 1.35 }
 .lines li > div { flex: 1 }
 .name { font-weight: 500 }

@@ -2,8 +2,10 @@
 import icons { Icon }
 import ../advice/report { Report }
 import ../advice/stretches { Aim, Stretch, aim_of, stretches }
+import ../rules/catalog { Shop }
 import ../rules/order { Line, Order }
 import ../rules/plan { Plan }
+import ./pin_button { PinButton }
 import ./shop_name { color_of }
 import ./words { price, quantity }
 
@@ -17,7 +19,7 @@ pub view Basket(order: Order, report: Report) {
     </header>
     <ul class="lines">
       for line in order.lines key (line.item.id, line.position) {
-        <BasketLine line={line} plan={report.plan}/>
+        <BasketLine line={line} shop={order.shop} plan={report.plan}/>
       }
     </ul>
     <dl>
@@ -37,8 +39,9 @@ pub view Basket(order: Order, report: Report) {
   </article>
 }
 
-view BasketLine(line: Line, plan: Plan) {
+view BasketLine(line: Line, shop: Shop, plan: Plan) {
   <li>
+    <PinButton item={line.item} shop={shop}/>
     <div>
       <span class="name">{line.item.name}</span>
       <small>"{words.packs(line)}{remark(line, plan)}"</small>

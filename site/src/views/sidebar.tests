@@ -1,0 +1,50 @@
+import test_tabs { css }
+import ../pages { open_with, read, settle, workshop }
+
+with test_tabs
+
+test "each cap shows its total, and the cap of one parcel loses the wire" {
+  tab = open_with(workshop())
+  expect read(tab, ".grand-total strong, .grand-total p")
+    == ["$29.50", "$26.50 of goods + $3.00 shipping"]
+  expect read(tab, ".ladder .title") == ["No limit", "At most 2", "At most 1"]
+  expect read(tab, ".ladder .outcome") == ["$29.50", "$29.50", "1 missing $20.50"]
+
+  tab.click(css(".ladder .title", text: "At most 1"))
+  settle()
+  expect read(tab, ".basket h3") == ["Alder"]
+  expect read(tab, ".parcels .cost") == ["Loses 1 item"] and tab.is_visible("Without 1 item")
+  expect read(tab, ".unavailable li") == ["Wire: left out to keep to your parcel limit"]
+}
+
+test "a deadline rules out the slow shop, until it's cleared" {
+  tab = open_with(workshop())
+  for (day, cost) in [("2027-03-10", "No extra cost"), ("2027-03-09", "Loses 1 item")] {
+    tab.type("Arrive by", day)
+    settle()
+    expect read(tab, ".deadline .cost") == [cost]
+  }
+
+  expect read(tab, ".unavailable li") == ["Wire: not enough can arrive by your date"]
+  tab.click("Clear the date")
+  settle()
+  expect read(tab, ".cost, .unavailable").is_empty() and tab.value("Arrive by") == ""
+}
+
+test "a date in the past is pointed out" {
+  tab = open_with(workshop())
+  tab.type("Arrive by", "2027-02-28")
+  settle()
+  expect tab.is_visible("That day has passed.") and tab.is_visible("4 items are unavailable")
+}
+
+test "a pin from a basket outlasts a reload, and figures are marked while they're out of date" {
+  tab = open_with(workshop())
+  tab.click("Pin Screws to Alder")
+  expect tab.is_visible(css(".answer.stale"))
+  tab.reload()
+  settle()
+  expect read(tab, ".pins .cost") == ["No extra cost"] and tab.count(css(".stale")) == 0
+  tab.click("Unpin Screws")
+  expect tab.attribute("Pin Screws to Alder", "aria-pressed") == "false"
+}
