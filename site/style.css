@@ -32,3 +32,12 @@ h2 { font-family: var(--font-heading); font-size: 1.3rem }
 
 /* The delay keeps a quick search from making the figures flicker. */
 .stale { opacity: 0.45; transition: opacity 0.2s 0.25s }
+
+.listing { display: grid; grid-template-columns: minmax(0, 1fr); gap: 0.9rem; --background: var(--paper) }
+.listing > header { display: flex; flex-wrap: wrap; align-items: center; gap: 0.5rem }
+.listing > header h2 { flex: 1; margin: 0; white-space: nowrap }
+
+dialog.editor { width: min(38rem, 100vw - 1.5rem); max-width: none }
+.editor .fields { display: flex; align-items: start; gap: 0.75rem }
+.editor .fields > * { flex: 1; min-width: 0; margin: 0 }
+.editor footer .danger { margin-inline-end: auto }

@@ -1,12 +1,24 @@
-.page { max-width: 96rem; margin-inline: auto; padding: 0 clamp(0.75rem, 2.5vw, 2rem) 3rem }
+.page { max-width: 100rem; margin-inline: auto; padding: 0 clamp(0.75rem, 2vw, 2rem) 3rem }
 
-.masthead { display: flex; align-items: center; gap: 0.25rem; padding-block: 1rem }
-h1 { display: flex; flex: 1; align-items: center; gap: 0.6rem; font-size: clamp(1.1rem, 3.5vw, 1.6rem) }
+.masthead { display: flex; flex-wrap: wrap; align-items: center; gap: 0.25rem 0; padding-block: 1rem }
+h1 { display: flex; flex: 1; align-items: center; gap: 0.5rem; font-size: clamp(1.05rem, 4vw, 1.5rem) }
 h1 img { width: 1.4em }
+
+.screens :global([role="tab"]) { font-size: 1rem }
+.panel { margin: 0; padding: 0 }
 
 .workspace, aside { display: grid; grid-template-columns: minmax(0, 1fr); align-items: start; gap: 1.25rem }
 
-@media screen and (min-width: 56rem) {
+@media screen and (width >= 56rem) {
+  h1 { flex: 0 0 19.75rem }
+  .screens { margin-inline-end: auto }
   .workspace:has(aside) { grid-template-columns: 18.5rem minmax(0, 1fr) }
   aside { position: sticky; top: 1rem; max-height: calc(100dvh - 2rem); overflow-y: auto }
 }
+
+@media screen and (width < 56rem) {
+  .screens { order: 1; width: 100% }
+  .workspace:not(.on-baskets) aside { order: 1 }
+}
+
+@media print { .screens { display: none } }

@@ -1,4 +1,5 @@
 // What the shopper has typed in: the shops, the items she needs, and the offers for each item.
+import fields
 import json { Json }
 import ./money { Price }
 
@@ -41,6 +42,7 @@ pub type Catalog { pub readonly shops: List<Shop>, pub readonly items: List<Item
     every j in 0..i { @items[i].id != @items[j].id }
   }
 
+pub Shop is fields.Fields
 pub Shop is Json
 pub Offer is Json
 pub Item is Json

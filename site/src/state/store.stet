@@ -2,7 +2,7 @@
 import storage
 import time { Date }
 import ../example
-import ../rules/catalog { ItemId, ShopId }
+import ../rules/catalog { ItemId, Shop, ShopId }
 import ../rules/preferences { Parcels, Preferences }
 import ../rules/project { Project }
 
@@ -21,3 +21,10 @@ pub fn cap_parcels(cap: Parcels?) { change(it => it.wanted.max_parcels = cap) }
 pub fn set_deadline(day: Date?) { change(it => it.wanted.deadline = day) }
 
 pub fn clear_preferences() { change(it => it.wanted = Preferences {}) }
+
+pub fn put_shop(shop: Shop) { change(it => it.catalog.put_shop(shop)) }
+
+pub fn remove_shop(shop: ShopId) { change(it => it.remove_shop(shop)) }
+
+// Ids are random so that two tabs can each add something.
+pub fn new_id() -> Int { Random.below(1 << 48) }
