@@ -1,11 +1,13 @@
 import widgets/tabs
 import widgets/tooltips
 import ./views/baskets { Baskets }
+import ./views/items { Items }
 import ./views/shops { Shops }
 import ./views/sidebar { PreferencePanel, Total }
 
 table Screen | title: Str {
   baskets    | "Baskets"
+  items      | "Shopping list"
   shops      | "Shops"
 }
 
@@ -35,6 +37,7 @@ view Page() {
         <tabs.Panel id="screens" class="panel">
           match @screen {
             :baskets => <Baskets/>
+            :items => <Items/>
             :shops => <Shops/>
           }
         </tabs.Panel>

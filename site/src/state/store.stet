@@ -2,7 +2,7 @@
 import storage
 import time { Date }
 import ../example
-import ../rules/catalog { ItemId, Shop, ShopId }
+import ../rules/catalog { Item, ItemId, Shop, ShopId }
 import ../rules/preferences { Parcels, Preferences }
 import ../rules/project { Project }
 
@@ -25,6 +25,10 @@ pub fn clear_preferences() { change(it => it.wanted = Preferences {}) }
 pub fn put_shop(shop: Shop) { change(it => it.catalog.put_shop(shop)) }
 
 pub fn remove_shop(shop: ShopId) { change(it => it.remove_shop(shop)) }
+
+pub fn put_item(item: Item) { change(it => it.catalog.put_item(item)) }
+
+pub fn remove_item(item: ItemId) { change(it => it.remove_item(item)) }
 
 // Ids are random so that two tabs can each add something.
 pub fn new_id() -> Int { Random.below(1 << 48) }

@@ -1,0 +1,87 @@
+import test_tabs { BrowserTab, css, role }
+import ../pages { open_with, read, settle, workshop }
+
+with test_tabs
+
+fn open_list() -> BrowserTab {
+  tab = open_with(workshop())
+  tab.click(role(:tab, "Shopping list"))
+  tab
+}
+
+test "the list marks the chosen offers, and a pin moves an item and has its cost" {
+  tab = open_list()
+  expect read(tab, ".chosen span") == ["2 × $4.00", "$9.50", "2 × $1.50", "2 × $3.00"]
+  expect read(tab, ".chosen small") == ["for 10", "for 250 ml", "for 1", "2 in stock", "for 5 m"]
+
+  // Alder is left with 11.00 + 5.00, and Birch has 17.25 + 3.00.
+  tab.click("Pin Screws to Birch")
+  tab.click("Pin Paint to Alder")
+  settle()
+  expect read(tab, ".chosen span") == ["$11.25", "$9.50", "$1.50", "2 × $3.00"]
+  expect read(tab, ".grand-total strong") == ["$36.25"]
+  expect read(tab, ".pins .cost") == ["+$6.75", "No extra cost"]
+  expect read(tab, ".together .cost") == ["+$6.75"]
+
+  tab.click("Clear all preferences")
+  settle()
+  expect read(tab, ".grand-total strong") == ["$29.50"]
+}
+
+test "items can be added one after another, with two pack sizes at a shop" {
+  tab = open_list()
+  tab.click("Add item")
+  tab.type("Name", "Tape")
+  tab.type("Needed", "4")
+  tab.type("Price at Birch", "0.60")
+  tab.click("Add a size after offer at Birch")
+  tab.type("Price 2 at Birch", "1.10")
+  tab.type("Pack size 2 at Birch", "3")
+  tab.click("Save and add another")
+  expect tab.value("Name") == "" and tab.value("Price at Birch") == "" and tab.is_focused("Name")
+
+  tab.type("Name", "Nails")
+  tab.press("enter")
+  settle()
+  expect read(tab, ".item small")[4..] == ["Need 4", "Need 1 Unavailable"]
+  expect read(tab, ".grand-total strong") == ["$31.20"]
+}
+
+test "a half-filled offer stops the form until it's cleared" {
+  tab = open_list()
+  tab.click("Edit Paint")
+  tab.type("Pack size at Birch", "100")
+  tab.click("Save")
+  expect tab.has_text(css("dialog"), "Enter a price, or clear this row.")
+  expect tab.is_focused("Price at Birch")
+  tab.click("Clear offer at Birch")
+  tab.click("Save")
+  expect tab.count(css("dialog")) == 0
+}
+
+test "saving an item untouched keeps its offers, and less stock changes the spare pack" {
+  tab = open_list()
+  before = read(tab, ".tag")
+  tab.click("Edit Glue")
+  tab.click("Save")
+  settle()
+  expect read(tab, ".tag") == before
+
+  tab.click("Edit Glue")
+  tab.type("Stock at Alder", "1")
+  tab.click("Save")
+  settle()
+  expect read(tab, ".chosen span") == ["3 × $4.00", "$9.50", "$1.50", "2 × $3.00"]
+}
+
+test "a removed item takes its pin along" {
+  tab = open_list()
+  tab.click("Pin Wire to Birch")
+  tab.type("Find an item", "wir")
+  settle()
+  expect read(tab, ".item button") == ["Wire"] and tab.is_visible("Unpin Wire")
+  tab.click("Edit Wire")
+  tab.click("Remove")
+  settle()
+  expect read(tab, ".grand-total strong") == ["$20.50"] and not tab.is_visible("Unpin Wire")
+}
