@@ -1,9 +1,14 @@
+import widgets/dialog
+import widgets/shortcuts { Command }
 import widgets/tabs
 import widgets/tooltips
+import ./state/store
 import ./views/baskets { Baskets }
 import ./views/items { Items }
 import ./views/shops { Shops }
 import ./views/sidebar { PreferencePanel, Total }
+import ./views/toolbar { Toolbar }
+import ./views/welcome { ExampleNotice, FirstSteps }
 
 table Screen | title: Str {
   baskets    | "Baskets"
@@ -11,38 +16,70 @@ table Screen | title: Str {
   shops      | "Shops"
 }
 
+type Shortcut = undo | redo
+
+const commands = [
+  Command { id: Shortcut.undo, label: "Undo", keys: "mod+z" },
+  Command { id: Shortcut.redo, label: "Redo", keys: "mod+shift+z" },
+]
+
 var screen = Screen.baskets
+var listener = shortcuts.Listener()
 
 view Page() {
-  <div class="page">
-    <header class="masthead">
-      <h1><img src="/icon.svg" alt=""/>"Split Shopping Basket"</h1>
-      <tabs.Tabs
-        id="screens"
-        class="screens"
-        aria-label="Screens"
-        items={Screen.all}
-        selected={@screen}
-        on.select={@screen = value}
-      >
-        view label(tab) { {tab.title} }
-      </tabs.Tabs>
-    </header>
-    <div class="workspace on-{@screen.name}">
+  <div class="page" on.keydown={press(event)}>
+    <Masthead/>
+    if store.project.is_example { <ExampleNotice/> }
+    <Workspace/>
+    <dialog.ConfirmDialog/>
+    <tooltips.Tooltips/>
+  </div>
+}
+
+fn press(event: KeyEvent) {
+  shortcut = @listener.press(event, commands) else return
+  match shortcut {
+    :undo => store.undo()
+    :redo => store.redo()
+  }
+}
+
+view Masthead() {
+  <header class="masthead">
+    <h1><img src="/icon.svg" alt=""/>"Split Shopping Basket"</h1>
+    <tabs.Tabs
+      id="screens"
+      class="screens"
+      aria-label="Screens"
+      items={Screen.all}
+      selected={@screen}
+      on.select={@screen = value}
+    >
+      view label(tab) { {tab.title} }
+    </tabs.Tabs>
+    <Toolbar/>
+  </header>
+}
+
+view Workspace() {
+  has_items = not store.catalog.items.is_empty()
+
+  <div class="workspace on-{@screen.name}">
+    if has_items {
       <aside>
         <Total/>
         <PreferencePanel/>
       </aside>
-      <main>
-        <tabs.Panel id="screens" class="panel">
-          match @screen {
-            :baskets => <Baskets/>
-            :items => <Items/>
-            :shops => <Shops/>
-          }
-        </tabs.Panel>
-      </main>
-    </div>
-    <tooltips.Tooltips/>
+    }
+    <main>
+      <tabs.Panel id="screens" class="panel">
+        match @screen {
+          :baskets if has_items => <Baskets/>
+          :baskets => <FirstSteps on.shops={@screen = :shops} on.items={@screen = :items}/>
+          :items => <Items/>
+          :shops => <Shops/>
+        }
+      </tabs.Panel>
+    </main>
   </div>
 }

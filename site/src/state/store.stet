@@ -1,18 +1,54 @@
-// The project, which is kept in the browser's storage.
+// The project, which is kept in the browser's storage, and every change that can be made to it.
 import storage
 import time { Date }
+import extra/undo { History }
 import ../example
-import ../rules/catalog { Item, ItemId, Shop, ShopId }
+import ../rules/catalog { Catalog, Item, ItemId, Shop, ShopId }
 import ../rules/preferences { Parcels, Preferences }
-import ../rules/project { Project }
+import ../rules/project { Currency, Project }
 
-live saved = storage.slot("project", Project { catalog: example.catalog(), is_example: true })
+var history = History<Project>.new(max_steps: 100)
+
+// An undo would erase another tab's work, so its changes end the history here.
+live saved = storage.slot("project", example_project(), on.outside_change: @history.clear())
 
 pub live project = @saved.value
 pub live catalog = @project.catalog
 pub live wanted = @project.wanted
+pub live can_undo = @history.can_undo()
+pub live can_redo = @history.can_redo()
 
-fn change(make_change: pure fn(edit Project)) { @saved.change(make_change) }
+fn example_project() -> Project { Project { catalog: example.catalog(), is_example: true } }
+
+fn change(make_change: pure fn(edit Project)) {
+  before = copy @saved.value
+  @saved.change(make_change)
+  if @saved.value != before { @history.record(before) }
+}
+
+pub fn undo() {
+  var earlier = copy @saved.value
+  if @history.undo(edit earlier) { @saved.set(earlier) }
+}
+
+pub fn redo() {
+  var later = copy @saved.value
+  if @history.redo(edit later) { @saved.set(later) }
+}
+
+pub fn replace_with(other: Project) { change(it => it = other) }
+
+pub fn start_over() {
+  replace_with(Project { catalog: Catalog(), currency: @project.currency })
+}
+
+pub fn load_example() {
+  replace_with(Project { ..example_project(), currency: @project.currency })
+}
+
+pub fn keep_example() { change(it => it.is_example = false) }
+
+pub fn set_currency(currency: Currency) { change(it => it.currency = currency) }
 
 pub fn toggle_pin(item: ItemId, shop: ShopId) { change(it => it.toggle_pin(item, shop)) }
 

@@ -1,0 +1,3 @@
+.toolbar { display: flex }
+
+@media print { .toolbar { display: none } }

@@ -1,0 +1,76 @@
+// Undo and redo, and the menu of things that apply to the whole list.
+import icons { Icon }
+import widgets/dialog
+import widgets/menus
+import ../example
+import ../rules/catalog { Catalog }
+import ../rules/project { Currency }
+import ../state/store
+
+pub view Toolbar() {
+  <div class="toolbar">
+    <button
+      class="ghost icon"
+      aria-label="Undo"
+      data-tip="Undo"
+      disabled={not store.can_undo}
+      on.click={store.undo()}
+    >
+      <Icon name={icons.undo_2}/>
+    </button>
+    <button
+      class="ghost icon"
+      aria-label="Redo"
+      data-tip="Redo"
+      disabled={not store.can_redo}
+      on.click={store.redo()}
+    >
+      <Icon name={icons.redo_2}/>
+    </button>
+    <ListMenu/>
+  </div>
+}
+
+view ListMenu() {
+  <menus.Menu class="ghost icon" aria-label="Menu">
+    view label() { <Icon name={icons.menu}/> }
+    <menus.MenuItem on.click={start_over()}>"Start a new list"</menus.MenuItem>
+    <menus.MenuItem on.click={load_example()}>"Load the example"</menus.MenuItem>
+    <menus.Submenu>
+      view label() { "Currency" }
+      for currency in Currency.all {
+        <menus.RadioItem
+          checked={store.project.currency == currency}
+          on.click={store.set_currency(currency)}
+        >
+          {currency.code}
+        </menus.RadioItem>
+      }
+    </menus.Submenu>
+  </menus.Menu>
+}
+
+pub action start_over() {
+  skip if running
+
+  if await may_replace_list() { store.start_over() }
+}
+
+pub action load_example() {
+  skip if running
+
+  if await may_replace_list() { store.load_example() }
+}
+
+// Undo doesn't outlast a reload, so this asks first if she has typed anything in.
+fn may_replace_list() -> Bool {
+  if store.catalog == Catalog() or store.catalog == example.catalog() { return true }
+
+  detail = "Its items, shops and preferences will be removed."
+  await dialog.confirm(
+    "Replace your list?",
+    detail: detail,
+    accept: "Replace",
+    is_destructive: true,
+  )
+}
