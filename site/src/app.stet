@@ -1,6 +1,7 @@
 import widgets/dialog
 import widgets/shortcuts { Command }
 import widgets/tabs
+import widgets/toasts
 import widgets/tooltips
 import ./state/store
 import ./views/baskets { Baskets }
@@ -32,6 +33,7 @@ view Page() {
     if store.project.is_example { <ExampleNotice/> }
     <Workspace/>
     <dialog.ConfirmDialog/>
+    <toasts.ToastList/>
     <tooltips.Tooltips/>
   </div>
 }

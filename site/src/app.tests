@@ -59,3 +59,9 @@ test "a split item is marked in both baskets, and unavailable ones are flagged" 
     == ["Item 2: only 4 in stock, of 5", "Item 3: no shop offers it yet"]
   expect tab.has_text(css(".summary h2"), "1 of 3 items in 2 parcels")
 }
+
+test "a basket can be copied as text" {
+  tab = open_with(workshop())
+  tab.click("Copy the basket for Birch")
+  expect tab.copied() == "Birch\nWire: 2 × 5 m at $3.00 = $6.00\nShipping: $3.00\nTotal: $9.00"
+}

@@ -15,6 +15,9 @@
   .basket { mask: conic-gradient(from -45deg at bottom, #0000, #000 1deg 89deg, #0000 90deg) 50% / 14px 100% }
 }
 
+.copy { flex: none }
+@media print { .copy { display: none } }
+
 header { display: flex; align-items: start; justify-content: space-between; gap: 0.5rem }
 h3 { color: var(--shop); font-family: var(--font-heading); font-size: 1.3rem }
 small { display: block; color: var(--muted-foreground) }

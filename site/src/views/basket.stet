@@ -1,10 +1,12 @@
 // One shop's order, drawn as a receipt.
 import icons { Icon }
+import widgets/toasts
 import ../advice/report { Report }
 import ../advice/stretches { Aim, Stretch, aim_of, stretches }
 import ../rules/catalog { Shop }
 import ../rules/order { Line, Order }
 import ../rules/plan { Plan }
+import ../state/planner
 import ./pin_button { PinButton }
 import ./shop_name { color_of }
 import ./words { price, quantity }
@@ -16,6 +18,7 @@ pub view Basket(order: Order, report: Report) {
         <h3>{order.shop.name}</h3>
         <p>"Arrives {words.arrival(report.today, order.shop.days)}"</p>
       </hgroup>
+      <CopyButton order={order}/>
     </header>
     <ul class="lines">
       for line in order.lines key (line.item.id, line.position) {
@@ -37,6 +40,27 @@ pub view Basket(order: Order, report: Report) {
       <Stretches aim={aim} found={stretches(order, report.plan, report.wanted)}/>
     }
   </article>
+}
+
+view CopyButton(order: Order) {
+  action copy_order() {
+    skip if running
+
+    if await Clipboard.write(words.order_text(order)) {
+      toasts.show("Copied the basket for {order.shop.name}.", kind: :success)
+    } else {
+      toasts.show("This browser wouldn't copy it.", kind: :error)
+    }
+  }
+
+  <button
+    class="copy ghost small"
+    aria-label="Copy the basket for {order.shop.name}"
+    disabled={planner.is_stale}
+    on.click={copy_order()}
+  >
+    <Icon name={icons.clipboard}/>"Copy"
+  </button>
 }
 
 view BasketLine(line: Line, shop: Shop, plan: Plan) {

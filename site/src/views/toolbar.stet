@@ -1,10 +1,14 @@
 // Undo and redo, and the menu of things that apply to the whole list.
+import browser
 import icons { Icon }
+import json
+import uploads
 import widgets/dialog
 import widgets/menus
+import widgets/toasts
 import ../example
 import ../rules/catalog { Catalog }
-import ../rules/project { Currency }
+import ../rules/project { Currency, Project }
 import ../state/store
 
 pub view Toolbar() {
@@ -27,6 +31,16 @@ pub view Toolbar() {
     >
       <Icon name={icons.redo_2}/>
     </button>
+    <uploads.FileButton
+      class="ghost icon"
+      aria-label="Open a saved list"
+      data-tip="Open a saved list"
+      accept=".json"
+      multiple={false}
+      on.files={for file in value { open_file(file) }}
+    >
+      <Icon name={icons.folder_open}/>
+    </uploads.FileButton>
     <ListMenu/>
   </div>
 }
@@ -36,6 +50,7 @@ view ListMenu() {
     view label() { <Icon name={icons.menu}/> }
     <menus.MenuItem on.click={start_over()}>"Start a new list"</menus.MenuItem>
     <menus.MenuItem on.click={load_example()}>"Load the example"</menus.MenuItem>
+    <menus.MenuItem on.click={save_file()}>"Save to a file"</menus.MenuItem>
     <menus.Submenu>
       view label() { "Currency" }
       for currency in Currency.all {
@@ -60,6 +75,22 @@ pub action load_example() {
   skip if running
 
   if await may_replace_list() { store.load_example() }
+}
+
+fn save_file() {
+  Files.download(File([json.encode(store.project)], "shopping-list.json"))
+}
+
+action open_file(file: File) {
+  skip if running
+
+  text = (await Files.read_text(file)) else ""
+  opened = json.try_decode<Project>(text) else {
+    toasts.show("That file isn't a list that was saved from this page.", kind: :error)
+    return
+  }
+
+  if await may_replace_list() { store.replace_with(opened) }
 }
 
 // Undo doesn't outlast a reload, so this asks first if she has typed anything in.

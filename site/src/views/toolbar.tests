@@ -62,3 +62,22 @@ test "another currency changes the sign and not the amounts" {
   tab.click("EUR")
   expect read(tab, ".grand-total strong, .total dd") == ["€29.50", "€20.50", "€9.00"]
 }
+
+test "a saved file opens in another browser, and any other file is refused" {
+  tab = open_with(workshop())
+  tab.click("Pin Glue to Alder")
+  tab.click("Menu")
+  tab.click("Save to a file")
+
+  phone = open_tab("/", browser: "phone")
+  phone.add_file("other.json", "application/json", `{"name": "something else"}`.bytes)
+  phone.type(css("input[type=file]"), "other.json")
+  settle()
+  expect phone.is_visible("That file isn't a list that was saved from this page.")
+  expect read(phone, ".grand-total strong") == ["$272.30"]
+
+  phone.add_file("list.json", "application/json", tab.downloads()[0].body)
+  phone.type(css("input[type=file]"), "list.json")
+  settle()
+  expect read(phone, ".grand-total strong") == ["$29.50"] and phone.is_visible("Unpin Glue")
+}
