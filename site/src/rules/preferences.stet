@@ -25,8 +25,8 @@ pub fn Preferences.each(self) -> List<Preference> {
   set
 }
 
-pub fn Preferences.without(take self, one: Preference) -> Preferences {
-  var rest = self
+pub fn Preferences.without(self, one: Preference) -> Preferences {
+  var rest = copy self
   match one {
     :pin(item) => rest.pins.retain((pinned, _) => pinned != item)
     :parcel_cap => rest.max_parcels = none

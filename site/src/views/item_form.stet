@@ -45,10 +45,14 @@ pub view ItemForm(id: ItemId, on.close, on.next) {
   }
 
   <dialog.AlertDialog class="editor" aria-labelledby="item-title" on.close={on.close()}>
+    // allow(unchecked-edit): Only her other tabs can change it meanwhile, and she's warned of that.
     <form on.submit={save(form)}>
       <h2 id="item-title">
         if @item is none { "Add an item" } else { "Edit item" }
       </h2>
+      if store.catalog.item(id) != @item {
+        <p class="alert warning">"Another tab has changed this item. Saving will replace that."</p>
+      }
       <div class="fields">
         <label class="name">
           "Name" <input name="name" value={@item?.name} autocomplete="off" autofocus/>

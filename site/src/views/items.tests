@@ -1,4 +1,4 @@
-import test_tabs { BrowserTab, css, role }
+import test_tabs { BrowserTab, css, open_tab, role }
 import ../pages { open_with, read, settle, workshop }
 
 with test_tabs
@@ -84,4 +84,19 @@ test "a removed item takes its pin along" {
   tab.click("Remove")
   settle()
   expect read(tab, ".grand-total strong") == ["$20.50"] and not tab.is_visible("Unpin Wire")
+}
+
+test "she's warned if another tab changes the item that she's editing" {
+  warning = "Another tab has changed this item. Saving will replace that."
+  tab = open_list()
+  tab.click("Edit Glue")
+  expect not tab.is_visible(warning)
+
+  other = open_tab("/")
+  other.click(role(:tab, "Shopping list"))
+  other.click("Edit Glue")
+  other.type("Needed", "2")
+  other.click("Save")
+  settle()
+  expect tab.is_visible(warning) and tab.value("Needed") == "1"
 }

@@ -26,10 +26,14 @@ pub view ShopForm(id: ShopId, on.close) {
   }
 
   <dialog.AlertDialog class="editor" aria-labelledby="shop-title" on.close={on.close()}>
+    // allow(unchecked-edit): Only her other tabs can change it meanwhile, and she's warned of that.
     <form on.submit={save(form)}>
       <h2 id="shop-title">
         if @shop is none { "Add a shop" } else { "Edit shop" }
       </h2>
+      if store.catalog.shop(id) != @shop {
+        <p class="alert warning">"Another tab has changed this shop. Saving will replace that."</p>
+      }
       <label>"Name" <input name="name" value={@shop?.name} autocomplete="off" autofocus/></label>
       <div class="fields">
         <label>
