@@ -41,3 +41,4 @@ dialog.editor { width: min(38rem, 100vw - 1.5rem); max-width: none }
 .editor .fields { display: flex; align-items: start; gap: 0.75rem }
 .editor .fields > * { flex: 1; min-width: 0; margin: 0 }
 .editor footer .danger { margin-inline-end: auto }
+.editor textarea { min-height: 10rem; max-height: 45dvh }

@@ -4,6 +4,7 @@ import time { Date }
 import extra/undo { History }
 import ../example
 import ../rules/catalog { Catalog, Item, ItemId, Shop, ShopId }
+import ../rules/pasted { with_rows }
 import ../rules/preferences { Parcels, Preferences }
 import ../rules/project { Currency, Project }
 
@@ -65,6 +66,11 @@ pub fn remove_shop(shop: ShopId) { change(it => it.remove_shop(shop)) }
 pub fn put_item(item: Item) { change(it => it.catalog.put_item(item)) }
 
 pub fn remove_item(item: ItemId) { change(it => it.remove_item(item)) }
+
+pub fn add_rows(text: Str) {
+  added = with_rows(@catalog, text)
+  change(it => it.catalog = added)
+}
 
 // Ids are random so that two tabs can each add something.
 pub fn new_id() -> Int { Random.below(1 << 48) }

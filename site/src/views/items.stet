@@ -6,6 +6,7 @@ import ../rules/catalog { Item, ItemId, Offer, Shop }
 import ../state/planner
 import ../state/store
 import ./item_form { ItemForm }
+import ./paste_form { PasteForm }
 import ./pin_button { PinButton }
 import ./shop_name { color_of }
 import ./words { price, quantity }
@@ -16,6 +17,7 @@ Row is fields.Fields
 
 pub view Items() {
   var editing: ItemId? = none
+  var is_pasting = false
 
   live columns = columns_for(store.catalog.shops)
   live rows = store.catalog.items.map(item => Row { id: item.id, name: item.name })
@@ -25,6 +27,9 @@ pub view Items() {
     <header>
       <h2>"Shopping list"</h2>
       <data_table.Search table={@table} label="Find an item"/>
+      <button on.click={@is_pasting = true}>
+        <Icon name={icons.clipboard_paste}/>"Paste rows"
+      </button>
       <button class="primary" on.click={@editing = store.new_id()}>
         <Icon name={icons.plus}/>"Add item"
       </button>
@@ -46,6 +51,7 @@ pub view Items() {
         }
       }
     </data_table.Table>
+    if @is_pasting { <PasteForm on.close={@is_pasting = false}/> }
     if @editing is some(id) {
       <ItemForm key={id} id={id} on.close={@editing = none} on.next={@editing = store.new_id()}/>
     }

@@ -100,3 +100,18 @@ test "she's warned if another tab changes the item that she's editing" {
   settle()
   expect tab.is_visible(warning) and tab.value("Needed") == "1"
 }
+
+test "pasted rows are added all together or not at all" {
+  tab = open_list()
+  tab.click("Paste rows")
+  tab.type("Rows", "Tape, 2, Birch, 0.75\nNails, 1, Cedar, 2")
+  tab.click("Add to the list")
+  settle()
+  expect tab.is_visible("Nothing was added. On line 2, “Cedar” isn't one of your shops yet.")
+  expect read(tab, ".grand-total strong") == ["$29.50"]
+
+  tab.type("Rows", "Tape, 2, Birch, 0.75\nNails, 1, Birch, 2")
+  tab.click("Add to the list")
+  settle()
+  expect read(tab, ".grand-total strong") == ["$33.00"]
+}

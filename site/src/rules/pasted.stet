@@ -1,0 +1,97 @@
+// Reads offers that were copied from a spreadsheet.
+import csv
+import unicode
+import ./catalog { Catalog, Item, Name, Offer, Quantity, Stock }
+import ./money { Money, Price }
+
+pub const headings = ["Item", "Needed", "Shop", "Price", "Pack size", "Stock", "Unit"]
+
+// A bare quote is usually a mark for inches.
+const leniency = csv.Leniency { quotes: :allow_bare, trim_around_quotes: true }
+
+pub data BadRow { line: Int, problem: Text }
+
+type BadCell { problem: Text }
+
+// Returns the catalog with these rows added, or fails at the first that doesn't make sense. Items
+// and shops are matched by name, and a row replaces that shop's offer of the same pack size.
+pub fn with_rows(take catalog: Catalog, text: Str) -> Catalog {
+  separator: csv.Separator = if text.has('\t') { '\t' } else { csv.guess_separator(text) }
+  repaired = csv.repair(text, separator, leniency: leniency)
+  var reader = csv.reader(repaired, separator)
+  loop {
+    has_row = reader.next() catch e {
+      fail BadRow { line: e.line, problem: "its quotes don't match up" }
+    }
+
+    if not has_row { return catalog }
+
+    cells = reader.row.map(cell => "{unicode.trim(cell)}")
+    if cells.all(cell => cell.is_empty()) or is_heading(cells) { continue }
+    add_row(edit catalog, cells) catch e { fail BadRow { line: reader.line, problem: e.problem } }
+  }
+}
+
+// Headings in another order aren't skipped, so that their columns can't be mistaken for these.
+fn is_heading(cells: [Text]) -> Bool {
+  cells.size <= headings.size and is_same_name(cells.join(","), headings[..cells.size].join(","))
+}
+
+fn is_same_name(a: Str, b: Str) -> Bool { unicode.name_key(a) == unicode.name_key(b) }
+
+fn add_row(edit catalog: Catalog, take cells: List<Text>) {
+  cells.grow_by(max(0, headings.size - cells.size), "")
+  [name, needed, shop, price, pack_size, stock, unit] = cells
+    else fail BadCell { problem: "it has too many columns" }
+
+  var item = item_named(catalog, name, needed)
+  if not unit.is_empty() { item.unit = unit }
+  if not (shop.is_empty() and price.is_empty()) {
+    seller = catalog.shops.first_where(it => is_same_name(it.name, shop))
+      else fail BadCell { problem: "“{shop}” isn't one of your shops yet" }
+    offer = Offer {
+      shop: seller.id,
+      price: read_price(price) else fail BadCell { problem: "“{price}” isn't a price" },
+      pack_size: if pack_size.is_empty() { 1 } else { read_quantity(pack_size) },
+      stock: read_stock(stock),
+    }
+
+    item.offers.retain(it => it.shop != offer.shop or it.pack_size != offer.pack_size)
+    item.offers.push(offer)
+  }
+
+  catalog.put_item(item)
+}
+
+fn item_named(catalog: Catalog, text: Str, needed: Str) -> Item {
+  if catalog.items.first_where(it => is_same_name(it.name, text)) is some(known) {
+    return if needed.is_empty() { known } else { Item { ..known, needed: read_quantity(needed) } }
+  }
+
+  name = Name.of(text) else fail BadCell { problem: "the item has no name" }
+  if needed.is_empty() {
+    fail BadCell { problem: "a new item has to say how much is needed" }
+  }
+
+  last_id = catalog.items.map(it => it.id).max() else 0
+  Item { id: last_id + 1, name, needed: read_quantity(needed) }
+}
+
+fn read_quantity(text: Str) -> Quantity {
+  if text.to_int() is some(number) and Quantity.of(number) is some(quantity) { return quantity }
+  fail BadCell { problem: "“{text}” isn't a whole number from 1 to 1000000" }
+}
+
+fn read_stock(text: Str) -> Stock? {
+  if text.is_empty() { return none }
+  if text.to_int() is some(number) and Stock.of(number) is some(stock) { return stock }
+  fail BadCell { problem: "“{text}” isn't a number of packs in stock" }
+}
+
+// Takes "$4.50" or "4,50 €". It refuses "1,500", which could be either of two amounts.
+fn read_price(text: Str) -> Price? {
+  bare = text.replace("$", "").replace("€", "").replace("£", "").replace(",", ".")
+  digits = unicode.trim(bare)
+  if digits.cut('.').1 is some(cents) and cents.size > 2 { return none }
+  Price.of(try Money.read(digits))
+}

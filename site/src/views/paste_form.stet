@@ -1,0 +1,40 @@
+import widgets/dialog
+import ../rules/pasted { headings }
+import ../state/store
+
+pub view PasteForm(on.close) {
+  var text = ""
+  var problem: Text? = none
+
+  live some_shop = store.catalog.shops.first()?.name else "Your shop"
+
+  fn add() {
+    store.add_rows(@text) catch e {
+      @problem = "Nothing was added. On line {e.line}, {e.problem}."
+      return
+    }
+
+    on.close()
+  }
+
+  <dialog.AlertDialog class="editor" aria-labelledby="paste-title" on.close={on.close()}>
+    <form on.submit={add()}>
+      <h2 id="paste-title">"Paste from a spreadsheet"</h2>
+      <p>
+        "Use a row for each offer, with these columns: " <b>{headings.join(", ")}</b>
+        ". The last three are optional. A row replaces that shop's offer of the same pack size."
+      </p>
+      <textarea
+        aria-label="Rows"
+        placeholder="Wood glue, 500, {@some_shop}, 3.95, 250, 4, ml"
+        value={edit @text}
+        on.input={@problem = none}
+      ></textarea>
+      if @problem is some(message) { <p class="alert danger" role="alert">{message}</p> }
+      <footer>
+        <button type="button" on.click={on.close()}>"Cancel"</button>
+        <button class="primary" disabled={@text.is_blank()}>"Add to the list"</button>
+      </footer>
+    </form>
+  </dialog.AlertDialog>
+}
