@@ -8,7 +8,7 @@ import ../rules/catalog { Catalog, Item }
 import ../rules/money { Money }
 import ../rules/plan { Plan }
 import ../rules/preferences { Parcels, Preference, Preferences, suits }
-import ../search/search { cheapest_of_each, full_effort, search }
+import ../search/search { cheapest_of_each, full_effort, improve, search }
 
 // Totals for different items can't be compared, so a preference that loses items costs those.
 pub type Cost = money(Money) | items(List<Item>)
@@ -32,8 +32,8 @@ pub type Report {
 pub fn Report.of(catalog: Catalog, wanted: Preferences, today: Date) -> Report {
   claim result.wanted == wanted and result.today == today
 
-  var pool = Pool { catalog, today, plans: [Plan.buy_nothing(catalog)] }
-  pool.search_all([wanted])
+  first = search(catalog, wanted, today)
+  var pool = Pool { today, plans: [Plan.buy_nothing(catalog), first], searched: [wanted] }
   pool.search_all(wanted.each().map(one => wanted.without(one)) + [Preferences {}])
   caps = caps_to_offer(pool.best(wanted.without(:parcel_cap)), wanted)
   pool.search_all(caps.map(cap => Preferences { ..wanted, max_parcels: cap }))
@@ -50,7 +50,7 @@ pub fn Report.of(catalog: Catalog, wanted: Preferences, today: Date) -> Report {
   }
 }
 
-type Pool { catalog: Catalog, today: Date, plans: List<Plan>, searched: List<Preferences> = [] }
+type Pool { today: Date, plans: List<Plan>, searched: List<Preferences> }
 
 // The searches share their effort, so that many pins don't mean a long wait.
 fn Pool.search_all(edit self, variants: [Preferences]) {
@@ -58,7 +58,7 @@ fn Pool.search_all(edit self, variants: [Preferences]) {
     if @searched.has(variant) { continue }
     @searched.push(variant)
     effort = full_effort / variants.size.ceil_div(3)
-    @plans.push(search(@catalog, variant, @today, effort: effort))
+    @plans.push(improve(@best(variant), variant, @today, effort))
   }
 }
 

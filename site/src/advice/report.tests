@@ -1,5 +1,6 @@
 import ../fixtures { catalog_of, item, january, offer, shop }
 import ../search/brute_force
+import ./big_lists { hard_list }
 
 const tape = item(1, 1, [offer(1, 1.00), offer(2, 3.50), offer(3, 4.00)])
 const glue = item(2, 1, [offer(2, 9.00), offer(3, 2.25)])
@@ -52,4 +53,25 @@ test "on small lists, each cost and each rung is what trying everything gives" (
       brute_force.best(catalog, Preferences { ..wanted, max_parcels: rung.cap })
     expect rung.unavailable == left_out and rung.total.units == cents
   }
+}
+
+test "on a list that's too hard to search in full, the figures still agree with each other" {
+  set_time_limit(120s)
+  catalog = hard_list(250, 12)
+  pins = Map.of(catalog.items[..4], it => (it.id, it.offers[0].shop))
+  report = Report.of(catalog, Preferences { pins, max_parcels: 9 }, january(8))
+  expect report.plan.unavailable.is_empty()
+  expect report.costs.all((_, price) => price is :money(extra) and extra >= 0)
+
+  outcomes = report.ladder.map(rung => (rung.unavailable, rung.total))
+  expect outcomes == outcomes.sorted()
+  expect report.ladder.first_where(rung => rung.cap == 9)?.total == report.plan.total
+}
+
+test "the largest and smallest entries that the forms take are totaled exactly" {
+  dearest = List.filled_by(1000, id => item(id, 999_999, [offer(1, 99_999.99)]))
+  others = [item(1000, 1, [offer(2, 0.01, of: 1_000_000)]), item(1001, 1, [offer(3, 0)])]
+  sellers = [shop(1), shop(2, minimum: 100_000), shop(3, shipping: 0.01)]
+  report = Report.of(catalog_of(sellers, dearest + others), Preferences {}, january(8))
+  expect report.plan.total == 99_999_890_100_010.01
 }

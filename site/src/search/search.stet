@@ -20,8 +20,14 @@ pub fn search(
   today: Date,
   effort: Int = full_effort,
 ) -> Plan {
+  improve(Plan.buy_nothing(catalog), wanted, today, effort)
+}
+
+// Starts from a plan that meets the preferences. The better that is, the less has to be tried.
+pub fn improve(take best: Plan, wanted: Preferences, today: Date, effort: Int) -> Plan {
+  catalog = copy best.catalog
   whole = Market.of(catalog, wanted, today)
-  var best = Plan.buy_nothing(catalog), effort_left = effort
+  var effort_left = effort
   for lineup in lineups(whole, wanted.max_parcels else whole.shops.size) {
     unavailable = catalog.items.size - whole.needs.size + lineup.unmet
     gets_more = unavailable < best.unavailable.size
