@@ -5,6 +5,7 @@ h1 { display: flex; flex: 1; align-items: center; gap: 0.5rem; font-size: clamp(
 h1 img { width: 1.4em }
 
 .screens :global([role="tab"]) { font-size: 1rem }
+.alert { margin-bottom: 1.25rem }
 .panel { margin: 0; padding: 0 }
 
 .workspace, aside { display: grid; grid-template-columns: minmax(0, 1fr); align-items: start; gap: 1.25rem }

@@ -30,6 +30,9 @@ var listener = shortcuts.Listener()
 view Page() {
   <div class="page" on.keydown={press(event)}>
     <Masthead/>
+    if store.is_unreadable {
+      <p class="alert warning">"Your saved list couldn't be read, so this is the example."</p>
+    }
     if store.project.is_example { <ExampleNotice/> }
     <Workspace/>
     <dialog.ConfirmDialog/>

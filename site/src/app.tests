@@ -1,4 +1,4 @@
-import test_tabs { css, open_tab, wait }
+import test_tabs { css, open_tab, role, wait }
 import ./fixtures { catalog_of, item, offer, shop }
 import ./pages { open_with, read, settle, workshop }
 
@@ -64,4 +64,27 @@ test "a basket can be copied as text" {
   tab = open_with(workshop())
   tab.click("Copy the basket for Birch")
   expect tab.copied() == "Birch\nWire: 2 × 5 m at $3.00 = $6.00\nShipping: $3.00\nTotal: $9.00"
+}
+
+test "she's told if her saved list can't be read" {
+  tab = open_with(workshop())
+  tab.store(:local, "project", "not a list")
+  tab.reload()
+  expect tab.is_visible("Your saved list couldn't be read, so this is the example.")
+}
+
+test "every screen fits a phone" {
+  set_time_limit(120s)
+  tab = open_tab("/")
+  tab.resize(360, 740)
+  for screen in ["Baskets", "Shopping list", "Shops"] {
+    tab.click(role(:tab, screen))
+    settle()
+    expect not tab.overflows_horizontally(css("html"))
+  }
+}
+
+test "random use doesn't break the page" {
+  set_time_limit(240s)
+  open_with(workshop()).run_random_steps(150)
 }

@@ -16,6 +16,7 @@ live saved = storage.slot("project", example_project(), on.outside_change: @hist
 pub live project = @saved.value
 pub live catalog = @project.catalog
 pub live wanted = @project.wanted
+pub live is_unreadable = @saved.is_unreadable
 pub live can_undo = @history.can_undo()
 pub live can_redo = @history.can_redo()
 

@@ -13,7 +13,9 @@ pub view Total() {
   plan = planner.report?.plan else return
 
   <section class="grand-total" class.stale={planner.is_stale} role="status">
-    <span>"Cheapest found"</span>
+    <span>
+      if planner.is_stale { "Searching…" } else { "Cheapest found" }
+    </span>
     <strong class="amount">{price(plan.total)}</strong>
     <p>"{price(plan.goods())} of goods + {price(plan.shipping())} shipping"</p>
     if not plan.unavailable.is_empty() {
