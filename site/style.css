@@ -33,7 +33,14 @@ h2 { font-family: var(--font-heading); font-size: 1.3rem }
 /* The delay keeps a quick search from making the figures flicker. */
 .stale { opacity: 0.45; transition: opacity 0.2s 0.25s }
 
-.listing { display: grid; grid-template-columns: minmax(0, 1fr); gap: 0.9rem; --background: var(--paper); --card: var(--paper) }
+.listing {
+  display: grid;
+  grid-template-columns: minmax(0, 1fr);
+  gap: 0.9rem;
+  --background: var(--paper);
+  --card: var(--paper);
+}
+
 .listing > header { display: flex; flex-wrap: wrap; align-items: center; gap: 0.5rem }
 .listing > header h2 { flex: 1; margin: 0; white-space: nowrap }
 

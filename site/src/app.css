@@ -1,14 +1,34 @@
 .page { max-width: 100rem; margin-inline: auto; padding: 0 clamp(0.75rem, 2vw, 2rem) 3rem }
 
-.masthead { display: flex; flex-wrap: wrap; align-items: center; gap: 0.25rem 0; padding-block: 1rem }
-h1 { display: flex; flex: 1; align-items: center; gap: 0.5rem; font-size: clamp(1.05rem, 4vw, 1.5rem) }
+.masthead {
+  display: flex;
+  flex-wrap: wrap;
+  align-items: center;
+  gap: 0.25rem 0;
+  padding-block: 1rem;
+}
+
+h1 {
+  display: flex;
+  flex: 1;
+  align-items: center;
+  gap: 0.5rem;
+  margin: 0;
+  font-size: clamp(1.05rem, 4vw, 1.5rem);
+}
+
 h1 img { width: 1.4em }
 
 .screens :global([role="tab"]) { font-size: 1rem }
 .alert { margin-bottom: 1.25rem }
 .panel { margin: 0; padding: 0 }
 
-.workspace, aside { display: grid; grid-template-columns: minmax(0, 1fr); align-items: start; gap: 1.25rem }
+.workspace, aside {
+  display: grid;
+  grid-template-columns: minmax(0, 1fr);
+  align-items: start;
+  gap: 1.25rem;
+}
 
 @media screen and (width >= 56rem) {
   h1 { flex: 0 0 19.75rem }

@@ -23,7 +23,7 @@ test "each basket shows its packs, its totals and how it stands for free shippin
   expect read(tab, ".lines .amount") == ["$8.00", "$9.50", "$3.00", "$6.00"]
   expect read(tab, ".basket dd") == ["$20.50", "Free", "$20.50", "$6.00", "$3.00", "$9.00"]
   expect read(tab, ".threshold")
-    == ["Ships free from $20.00", "$34.00 short of free shipping at $40.00"]
+    == ["Ships free, having reached $20.00", "$34.00 short of free shipping at $40.00"]
   expect tab.attribute(css(".shop-1 .track div"), "style") == "width: 15%;"
   expect read(tab, ".stretches h4") == ["To earn free shipping"]
   expect read(tab, ".stretches li") == ["Glue: 1 extra pack, for $1.50 more"]

@@ -12,23 +12,42 @@
 
 @media screen {
   /* This tears the bottom edge, as on a till receipt. */
-  .basket { mask: conic-gradient(from -45deg at bottom, #0000, #000 1deg 89deg, #0000 90deg) 50% / 14px 100% }
+  .basket {
+    mask: conic-gradient(from -45deg at bottom, #0000, #000 1deg 89deg, #0000 90deg) 50% / 14px 100%;
+  }
 }
 
-.copy { flex: none }
+.copy { flex: none; margin-inline-end: -0.6rem }
 @media print { .copy { display: none } }
 
 header { display: flex; align-items: start; justify-content: space-between; gap: 0.5rem }
 h3 { color: var(--shop); font-family: var(--font-heading); font-size: 1.3rem }
 small { display: block; color: var(--muted-foreground) }
-ul { display: grid; margin: 0; padding: 0; list-style: none }
+ul { margin: 0; padding: 0; list-style: none }
 
-.lines { gap: 0.45rem; margin-inline-start: -0.3rem }
-.lines li { display: flex; align-items: start; gap: 0.4rem; margin: 0; line-height: 1.35 }
+.lines { columns: 16rem; column-gap: 2rem; margin-inline-start: -0.3rem }
+
+.lines li {
+  display: flex;
+  align-items: start;
+  gap: 0.4rem;
+  margin: 0;
+  padding-bottom: 0.45rem;
+  line-height: 1.35;
+  break-inside: avoid;
+}
+
 .lines li > div { flex: 1 }
 .name { font-weight: 500 }
 
-dl { display: grid; grid-template-columns: 1fr; gap: 0.15rem; padding-top: 0.7rem; border-top: 1px dashed var(--input) }
+dl {
+  display: grid;
+  grid-template-columns: 1fr;
+  gap: 0.15rem;
+  padding-top: 0.7rem;
+  border-top: 1px dashed var(--input);
+}
+
 dd { margin: 0 }
 dl div { display: flex; align-items: baseline; justify-content: space-between }
 .total, .total dt { color: var(--foreground); font-size: 1.1rem; font-weight: 700 }
@@ -42,4 +61,12 @@ dl div { display: flex; align-items: baseline; justify-content: space-between }
   background: color-mix(in srgb, var(--shop) 9%, var(--paper));
   font-size: 0.8rem;
 }
-.stretches h4 { display: flex; align-items: center; gap: 0.35rem; margin-bottom: 0.3rem; color: var(--shop); font: 600 0.85rem var(--font-sans) }
+
+.stretches h4 {
+  display: flex;
+  align-items: center;
+  gap: 0.35rem;
+  margin-bottom: 0.3rem;
+  color: var(--shop);
+  font: 600 0.85rem var(--font-sans);
+}

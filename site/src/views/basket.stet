@@ -20,6 +20,10 @@ pub view Basket(order: Order, report: Report) {
       </hgroup>
       <CopyButton order={order}/>
     </header>
+    <Threshold order={order}/>
+    if aim_of(order) is some((aim, _)) {
+      <Stretches aim={aim} found={stretches(order, report.plan, report.wanted)}/>
+    }
     <ul class="lines">
       for line in order.lines key (line.item.id, line.position) {
         <BasketLine line={line} shop={order.shop} plan={report.plan}/>
@@ -35,10 +39,6 @@ pub view Basket(order: Order, report: Report) {
       </div>
       <div class="total"><dt>"Total"</dt><dd class="amount">{price(order.total)}</dd></div>
     </dl>
-    <Threshold order={order}/>
-    if aim_of(order) is some((aim, _)) {
-      <Stretches aim={aim} found={stretches(order, report.plan, report.wanted)}/>
-    }
   </article>
 }
 
@@ -92,7 +92,7 @@ view Threshold(order: Order) {
     <small>
       match order.short_of_free() {
         some(gap) => "{price(gap)} short of free shipping at {price(threshold)}"
-        none => "Ships free from {price(threshold)}"
+        none => "Ships free, having reached {price(threshold)}"
       }
     </small>
   </div>

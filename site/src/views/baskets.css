@@ -1,13 +1,23 @@
 .answer { display: grid; gap: 1.25rem; overflow-wrap: anywhere }
 .baskets { columns: 19rem; column-gap: 1.25rem }
 
+/* One or two baskets spread out to fill the width. */
+.baskets:has(> :only-child) { column-count: 1 }
+.baskets:has(> :nth-child(2):last-child) { column-count: 2 }
+
 .summary { display: grid; gap: 0.5rem }
 .summary > * { margin: 0 }
 .summary h2 { font-size: clamp(1.35rem, 3vw, 1.9rem); line-height: 1.2 }
 .saving b { color: var(--primary-text) }
 
 .shares { display: flex; gap: 3px; height: 1.1rem; margin-top: 0.4rem }
-.shares div { flex-basis: 0; border-radius: 0.25rem; background: var(--shop); transition: flex-grow 0.3s }
+
+.shares div {
+  flex-basis: 0;
+  border-radius: 0.25rem;
+  background: var(--shop);
+  transition: flex-grow 0.3s;
+}
 
 ul { margin: 0; padding: 0; list-style: none }
 li { margin: 0 }

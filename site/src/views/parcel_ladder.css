@@ -1,6 +1,16 @@
 .ladder { display: grid; margin-inline: -0.5rem }
 
-label { display: flex; align-items: center; gap: 0.55rem; width: auto; margin: 0; padding: 0.35rem 0.5rem; border-radius: 0.45rem; cursor: pointer }
+label {
+  display: flex;
+  align-items: center;
+  gap: 0.55rem;
+  width: auto;
+  margin: 0;
+  padding: 0.35rem 0.5rem;
+  border-radius: 0.45rem;
+  cursor: pointer;
+}
+
 label:hover { background: var(--muted) }
 label:has(:checked) { background: var(--selected); font-weight: 600 }
 

@@ -22,8 +22,20 @@ ol {
   padding: 0;
 }
 
-li { display: grid; grid-template-rows: auto 1fr auto; gap: 0.75rem; margin: 0; counter-increment: step }
+li {
+  display: grid;
+  grid-template-rows: auto 1fr auto;
+  gap: 0.75rem;
+  margin: 0;
+  counter-increment: step;
+}
+
 li p { margin: 0; font-size: 1rem }
-li::before { content: counter(step); color: var(--primary-text); font: 700 2rem var(--font-heading) }
+
+li::before {
+  content: counter(step);
+  color: var(--primary-text);
+  font: 700 2rem var(--font-heading);
+}
 
 @media print { .notice { display: none } }
