@@ -30,10 +30,10 @@ pub type Report {
   claim suits(@plan, @wanted, @today)
 
 pub fn Report.of(catalog: Catalog, wanted: Preferences, today: Date) -> Report {
-  claim result.wanted == wanted and result.today == today
+  claim result.plan.catalog == catalog and result.wanted == wanted and result.today == today
 
   first = search(catalog, wanted, today)
-  var pool = Pool { today, plans: [Plan.buy_nothing(catalog), first], searched: [wanted] }
+  var pool = Pool { catalog, today, plans: [Plan.buy_nothing(catalog), first], searched: [wanted] }
   pool.search_all(wanted.each().map(one => wanted.without(one)) + [Preferences {}])
   caps = caps_to_offer(pool.best(wanted.without(:parcel_cap)), wanted)
   pool.search_all(caps.map(cap => Preferences { ..wanted, max_parcels: cap }))
@@ -50,10 +50,13 @@ pub fn Report.of(catalog: Catalog, wanted: Preferences, today: Date) -> Report {
   }
 }
 
-type Pool { today: Date, plans: List<Plan>, searched: List<Preferences> }
+type Pool { catalog: Catalog, today: Date, plans: List<Plan>, searched: List<Preferences> }
+  claim every plan in @plans { plan.catalog == @catalog }
 
 // The searches share their effort, so that many pins don't mean a long wait.
 fn Pool.search_all(edit self, variants: [Preferences]) {
+  claim @catalog == old @catalog and @today == old @today
+
   for variant in variants {
     if @searched.has(variant) { continue }
     @searched.push(variant)

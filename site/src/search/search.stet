@@ -25,6 +25,8 @@ pub fn search(
 
 // Starts from a plan that meets the preferences. The better that is, the less has to be tried.
 pub fn improve(take best: Plan, wanted: Preferences, today: Date, effort: Int) -> Plan {
+  claim result.catalog == old best.catalog
+
   catalog = copy best.catalog
   whole = Market.of(catalog, wanted, today)
   var effort_left = effort
