@@ -26,7 +26,7 @@ test "each basket shows its packs, its totals and how it stands for free shippin
     == ["Ships free, having reached $20.00", "$34.00 short of free shipping at $40.00"]
   expect tab.attribute(css(".shop-1 .track div"), "style") == "width: 15%;"
   expect read(tab, ".stretches h4") == ["To earn free shipping"]
-  expect read(tab, ".stretches li") == ["Glue: 1 extra pack, for $1.50 more"]
+  expect read(tab, ".stretches li") == ["Glue 1 extra pack, for $1.50 more"]
 }
 
 test "the summary has each shop's share, and the saving" {

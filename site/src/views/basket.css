@@ -62,6 +62,9 @@ dl div { display: flex; align-items: baseline; justify-content: space-between }
   font-size: 0.8rem;
 }
 
+.stretches li { margin: 0.3rem 0 0; line-height: 1.3 }
+.stretches b { display: block }
+
 .stretches h4 {
   display: flex;
   align-items: center;

@@ -111,7 +111,7 @@ view Stretches(aim: Aim, found: [Stretch]) {
     </h4>
     <ul>
       for stretch in found key stretch.item.id {
-        <li><b>"{stretch.item.name}: "</b>{describe(stretch)}</li>
+        <li><b>"{stretch.item.name} "</b>{describe(stretch)}</li>
       }
     </ul>
   </div>

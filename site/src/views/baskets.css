@@ -1,10 +1,6 @@
 .answer { display: grid; gap: 1.25rem; overflow-wrap: anywhere }
 .baskets { columns: 19rem; column-gap: 1.25rem }
 
-/* One or two baskets spread out to fill the width. */
-.baskets:has(> :only-child) { column-count: 1 }
-.baskets:has(> :nth-child(2):last-child) { column-count: 2 }
-
 .summary { display: grid; gap: 0.5rem }
 .summary > * { margin: 0 }
 .summary h2 { font-size: clamp(1.35rem, 3vw, 1.9rem); line-height: 1.2 }

@@ -12,7 +12,8 @@ pub view Baskets() {
     <div class="answer" class.stale={planner.is_stale}>
       <Summary report={report}/>
       if not report.plan.unavailable.is_empty() { <Unavailable report={report}/> }
-      <div class="baskets">
+      // With no more columns than baskets, one or two spread out to fill the width.
+      <div class="baskets" style.column-count="{max(1, report.plan.orders.size)}">
         for order in report.plan.orders key order.shop.id {
           <Basket order={order} report={report}/>
         }

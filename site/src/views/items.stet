@@ -41,7 +41,7 @@ pub view Items() {
       table={@table}
       class="prices pin-first"
       label="Items and their offers"
-      empty="No items yet."
+      empty="No items yet. Add one, or paste rows from a spreadsheet."
     >
       view cell(row, field) {
         item = store.catalog.item(row.id) else return

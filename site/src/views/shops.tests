@@ -23,7 +23,7 @@ test "a new minimum order changes the total, and is explained" {
   settle()
   expect read(tab, ".grand-total strong") == ["$32.50"]
   expect read(tab, ".shop-1 .stretches :is(h4, li)")
-    == ["To reach the minimum order", "Wire: 1 extra pack, for $3.00 more"]
+    == ["To reach the minimum order", "Wire 1 extra pack, for $3.00 more"]
 }
 
 test "a shop isn't added until its entries make sense" {
