@@ -88,3 +88,25 @@ test "random use doesn't break the page" {
   set_time_limit(240s)
   open_with(workshop()).run_random_steps(150)
 }
+
+test "a list can be built up from nothing" {
+  tab = open_with(catalog_of([], []))
+  tab.click("Enter your shops")
+  tab.click("Add shop")
+  tab.type("Name", "Cedar")
+  tab.type("Shipping charge", "2.50")
+  tab.type("Days to arrive", "1")
+  tab.click("Save")
+
+  tab.click(role(:tab, "Shopping list"))
+  tab.click("Add item")
+  tab.type("Name", "Twine")
+  tab.type("Price at Cedar", "1.99")
+  tab.double_click("Save and add another")
+  tab.click("Cancel")
+
+  tab.click(role(:tab, "Baskets"))
+  settle()
+  expect read(tab, ".summary h2") == ["1 item in 1 parcel, here by Tue, Mar 2"]
+  expect read(tab, ".grand-total strong") == ["$4.49"]
+}

@@ -115,3 +115,19 @@ test "pasted rows are added all together or not at all" {
   settle()
   expect read(tab, ".grand-total strong") == ["$33.00"]
 }
+
+test "saving a form untouched changes nothing, even where a comma marks decimals" {
+  tab = open_with(workshop(), language: each("en", "de"))
+  tab.click(role(:tab, "Shopping list"))
+  tab.click("Edit Paint")
+  tab.click("Save")
+  expect tab.count(css("dialog")) == 0 and tab.is_disabled("Undo")
+}
+
+test "a pin to a shop that's too slow loses the item" {
+  tab = open_list()
+  tab.click("Pin Screws to Birch")
+  tab.type("Arrive by", "2027-03-09")
+  settle()
+  expect read(tab, ".pins .cost, .together .cost") == ["Loses 1 item", "Loses 2 items"]
+}

@@ -19,6 +19,9 @@ test "a new minimum order changes the total, and is explained" {
   expect tab.value("Free shipping from") == "40.00"
   tab.type("Minimum order", "6.01")
   tab.click("Save")
+  tab.click("Edit Birch")
+  expect tab.value("Minimum order") == "6.01"
+  tab.press("escape")
   tab.click(role(:tab, "Baskets"))
   settle()
   expect read(tab, ".grand-total strong") == ["$32.50"]
