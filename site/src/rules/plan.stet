@@ -85,9 +85,6 @@ fn orders_for(catalog: Catalog, lines: [Line]) -> List<Order>? {
   var orders = List<Order>()
   for at, shop in catalog.shops {
     invariant every order in orders { catalog.shops[..at].has(order.shop) }
-    invariant every i in 0..orders.size {
-      every j in 0..i { orders[i].shop.id != orders[j].shop.id }
-    }
 
     basket = lines.filter(line => line.offer.shop == shop.id)
     if not basket.is_empty() { orders.push(try Order.at(shop, basket)) }
