@@ -1,0 +1,111 @@
+import test_tabs { BrowserTab, css, open_tab, role }
+import ../fixtures { catalog_of }
+import ../pages { open_with, read, settle }
+import ../rules/catalog { Shop }
+
+with test_tabs
+
+fn open_empty_list() -> BrowserTab {
+  alder = Shop { id: 1, name: "Alder", shipping: 0, days: 2 }
+  open_with(catalog_of([alder, Shop { ..alder, id: 2, name: "Birch" }], []))
+}
+
+fn paste(tab: BrowserTab, rows: Str) {
+  tab.click(role(:tab, "Shopping list"))
+  tab.click("Paste rows")
+  tab.type("Rows", rows)
+  tab.click("Add to the list")
+  settle()
+}
+
+fn expect_accepted(tab: BrowserTab, rows: Str) {
+  paste(tab, rows)
+  expect tab.count(css("dialog")) == 0
+}
+
+fn expect_refused(tab: BrowserTab, rows: Str, reason: Str) {
+  paste(tab, rows)
+  expect read(tab, "dialog .alert") == ["Nothing was added. {reason}"]
+  expect tab.value("Rows") == rows
+  tab.click("Cancel")
+}
+
+fn expect_only_basket(tab: BrowserTab, shop: Str, line: Str, total: Str) {
+  tab.click(role(:tab, "Baskets"))
+  expect read(tab, ".basket h3") == [shop]
+  expect read(tab, ".lines small") == [line]
+  expect read(tab, ".grand-total strong") == [total]
+}
+
+test "a paste that gives a new item in two units is refused" {
+  tab = open_empty_list()
+  expect_refused(
+    tab,
+    "Resin,1,Alder,12.00,1,,l\nResin,,Birch,4.00,250,,ml",
+    "On line 2, the unit is “ml”, but Resin is counted in “l”.",
+  )
+  expect read(tab, ".item button").is_empty() and tab.is_disabled("Undo")
+}
+
+test "a pasted unit matches whatever its case and spaces, and the item keeps its spelling" {
+  tab = open_empty_list()
+  expect_accepted(tab, "Resin,1000,Alder,12.00,1000,,ml\nResin,,Birch,2.50,250,, ML")
+  expect read(tab, ".item small") == ["Need 1,000 ml"]
+  expect_only_basket(tab, "Birch", "4 × 250 ml at $2.50", "$10.00")
+}
+
+test "a later row with a blank unit is in the item's own" {
+  tab = open_empty_list()
+  expect_accepted(tab, "Resin,1000,Alder,12.00,1000,,ml\nResin,500,Birch,4.00,250")
+  expect read(tab, ".item small") == ["Need 500 ml"]
+  expect_only_basket(tab, "Birch", "2 × 250 ml at $4.00", "$8.00")
+}
+
+test "a paste can't give a unit to an item that's counted in pieces" {
+  tab = open_empty_list()
+  expect_accepted(tab, "Screws,100,Alder,4.00,100")
+  expect_refused(
+    tab,
+    "Screws,,Birch,3.00,200,,g",
+    "On line 1, the unit is “g”, but Screws is counted in pieces.",
+  )
+  expect_only_basket(tab, "Alder", "1 × pack of 100 at $4.00", "$4.00")
+}
+
+test "a pasted bag in kg doesn't turn the example's grams into kilograms" {
+  tab = open_tab("/")
+  expect_refused(
+    tab,
+    "Granite ballast,,Hobby Depot,8.00,1,,kg",
+    "On line 1, the unit is “kg”, but Granite ballast is counted in “g”.",
+  )
+  tab.type("Find an item", "Granite ballast")
+  settle()
+  expect read(tab, ".item small") == ["Need 500 g"]
+  expect read(tab, ".grand-total strong") == ["$272.30"]
+}
+
+test "a row in another unit stops the whole paste, even if it has no offer" {
+  tab = open_empty_list()
+  expect_accepted(tab, "Resin,1000,Alder,12.00,1000,,ml")
+  expect_refused(
+    tab,
+    "Tape,2,Birch,1.50\nResin,2,,,,,l",
+    "On line 2, the unit is “l”, but Resin is counted in “ml”.",
+  )
+  expect read(tab, ".item button") == ["Resin"]
+  expect read(tab, ".item small") == ["Need 1,000 ml"]
+  expect read(tab, ".grand-total strong") == ["$12.00"]
+}
+
+test "the item's own form still changes its unit, which later pastes go by" {
+  tab = open_empty_list()
+  expect_accepted(tab, "Resin,1,Alder,12.00,1,,l")
+  tab.click("Edit Resin")
+  tab.type("Unit", "ml")
+  tab.type("Needed", "1000")
+  tab.type("Pack size at Alder", "1000")
+  tab.click("Save")
+  expect_accepted(tab, "Resin,,Birch,4.00,250,,ml")
+  expect_only_basket(tab, "Alder", "1 × 1,000 ml at $12.00", "$12.00")
+}
