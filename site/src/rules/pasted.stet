@@ -16,10 +16,14 @@ type BadCell { problem: Text }
 // Returns the catalog with these rows added, or fails at the first that doesn't make sense. Items
 // and shops are matched by name, and a row replaces that shop's offer of the same pack size.
 pub fn with_rows(take catalog: Catalog, text: Str) -> Catalog {
+  claim if succeeds { keeps_units(old catalog.items, result.items) }
+
   separator: csv.Separator = if text.has('\t') { '\t' } else { csv.guess_separator(text) }
   repaired = csv.repair(text, separator, leniency: leniency)
   var reader = csv.reader(repaired, separator)
   loop {
+    invariant keeps_units(old catalog.items, catalog.items)
+
     has_row = reader.next() catch e {
       fail BadRow { line: e.line, problem: "its quotes don't match up" }
     }
@@ -32,6 +36,12 @@ pub fn with_rows(take catalog: Catalog, text: Str) -> Catalog {
   }
 }
 
+// Every item is still in its place, with its unit spelled as it was.
+spec fn keeps_units(earlier: [Item], later: [Item]) -> Bool {
+  earlier.size <= later.size
+    and every at, item in earlier { later[at].id == item.id and later[at].unit == item.unit }
+}
+
 // Headings in another order aren't skipped, so that their columns can't be mistaken for these.
 fn is_heading(cells: [Text]) -> Bool {
   cells.size <= headings.size and is_same_name(cells.join(","), headings[..cells.size].join(","))
@@ -39,7 +49,20 @@ fn is_heading(cells: [Text]) -> Bool {
 
 fn is_same_name(a: Str, b: Str) -> Bool { unicode.name_key(a) == unicode.name_key(b) }
 
+fn is_counted_in(item: Item, unit: Str) -> Bool {
+  is_same_name(unit, if item.unit.is_blank() { "pieces" } else { item.unit })
+}
+
 fn add_row(edit catalog: Catalog, take cells: List<Text>) {
+  claim keeps_units(old catalog.items, catalog.items)
+
+  // A row that gives a unit can only add or change an item that's counted in that unit.
+  claim if (old cells).get(6) is some(given) and not given.is_blank() {
+    every listed in catalog.items {
+      old catalog.items.has(listed) or listed.unit == given or is_counted_in(listed, given)
+    }
+  }
+
   cells.grow_by(max(0, headings.size - cells.size), "")
   [name, needed, shop, price, pack_size, stock, unit] = cells
     else fail BadCell { problem: "it has too many columns" }

@@ -39,5 +39,63 @@ test "a bad row is refused by its line" {
   expect with_rows(typed_in, "Tape,2\n{bad}") fails BadRow { line: 2, .. }
 }
 
+// Cells for the Unit column, and the unit that each one names.
+table UnitCell | written: Str | meaning: Str {
+  blank        | ""           | ""
+  spaces       | "  "         | ""
+  ml           | "ml"         | "ml"
+  capital_ml   | " ML "       | "ml"
+  litres       | "l"          | "l"
+  pieces       | "Pieces"     | "pieces"
+}
+
+type Supply = resin | screws
+data Row { supply: Supply, needed: Quantity?, pack_size: Quantity?, unit: UnitCell }
+
+// A long paste of random rows would nearly always be refused.
+type Paste = List<Row> where it.size <= 4
+
+fn Row.text(self) -> Text {
+  needed = @needed.map(it => "{it}") else ""
+  offered = @pack_size.map(it => "Shop 1,2.00,{it}") else ",,"
+  "{@supply.name},{needed},{offered},,{@unit.written}"
+}
+
+// Returns the line of the first bad row, given the rows that earlier pastes added.
+fn first_bad_line(accepted: [Row], rows: [Row]) -> Int? {
+  for at, row in rows {
+    first = (accepted + rows[..at]).first_where(it => it.supply == row.supply) else row
+    own_unit = if first.unit.meaning == "" { "pieces" } else { first.unit.meaning }
+    is_other_unit = row.unit.meaning != "" and row.unit.meaning != own_unit
+    if first.needed is none or is_other_unit { return at + 1 }
+  }
+
+  none
+}
+
+test "every pasted number stays in the unit that it was given in" (pastes: List<Paste>) {
+  var catalog = catalog_of([shop(1)], []), accepted = List<Row>()
+  for rows in pastes {
+    bad_line = first_bad_line(accepted, rows)
+    catalog = with_rows(catalog, rows.map(row => row.text()).join("\n")) catch e {
+      expect e.line == bad_line
+      continue
+    }
+
+    expect bad_line is none
+    accepted.extend(rows)
+  }
+
+  for supply in Supply.all {
+    given = accepted.filter(row => row.supply == supply)
+    first = given.first() else continue
+    listed = catalog.items.first_where(it => it.name == supply.name) else panic("it wasn't added")
+    expect listed.unit == first.unit.written.trim()
+    expect listed.needed == given.filter_map(row => row.needed).last()
+    expect Set.of(listed.offers.map(it => it.pack_size))
+      == Set.of(given.filter_map(row => row.pack_size))
+  }
+}
+
 expect read_price("1,500") is none and read_price("1,500.00") is none
 expect read_price("£1500") == 1500

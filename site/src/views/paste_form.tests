@@ -24,9 +24,11 @@ fn expect_accepted(tab: BrowserTab, rows: Str) {
 }
 
 fn expect_refused(tab: BrowserTab, rows: Str, reason: Str) {
+  saved = tab.stored(:local, "project")
   paste(tab, rows)
   expect read(tab, "dialog .alert") == ["Nothing was added. {reason}"]
   expect tab.value("Rows") == rows
+  expect tab.stored(:local, "project") == saved
   tab.click("Cancel")
 }
 
