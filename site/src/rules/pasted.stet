@@ -67,8 +67,7 @@ fn add_row(edit catalog: Catalog, take cells: List<Text>) {
   [name, needed, shop, price, pack_size, stock, unit] = cells
     else fail BadCell { problem: "it has too many columns" }
 
-  var item = item_named(catalog, name, needed)
-  if not unit.is_empty() { item.unit = unit }
+  var item = item_named(catalog, name, needed, unit)
   if not (shop.is_empty() and price.is_empty()) {
     seller = catalog.shops.first_where(it => is_same_name(it.name, shop))
       else fail BadCell { problem: "“{shop}” isn't one of your shops yet" }
@@ -86,8 +85,9 @@ fn add_row(edit catalog: Catalog, take cells: List<Text>) {
   catalog.put_item(item)
 }
 
-fn item_named(catalog: Catalog, text: Str, needed: Str) -> Item {
+fn item_named(catalog: Catalog, text: Str, needed: Str, unit: Str) -> Item {
   if catalog.items.first_where(it => is_same_name(it.name, text)) is some(known) {
+    check_unit(known, unit)
     return if needed.is_empty() { known } else { Item { ..known, needed: read_quantity(needed) } }
   }
 
@@ -97,7 +97,14 @@ fn item_named(catalog: Catalog, text: Str, needed: Str) -> Item {
   }
 
   last_id = catalog.items.map(it => it.id).max() else 0
-  Item { id: last_id + 1, name, needed: read_quantity(needed) }
+  Item { id: last_id + 1, name, needed: read_quantity(needed), unit }
+}
+
+// Units aren't converted, so a row has to give its item's own unit or leave it blank.
+fn check_unit(item: Item, unit: Str) {
+  if unit.is_blank() or is_counted_in(item, unit) { return }
+  own = if item.unit.is_blank() { "pieces" } else { "“{item.unit}”" }
+  fail BadCell { problem: "the unit is “{unit}”, but {item.name} is counted in {own}" }
 }
 
 fn read_quantity(text: Str) -> Quantity {

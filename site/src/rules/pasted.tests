@@ -39,6 +39,18 @@ test "a bad row is refused by its line" {
   expect with_rows(typed_in, "Tape,2\n{bad}") fails BadRow { line: 2, .. }
 }
 
+test "a row may spell out that its item is counted in pieces, but not abbreviate it" {
+  expect with_rows(typed_in, "Item 5,,,,,,Pieces") == typed_in
+  expect with_rows(typed_in, "Item 5,,,,,,pcs") fails BadRow { line: 1, .. }
+}
+
+test "a row in another unit is told so, even if its size isn't whole" {
+  expect with_rows(typed_in, "Resin,500,,,,,ml\nRESIN,0.5,Shop 1,6.00,0.5,,l") fails BadRow {
+    line: 2,
+    problem: "the unit is “l”, but Resin is counted in “ml”",
+  }
+}
+
 // Cells for the Unit column, and the unit that each one names.
 table UnitCell | written: Str | meaning: Str {
   blank        | ""           | ""
