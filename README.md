@@ -20,6 +20,11 @@ It opens on an example, of forty supplies from six made-up shops. Press **Start 
 3. **Baskets** has an order for each shop, ready to copy, and says why anything is unavailable.
 4. Pin items to a shop, cap the parcels or set a date. Each of those shows what it costs you.
 
+When you paste, an item's rows share one unit, and units aren't converted. A new item takes its unit
+from its first row, where a blank means pieces. In any later row, a blank means the item's own unit.
+Units are matched as names are, ignoring case and surrounding spaces. A row in any other unit is
+refused, even if it has no offer, and then nothing is added. To change a unit, use the item's own form.
+
 Every change can be undone until you reload. The menu saves the list to a file, and sets the
 currency's sign.
 
@@ -39,6 +44,11 @@ The totals and the shipping are worked out by proved code. The other rules are c
 search: the search only proposes what to buy, and what's proved is that a bad proposal can't get
 past that check.
 
+These are proved of pasting:
+
+- Once an item is on the list, no row changes its unit, or even how that's spelled.
+- A row that gives a unit can only add or change an item whose unit matches it.
+
 ## What's only tested
 
 A plan that flagged everything would keep those rules. So that the plan is a *good* one is only
@@ -49,8 +59,10 @@ tested, as is the rest of this list.
   it may miss the very cheapest, and the page says "Cheapest found". With over eight shops it doesn't
   try every set of them, so under a parcel cap it may also leave out more items than it had to.
 - **The explanations:** why an item is unavailable, what was added for free shipping, and the saving.
-- **The page:** that it shows the plan's figures and today's dates, and its forms, pasting, files,
-  undo and use in two tabs.
+- **The rest of pasting:** how the text is split into cells, which units match, which rows are
+  refused, that the others are added, and that a refused paste leaves your list as it was.
+- **The page:** that it shows the plan's figures and today's dates, and its forms, files, undo
+  and use in two tabs.
 
 In Chromium on one machine, a change to the example took a tenth of a second, hard lists of its size
 took up to about a second, and 300 items from 20 shops took 3 to 7 seconds. The search runs in a worker,
@@ -71,6 +83,8 @@ and the old figures are dimmed until it's done.
 - Stock counts packs. Quantities are whole numbers up to a million, and amounts go up to 100,000.
 - Pasted rows are matched to items and shops by name, and the last quantity given for an item stands.
   One bad row stops them all.
+- A pasted row may say "pieces" for an item whose unit is blank. Any other word, even "pcs", is
+  another unit.
 - A change in another tab clears this tab's undo history.
 
 ## The code

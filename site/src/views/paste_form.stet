@@ -24,6 +24,10 @@ pub view PasteForm(on.close) {
         "Use a row for each offer, with these columns: " <b>{headings.join(", ")}</b>
         ". The last three are optional. A row replaces that shop's offer of the same pack size."
       </p>
+      <p>
+        "An item's rows share one unit, and units aren't converted. "
+        "A blank unit means the item's own, or pieces for a new item."
+      </p>
       <textarea
         aria-label="Rows"
         placeholder="Wood glue, 500, {@some_shop}, 3.95, 250, 4, ml"
