@@ -1,5 +1,5 @@
 import ../fixtures { catalog_of, item, january, offer, shop }
-import ../search/brute_force
+import ../search/brute_force { Outcome }
 import ./big_lists { hard_list }
 
 const tape = item(1, 1, [offer(1, 1.00), offer(2, 3.50), offer(3, 4.00)])
@@ -35,24 +35,51 @@ test "the saving counts the shipping on each item's cheapest shop" {
   expect Report.of(catalog_of(shops, [tape, glue]), Preferences {}, january(8)).saving is none
 }
 
-test "on small lists, each cost and each rung is what trying everything gives" (seed: u32) {
-  set_time_limit(120s)
-  (catalog, wanted) = brute_force.small_problem(seed)
+test "a preference is blamed only for the items that dropping it would bring back" {
+  (sold_out, nails) = (item(4, 1, [offer(2, 1.00, stock: 0)]), item(5, 1, [offer(2, 1.00)]))
+  wanted = Preferences { pins: Map.of([nails], it => (it.id, 3)), deadline: january(12) }
+  report = Report.of(catalog_of(shops, [tape, wire, sold_out, nails]), wanted, january(8))
+  expect report.plan.unavailable == [wire, sold_out, nails]
+  expect report.costs.get(:deadline) == :items([wire])
+  expect report.costs.get(:pin(5)) == :items([nails])
+  expect report.cost_of_all == :items([wire, nails])
+}
+
+// Returns what a preference may be said to cost, given the best outcomes without it. There's a
+// choice only if it does make things worse, and those outcomes leave out different items.
+fn fair_costs(plan: Plan, without: [Outcome]) -> List<Cost> {
+  if without.has(Outcome.of(plan)) { return [:money(0)] }
+  without.map(other => {
+    regained = plan.unavailable.filter(it => not other.left_out.has(it.id))
+    if not regained.is_empty() { return Cost.items(regained) }
+    Cost.money(Money.units(plan.total.units - other.cents))
+  })
+}
+
+// `best` gives a model's best outcomes under some preferences.
+fn expect_exact_report(
+  catalog: Catalog,
+  wanted: Preferences,
+  best: fn(Preferences) -> List<Outcome>,
+) {
   report = Report.of(catalog, wanted, january(1))
-  chosen = brute_force.best(catalog, wanted)
+  expect best(wanted).has(Outcome.of(report.plan))
+  expect fair_costs(report.plan, best(Preferences {})).has(report.cost_of_all)
+  expect report.costs.keys() == wanted.each()
   for one, price in report.costs {
-    without = brute_force.best(catalog, wanted.without(one))
-    match price {
-      :money(extra) => expect without.0 == chosen.0 and extra.units == chosen.1 - without.1
-      :items(_) => expect without <= chosen and chosen.0 > 0
-    }
+    expect fair_costs(report.plan, best(wanted.without(one))).has(price)
   }
 
   for rung in report.ladder {
-    (left_out, cents, _) =
-      brute_force.best(catalog, Preferences { ..wanted, max_parcels: rung.cap })
-    expect rung.unavailable == left_out and rung.total.units == cents
+    capped = best(Preferences { ..wanted, max_parcels: rung.cap })
+    expect rung.unavailable == capped[0].left_out.size and rung.total.units == capped[0].cents
   }
+}
+
+test "on small lists, each cost and each rung is what trying everything gives" (seed: u32) {
+  set_time_limit(120s)
+  (catalog, wanted) = brute_force.small_problem(seed)
+  expect_exact_report(catalog, wanted, variant => brute_force.best(catalog, variant))
 }
 
 test "on a list that's too hard to search in full, the figures still agree with each other" {

@@ -3,6 +3,7 @@ import random
 import ../fixtures { catalog_of, item, january, offer, shop }
 import ../rules/catalog { Catalog, Item, Offer, Shop }
 import ../rules/money { Money }
+import ../rules/plan { Plan }
 import ../rules/preferences { Preferences }
 
 // Returns three shops and three items. Stocks are small, so that every purchase can be tried.
@@ -31,22 +32,43 @@ pub fn small_problem(seed: u32) -> (Catalog, Preferences) {
   (catalog_of(shops, items), wanted)
 }
 
-// Returns the least (items left out, cents, parcels) of any purchase that's made on January 1.
-pub fn best(catalog: Catalog, wanted: Preferences) -> (Int, Int, Int) {
-  var purchases = 1, least = (catalog.items.size, 0, 0)
-  for sold in catalog.items.flat_map(it => it.offers) { purchases *= choices_of(sold) }
-  for code in 0..purchases {
-    if score(catalog, wanted, code) is some(found) and found < least { least = found }
+// What a purchase comes to. `left_out` has the ids of the items that it goes without, in order.
+pub data Outcome { left_out: List<Int>, cents: Int, parcels: Int }
+
+pub fn Outcome.of(plan: Plan) -> Outcome {
+  left_out = plan.unavailable.map(it => it.id)
+  Outcome { left_out, cents: plan.total.units, parcels: plan.orders.size }
+}
+
+fn Outcome.rank(self) -> (Int, Int, Int) { (@left_out.size, @cents, @parcels) }
+
+// Several can tie for best, by leaving out different items.
+pub fn best_of(outcomes: [Outcome]) -> List<Outcome> {
+  least = outcomes.map(it => it.rank()).min()
+  var tied = List<Outcome>()
+  for outcome in outcomes {
+    if outcome.rank() == least and not tied.has(outcome) { tied.push(outcome) }
   }
 
-  least
+  tied.sorted_by(it => it.left_out[..])
+}
+
+// Returns the best outcomes of any purchase that's made on January 1.
+pub fn best(catalog: Catalog, wanted: Preferences) -> List<Outcome> {
+  var purchases = 1, outcomes = List<Outcome>()
+  for sold in catalog.items.flat_map(it => it.offers) { purchases *= choices_of(sold) }
+  for code in 0..purchases {
+    if score(catalog, wanted, code) is some(found) { outcomes.push(found) }
+  }
+
+  best_of(outcomes)
 }
 
 fn choices_of(sold: Offer) -> Int { 1 + (sold.stock else panic("every stock is given")) }
 
 // `code` has a digit for each offer, which is how many packs are bought.
-fn score(catalog: Catalog, wanted: Preferences, code: Int) -> (Int, Int, Int)? {
-  var digits = code, left_out = 0, cents = [0; 3], is_used = [false; 3]
+fn score(catalog: Catalog, wanted: Preferences, code: Int) -> Outcome? {
+  var digits = code, left_out = List<Int>(), cents = [0; 3], is_used = [false; 3]
   for needed in catalog.items {
     var units = 0
     for sold in needed.offers {
@@ -60,7 +82,7 @@ fn score(catalog: Catalog, wanted: Preferences, code: Int) -> (Int, Int, Int)? {
     }
 
     if 0 < units < needed.needed { return none }
-    if units == 0 { left_out += 1 }
+    if units == 0 { left_out.push(needed.id) }
   }
 
   var total = 0, parcels = 0
@@ -74,5 +96,5 @@ fn score(catalog: Catalog, wanted: Preferences, code: Int) -> (Int, Int, Int)? {
   }
 
   if parcels > (wanted.max_parcels else 3) { return none }
-  (left_out, total, parcels)
+  Outcome { left_out, cents: total, parcels }
 }

@@ -1,6 +1,6 @@
 import ../fixtures { catalog_of, item, january, offer, shop }
 import ../rules/catalog { Item, Shop }
-import ./brute_force
+import ./brute_force { Outcome }
 
 // Gives each order as "shop: item×units", and then the total.
 fn solve(shops: [Shop], items: [Item], wanted: Preferences = Preferences {}) -> Text {
@@ -78,8 +78,7 @@ test "on small lists, it does as well as trying everything" (seed: u32) {
   (catalog, wanted) = brute_force.small_problem(seed)
   plan = search(catalog, wanted, january(1))
   expect wanted.are_met_by(plan, january(1))
-  expect (plan.unavailable.size, plan.total.units, plan.orders.size)
-    == brute_force.best(catalog, wanted)
+  expect brute_force.best(catalog, wanted).has(Outcome.of(plan))
 }
 
 test "a large quantity is split just where a minimum is met" {
