@@ -1,5 +1,6 @@
 import ../fixtures { catalog_of, item, january, offer, shop }
 import ../search/brute_force { Outcome }
+import ../search/shop_by_shop
 import ./big_lists { hard_list }
 
 const tape = item(1, 1, [offer(1, 1.00), offer(2, 3.50), offer(3, 4.00)])
@@ -80,6 +81,12 @@ test "on small lists, each cost and each rung is what trying everything gives" (
   set_time_limit(120s)
   (catalog, wanted) = brute_force.small_problem(seed)
   expect_exact_report(catalog, wanted, variant => brute_force.best(catalog, variant))
+}
+
+test "with unlimited stock, each cost and each rung is what trying every order gives" (seed: u32) {
+  set_time_limit(240s)
+  (catalog, wanted) = shop_by_shop.roomy_problem(seed)
+  expect_exact_report(catalog, wanted, variant => shop_by_shop.best(catalog, variant))
 }
 
 test "on a list that's too hard to search in full, the figures still agree with each other" {

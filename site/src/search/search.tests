@@ -1,6 +1,7 @@
 import ../fixtures { catalog_of, item, january, offer, shop }
 import ../rules/catalog { Item, Shop }
 import ./brute_force { Outcome }
+import ./shop_by_shop
 
 // Gives each order as "shop: item×units", and then the total.
 fn solve(shops: [Shop], items: [Item], wanted: Preferences = Preferences {}) -> Text {
@@ -79,6 +80,45 @@ test "on small lists, it does as well as trying everything" (seed: u32) {
   plan = search(catalog, wanted, january(1))
   expect wanted.are_met_by(plan, january(1))
   expect brute_force.best(catalog, wanted).has(Outcome.of(plan))
+}
+
+test "on lists with unlimited stock, it does as well as trying every order" (seed: u32) {
+  set_time_limit(240s)
+  (catalog, wanted) = shop_by_shop.roomy_problem(seed)
+  plan = search(catalog, wanted, january(1))
+  expect wanted.are_met_by(plan, january(1))
+  expect shop_by_shop.best(catalog, wanted).has(Outcome.of(plan))
+}
+
+// That comparison would go on passing if its lists became too easy.
+test "those lists often call for five or more extra packs, of an offer with unlimited stock" {
+  var for_minimum = 0, for_shipping = 0
+  for seed in 0..200 {
+    (catalog, wanted) = shop_by_shop.roomy_problem(u32(seed))
+    plan = search(catalog, wanted, january(1))
+    for order in plan.orders {
+      is_padded = order.lines.any(
+        line => line.offer.stock is none
+          and line.units() - line.item.needed >= 5 * line.offer.pack_size
+      )
+      if not is_padded { continue }
+      if order.shipping == order.shop.shipping { for_minimum += 1 }
+      if order.shop.minimum == 0 { for_shipping += 1 }
+    }
+  }
+
+  expect for_minimum >= 10 and for_shipping >= 10
+}
+
+test "hundreds of extra packs are bought, in the mix that lands nearest the minimum" {
+  items = [item(1, 1, [offer(1, 0.07)]), item(2, 1, [offer(1, 3.00)])]
+  expect solve([shop(1, minimum: 20.00)], items) == "Shop 1: 1×200 2×2 = 20.00"
+}
+
+test "dozens of extra packs are bought for free shipping, until they cost as much as it saves" {
+  items = [item(1, 1, [offer(1, 15.00)]), item(2, 1, [offer(1, 0.10)])]
+  expect solve([shop(1, shipping: 4.91, free_from: 20.00)], items) == "Shop 1: 1×1 2×50 = 20.00"
+  expect solve([shop(1, shipping: 4.89, free_from: 20.00)], items) == "Shop 1: 1×1 2×1 = 19.99"
 }
 
 test "a large quantity is split just where a minimum is met" {
