@@ -73,6 +73,16 @@ test "she's told if her saved list can't be read" {
   expect tab.is_visible("Your saved list couldn't be read, so this is the example.")
 }
 
+test "a saved offer from an unknown shop isn't blamed on a date" {
+  tab = open_with(workshop())
+  saved = tab.stored(:local, "project") else panic("it was just stored")
+  tab.store(:local, "project", saved.replace(`"shop":2`, `"shop":99`))
+  tab.reload()
+  settle()
+  expect read(tab, ".unavailable li") == ["Wire: no shop offers it yet"]
+  expect read(tab, ".grand-total strong") == ["$20.50"]
+}
+
 test "every screen fits a phone" {
   set_time_limit(120s)
   tab = open_tab("/")

@@ -33,20 +33,57 @@ pub data Item {
 
 pub type Catalog { pub readonly shops: List<Shop>, pub readonly items: List<Item> }
   // No two shops share an id, and no two items do.
-  // allow(slow-guard): One person's list has tens of shops at most.
   claim every i in 0..@shops.size {
     every j in 0..i { @shops[i].id != @shops[j].id }
   }
-  // allow(slow-guard): One person's list has hundreds of items at most.
   claim every i in 0..@items.size {
     every j in 0..i { @items[i].id != @items[j].id }
   }
+  // Every offer is from one of the shops.
+  claim every item in @items {
+    every offer in item.offers {
+      any shop in @shops { shop.id == offer.shop }
+    }
+  }
+
+// A catalog as it's saved, where it may be edited by hand.
+pub data SavedCatalog { shops: List<Shop>, items: List<Item> }
 
 pub Shop is fields.Fields
 pub Shop is Json
 pub Offer is Json
 pub Item is Json
-pub Catalog is Json
+pub SavedCatalog is Json
+
+pub Catalog is StandIn {
+  fn stand_in(self) -> SavedCatalog { SavedCatalog { shops: @shops, items: @items } }
+
+  // An offer from an unknown shop is dropped, since refusing it would lose her the whole list.
+  fn from_stand_in(take saved: SavedCatalog) -> Catalog? {
+    SavedCatalog { shops, items } = take saved
+    if has_repeat(shops.map(it => it.id)) or has_repeat(items.map(it => it.id)) { return none }
+    Catalog { items: items.map(item => sold_only_at(shops, item)), shops }
+  }
+}
+
+// So nothing is refused or dropped from a catalog that the page saved itself.
+pub proof fn catalog_reads_back(catalog: Catalog) {
+  claim Catalog.from_stand_in(catalog.stand_in()) == catalog
+}
+
+fn has_repeat(ids: [Int]) -> Bool {
+  claim result == not ids.all_distinct(id => id)
+
+  for at, id in ids {
+    if ids[..at].has(id) { return true }
+  }
+
+  false
+}
+
+fn sold_only_at(shops: [Shop], item: Item) -> Item {
+  Item { ..item, offers: item.offers.filter(offer => shops.any(shop => shop.id == offer.shop)) }
+}
 
 pub fn Catalog.new() -> Catalog { Catalog { shops: [], items: [] } }
 
@@ -57,6 +94,7 @@ pub fn Catalog.item(self, id: ItemId) -> Item? { @items.first_where(item => item
 // Replaces the shop that has this id, or else adds it.
 pub fn Catalog.put_shop(edit self, shop: Shop) {
   claim @shops.has(shop) and @items == old @items
+  claim every other in old @shops { other.id == shop.id or @shops.has(other) }
 
   match @shops.find_where(other => other.id == shop.id) {
     some(at) => @shops[at] = shop
@@ -66,22 +104,35 @@ pub fn Catalog.put_shop(edit self, shop: Shop) {
 
 // Replaces the item that has this id, or else adds it. Another tab may have removed a shop while
 // the item was being edited, so offers from unknown shops are dropped.
-pub fn Catalog.put_item(edit self, take item: Item) {
-  item.offers.retain(offer => @shop(offer.shop) is not none)
+pub fn Catalog.put_item(edit self, item: Item) {
+  claim @items.has(sold_only_at(@shops, item)) and @shops == old @shops
+  claim every other in old @items { other.id == item.id or @items.has(other) }
+
+  kept = sold_only_at(@shops, item)
   match @items.find_where(other => other.id == item.id) {
-    some(at) => @items[at] = item
-    none => @items.push(item)
+    some(at) => @items[at] = kept
+    none => @items.push(kept)
   }
 }
 
 pub fn Catalog.remove_item(edit self, id: ItemId) {
   claim every item in @items { item.id != id }
+  claim @shops == old @shops and every other in old @items { other.id == id or @items.has(other) }
 
   if @items.find_where(item => item.id == id) is some(at) { _ = @items.remove(at) }
 }
 
 // The shop's offers go with it.
 pub fn Catalog.remove_shop(edit self, id: ShopId) {
+  claim every shop in @shops { shop.id != id }
+  claim every other in old @shops { other.id == id or @shops.has(other) }
+
+  // No item is lost, and no other shop's offer.
+  claim @items.size == old @items.size and every at, item in old @items {
+    @items[at].id == item.id
+      and every offer in item.offers { offer.shop == id or @items[at].offers.has(offer) }
+  }
+
   if @shops.find_where(shop => shop.id == id) is some(at) { _ = @shops.remove(at) }
   @items = @items.map(item => Item { ..item, offers: item.offers.filter(it => it.shop != id) })
 }

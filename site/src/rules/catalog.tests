@@ -24,6 +24,17 @@ test "a saved catalog reads back, unless its ids clash" {
   expect json.try_decode<Catalog>(saved.replace(`"id":2`, `"id":1`)) is none
 }
 
+test "two items can't be read with the same id" {
+  saved = json.encode(catalog_of([], [item(7, 1, []), item(8, 1, [])]))
+  expect json.try_decode<Catalog>(saved.replace(`"id":8`, `"id":7`)) is none
+}
+
+test "a saved offer from an unknown shop is dropped, and the rest of the catalog is kept" {
+  glue = item(7, 1, [offer(9, 1.00), offer(1, 2.00)])
+  saved = json.encode(SavedCatalog { shops: [shop(1)], items: [glue] })
+  expect json.try_decode<Catalog>(saved) == catalog_of([shop(1)], [item(7, 1, [offer(1, 2.00)])])
+}
+
 expect supply([], 10) == 0
 expect supply([offer(1, 1, of: 3, stock: 2), offer(2, 1, stock: 1)], 10) == 7
 expect supply([offer(1, 1, of: 3)], 10) == 10
