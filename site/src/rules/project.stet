@@ -1,6 +1,7 @@
 // Everything that's saved, and the changes that touch more than one part of it.
 import json { Json }
 import ./catalog { Catalog, ItemId, ShopId }
+import ./pasted { with_rows }
 import ./preferences { Preferences }
 
 // The currency only changes how amounts are shown. Each of these has a hundred cents.
@@ -40,4 +41,11 @@ pub fn Project.remove_item(edit self, item: ItemId) {
 pub fn Project.remove_shop(edit self, shop: ShopId) {
   @catalog.remove_shop(shop)
   @wanted.pins.retain((_, trusted) => trusted != shop)
+}
+
+pub fn Project.add_rows(edit self, text: Str) {
+  claim if fails { identical(self, old self) }
+
+  added = with_rows(@catalog, text)
+  @catalog = added
 }

@@ -4,7 +4,6 @@ import time { Date }
 import extra/undo { History }
 import ../example
 import ../rules/catalog { Catalog, Item, ItemId, Shop, ShopId }
-import ../rules/pasted { with_rows }
 import ../rules/preferences { Parcels, Preferences }
 import ../rules/project { Currency, Project }
 
@@ -22,18 +21,22 @@ pub live can_redo = @history.can_redo()
 
 fn example_project() -> Project { Project { catalog: example.catalog(), is_example: true } }
 
-fn change(make_change: pure fn(edit Project)) {
+// A tab can miss another's save, so this catches up first, as undo and redo do.
+fn change<E>(make_change: pure fn(edit Project) fails E) fails E {
+  @saved.read_again()
   before = copy @saved.value
   @saved.change(make_change)
   if @saved.value != before { @history.record(before) }
 }
 
 pub fn undo() {
+  @saved.read_again()
   var earlier = copy @saved.value
   if @history.undo(edit earlier) { @saved.set(earlier) }
 }
 
 pub fn redo() {
+  @saved.read_again()
   var later = copy @saved.value
   if @history.redo(edit later) { @saved.set(later) }
 }
@@ -68,10 +71,7 @@ pub fn put_item(item: Item) { change(it => it.catalog.put_item(item)) }
 
 pub fn remove_item(item: ItemId) { change(it => it.remove_item(item)) }
 
-pub fn add_rows(text: Str) {
-  added = with_rows(@catalog, text)
-  change(it => it.catalog = added)
-}
+pub fn add_rows(text: Str) { change(it => it.add_rows(text)) }
 
 // Ids are random so that two tabs can each add something.
 pub fn new_id() -> Int { Random.below(1 << 48) }
