@@ -29,7 +29,7 @@ pub fn workshop() -> Catalog {
 pub fn open_with(catalog: Catalog, language: Str = "en-US") -> BrowserTab {
   tab = open_blank_tab()
   tab.set_language(language)
-  tab.store(:local, "project", json.encode(Project { catalog }))
+  tab.store(:local, "project", json.encode(Project(catalog)))
   tab.visit("/")
   settle()
   tab

@@ -17,12 +17,14 @@ type BadCell { problem: Text }
 // and shops are matched by name, and a row replaces that shop's offer of the same pack size.
 pub fn with_rows(take catalog: Catalog, text: Str) -> Catalog {
   claim if succeeds { keeps_units(old catalog.items, result.items) }
+  claim if succeeds { result.shops == old catalog.shops }
 
   separator: csv.Separator = if text.has('\t') { '\t' } else { csv.guess_separator(text) }
   repaired = csv.repair(text, separator, leniency: leniency)
   var reader = csv.reader(repaired, separator)
   loop {
     invariant keeps_units(old catalog.items, catalog.items)
+    invariant catalog.shops == old catalog.shops
 
     has_row = reader.next() catch e {
       fail BadRow { line: e.line, problem: "its quotes don't match up" }
@@ -55,6 +57,7 @@ fn is_counted_in(item: Item, unit: Str) -> Bool {
 
 fn add_row(edit catalog: Catalog, take cells: List<Text>) {
   claim keeps_units(old catalog.items, catalog.items)
+  claim catalog.shops == old catalog.shops
 
   // A row that gives a unit can only add or change an item that's counted in that unit.
   claim if (old cells).get(6) is some(given) and not given.is_blank() {

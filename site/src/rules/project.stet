@@ -1,8 +1,9 @@
-// Everything that's saved, and the changes that touch more than one part of it.
+// Everything that's saved, and the changes that can be made to it.
 import json { Json }
-import ./catalog { Catalog, ItemId, ShopId }
+import time { Date }
+import ./catalog { Catalog, Item, ItemId, Shop, ShopId }
 import ./pasted { with_rows }
-import ./preferences { Preferences }
+import ./preferences { Parcels, Preferences }
 
 // The currency only changes how amounts are shown. Each of these has a hundred cents.
 pub table Currency | code: Str {
@@ -14,7 +15,21 @@ pub table Currency | code: Str {
   chf              | "CHF"
 }
 
-pub data Project {
+pub type Project {
+  pub readonly catalog: Catalog,
+  pub readonly wanted: Preferences,
+  pub currency: Currency,
+  pub is_example: Bool,
+}
+  // Each pin's item and shop exist. Otherwise she couldn't see the pin, or take it off.
+  claim every item, shop in @wanted.pins { can_pin(@catalog, item, shop) }
+
+fn can_pin(catalog: Catalog, item: ItemId, shop: ShopId) -> Bool {
+  catalog.items.any(it => it.id == item) and catalog.shops.any(it => it.id == shop)
+}
+
+// A project as it's saved, where it may be edited by hand.
+pub data SavedProject {
   catalog: Catalog,
   wanted: Preferences = Preferences {},
   currency: Currency = :usd,
@@ -22,23 +37,75 @@ pub data Project {
 }
 
 pub Currency is Json
-pub Project is Json
+pub SavedProject is Json
+
+pub Project is StandIn {
+  fn stand_in(self) -> SavedProject {
+    SavedProject {
+      catalog: @catalog,
+      wanted: @wanted,
+      currency: @currency,
+      is_example: @is_example,
+    }
+  }
+
+  // A pin whose item or shop is unknown is dropped, as it would be if she had removed that.
+  fn from_stand_in(take saved: SavedProject) -> Project? {
+    saved.wanted.pins.retain((item, shop) => can_pin(saved.catalog, item, shop))
+    SavedProject { catalog, wanted, currency, is_example } = take saved
+    Project { catalog, wanted, currency, is_example }
+  }
+}
+
+pub proof fn project_reads_back(project: Project) {
+  claim Project.from_stand_in(project.stand_in()) == project
+}
+
+pub fn Project.new(
+  catalog: Catalog,
+  currency: Currency = :usd,
+  is_example: Bool = false,
+) -> Project {
+  Project { catalog, wanted: Preferences {}, currency, is_example }
+}
 
 // Pins the item to this shop, or unpins it if it's pinned there already.
 pub fn Project.toggle_pin(edit self, item: ItemId, shop: ShopId) {
+  claim if can_pin(@catalog, item, shop) {
+    @wanted.pins.get(item) == if (old @wanted.pins).get(item) == shop { none } else { some(shop) }
+  }
+
+  claim every other: ItemId {
+    other == item or @wanted.pins.get(other) == (old @wanted.pins).get(other)
+  }
+
   if @wanted.pins.get(item) == shop {
     @wanted = @wanted.without(:pin(item))
-  } else if @catalog.item(item) is not none and @catalog.shop(shop) is not none {
+  } else if can_pin(@catalog, item, shop) {
     @wanted.pins[item] = shop
   }
 }
 
+pub fn Project.cap_parcels(edit self, cap: Parcels?) { @wanted.max_parcels = cap }
+
+pub fn Project.set_deadline(edit self, day: Date?) { @wanted.deadline = day }
+
+pub fn Project.clear_preferences(edit self) { @wanted = Preferences {} }
+
+pub fn Project.put_item(edit self, item: Item) { @catalog.put_item(item) }
+
+pub fn Project.put_shop(edit self, shop: Shop) { @catalog.put_shop(shop) }
+
 pub fn Project.remove_item(edit self, item: ItemId) {
+  claim every other, shop in old @wanted.pins { other == item or @wanted.pins.get(other) == shop }
+
   @catalog.remove_item(item)
   @wanted = @wanted.without(:pin(item))
 }
 
 pub fn Project.remove_shop(edit self, shop: ShopId) {
+  claim every item, other in old @wanted.pins { other == shop or @wanted.pins.get(item) == other }
+
   @catalog.remove_shop(shop)
   @wanted.pins.retain((_, trusted) => trusted != shop)
 }
@@ -46,6 +113,5 @@ pub fn Project.remove_shop(edit self, shop: ShopId) {
 pub fn Project.add_rows(edit self, text: Str) {
   claim if fails { identical(self, old self) }
 
-  added = with_rows(@catalog, text)
-  @catalog = added
+  @catalog = with_rows(copy @catalog, text)
 }

@@ -1,10 +1,7 @@
 import ../fixtures { catalog_of, item, shop }
 
 test "a pin moves, comes off, and goes with its item or its shop" {
-  var project = Project {
-    catalog: catalog_of([shop(1), shop(2)], [item(7, 1, []), item(8, 1, [])]),
-  }
-
+  var project = Project(catalog_of([shop(1), shop(2)], [item(7, 1, []), item(8, 1, [])]))
   project.toggle_pin(7, 1)
   project.toggle_pin(7, 2)
   expect project.wanted.pins.values() == [2]
@@ -30,4 +27,16 @@ const first_saved = `{"catalog":{"shops":[`
 
 test "a list that the first version saved is read, and is written again just as it was" {
   expect json.encode(json.decode<Project>(first_saved)) == first_saved
+}
+
+test "a saved pin on an unknown item or to an unknown shop is dropped, and the others are kept" {
+  (saved, kept) = each(("[[8,1],[7,1]]", "[[7,1]]"), ("[[7,2]]", "[]"))
+  opened = json.decode<Project>(first_saved.replace("[[7,1]]", saved))
+  expect json.encode(opened) == first_saved.replace("[[7,1]]", kept)
+}
+
+test "a pasted item doesn't inherit a pin that was saved for its id" {
+  var project = json.decode<Project>(first_saved.replace("[[7,1]]", "[[8,1]]"))
+  project.add_rows("Tape,2")
+  expect project.catalog.items[1].id == 8 and project.wanted.pins.size == 0
 }

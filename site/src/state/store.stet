@@ -4,7 +4,7 @@ import time { Date }
 import extra/undo { History }
 import ../example
 import ../rules/catalog { Catalog, Item, ItemId, Shop, ShopId }
-import ../rules/preferences { Parcels, Preferences }
+import ../rules/preferences { Parcels }
 import ../rules/project { Currency, Project }
 
 var history = History<Project>.new(max_steps: 100)
@@ -19,7 +19,9 @@ pub live is_unreadable = @saved.is_unreadable
 pub live can_undo = @history.can_undo()
 pub live can_redo = @history.can_redo()
 
-fn example_project() -> Project { Project { catalog: example.catalog(), is_example: true } }
+fn example_project(currency: Currency = :usd) -> Project {
+  Project(example.catalog(), currency: currency, is_example: true)
+}
 
 // A tab can miss another's save, so this catches up first, as undo and redo do.
 fn change<E>(make_change: pure fn(edit Project) fails E) fails E {
@@ -44,12 +46,10 @@ pub fn redo() {
 pub fn replace_with(other: Project) { change(it => it = other) }
 
 pub fn start_over() {
-  replace_with(Project { catalog: Catalog(), currency: @project.currency })
+  replace_with(Project(Catalog(), currency: @project.currency))
 }
 
-pub fn load_example() {
-  replace_with(Project { ..example_project(), currency: @project.currency })
-}
+pub fn load_example() { replace_with(example_project(currency: @project.currency)) }
 
 pub fn keep_example() { change(it => it.is_example = false) }
 
@@ -57,17 +57,17 @@ pub fn set_currency(currency: Currency) { change(it => it.currency = currency) }
 
 pub fn toggle_pin(item: ItemId, shop: ShopId) { change(it => it.toggle_pin(item, shop)) }
 
-pub fn cap_parcels(cap: Parcels?) { change(it => it.wanted.max_parcels = cap) }
+pub fn cap_parcels(cap: Parcels?) { change(it => it.cap_parcels(cap)) }
 
-pub fn set_deadline(day: Date?) { change(it => it.wanted.deadline = day) }
+pub fn set_deadline(day: Date?) { change(it => it.set_deadline(day)) }
 
-pub fn clear_preferences() { change(it => it.wanted = Preferences {}) }
+pub fn clear_preferences() { change(it => it.clear_preferences()) }
 
-pub fn put_shop(shop: Shop) { change(it => it.catalog.put_shop(shop)) }
+pub fn put_shop(shop: Shop) { change(it => it.put_shop(shop)) }
 
 pub fn remove_shop(shop: ShopId) { change(it => it.remove_shop(shop)) }
 
-pub fn put_item(item: Item) { change(it => it.catalog.put_item(item)) }
+pub fn put_item(item: Item) { change(it => it.put_item(item)) }
 
 pub fn remove_item(item: ItemId) { change(it => it.remove_item(item)) }
 

@@ -15,7 +15,7 @@ fn open_list() -> BrowserTab {
 fn add_item_unheard(tab: BrowserTab) {
   var newer = workshop()
   newer.put_item(item(9, 1, []))
-  tab.store(:local, "project", json.encode(Project { catalog: newer }), is_heard: false)
+  tab.store(:local, "project", json.encode(Project(newer)), is_heard: false)
 }
 
 test "a paste keeps what another tab has only just saved" {
