@@ -1,8 +1,10 @@
 // A whole set of orders. The search only proposes what to buy, and the page only shows Plans, so
 // the claims here hold for everything that the shopper sees.
-import ./catalog { Catalog, Item, ItemId }
+import ./catalog { Catalog, Item, ItemId, Shop }
 import ./money { Money }
 import ./order { Line, Order }
+
+part proofs/plan
 
 pub type Plan {
   pub readonly catalog: Catalog,
@@ -16,6 +18,8 @@ pub type Plan {
   }
   // No money goes on an item that she's told she won't get.
   claim every item in @unavailable { units_ordered(@orders, item.id) == 0 }
+  // Only items on her list are flagged, and each just once, so they can be counted.
+  claim @unavailable == @catalog.items.filter(item => units_ordered(@orders, item.id) == 0)
   // No offer's stock is exceeded, however its packs are spread over lines.
   claim every item in @catalog.items {
     every position in 0..item.offers.size {
@@ -26,11 +30,7 @@ pub type Plan {
   }
   // The shops, the items and the prices are those that she typed in.
   claim every order in @orders {
-    @catalog.shops.has(order.shop) and every line in order.lines {
-      line.packs >= 1
-        and @catalog.items.has(line.item)
-        and line.item.offers.get(line.position) == line.offer
-    }
+    @catalog.shops.has(order.shop) and every line in order.lines { was_entered(@catalog, line) }
   }
   // Each shop gets one order at most.
   claim every i in 0..@orders.size {
@@ -39,33 +39,76 @@ pub type Plan {
   claim @total.units == @orders.sum(order => order.total.units)
 
 spec fn units_ordered(orders: [Order], item: ItemId) -> Int {
-  orders.sum(order => order.lines.sum(line => if line.item.id == item {
-    line.offer.pack_size * line.packs
-  } else {
-    0
-  }))
+  orders.sum(order => units_listed(order.lines, item))
 }
 
 spec fn packs_ordered(orders: [Order], item: ItemId, position: Int) -> Int {
-  orders.sum(
-    order => order.lines.sum(line => if line.item.id == item and line.position == position {
-      line.packs
-    } else {
-      0
-    })
-  )
+  orders.sum(order => packs_listed(order.lines, item, position))
+}
+
+spec fn units_listed(lines: [Line], item: ItemId) -> Int {
+  lines.sum(line => if line.item.id == item { line.offer.pack_size * line.packs } else { 0 })
+}
+
+spec fn packs_listed(lines: [Line], item: ItemId, position: Int) -> Int {
+  lines.sum(line => if line.item.id == item and line.position == position { line.packs } else { 0 })
+}
+
+spec fn keeps_the_rules(catalog: Catalog, lines: [Line]) -> Bool {
+  (every line in lines { was_entered(catalog, line) })
+    and (every item in catalog.items { buy_all_or_none(lines, item) and fit_stock(lines, item) })
+    and every shop in catalog.shops { meet_minimum(lines, shop) }
+}
+
+spec fn was_entered(catalog: Catalog, line: Line) -> Bool {
+  line.packs >= 1
+    and catalog.items.has(line.item)
+    and line.item.offers.get(line.position) == line.offer
+}
+
+spec fn buy_all_or_none(lines: [Line], item: Item) -> Bool {
+  units_listed(lines, item.id) == 0 or units_listed(lines, item.id) >= item.needed
+}
+
+spec fn fit_stock(lines: [Line], item: Item) -> Bool {
+  every position, offer in item.offers {
+    if offer.stock is some(stock) { packs_listed(lines, item.id, position) <= stock }
+  }
+}
+
+spec fn meet_minimum(lines: [Line], shop: Shop) -> Bool {
+  basket = lines.filter(line => line.offer.shop == shop.id)
+  basket.is_empty() or basket.sum(line => line.offer.price.units * line.packs) >= shop.minimum.units
+}
+
+// Each order has just the lines for its shop, and each line's shop has an order.
+spec fn hold_just(orders: [Order], lines: [Line]) -> Bool {
+  (every order in orders {
+    order.lines == lines.filter(line => line.offer.shop == order.shop.id)
+  })
+    and every line in lines {
+      any order in orders { order.shop.id == line.offer.shop }
+    }
 }
 
 // Sorts the lines into an order for each shop. Returns none if they break a rule.
 pub fn Plan.of(catalog: Catalog, lines: [Line]) -> Plan? {
+  claim (result is not none) == keeps_the_rules(catalog, lines)
   claim if result is some(plan) { plan.catalog == catalog }
+  claim if result is some(plan) { hold_just(plan.orders, lines) }
 
+  // She's never told that she can't have an item that the proposal buys.
+  claim if result is some(plan) {
+    every item in plan.unavailable { units_listed(lines, item.id) == 0 }
+  }
+
+  if not lines.all(line => is_on_offer(catalog, line)) { return none }
+  if not catalog.items.all(item => is_all_or_nothing(lines, item)) { return none }
+  if not catalog.items.all(item => is_in_stock(lines, item)) { return none }
   orders = try orders_for(catalog, lines)
-  if not orders.all(order => order.lines.all(line => is_on_offer(catalog, line))) { return none }
-  if not catalog.items.all(item => is_all_or_nothing(orders, item)) { return none }
-  if not catalog.items.all(item => is_in_stock(orders, item)) { return none }
+  proof nothing_is_lost(orders, lines)
 
-  unavailable = catalog.items.filter(item => units_in(orders, item.id) == 0)
+  unavailable = catalog.items.filter(item => units_in(lines, item.id) == 0)
   Plan { catalog, orders, unavailable, total: Money.units(orders.sum(order => order.total.units)) }
 }
 
@@ -75,6 +118,10 @@ pub fn Plan.buy_nothing(catalog: Catalog) -> Plan {
 }
 
 fn orders_for(catalog: Catalog, lines: [Line]) -> List<Order>? {
+  proved require every line in lines {
+    any shop in catalog.shops { shop.id == line.offer.shop }
+  }
+
   claim if result is some(orders) {
     every i in 0..orders.size {
       catalog.shops.has(orders[i].shop)
@@ -82,9 +129,21 @@ fn orders_for(catalog: Catalog, lines: [Line]) -> List<Order>? {
     }
   }
 
+  claim if result is some(orders) { hold_just(orders, lines) }
+  claim (result is not none) == every shop in catalog.shops { meet_minimum(lines, shop) }
+
   var orders = List<Order>()
   for at, shop in catalog.shops {
     invariant every order in orders { catalog.shops[..at].has(order.shop) }
+    invariant every order in orders {
+      order.lines == lines.filter(line => line.offer.shop == order.shop.id)
+    }
+
+    invariant every line in lines {
+      if any done in catalog.shops[..at] { done.id == line.offer.shop } {
+        any order in orders { order.shop.id == line.offer.shop }
+      }
+    }
 
     basket = lines.filter(line => line.offer.shop == shop.id)
     if not basket.is_empty() { orders.push(try Order.at(shop, basket)) }
@@ -99,36 +158,42 @@ fn is_on_offer(catalog: Catalog, line: Line) -> Bool {
     and line.item.offers.get(line.position) == line.offer
 }
 
-fn is_all_or_nothing(orders: [Order], item: Item) -> Bool {
-  units = units_in(orders, item.id)
+fn is_all_or_nothing(lines: [Line], item: Item) -> Bool {
+  claim result == buy_all_or_none(lines, item)
+
+  units = units_in(lines, item.id)
   units == 0 or units >= item.needed
 }
 
-fn is_in_stock(orders: [Order], item: Item) -> Bool {
+fn is_in_stock(lines: [Line], item: Item) -> Bool {
+  claim result == fit_stock(lines, item)
+
   for position, offer in item.offers {
-    if offer.stock is some(stock) and packs_in(orders, item.id, position) > stock { return false }
+    if offer.stock is some(stock) and packs_in(lines, item.id, position) > stock { return false }
   }
 
   true
 }
 
-fn units_in(orders: [Order], item: ItemId) -> Int {
-  orders.sum(order => order.lines.sum(line => if line.item.id == item { line.units() } else { 0 }))
+fn units_in(lines: [Line], item: ItemId) -> Int {
+  claim result == units_listed(lines, item)
+
+  lines.sum(line => if line.item.id == item { line.units() } else { 0 })
 }
 
-fn packs_in(orders: [Order], item: ItemId, position: Int) -> Int {
-  orders.sum(
-    order => order.lines.sum(line => if line.item.id == item and line.position == position {
-      line.packs
-    } else {
-      0
-    })
-  )
+fn packs_in(lines: [Line], item: ItemId, position: Int) -> Int {
+  claim result == packs_listed(lines, item, position)
+
+  lines.sum(line => if line.item.id == item and line.position == position { line.packs } else { 0 })
 }
 
-pub fn Plan.units_of(self, item: ItemId) -> Int { units_in(@orders, item) }
+pub fn Plan.units_of(self, item: ItemId) -> Int {
+  @orders.sum(order => units_in(order.lines, item))
+}
 
-pub fn Plan.packs_of(self, item: ItemId, position: Int) -> Int { packs_in(@orders, item, position) }
+pub fn Plan.packs_of(self, item: ItemId, position: Int) -> Int {
+  @orders.sum(order => packs_in(order.lines, item, position))
+}
 
 pub fn Plan.lacks(self, item: ItemId) -> Bool { @unavailable.any(other => other.id == item) }
 

@@ -41,6 +41,10 @@ test "a price that nobody offered is refused" {
   expect Plan.of(shelf, [Line { ..buy(glue, 0, 1), offer: offer(2, 4.14) }]) is none
 }
 
+test "a line from an unknown shop is refused, and not just left out" {
+  expect Plan.of(shelf, [Line { ..buy(glue, 0, 1), offer: offer(9, 4.15) }]) is none
+}
+
 test "a fuller plan beats a cheaper one, and otherwise the cheaper wins" {
   all_at_one = plan_of([buy(glue, 0, 1), buy(screws, 1, 25)])
   split = plan_of([buy(glue, 0, 1), buy(screws, 0, 2), buy(screws, 1, 5)])

@@ -1,0 +1,57 @@
+// Sorting lines into orders changes none of their sums.
+part of plan
+
+proof fn nothing_is_lost(orders: [Order], lines: [Line]) {
+  require hold_just(orders, lines), orders.all_distinct(order => order.shop.id)
+  claim every item: ItemId { units_ordered(orders, item) == units_listed(lines, item) } by {
+    sum_by_orders(orders, lines, line => if line.item.id == item {
+      line.offer.pack_size * line.packs
+    } else {
+      0
+    })
+  }
+
+  claim every item: ItemId, position: Int {
+    packs_ordered(orders, item, position) == packs_listed(lines, item, position)
+  } by {
+    sum_by_orders(orders, lines, line => if line.item.id == item and line.position == position {
+      line.packs
+    } else {
+      0
+    })
+  }
+}
+
+proof fn sum_by_orders(orders: [Order], lines: [Line], amount: fn(Line) -> Int) {
+  require hold_just(orders, lines), orders.all_distinct(order => order.shop.id)
+  claim orders.sum(order => order.lines.sum(amount)) == lines.sum(amount)
+
+  prove every order in orders {
+    order.lines.sum(amount)
+      == lines.sum(line => if line.offer.shop == order.shop.id { amount(line) } else { 0 })
+  } by {
+    filter_sum(lines, line => line.offer.shop == order.shop.id, amount)
+  }
+
+  prove every line in lines {
+    amount(line)
+      == orders.sum(order => if line.offer.shop == order.shop.id { amount(line) } else { 0 })
+  } by {
+    if orders.find_where(order => order.shop.id == line.offer.shop) is some(at) {
+      sum_differs_at(
+        orders,
+        at,
+        order => if line.offer.shop == order.shop.id { amount(line) } else { 0 },
+        _ => 0,
+      )
+    }
+  }
+
+  sum_by_rows_or_columns(
+    orders,
+    lines,
+    (order, line) => if line.offer.shop == order.shop.id { amount(line) } else { 0 },
+    order => order.lines.sum(amount),
+    amount,
+  )
+}
