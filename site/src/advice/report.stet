@@ -6,8 +6,8 @@
 import time { Date }
 import ../rules/catalog { Catalog, Item }
 import ../rules/money { Money }
-import ../rules/plan { Plan }
-import ../rules/preferences { Parcels, Preference, Preferences, suits }
+import ../rules/plan { Plan, lack_the_same }
+import ../rules/preferences { Parcels, Preference, Preferences, is_set, suits }
 import ../search/search { cheapest_of_each, full_effort, improve, search }
 
 // Totals for different items can't be compared, so a preference that loses items costs those.
@@ -28,6 +28,18 @@ pub type Report {
 }
   // The plan that's shown keeps to her pins, her cap on parcels and her deadline.
   claim suits(@plan, @wanted, @today)
+  // Each preference that she has set is priced, and no other.
+  claim every one: Preference { @costs.has(one) == is_set(@wanted, one) }
+  claim every _, price in @costs { is_believable(price, @plan) }
+  claim is_believable(@cost_of_all, @plan)
+
+// A preference is never said to save her money, or to lose her an item that she's getting.
+spec fn is_believable(price: Cost, shown: Plan) -> Bool {
+  match price {
+    :money(extra) => extra >= 0
+    :items(lost) => not lost.is_empty() and every item in lost { shown.unavailable.has(item) }
+  }
+}
 
 pub fn Report.of(catalog: Catalog, wanted: Preferences, today: Date) -> Report {
   claim result.plan.catalog == catalog and result.wanted == wanted and result.today == today
@@ -37,21 +49,24 @@ pub fn Report.of(catalog: Catalog, wanted: Preferences, today: Date) -> Report {
   pool.search_all(wanted.each().map(one => wanted.without(one)) + [Preferences {}])
   caps = caps_to_offer(pool.best(wanted.without(:parcel_cap)), wanted)
   pool.search_all(caps.map(cap => Preferences { ..wanted, max_parcels: cap }))
-
-  plan = pool.best(wanted)
-  Report {
-    wanted,
-    today,
-    costs: Map.of(wanted.each(), one => (one, cost(plan, pool.best(wanted.without(one))))),
-    cost_of_all: cost(plan, pool.best(Preferences {})),
-    ladder: caps.map(cap => pool.rung(wanted, cap)),
-    saving: saving(plan, cheapest_of_each(catalog, wanted, today)),
-    plan,
-  }
+  pool.report(wanted, caps, cheapest_of_each(catalog, wanted, today))
 }
 
 type Pool { catalog: Catalog, today: Date, plans: List<Plan>, searched: List<Preferences> }
   claim every plan in @plans { plan.catalog == @catalog }
+  claim any plan in @plans { plan.orders.is_empty() }
+
+// It suits her, and no other plan that does gets more of the list, or as much of it for less.
+spec fn Pool.has_as_best(self, plan: Plan, wanted: Preferences) -> Bool {
+  @plans.has(plan) and suits(plan, wanted, @today) and every other in @plans {
+    if suits(other, wanted, @today) { is_no_worse(plan, other) }
+  }
+}
+
+spec fn is_no_worse(plan: Plan, other: Plan) -> Bool {
+  plan.unavailable.size < other.unavailable.size
+    or (plan.unavailable.size == other.unavailable.size and plan.total <= other.total)
+}
 
 // The searches share their effort, so that many pins don't mean a long wait.
 fn Pool.search_all(edit self, variants: [Preferences]) {
@@ -65,7 +80,47 @@ fn Pool.search_all(edit self, variants: [Preferences]) {
   }
 }
 
+fn Pool.report(self, wanted: Preferences, caps: [Parcels?], obvious: Plan?) -> Report {
+  claim result.wanted == wanted and result.today == @today and @has_as_best(result.plan, wanted)
+  claim every one, price in result.costs { @prices_at(price, result.plan, wanted.without(one)) }
+  claim @prices_at(result.cost_of_all, result.plan, Preferences {})
+
+  plan = @best(wanted)
+  Report {
+    wanted,
+    today: @today,
+    costs: Map.of(wanted.each(), one => (one, @price(plan, wanted.without(one)))),
+    cost_of_all: @price(plan, Preferences {}),
+    ladder: caps.map(cap => @rung(wanted, cap)),
+    saving: saving(plan, obvious),
+    plan,
+  }
+}
+
+spec fn Pool.prices_at(self, price: Cost, shown: Plan, looser: Preferences) -> Bool {
+  any other in @plans {
+    @has_as_best(other, looser) and is_difference(price, shown, other)
+  }
+}
+
+spec fn is_difference(price: Cost, shown: Plan, other: Plan) -> Bool {
+  match price {
+    :money(extra) => shown.unavailable == other.unavailable and other.total + extra == shown.total
+    :items(lost) => lost == shown.unavailable.filter(item => not other.unavailable.has(item))
+  }
+}
+
+fn Pool.price(self, shown: Plan, looser: Preferences) -> Cost {
+  proved require @plans.has(shown) and suits(shown, looser, @today)
+  claim is_believable(result, shown) and @prices_at(result, shown, looser)
+
+  cost(shown, @best(looser))
+}
+
 fn Pool.best(self, wanted: Preferences) -> Plan {
+  claim @has_as_best(result, wanted)
+  claim never panics
+
   @plans[wanted.choose(@plans, @today) else panic("buying nothing meets any preferences")]
 }
 
@@ -83,13 +138,18 @@ fn caps_to_offer(uncapped: Plan, wanted: Preferences) -> List<Parcels?> {
 }
 
 fn cost(chosen: Plan, without: Plan) -> Cost {
+  proved require chosen.catalog == without.catalog and is_no_worse(without, chosen)
+  claim is_believable(result, chosen)
+  claim is_difference(result, chosen, without)
   claim if result is :money(extra) {
     without.total + extra == chosen.total
       and every item in chosen.unavailable { without.lacks(item.id) }
   }
 
   lost = chosen.unavailable.filter(item => not without.lacks(item.id))
-  if lost.is_empty() { :money(chosen.total - without.total) } else { :items(lost) }
+  if not lost.is_empty() { return :items(lost) }
+  proof lack_the_same(chosen, without)
+  :money(chosen.total - without.total)
 }
 
 fn saving(chosen: Plan, obvious: Plan?) -> Money? {

@@ -197,6 +197,19 @@ pub fn Plan.packs_of(self, item: ItemId, position: Int) -> Int {
 
 pub fn Plan.lacks(self, item: ItemId) -> Bool { @unavailable.any(other => other.id == item) }
 
+// If `other` lacks all that `plan` does, and no greater number, then they lack the same items.
+pub proof fn lack_the_same(plan: Plan, other: Plan) {
+  require plan.catalog == other.catalog, other.unavailable.size <= plan.unavailable.size
+  require every item in plan.unavailable { other.lacks(item.id) }
+  claim plan.unavailable == other.unavailable
+
+  wider_filter(
+    plan.catalog.items,
+    item => units_ordered(plan.orders, item.id) == 0,
+    item => units_ordered(other.orders, item.id) == 0,
+  )
+}
+
 pub fn Plan.goods(self) -> Money { @orders.sum(order => order.goods) }
 
 pub fn Plan.shipping(self) -> Money { @orders.sum(order => order.shipping) }

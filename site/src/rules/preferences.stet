@@ -17,8 +17,18 @@ pub Preferences is Json
 
 pub type Preference = pin(ItemId) | parcel_cap | deadline
 
+pub spec fn is_set(wanted: Preferences, one: Preference) -> Bool {
+  match one {
+    :pin(item) => wanted.pins.has(item)
+    :parcel_cap => wanted.max_parcels is not none
+    :deadline => wanted.deadline is not none
+  }
+}
+
 // Returns those that are set.
 pub fn Preferences.each(self) -> List<Preference> {
+  claim every one: Preference { result.has(one) == is_set(self, one) }
+
   var set = @pins.keys().map(item => Preference.pin(item))
   if @max_parcels is not none { set.push(:parcel_cap) }
   if @deadline is not none { set.push(:deadline) }
@@ -26,6 +36,13 @@ pub fn Preferences.each(self) -> List<Preference> {
 }
 
 pub fn Preferences.without(self, one: Preference) -> Preferences {
+  claim every item: ItemId {
+    result.pins.get(item) == if one == :pin(item) { none } else { @pins.get(item) }
+  }
+
+  claim result.max_parcels == if one == :parcel_cap { none } else { @max_parcels }
+  claim result.deadline == if one == :deadline { none } else { @deadline }
+
   var rest = copy self
   match one {
     :pin(item) => rest.pins.retain((pinned, _) => pinned != item)

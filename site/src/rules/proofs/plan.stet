@@ -1,6 +1,7 @@
-// Sorting lines into orders changes none of their sums.
+// The lemmas behind plan.stet's claims.
 part of plan
 
+// Sorting lines into orders changes none of their sums.
 proof fn nothing_is_lost(orders: [Order], lines: [Line]) {
   require hold_just(orders, lines), orders.all_distinct(order => order.shop.id)
   claim every item: ItemId { units_ordered(orders, item) == units_listed(lines, item) } by {
@@ -54,4 +55,16 @@ proof fn sum_by_orders(orders: [Order], lines: [Line], amount: fn(Line) -> Int) 
     order => order.lines.sum(amount),
     amount,
   )
+}
+
+// A wider filter keeps more items, or else the very same ones.
+proof fn wider_filter(items: [Item], narrow: fn(Item) -> Bool, wide: fn(Item) -> Bool) {
+  require every item in items {
+    if narrow(item) { wide(item) }
+  }
+
+  claim items.filter(narrow).size < items.filter(wide).size
+    or items.filter(narrow) == items.filter(wide)
+
+  if not items.is_empty() { wider_filter(items[..items.size - 1], narrow, wide) }
 }
