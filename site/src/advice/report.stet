@@ -32,6 +32,35 @@ pub type Report {
   claim every one: Preference { @costs.has(one) == is_set(@wanted, one) }
   claim every _, price in @costs { is_believable(price, @plan) }
   claim is_believable(@cost_of_all, @plan)
+  // Her own cap is on the ladder, with the figures of the plan that's shown, and so is no cap.
+  claim any rung in @ladder { rung.cap == @wanted.max_parcels }
+  claim every rung in @ladder {
+    if rung.cap == @wanted.max_parcels { describes(rung, @plan) }
+  }
+  claim any rung in @ladder { rung.cap is none }
+  // The caps get tighter down the ladder, and a tighter one never does better.
+  claim every at, lower in @ladder {
+    every above in 0..at {
+      higher = @ladder[above]
+      is_tighter(lower.cap, higher.cap)
+        and (higher.unavailable < lower.unavailable
+          or (higher.unavailable == lower.unavailable and higher.total <= lower.total))
+    }
+  }
+
+spec fn describes(rung: Rung, plan: Plan) -> Bool {
+  rung.total == plan.total and rung.unavailable == plan.unavailable.size
+}
+
+spec fn is_tighter(cap: Parcels?, other: Parcels?) -> Bool {
+  cap is some(fewer) and if other is some(more) { fewer < more }
+}
+
+spec fn make_a_ladder(caps: [Parcels?], wanted: Preferences) -> Bool {
+  caps.has(none) and caps.has(wanted.max_parcels) and every at, cap in caps {
+    every above in 0..at { is_tighter(cap, caps[above]) }
+  }
+}
 
 // A preference is never said to save her money, or to lose her an item that she's getting.
 spec fn is_believable(price: Cost, shown: Plan) -> Bool {
@@ -81,9 +110,11 @@ fn Pool.search_all(edit self, variants: [Preferences]) {
 }
 
 fn Pool.report(self, wanted: Preferences, caps: [Parcels?], obvious: Plan?) -> Report {
+  proved require make_a_ladder(caps, wanted)
   claim result.wanted == wanted and result.today == @today and @has_as_best(result.plan, wanted)
   claim every one, price in result.costs { @prices_at(price, result.plan, wanted.without(one)) }
   claim @prices_at(result.cost_of_all, result.plan, Preferences {})
+  claim every rung in result.ladder { @has_as_rung(rung, wanted) }
 
   plan = @best(wanted)
   Report {
@@ -124,16 +155,31 @@ fn Pool.best(self, wanted: Preferences) -> Plan {
   @plans[wanted.choose(@plans, @today) else panic("buying nothing meets any preferences")]
 }
 
+spec fn Pool.has_as_rung(self, rung: Rung, wanted: Preferences) -> Bool {
+  any plan in @plans {
+    @has_as_best(plan, Preferences { ..wanted, max_parcels: rung.cap }) and describes(rung, plan)
+  }
+}
+
 fn Pool.rung(self, wanted: Preferences, cap: Parcels?) -> Rung {
+  claim result.cap == cap and @has_as_rung(result, wanted)
+
   plan = @best(Preferences { ..wanted, max_parcels: cap })
   Rung { cap, total: plan.total, unavailable: plan.unavailable.size }
 }
 
 // A cap above what the uncapped plan uses would change nothing, so it's listed only if it's hers.
 fn caps_to_offer(uncapped: Plan, wanted: Preferences) -> List<Parcels?> {
+  claim make_a_ladder(result, wanted)
+
   var caps: List<Parcels?> = [none]
   if wanted.max_parcels is some(cap) and cap > uncapped.orders.size { caps.push(cap) }
-  for cap in reverse 1..=uncapped.orders.size { caps.push(cap) }
+  for cap in reverse 1..=uncapped.orders.size {
+    invariant caps.has(wanted.max_parcels) or (wanted.max_parcels is some(own) and own <= cap)
+
+    caps.push(cap)
+  }
+
   caps
 }
 
