@@ -32,6 +32,7 @@ pub type Report {
   claim every one: Preference { @costs.has(one) == is_set(@wanted, one) }
   claim every _, price in @costs { is_believable(price, @plan) }
   claim is_believable(@cost_of_all, @plan)
+  claim if @saving is some(saved) { saved > 0 }
   // Her own cap is on the ladder, with the figures of the plan that's shown, and so is no cap.
   claim any rung in @ladder { rung.cap == @wanted.max_parcels }
   claim every rung in @ladder {
@@ -199,6 +200,12 @@ fn cost(chosen: Plan, without: Plan) -> Cost {
 }
 
 fn saving(chosen: Plan, obvious: Plan?) -> Money? {
+  claim if result is some(saved) {
+    obvious is some(other)
+      and other.unavailable == chosen.unavailable
+      and chosen.total + saved == other.total
+  }
+
   other = try obvious
   if other.unavailable != chosen.unavailable or other.total <= chosen.total { return none }
   other.total - chosen.total

@@ -8,7 +8,11 @@ pub data Line { item: Item, position: Size, offer: Offer, packs: Int }
 
 pub fn Line.units(self) -> Int { @offer.pack_size * @packs }
 
-pub fn Line.cost(self) -> Money { @offer.price * @packs }
+pub fn Line.cost(self) -> Money {
+  claim result.units == @offer.price.units * @packs
+
+  @offer.price * @packs
+}
 
 pub type Order {
   pub readonly shop: Shop,
@@ -51,6 +55,7 @@ pub fn shipping_for(shop: Shop, goods: Money) -> Money {
 
 // Returns how much more would earn free shipping, or none if there's nothing to earn.
 pub fn Order.short_of_free(self) -> Money? {
+  claim (result is none) == (@shipping == 0 or @shop.free_from is none)
   claim if result is some(gap) {
     gap > 0 and @shop.free_from is some(threshold) and @goods + gap == threshold
   }

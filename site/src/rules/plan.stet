@@ -210,9 +210,17 @@ pub proof fn lack_the_same(plan: Plan, other: Plan) {
   )
 }
 
-pub fn Plan.goods(self) -> Money { @orders.sum(order => order.goods) }
+pub fn Plan.goods(self) -> Money {
+  claim result.units == @orders.sum(order => order.goods.units)
 
-pub fn Plan.shipping(self) -> Money { @orders.sum(order => order.shipping) }
+  @orders.sum(order => order.goods)
+}
+
+pub fn Plan.shipping(self) -> Money {
+  claim @orders.sum(order => order.goods.units) + result.units == @total.units
+
+  @orders.sum(order => order.shipping)
+}
 
 // Getting more of the list comes first, then paying less, and then having fewer parcels.
 pub fn Plan.is_better_than(self, other: Plan) -> Bool {

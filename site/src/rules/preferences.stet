@@ -98,6 +98,15 @@ pub fn Preferences.choose(self, plans: [Plan], today: Date) -> Size? {
     }
   }
 
+  // Of those that tie with it, none has fewer parcels.
+  claim if result is some(chosen) {
+    every plan in plans {
+      is_tied = plan.unavailable.size == plans[chosen].unavailable.size
+        and plan.total == plans[chosen].total
+      if suits(plan, self, today) and is_tied { plan.orders.size >= plans[chosen].orders.size }
+    }
+  }
+
   var best: Size? = none
   for at, plan in plans {
     if not @are_met_by(plan, today) { continue }
