@@ -60,6 +60,27 @@ test "a split item is marked in both baskets, and unavailable ones are flagged" 
   expect tab.has_text(css(".summary h2"), "1 of 3 items in 2 parcels")
 }
 
+test "no stock, a pin and a minimum that's out of reach are each given as a reason" {
+  tab = open_with(
+    catalog_of(
+      [shop(1), shop(2), shop(3, minimum: 9.00)],
+      [
+        item(1, 1, [offer(1, 1.00, stock: 0)]),
+        item(2, 5, [offer(1, 1.00, stock: 3), offer(2, 2.00)]),
+        item(3, 1, [offer(3, 4.00, stock: 2)]),
+      ],
+    )
+  )
+  tab.click("Pin Item 2 to Shop 1")
+  settle()
+  expect read(tab, ".unavailable li") == [
+    "Item 1: out of stock everywhere",
+    "Item 2: the shop it's pinned to hasn't enough",
+    "Item 3: its shop's minimum order is out of reach",
+  ]
+  expect read(tab, ".summary h2") == ["Nothing can be ordered yet"]
+}
+
 test "a basket can be copied as text" {
   tab = open_with(workshop())
   tab.click("Copy the basket for Birch")

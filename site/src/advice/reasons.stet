@@ -8,6 +8,17 @@ pub type Reason = no_offers | low_stock(units: Int) | pinned | too_late | minimu
 
 // Returns the first thing that stands in the way of an item that the search left out.
 pub fn reason_for(item: Item, catalog: Catalog, wanted: Preferences, today: Date) -> Reason {
+  claim (result == :no_offers) == item.offers.is_empty()
+  claim if result is :low_stock(units) {
+    units < item.needed
+      and units == item.offers.sum(offer => offer.pack_size * (offer.stock else 0))
+      and every offer in item.offers { offer.stock is not none }
+  }
+
+  // She's never sent looking for a pin or a date that she hasn't set.
+  claim if result == :pinned { wanted.pins.has(item.id) }
+  claim if result == :too_late and catalog.items.has(item) { wanted.deadline is not none }
+
   if item.offers.is_empty() { return :no_offers }
 
   in_stock = supply(item.offers, item.needed)
