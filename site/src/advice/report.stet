@@ -74,12 +74,20 @@ spec fn is_believable(price: Cost, shown: Plan) -> Bool {
 pub fn Report.of(catalog: Catalog, wanted: Preferences, today: Date) -> Report {
   claim result.plan.catalog == catalog and result.wanted == wanted and result.today == today
 
+  // However the search fares, she does no worse than by buying each item where it's cheapest.
+  claim if cheapest_of_each(catalog, wanted, today) returns some(plain) {
+    if suits(plain, wanted, today) { is_no_worse(result.plan, plain) }
+  }
+
   first = search(catalog, wanted, today)
   var pool = Pool { catalog, today, plans: [Plan.buy_nothing(catalog), first], searched: [wanted] }
+  obvious = cheapest_of_each(catalog, wanted, today)
+  if obvious is some(plan) { pool.plans.push(plan) }
+
   pool.search_all(wanted.each().map(one => wanted.without(one)) + [Preferences {}])
   caps = caps_to_offer(pool.best(wanted.without(:parcel_cap)), wanted)
   pool.search_all(caps.map(cap => Preferences { ..wanted, max_parcels: cap }))
-  pool.report(wanted, caps, cheapest_of_each(catalog, wanted, today))
+  pool.report(wanted, caps, obvious)
 }
 
 type Pool { catalog: Catalog, today: Date, plans: List<Plan>, searched: List<Preferences> }
@@ -101,6 +109,7 @@ spec fn is_no_worse(plan: Plan, other: Plan) -> Bool {
 // The searches share their effort, so that many pins don't mean a long wait.
 fn Pool.search_all(edit self, variants: [Preferences]) {
   claim @catalog == old @catalog and @today == old @today
+  claim every plan in old @plans { @plans.has(plan) }
 
   for variant in variants {
     if @searched.has(variant) { continue }

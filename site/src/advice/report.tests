@@ -102,6 +102,16 @@ test "on a list that's too hard to search in full, the figures still agree with 
   expect report.ladder.first_where(rung => rung.cap == 9)?.total == report.plan.total
 }
 
+// Each item has one cheap pack at a small shop. The search runs out before it has tried them all.
+test "a search that runs out of effort doesn't lose to buying each item where it's cheapest" {
+  set_time_limit(120s)
+  sellers = List.filled_by(20, id => shop(id, shipping: 0.01))
+  items =
+    List.filled_by(300, id => item(id, 2, [offer(0, 9.00), offer(1 + id % 19, 1.00, stock: 1)]))
+  report = Report.of(catalog_of(sellers, items), Preferences {}, january(8))
+  expect report.plan.total == 3000.20
+}
+
 test "the largest and smallest entries that the forms take are totaled exactly" {
   dearest = List.filled_by(1000, id => item(id, 999_999, [offer(1, 99_999.99)]))
   others = [item(1000, 1, [offer(2, 0.01, of: 1_000_000)]), item(1001, 1, [offer(3, 0)])]

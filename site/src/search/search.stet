@@ -51,6 +51,8 @@ pub fn improve(take best: Plan, wanted: Preferences, today: Date, effort: Int) -
 
 // The obvious plan, to compare with: each item where it's cheapest, topped up to any minimums.
 pub fn cheapest_of_each(catalog: Catalog, wanted: Preferences, today: Date) -> Plan? {
+  claim if result is some(plan) { plan.catalog == catalog }
+
   market = Market.of(catalog, wanted, today)
   var cart = Cart.cheapest_of_each(market)
   if not cart.meet_minimums(market) { return none }
