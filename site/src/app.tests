@@ -1,4 +1,4 @@
-import test_tabs { css, open_tab, role, wait }
+import test_tabs { becomes_true, css, open_tab, role, wait }
 import ./fixtures { catalog_of, item, offer, shop }
 import ./pages { open_with, read, settle, workshop }
 
@@ -43,6 +43,25 @@ test "delivery dates move on overnight" {
   expect read(tab, ".summary h2") == ["4 items in 2 parcels, here by Thu, Mar 11"]
 }
 
+test "at midnight, the figures are out of date until the next search ends" {
+  tab = open_with(workshop())
+  wait(14h + 58m)
+  expect not tab.is_visible(css(".answer.stale"))
+  expect becomes_true(3m, () => tab.is_visible(css(".answer.stale")))
+}
+
+test "delivery dates count from her own day, where it's still Sunday" {
+  tab = open_with(workshop(), zone: "Pacific/Honolulu")
+  expect read(tab, ".basket hgroup p") == ["Arrives Tue, Mar 2", "Arrives Tue, Mar 9"]
+}
+
+test "a shop that always ships free isn't said to have had its threshold reached" {
+  seller = each(shop(1, free_from: 50.00), shop(1, shipping: 4.00, free_from: 0))
+  tab = open_with(catalog_of([seller], [item(1, 1, [offer(1, 2.00)])]))
+  expect read(tab, ".basket dd") == ["$2.00", "Free", "$2.00"]
+  expect tab.count(css(".threshold")) == 0
+}
+
 test "a split item is marked in both baskets, and unavailable ones are flagged" {
   tab = open_with(
     catalog_of(
@@ -85,6 +104,17 @@ test "a basket can be copied as text" {
   tab = open_with(workshop())
   tab.click("Copy the basket for Birch")
   expect tab.copied() == "Birch\nWire: 2 × 5 m at $3.00 = $6.00\nShipping: $3.00\nTotal: $9.00"
+  tab.click("Copy the basket for Alder")
+  expect tab.copied() is some(text) and text.ends_with("\nShipping: $0.00\nTotal: $20.50")
+}
+
+test "a basket can't be copied while it's for an older list" {
+  tab = open_with(workshop())
+  saved = tab.stored(:local, "project") else panic("it was just stored")
+  tab.store(:local, "project", saved.replace(`"stock":2`, `"stock":1`))
+  expect tab.is_visible("Searching…") and tab.is_disabled("Copy the basket for Alder")
+  settle()
+  expect tab.is_visible("Cheapest found") and tab.is_enabled("Copy the basket for Alder")
 }
 
 test "she's told if her saved list can't be read" {

@@ -26,9 +26,10 @@ pub fn workshop() -> Catalog {
   )
 }
 
-pub fn open_with(catalog: Catalog, language: Str = "en-US") -> BrowserTab {
+pub fn open_with(catalog: Catalog, language: Str = "en-US", zone: Str = "UTC") -> BrowserTab {
   tab = open_blank_tab()
   tab.set_language(language)
+  tab.set_time_zone(zone)
   tab.store(:local, "project", json.encode(Project(catalog)))
   tab.visit("/")
   settle()

@@ -74,6 +74,18 @@ test "saving an item untouched keeps its offers, and less stock changes the spar
   expect read(tab, ".chosen span") == ["3 × $4.00", "$9.50", "$1.50", "2 × $3.00"]
 }
 
+test "a stock of 0 means that there's none, whether it's typed or pasted" {
+  tab = open_list()
+  tab.click("Edit Glue")
+  tab.type("Stock at Alder", "0")
+  tab.click("Save")
+  tab.click("Paste rows")
+  tab.type("Rows", "Wire, 10, Birch, 3.00, 5, 0")
+  tab.click("Add to the list")
+  settle()
+  expect read(tab, ".item small")[2..] == ["Need 1 Unavailable", "Need 10 m Unavailable"]
+}
+
 test "a removed item takes its pin along" {
   tab = open_list()
   tab.click("Pin Wire to Birch")

@@ -13,6 +13,8 @@ test "each cap shows its total, and the cap of one parcel loses the wire" {
   tab.click(css(".ladder .title", text: "At most 1"))
   settle()
   expect read(tab, ".basket h3") == ["Alder"]
+  expect read(tab, ".ladder :checked + .title") == ["At most 1"]
+  expect tab.attribute(css(".parcels .badge"), "data-tip") == "Wire"
   expect read(tab, ".parcels .cost") == ["Loses 1 item"] and tab.is_visible("Without 1 item")
   expect read(tab, ".unavailable li") == ["Wire: left out to keep to your parcel limit"]
 }
@@ -29,6 +31,20 @@ test "a deadline rules out the slow shop, until it's cleared" {
   tab.click("Clear the date")
   settle()
   expect read(tab, ".cost, .unavailable").is_empty() and tab.value("Arrive by") == ""
+}
+
+test "clearing all preferences clears the pins, the cap and the date" {
+  tab = open_with(workshop())
+  tab.click("Pin Glue to Alder")
+  tab.click(css(".ladder .title", text: "At most 1"))
+  tab.type("Arrive by", "2027-03-09")
+  settle()
+
+  // The cap and the date each rule out the wire, so dropping just one gains nothing.
+  expect read(tab, ".cost") == ["No extra cost", "No extra cost", "No extra cost", "Loses 1 item"]
+  tab.click("Clear all preferences")
+  settle()
+  expect read(tab, ".cost").is_empty() and read(tab, ".grand-total strong") == ["$29.50"]
 }
 
 test "a date in the past is pointed out" {

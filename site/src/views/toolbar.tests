@@ -63,6 +63,16 @@ test "another currency changes the sign and not the amounts" {
   expect read(tab, ".grand-total strong, .total dd") == ["€29.50", "€20.50", "€9.00"]
 }
 
+test "the currency outlasts starting a new list and loading the example" {
+  tab = open_tab("/")
+  for button in ["Menu", "Currency", "EUR", "Start my own list", "See an example"] {
+    tab.click(button)
+    settle()
+  }
+
+  expect read(tab, ".grand-total strong") == ["€272.30"]
+}
+
 test "a saved file opens in another browser, and any other file is refused" {
   tab = open_with(workshop())
   tab.click("Pin Glue to Alder")
