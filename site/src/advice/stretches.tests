@@ -1,4 +1,5 @@
 import ../fixtures { catalog_of, item, january, offer, shop }
+import ../rules/money { Price }
 import ../search/search { search }
 
 // Shop 1 ships free from 20.00, and its order is the one that's explained.
@@ -34,4 +35,34 @@ test "an order that pays for shipping may still be aiming at its minimum" {
   seller = shop(1, shipping: 5.00, free_from: 90.00, minimum: 10.00)
   plan = search(catalog_of([seller], [item(1, 1, [offer(1, 4.00)])]), Preferences {}, january(8))
   expect aim_of(plan.orders[0]) == some((:minimum, 2.00))
+}
+
+test "an order whose minimum is past the threshold isn't said to be aiming at free shipping" {
+  seller = shop(1, shipping: 5.00, free_from: 6.00, minimum: 10.00)
+  plan = search(catalog_of([seller], [item(1, 1, [offer(1, 4.00)])]), Preferences {}, january(8))
+  expect aim_of(plan.orders[0]) == some((:minimum, 2.00))
+}
+
+// Shop 1's order has 27.00 of goods, with a spare of item 1, and item 2 though it's dearer there.
+fn stretched_for(threshold: Price) -> List<Int> {
+  items = [
+    item(1, 7, [offer(1, 3.00)]),
+    item(2, 1, [offer(1, 3.00), offer(2, 2.00)]),
+    item(3, 1, [offer(2, 1.00)]),
+  ]
+  lines = items.map(it => Line {
+    item: it,
+    position: 0,
+    offer: it.offers[0],
+    packs: if it.id == 1 { 8 } else { 1 },
+  })
+
+  catalog = catalog_of([shop(1, shipping: 5.00, free_from: threshold), shop(2)], items)
+  plan = Plan.of(catalog, lines) else panic("these lines keep the rules")
+  stretches(plan.orders[0], plan, Preferences {}).map(it => it.item.id)
+}
+
+test "nothing is said to earn free shipping that the order would have earned without it" {
+  expect stretched_for(24.01) == [1, 2]
+  expect stretched_for(24.00).is_empty()
 }
