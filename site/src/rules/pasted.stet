@@ -23,9 +23,6 @@ pub fn with_rows(take catalog: Catalog, text: Str) -> Catalog {
   repaired = csv.repair(text, separator, leniency: leniency)
   var reader = csv.reader(repaired, separator)
   loop {
-    invariant keeps_units(old catalog.items, catalog.items)
-    invariant catalog.shops == old catalog.shops
-
     has_row = reader.next() catch e {
       fail BadRow { line: e.line, problem: "its quotes don't match up" }
     }

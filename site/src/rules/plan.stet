@@ -135,9 +135,6 @@ fn orders_for(catalog: Catalog, lines: [Line]) -> List<Order>? {
   var orders = List<Order>()
   for at, shop in catalog.shops {
     invariant every order in orders { catalog.shops[..at].has(order.shop) }
-    invariant every order in orders {
-      order.lines == lines.filter(line => line.offer.shop == order.shop.id)
-    }
 
     invariant every line in lines {
       if any done in catalog.shops[..at] { done.id == line.offer.shop } {

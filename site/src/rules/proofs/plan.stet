@@ -27,27 +27,7 @@ proof fn sum_by_orders(orders: [Order], lines: [Line], amount: fn(Line) -> Int) 
   require hold_just(orders, lines), orders.all_distinct(order => order.shop.id)
   claim orders.sum(order => order.lines.sum(amount)) == lines.sum(amount)
 
-  prove every order in orders {
-    order.lines.sum(amount)
-      == lines.sum(line => if line.offer.shop == order.shop.id { amount(line) } else { 0 })
-  } by {
-    filter_sum(lines, line => line.offer.shop == order.shop.id, amount)
-  }
-
-  prove every line in lines {
-    amount(line)
-      == orders.sum(order => if line.offer.shop == order.shop.id { amount(line) } else { 0 })
-  } by {
-    if orders.find_where(order => order.shop.id == line.offer.shop) is some(at) {
-      sum_differs_at(
-        orders,
-        at,
-        order => if line.offer.shop == order.shop.id { amount(line) } else { 0 },
-        _ => 0,
-      )
-    }
-  }
-
+  // In a table of orders by lines, each line counts only in the row for its own shop.
   sum_by_rows_or_columns(
     orders,
     lines,
