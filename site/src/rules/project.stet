@@ -92,11 +92,20 @@ pub fn Project.set_deadline(edit self, day: Date?) { @wanted.deadline = day }
 
 pub fn Project.clear_preferences(edit self) { @wanted = Preferences {} }
 
-pub fn Project.put_item(edit self, item: Item) { @catalog.put_item(item) }
+pub fn Project.put_item(edit self, item: Item) {
+  claim identical(@wanted, old @wanted)
 
-pub fn Project.put_shop(edit self, shop: Shop) { @catalog.put_shop(shop) }
+  @catalog.put_item(item)
+}
+
+pub fn Project.put_shop(edit self, shop: Shop) {
+  claim identical(@wanted, old @wanted)
+
+  @catalog.put_shop(shop)
+}
 
 pub fn Project.remove_item(edit self, item: ItemId) {
+  claim every listed in @catalog.items { listed.id != item }
   claim every other, shop in old @wanted.pins { other == item or @wanted.pins.get(other) == shop }
 
   @catalog.remove_item(item)
@@ -104,6 +113,7 @@ pub fn Project.remove_item(edit self, item: ItemId) {
 }
 
 pub fn Project.remove_shop(edit self, shop: ShopId) {
+  claim every listed in @catalog.shops { listed.id != shop }
   claim every item, other in old @wanted.pins { other == shop or @wanted.pins.get(item) == other }
 
   @catalog.remove_shop(shop)
@@ -111,6 +121,7 @@ pub fn Project.remove_shop(edit self, shop: ShopId) {
 }
 
 pub fn Project.add_rows(edit self, text: Str) {
+  claim identical(@wanted, old @wanted)
   claim if fails { identical(self, old self) }
 
   @catalog = with_rows(copy @catalog, text)
