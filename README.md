@@ -41,28 +41,64 @@ These are proved of every plan, as claims on the types `Order`, `Plan` and `Repo
 - The plan keeps to your pins, your cap on parcels and your date.
 
 The totals and the shipping are worked out by proved code. The other rules are checked on every
-search: the search only proposes what to buy, and what's proved is that a bad proposal can't get
-past that check.
+search, since the search only proposes what to buy. What's proved is that check:
 
-These are proved of pasting:
+- A proposal becomes a plan just when it keeps to the offers, quantities, stock and minimums. The plan
+  then has exactly the lines proposed, and flags just the items that they don't buy.
+- The plan that's shown is the best one found that keeps to your preferences.
 
-- Once an item is on the list, no row changes its unit, or even how that's spelled.
-- A row that gives a unit can only add or change an item whose unit matches it.
+That the search's proposals pass the check is only tested. One that broke a preference would be passed
+over, and one that broke another rule would stop the search with a panic.
+
+These are proved of the figures beside the plan. They compare the plans that were found, and don't say
+that no better one exists. That the right searches are run, and their plans compared, is only tested.
+
+- Each preference that you've set has a cost, which is the difference from the best plan found without
+  it. "All together" is the difference from the best plan found with none.
+- An amount is never negative, and compares two plans that get the same items. Otherwise the cost names
+  just the items that your plan flags and the other one gets.
+- Each cap on parcels shows the best plan found under it, so a tighter cap never does better. "No limit"
+  is always listed. So is your own cap, with the figures of the plan that's shown.
+- The plan is no worse than buying each item where it's cheapest, if that keeps to your preferences. A
+  saving against that is above zero, and compares the same items. Finding where each item is cheapest is
+  only tested.
+- An item is never blamed on a pin or a date that you haven't set, and "only 4 in stock" is the sum of
+  what its offers have.
+
+These are proved of your list:
+
+- Every offer's shop exists, and so do every pin's item and shop. No two shops share an id, and no two
+  items do. A saved list is checked for those as it's read, and that check changes nothing in a sound one.
+- Saving an item or a shop, or pasting, changes none of your preferences. Removing an item or a shop
+  takes off just its own pins.
+- Once an item is on the list, no pasted row changes its unit, or even how that's spelled.
+- A pasted row that gives a unit can only add or change an item whose unit matches it.
+- A paste that's refused leaves the list as it was. That the page then saves nothing is only tested.
 
 ## What's only tested
 
-A plan that flagged everything would keep those rules. So that the plan is a *good* one is only
+A search that proposed nothing would keep those rules. So that the plan is a *good* one is only
 tested, as is the rest of this list.
 
-- **The search.** On generated lists of three items and three shops, it matches trying every possible
-  purchase, and so do the amounts given for preferences. Its effort is limited, so on a real list
-  it may miss the very cheapest, and the page says "Cheapest found". With over eight shops it doesn't
-  try every set of them, so under a parcel cap it may also leave out more items than it had to.
-- **The explanations:** why an item is unavailable, what was added for free shipping, and the saving.
+- **The search,** on three kinds of generated list:
+  - With three items, three shops and small stocks, it matches trying every possible purchase.
+  - With up to six items and six shops, needs of up to six and mostly unlimited stock, it matches trying
+    every order at each shop. On both kinds, so do each preference's cost, the items that it loses,
+    "All together" and each cap's figures.
+  - With up to forty items, twelve shops and numbers of any size, it keeps the rules. Without a cap, it
+    gets every item that an allowed shop has in unlimited stock, at a price above zero.
+- **The explanations:** which reason is given for an unavailable item, what was added for free shipping,
+  and when a saving is shown.
 - **The rest of pasting:** how the text is split into cells, which units match, which rows are
-  refused, that the others are added, and that a refused paste leaves your list as it was.
+  refused, and that the others are added.
+- **Saving:** that a list's text reads back, including one that the first version wrote.
 - **The page:** that it shows the plan's figures and today's dates, and its forms, files, undo
   and use in two tabs.
+
+The search's effort is limited, so on a real list it may miss the very cheapest, and the page says
+"Cheapest found". It tries only some ways to split a large quantity. In a trial on 1,000 small lists with
+needs of up to 40, it missed on 8, by 3.2% at worst. With over eight shops it doesn't try every set of
+them, so under a parcel cap it may also leave out more items than it had to.
 
 In Chromium on one machine, a change to the example took a tenth of a second, hard lists of its size
 took up to about a second, and 300 items from 20 shops took 3 to 7 seconds. The search runs in a worker,
@@ -85,13 +121,15 @@ and the old figures are dimmed until it's done.
   One bad row stops them all.
 - A pasted row may say "pieces" for an item whose unit is blank. Any other word, even "pcs", is
   another unit.
+- A saved list that has an offer from an unknown shop, or a pin on an unknown item or shop, opens without
+  that offer or pin, and doesn't say so. One in which two shops or two items share an id is refused.
 - A change in another tab clears this tab's undo history.
 
 ## The code
 
-In site/src, `rules/` has the types and their claims, `search/` proposes plans, and `advice/` prices
-the preferences and explains the result. None of those has any state. `state/` has the saved project
-and the running search, and `views/` draws them.
+In site/src, `rules/` has the types and their claims (with some lemmas in `rules/proofs/`),
+`search/` proposes plans, and `advice/` prices the preferences and explains the result. None of those
+has any state. `state/` has the saved project and the running search, and `views/` draws them.
 
 The page uses Stet's look, data table, undo, icons, file button, dialogs, menus, tabs, toasts,
 tooltips and shortcuts. It leaves out two parts that might have fitted:
