@@ -111,3 +111,10 @@ test "every pasted number stays in the unit that it was given in" (pastes: List<
 
 expect read_price("1,500") is none and read_price("1,500.00") is none
 expect read_price("£1500") == 1500
+
+test "a price with its sign in the middle isn't read as a hundred times as much" {
+  expect with_rows(typed_in, "Glue\t1\tShop 1\t4€50") fails BadRow {
+    line: 1,
+    problem: "“4€50” isn't a price",
+  }
+}
