@@ -118,3 +118,16 @@ test "a price with its sign in the middle isn't read as a hundred times as much"
     problem: "“4€50” isn't a price",
   }
 }
+
+test "a price may have one sign, before it or after it, and is then read exactly" (cents: u16) {
+  amount = Money.units(cents)
+  written = "{amount}".replace(".", each(".", ","))
+  sign = each("$", "€", "£", " € ")
+  expect read_price(written) == amount
+  for at in 0..=written.size {
+    signed = "{written[..at]}{sign}{written[at..]}"
+    is_outside = at == 0 or at == written.size
+    expect read_price(signed.trim())?.units == if is_outside { some(Int(cents)) } else { none }
+    expect read_price("£{signed}".trim()) is none
+  }
+}
