@@ -120,8 +120,16 @@ fn read_stock(text: Str) -> Stock? {
 
 // Takes "$4.50" or "4,50 €". It refuses "1,500", which could be either of two amounts.
 fn read_price(text: Str) -> Price? {
-  bare = text.replace("$", "").replace("€", "").replace("£", "").replace(",", ".")
-  digits = unicode.trim(bare)
+  digits = unicode.trim(without_sign(text)).replace(",", ".")
   if digits.cut('.').1 is some(cents) and cents.size > 2 { return none }
   Price.of(try Money.read(digits))
+}
+
+fn without_sign(price: Str) -> Str {
+  for sign in ["$", "€", "£"] {
+    if price.strip_prefix(sign) is some(rest) { return rest }
+    if price.strip_suffix(sign) is some(rest) { return rest }
+  }
+
+  price
 }
