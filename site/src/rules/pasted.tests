@@ -131,3 +131,10 @@ test "a price may have one sign, before it or after it, and is then read exactly
     expect read_price("£{signed}".trim()) is none
   }
 }
+
+test "a price of 4,50 in a row with commas doesn't become 4.00 for a pack of 50" {
+  expect with_rows(typed_in, "Glue, 10, Shop 1, 4,50") fails BadRow {
+    line: 1,
+    problem: "“4,50” could be one number or two",
+  }
+}
