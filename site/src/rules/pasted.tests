@@ -138,3 +138,28 @@ test "a price of 4,50 in a row with commas doesn't become 4.00 for a pack of 50"
     problem: "“4,50” could be one number or two",
   }
 }
+
+type Cents = Int where 0 <= it <= 999
+type Count = Int where 1 <= it <= 2000
+
+test "a number with a comma in it is never read as two" (cents: Cents, size: Count, stock: Count) {
+  price = Price.of(Money.units(cents)) else panic("it's under ten")
+  numbers = [
+    "{each("", "$")}{price}".replace(".", each(".", ",")),
+    each("{size}", size.with_commas()),
+    each("{stock}", stock.with_commas()),
+  ]
+  columns = each(1..=3)
+  row = "Glue, 10, Shop 1, {numbers[..columns].join(", ")}"
+  if numbers[..columns].any(number => number.has(',')) {
+    expect with_rows(typed_in, row) fails BadRow { line: 1, .. }
+    return
+  }
+
+  var meant = offer(1, price)
+  if columns > 1 { meant.pack_size = size }
+  if columns > 2 { meant.stock = stock }
+  for separator in [", ", ",", ";", "\t"] {
+    expect with_rows(typed_in, row.replace(", ", separator)).items[1].offers == [meant]
+  }
+}
