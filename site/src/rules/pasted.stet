@@ -31,6 +31,10 @@ pub fn with_rows(take catalog: Catalog, text: Str) -> Catalog {
 
     cells = reader.row.map(cell => "{unicode.trim(cell)}")
     if cells.all(cell => cell.is_empty()) or is_heading(cells) { continue }
+    if separator == ',' and cut_number(reader.row) is some(number) {
+      fail BadRow { line: reader.line, problem: "“{number}” could be one number or two" }
+    }
+
     add_row(edit catalog, cells) catch e { fail BadRow { line: reader.line, problem: e.problem } }
   }
 }
@@ -44,6 +48,20 @@ spec fn keeps_units(earlier: [Item], later: [Item]) -> Bool {
 // Headings in another order aren't skipped, so that their columns can't be mistaken for these.
 fn is_heading(cells: [Text]) -> Bool {
   cells.size <= headings.size and is_same_name(cells.join(","), headings[..cells.size].join(","))
+}
+
+// In "Alder, 4,50", only the first comma has a space after it, so the second may be part of a
+// number.
+fn cut_number(row: [Text]) -> Text? {
+  price_column = 3
+  for at in price_column..row.size - 1 {
+    (cell, next) = (row[at], row[at + 1])
+    if cell.starts_with(" ") and not cell.is_blank() and next.bytes.first() is some('0'..='9') {
+      return "{cell.trim()},{next.trim()}"
+    }
+  }
+
+  none
 }
 
 fn is_same_name(a: Str, b: Str) -> Bool { unicode.name_key(a) == unicode.name_key(b) }
