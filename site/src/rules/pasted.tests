@@ -163,3 +163,11 @@ test "a number with a comma in it is never read as two" (cents: Cents, size: Cou
     expect with_rows(typed_in, row.replace(", ", separator)).items[1].offers == [meant]
   }
 }
+
+test "a row for one of two items with the same name doesn't change the other" {
+  resistors = [Item { id: 1, name: "10 mΩ", needed: 50 }, Item { id: 2, name: "10 MΩ", needed: 2 }]
+  expect with_rows(catalog_of([shop(1)], resistors), "10 MΩ, 2, Shop 1, 0.10") fails BadRow {
+    line: 1,
+    problem: "more than one of your items is called “10 MΩ”",
+  }
+}
