@@ -81,6 +81,15 @@ fn add_row(edit catalog: Catalog, take cells: List<Text>) {
     }
   }
 
+  // It can only change an item if it names that one, and no other.
+  claim if (old cells).first() is some(given) {
+    every listed in old catalog.items {
+      catalog.items.has(listed)
+        or (is_same_name(listed.name, given)
+          and (old catalog.items).count(it => is_same_name(it.name, given)) == 1)
+    }
+  }
+
   cells.grow_by(max(0, headings.size - cells.size), "")
   [name, needed, shop, price, pack_size, stock, unit] = cells
     else fail BadCell { problem: "it has too many columns" }

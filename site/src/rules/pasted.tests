@@ -1,4 +1,5 @@
 import ../fixtures { catalog_of, item, offer, shop }
+import ./catalog { Shop }
 
 const typed_in =
   catalog_of([shop(1), shop(2)], [item(5, 3, [offer(1, 9.00), offer(1, 20.00, of: 3)])])
@@ -170,4 +171,24 @@ test "a row for one of two items with the same name doesn't change the other" {
     line: 1,
     problem: "more than one of your items is called “10 MΩ”",
   }
+}
+
+type Word = oak | elm
+type Words = List<Word> where it.size <= 3
+
+test "a row goes just to the one item and shop that it names" (items: Words, shops: Words) {
+  before = catalog_of(
+    List.filled_by(shops.size, id => Shop { ..shop(id), name: "{shops[id].name} shop" }),
+    List.filled_by(items.size, id => Item { id, name: "{items[id].name} strip", needed: 1 }),
+  )
+  is_clear = items.count(it => it == :oak) <= 1 and shops.count(it => it == :oak) == 1
+  after = with_rows(before, "Oak strip, 7, Oak shop, 2.00") catch _ {
+    expect not is_clear
+    return
+  }
+
+  expect is_clear
+  changed = after.items.filter(it => not before.items.has(it))
+  expect changed.size == 1 and changed[0] == after.items[items.find(:oak) else items.size]
+  expect changed[0].needed == 7 and changed[0].offers.map(it => some(it.shop)) == [shops.find(:oak)]
 }
