@@ -1,7 +1,7 @@
 // Reads offers that were copied from a spreadsheet.
 import csv
 import unicode
-import ./catalog { Catalog, Item, Name, Offer, Quantity, Stock }
+import ./catalog { Catalog, Item, Name, Offer, Quantity, Shop, Stock }
 import ./money { Money, Price }
 
 pub const headings = ["Item", "Needed", "Shop", "Price", "Pack size", "Stock", "Unit"]
@@ -96,10 +96,8 @@ fn add_row(edit catalog: Catalog, take cells: List<Text>) {
 
   var item = item_named(catalog, name, needed, unit)
   if not (shop.is_empty() and price.is_empty()) {
-    seller = catalog.shops.first_where(it => is_same_name(it.name, shop))
-      else fail BadCell { problem: "“{shop}” isn't one of your shops yet" }
     offer = Offer {
-      shop: seller.id,
+      shop: shop_named(catalog, shop).id,
       price: read_price(price) else fail BadCell { problem: "“{price}” isn't a price" },
       pack_size: if pack_size.is_empty() { 1 } else { read_quantity(pack_size) },
       stock: read_stock(stock),
@@ -112,7 +110,19 @@ fn add_row(edit catalog: Catalog, take cells: List<Text>) {
   catalog.put_item(item)
 }
 
+fn shop_named(catalog: Catalog, text: Str) -> Shop {
+  match catalog.shops.filter(it => is_same_name(it.name, text)) {
+    [only] => only
+    [] => fail BadCell { problem: "“{text}” isn't one of your shops yet" }
+    else => fail BadCell { problem: "more than one of your shops is called “{text}”" }
+  }
+}
+
 fn item_named(catalog: Catalog, text: Str, needed: Str, unit: Str) -> Item {
+  if catalog.items.count(it => is_same_name(it.name, text)) > 1 {
+    fail BadCell { problem: "more than one of your items is called “{text}”" }
+  }
+
   if catalog.items.first_where(it => is_same_name(it.name, text)) is some(known) {
     check_unit(known, unit)
     return if needed.is_empty() { known } else { Item { ..known, needed: read_quantity(needed) } }

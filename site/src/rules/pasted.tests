@@ -1,5 +1,4 @@
 import ../fixtures { catalog_of, item, offer, shop }
-import ./catalog { Shop }
 
 const typed_in =
   catalog_of([shop(1), shop(2)], [item(5, 3, [offer(1, 9.00), offer(1, 20.00, of: 3)])])
