@@ -191,3 +191,8 @@ test "a row goes just to the one item and shop that it names" (items: Words, sho
   expect changed.size == 1 and changed[0] == after.items[items.find(:oak) else items.size]
   expect changed[0].needed == 7 and changed[0].offers.map(it => some(it.shop)) == [shops.find(:oak)]
 }
+
+test "an item can be pasted into a list that already has the largest id" {
+  saved = catalog_of([], [item(Int.max_value(), 1, []), item(Int.min_value(), 1, [])])
+  expect with_rows(saved, "Tape,2").items.size == 3
+}
