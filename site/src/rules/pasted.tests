@@ -196,3 +196,9 @@ test "an item can be pasted into a list that already has the largest id" {
   saved = catalog_of([], [item(Int.max_value(), 1, []), item(Int.min_value(), 1, [])])
   expect with_rows(saved, "Tape,2").items.size == 3
 }
+
+test "a pasted item is added after the others, whatever their ids" (ids: List<Int>) {
+  before = catalog_of([], ids.map(id => item(id, 1, [])))
+  after = with_rows(before, "Tape,2").items
+  expect after[..after.size - 1] == before.items and after.last()?.name == "Tape"
+}
