@@ -1,7 +1,7 @@
 // Reads offers that were copied from a spreadsheet.
 import csv
 import unicode
-import ./catalog { Catalog, Item, Name, Offer, Quantity, Shop, Stock }
+import ./catalog { Catalog, Item, ItemId, Name, Offer, Quantity, Shop, Stock }
 import ./money { Money, Price }
 
 pub const headings = ["Item", "Needed", "Shop", "Price", "Pack size", "Stock", "Unit"]
@@ -133,8 +133,15 @@ fn item_named(catalog: Catalog, text: Str, needed: Str, unit: Str) -> Item {
     fail BadCell { problem: "a new item has to say how much is needed" }
   }
 
-  last_id = catalog.items.map(it => it.id).max() else 0
-  Item { id: last_id + 1, name, needed: read_quantity(needed), unit }
+  Item { id: unused_id(catalog), name, needed: read_quantity(needed), unit }
+}
+
+fn unused_id(catalog: Catalog) -> ItemId {
+  claim every item in catalog.items { item.id != result }
+
+  var id = catalog.items.map(it => it.id).max() else 1
+  while catalog.item(id) is not none { id = id +% 1 }
+  id
 }
 
 // Units aren't converted, so a row has to give its item's own unit or leave it blank.
