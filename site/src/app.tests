@@ -29,6 +29,13 @@ test "each basket shows its packs, its totals and how it stands for free shippin
   expect read(tab, ".stretches li") == ["Glue 1 extra pack, for $1.50 more"]
 }
 
+test "packs that a minimum order calls for aren't put down to free shipping alone" {
+  seller = shop(1, shipping: 3.00, free_from: 30.00, minimum: 25.00)
+  tab = open_with(catalog_of([seller], [item(1, 1, [offer(1, 10.00)])]))
+  expect read(tab, ".stretches :is(h4, li)")
+    == ["To reach the minimum order and free shipping", "Item 1 2 extra packs, for $20.00 more"]
+}
+
 test "the summary has each shop's share, and the saving" {
   tab = open_with(workshop())
   expect read(tab, ".legend li") == ["Alder $20.50", "Birch $9.00"]
