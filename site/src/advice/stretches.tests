@@ -1,6 +1,7 @@
 import ../fixtures { catalog_of, item, january, offer, shop }
 import ../rules/money { Price }
 import ../search/search { search }
+import ../search/shop_by_shop
 
 // Shop 1 ships free from 20.00, and its order is the one that's explained.
 fn explain(items: [Item], wanted: Preferences = Preferences {}) -> List<(Int, Tactic, Money)> {
@@ -65,4 +66,18 @@ fn stretched_for(threshold: Price) -> List<Int> {
 test "nothing is said to earn free shipping that the order would have earned without it" {
   expect stretched_for(24.01) == [1, 2]
   expect stretched_for(24.00).is_empty()
+}
+
+test "what's only for free shipping can be left out, and the shop still takes the order" (
+  seed: u32,
+) {
+  (catalog, wanted) = shop_by_shop.roomy_problem(seed)
+  plan = search(catalog, wanted, january(1))
+  for order in plan.orders {
+    for stretch in stretches(order, plan, wanted) {
+      whole_item = order.lines.filter(it => it.item == stretch.item).sum(it => it.cost())
+      rest = order.goods - if stretch.tactic is :moved_from(_) { whole_item } else { stretch.extra }
+      expect (aim_of(order) is some((:free_shipping, _))) == (rest >= order.shop.minimum)
+    }
+  }
 }
