@@ -36,6 +36,17 @@ test "packs that a minimum order calls for aren't put down to free shipping alon
     == ["To reach the minimum order and free shipping", "Item 1 2 extra packs, for $20.00 more"]
 }
 
+test "one basket can have a stretch for free shipping, and another for its minimum too" {
+  seller = shop(1, shipping: 3.00, free_from: 32.00, minimum: 25.00)
+  items = [item(1, 1, [offer(1, 10.00)]), item(2, 1, [offer(1, 1.00, stock: 2)])]
+  expect read(open_with(catalog_of([seller], items)), ".stretches :is(h4, li)") == [
+    "To earn free shipping",
+    "Item 2 1 extra pack, for $1.00 more",
+    "To reach the minimum order and free shipping",
+    "Item 1 2 extra packs, for $20.00 more",
+  ]
+}
+
 test "the summary has each shop's share, and the saving" {
   tab = open_with(workshop())
   expect read(tab, ".legend li") == ["Alder $20.50", "Birch $9.00"]

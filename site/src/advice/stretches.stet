@@ -1,42 +1,40 @@
 // Finds where an order spends more on an item than it had to, and says what that's for.
 import ../rules/catalog { Item, Offer, ShopId }
 import ../rules/money { Money }
-import ../rules/order { Line, Order }
+import ../rules/order { Line, Order, shipping_for }
 import ../rules/plan { Plan }
 import ../rules/preferences { Preferences }
 import ../search/market { pack_of }
 import ../search/packs { cheapest_mix }
 
-pub type Aim = free_shipping | minimum
+pub type Aim = free_shipping | minimum | both
 
 pub type Tactic = spare_packs(count: Int) | bigger_pack | other_packs | moved_from(shop: Text)
 
-pub data Stretch { item: Item, tactic: Tactic, extra: Money }
+pub data Stretch { item: Item, tactic: Tactic, extra: Money, aim: Aim }
 
-// Returns what the order is as large as it is for, and how much its goods could drop by.
-pub fn aim_of(order: Order) -> (Aim, Money)? {
-  shop = order.shop
-  if shop.free_from is some(threshold)
-      and order.shipping < shop.shipping
-      and threshold > shop.minimum {
-    return (:free_shipping, order.goods - threshold)
+// Returns what the order would miss if its goods dropped by this much.
+fn aim_of(order: Order, drop: Money) -> Aim? {
+  (shop, rest) = (order.shop, order.goods - drop)
+  loses_free_shipping = shipping_for(shop, max(rest, shop.minimum)) > order.shipping
+  if rest < shop.minimum {
+    return if loses_free_shipping { :both } else { :minimum }
   }
 
-  if shop.minimum > 0 { (:minimum, order.goods - shop.minimum) } else { none }
+  if loses_free_shipping { :free_shipping } else { none }
 }
 
-// Returns only the stretches that the order would miss its aim without.
+// Returns only the stretches that the order would miss its minimum or free shipping without.
 pub fn stretches(order: Order, plan: Plan, wanted: Preferences) -> List<Stretch> {
-  (_, slack) = aim_of(order) else return []
   var found = List<Stretch>()
   for item in plan.catalog.items {
     lines = order.lines.filter(line => line.item.id == item.id)
     if lines.is_empty() { continue }
 
-    if within_shop(item, lines, plan) is some(stretch) and stretch.extra > slack {
+    if within_shop(item, lines, order, plan) is some(stretch) {
       found.push(stretch)
-    } else if cost_of(lines) > slack and not wanted.pins.has(item.id) {
-      if between_shops(item, lines, plan) is some(stretch) { found.push(stretch) }
+    } else if not wanted.pins.has(item.id) {
+      if between_shops(item, lines, order, plan) is some(stretch) { found.push(stretch) }
     }
   }
 
@@ -44,9 +42,9 @@ pub fn stretches(order: Order, plan: Plan, wanted: Preferences) -> List<Stretch>
 }
 
 // Compares the lines with the cheapest way for the same shop to supply its part of the item.
-fn within_shop(item: Item, lines: [Line], plan: Plan) -> Stretch? {
+fn within_shop(item: Item, lines: [Line], order: Order, plan: Plan) -> Stretch? {
   surplus = plan.units_of(item.id) - item.needed
-  offers = offers_at(item, lines[0].offer.shop)
+  offers = offers_at(item, order.shop.id)
   plain = try cheapest_mix(offers.map(pack_of), lines.sum(line => line.units()) - surplus)
 
   var largest_plain = 0
@@ -63,7 +61,8 @@ fn within_shop(item: Item, lines: [Line], plan: Plan) -> Stretch? {
     Tactic.other_packs
   }
 
-  Stretch { item, tactic, extra: cost_of(lines) - Money.units(plain.cents) }
+  extra = cost_of(lines) - Money.units(plain.cents)
+  Stretch { item, tactic, extra, aim: try aim_of(order, extra) }
 }
 
 fn count_spares(lines: [Line], surplus: Int) -> Int {
@@ -78,14 +77,16 @@ fn count_spares(lines: [Line], surplus: Int) -> Int {
 }
 
 // Looks for a lower price on the whole item, at another shop that's sending a parcel anyway.
-fn between_shops(item: Item, lines: [Line], plan: Plan) -> Stretch? {
-  others = plan.orders.map(order => order.shop).filter(shop => shop.id != lines[0].offer.shop)
+fn between_shops(item: Item, lines: [Line], order: Order, plan: Plan) -> Stretch? {
+  aim = try aim_of(order, cost_of(lines))
+  others = plan.orders.map(it => it.shop).filter(shop => shop.id != order.shop.id)
   rivals = others.filter_map(shop => {
     mix = try cheapest_mix(offers_at(item, shop.id).map(pack_of), item.needed)
     some(Stretch {
       item,
       tactic: :moved_from(shop.name),
       extra: cost_of(lines) - Money.units(mix.cents),
+      aim,
     })
   })
 

@@ -35,13 +35,15 @@ test "a big pack that's simply the cheapest isn't a stretch" {
 test "an order that pays for shipping may still be aiming at its minimum" {
   seller = shop(1, shipping: 5.00, free_from: 90.00, minimum: 10.00)
   plan = search(catalog_of([seller], [item(1, 1, [offer(1, 4.00)])]), Preferences {}, january(8))
-  expect aim_of(plan.orders[0]) == some((:minimum, 2.00))
+  expect aim_of(plan.orders[0], 2.00) is none
+    and aim_of(plan.orders[0], each(2.01, 8.00)) == :minimum
 }
 
 test "an order whose minimum is past the threshold isn't said to be aiming at free shipping" {
   seller = shop(1, shipping: 5.00, free_from: 6.00, minimum: 10.00)
   plan = search(catalog_of([seller], [item(1, 1, [offer(1, 4.00)])]), Preferences {}, january(8))
-  expect aim_of(plan.orders[0]) == some((:minimum, 2.00))
+  expect aim_of(plan.orders[0], 2.00) is none
+    and aim_of(plan.orders[0], each(2.01, 8.00)) == :minimum
 }
 
 // Shop 1's order has 27.00 of goods, with a spare of item 1, and item 2 though it's dearer there.
@@ -77,7 +79,7 @@ test "what's only for free shipping can be left out, and the shop still takes th
     for stretch in stretches(order, plan, wanted) {
       whole_item = order.lines.filter(it => it.item == stretch.item).sum(it => it.cost())
       rest = order.goods - if stretch.tactic is :moved_from(_) { whole_item } else { stretch.extra }
-      expect (aim_of(order) is some((:free_shipping, _))) == (rest >= order.shop.minimum)
+      expect (stretch.aim == :free_shipping) == (rest >= order.shop.minimum)
     }
   }
 }

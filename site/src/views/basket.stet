@@ -2,7 +2,7 @@
 import icons { Icon }
 import widgets/toasts
 import ../advice/report { Report }
-import ../advice/stretches { Aim, Stretch, aim_of, stretches }
+import ../advice/stretches { Aim, Stretch, stretches }
 import ../rules/catalog { Shop }
 import ../rules/order { Line, Order }
 import ../rules/plan { Plan }
@@ -12,6 +12,8 @@ import ./shop_name { color_of }
 import ./words { price, quantity }
 
 pub view Basket(order: Order, report: Report) {
+  found = stretches(order, report.plan, report.wanted)
+
   <article class="basket shop-{color_of(order.shop.id)}" aria-label={order.shop.name}>
     <header>
       <hgroup>
@@ -21,8 +23,8 @@ pub view Basket(order: Order, report: Report) {
       <CopyButton order={order}/>
     </header>
     <Threshold order={order}/>
-    if aim_of(order) is some((aim, _)) {
-      <Stretches aim={aim} found={stretches(order, report.plan, report.wanted)}/>
+    for aim in Aim.all {
+      <Stretches aim={aim} found={found.filter(it => it.aim == aim)}/>
     }
     <ul class="lines">
       for line in order.lines key (line.item.id, line.position) {
@@ -107,6 +109,7 @@ view Stretches(aim: Aim, found: [Stretch]) {
       match aim {
         :free_shipping => "To earn free shipping"
         :minimum => "To reach the minimum order"
+        :both => "To reach the minimum order and free shipping"
       }
     </h4>
     <ul>
