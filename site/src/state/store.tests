@@ -1,5 +1,5 @@
 import json
-import test_tabs { BrowserTab, role }
+import test_tabs { BrowserTab, open_tab, role }
 import ../fixtures { item }
 import ../pages { open_with, read, settle, workshop }
 
@@ -62,4 +62,13 @@ test "catching up doesn't take back changes that couldn't be saved" {
   }
 
   expect read(tab, ".pins .shop-name") == ["Alder", "Birch"]
+}
+
+test "a tab that still shows the example asks before it replaces her list" {
+  tab = open_tab("/")
+  add_item_unheard(tab)
+  hers = tab.stored(:local, "project")
+  tab.click("Start my own list")
+  settle()
+  expect tab.stored(:local, "project") == hers and tab.is_visible("Replace your list?")
 }
