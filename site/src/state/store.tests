@@ -1,6 +1,6 @@
 import json
-import test_tabs { BrowserTab, open_tab, role }
-import ../fixtures { item }
+import test_tabs { BrowserTab, css, open_tab, role }
+import ../fixtures { item, shop }
 import ../pages { open_with, read, settle, workshop }
 
 with test_tabs
@@ -71,4 +71,57 @@ test "a tab that still shows the example asks before it replaces her list" {
   tab.click("Start my own list")
   settle()
   expect tab.stored(:local, "project") == hers and tab.is_visible("Replace your list?")
+}
+
+test "every way of replacing the list asks first, even if the tab last saw it empty" {
+  tab = open_with(Catalog())
+  add_item_unheard(tab)
+  hers = tab.stored(:local, "project")
+  match each("Start a new list", "Load the example", "See an example", "list.json") {
+    "See an example" => tab.click("See an example")
+    "list.json" => {
+      tab.add_file("list.json", "application/json", json.encode(Project(workshop())).bytes)
+      tab.type(css("input[type=file]"), "list.json")
+    }
+    choice => {
+      tab.click("Menu")
+      tab.click(choice)
+    }
+  }
+
+  settle()
+  expect tab.stored(:local, "project") == hers
+  tab.click("Replace")
+  settle()
+  expect tab.stored(:local, "project") != hers
+}
+
+test "each form warns before it replaces a change that the tab missed" {
+  (screen, name, kind) = each(("Shopping list", "Glue", "item"), ("Shops", "Birch", "shop"))
+  tab = open_with(workshop())
+  tab.click(role(:tab, screen))
+  tab.click("Edit {name}")
+  tab.type("Name", "Renamed")
+
+  var newer = Project(workshop())
+  newer.put_item(item(3, 9, []))
+  newer.put_shop(shop(2))
+  tab.store(:local, "project", json.encode(newer), is_heard: false)
+  tab.click("Save")
+  settle()
+  expect tab.stored(:local, "project") == json.encode(newer)
+  expect tab.is_visible("Another tab has changed this {kind}. Saving will replace that.")
+  tab.click("Save")
+  expect tab.is_visible("Edit Renamed") and tab.count(css("dialog")) == 0
+}
+
+test "a pin's buttons do what they say, even if another tab has done it already" {
+  button = each("Pin Glue to Alder", "Unpin Glue")
+  tab = open_with(workshop())
+  var newer = Project(workshop())
+  if button == "Unpin Glue" { tab.click("Pin Glue to Alder") } else { newer.toggle_pin(3, 1) }
+  settle()
+  tab.store(:local, "project", json.encode(newer), is_heard: false)
+  tab.click(button)
+  expect tab.stored(:local, "project") == json.encode(newer)
 }
