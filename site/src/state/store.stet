@@ -23,22 +23,24 @@ fn example_project(currency: Currency = :usd) -> Project {
   Project(example.catalog(), currency: currency, is_example: true)
 }
 
-// A tab can miss another's save, so this catches up first, as undo and redo do.
+// A tab can miss another's save. So call this before a change, and before deciding to warn of one.
+pub fn catch_up() { @saved.read_again() }
+
 fn change<E>(make_change: pure fn(edit Project) fails E) fails E {
-  @saved.read_again()
+  catch_up()
   before = copy @saved.value
   @saved.change(make_change)
   if @saved.value != before { @history.record(before) }
 }
 
 pub fn undo() {
-  @saved.read_again()
+  catch_up()
   var earlier = copy @saved.value
   if @history.undo(edit earlier) { @saved.set(earlier) }
 }
 
 pub fn redo() {
-  @saved.read_again()
+  catch_up()
   var later = copy @saved.value
   if @history.redo(edit later) { @saved.set(later) }
 }
@@ -55,7 +57,11 @@ pub fn keep_example() { change(it => it.is_example = false) }
 
 pub fn set_currency(currency: Currency) { change(it => it.currency = currency) }
 
-pub fn toggle_pin(item: ItemId, shop: ShopId) { change(it => it.toggle_pin(item, shop)) }
+// If another tab has already done the same, this mustn't reverse it.
+pub fn toggle_pin(item: ItemId, shop: ShopId) {
+  looks_pinned = @wanted.pins.get(item) == shop
+  change(it => if (it.wanted.pins.get(item) == shop) == looks_pinned { it.toggle_pin(item, shop) })
+}
 
 pub fn cap_parcels(cap: Parcels?) { change(it => it.cap_parcels(cap)) }
 

@@ -34,6 +34,11 @@ pub view ItemForm(id: ItemId, on.close, on.next) {
     entries: List<Entry>,
     adds_another: Bool = false,
   ) {
+    // If this brings news of the item, the form stays open with its warning.
+    last_seen = copy store.catalog.item(id)
+    store.catch_up()
+    if store.catalog.item(id) != last_seen { return }
+
     offers = entries.filter_map(offer_from)
     store.put_item(Item { id, name: name.trim(), needed, unit: unit.trim(), offers })
     if adds_another { on.next() } else { on.close() }

@@ -8,6 +8,11 @@ pub view ShopForm(id: ShopId, on.close) {
   var shop = store.catalog.shop(id)
 
   fn save(name: Name, shipping: Price, free_from: Price?, minimum: Price?, days: Days) {
+    // If this brings news of the shop, the form stays open with its warning.
+    last_seen = copy store.catalog.shop(id)
+    store.catch_up()
+    if store.catalog.shop(id) != last_seen { return }
+
     store.put_shop(Shop {
       id,
       name: name.trim(),

@@ -95,6 +95,7 @@ action open_file(file: File) {
 
 // Undo doesn't outlast a reload, so this asks first if she has typed anything in.
 fn may_replace_list() -> Bool {
+  store.catch_up()
   if store.catalog == Catalog() or store.catalog == example.catalog() { return true }
 
   detail = "Its items, shops and preferences will be removed."
