@@ -64,3 +64,13 @@ test "a pin from a basket outlasts a reload, and figures are marked while they'r
   tab.click("Unpin Screws")
   expect tab.attribute("Pin Screws to Alder", "aria-pressed") == "false"
 }
+
+test "the keyboard can find out which items a preference loses" {
+  tab = open_with(workshop())
+  tab.type("Arrive by", "2027-03-09")
+  settle()
+  tab.focus(css(".ladder :checked"))
+  tab.press("tab")
+  settle()
+  expect read(tab, "[role=tooltip]") == ["Wire"]
+}
