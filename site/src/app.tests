@@ -163,6 +163,18 @@ test "every screen fits a phone" {
   }
 }
 
+test "on every screen, whatever has a tooltip can take the focus" {
+  tab = open_with(workshop())
+  tab.click("Pin Wire to Birch")
+  tab.type("Arrive by", "2027-03-09")
+  for screen in ["Baskets", "Shopping list", "Shops"] {
+    tab.click(role(:tab, screen))
+    settle()
+    expect read(tab, ".badge[data-tip]") == ["Loses 1 item", "Loses 1 item"]
+    expect read(tab, "[data-tip]:not(button, [tabindex='0'])").is_empty()
+  }
+}
+
 test "random use doesn't break the page" {
   set_time_limit(240s)
   open_with(workshop()).run_random_steps(150)
