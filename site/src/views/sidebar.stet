@@ -111,6 +111,7 @@ view CostBadge(cost: Cost?) {
       :money(extra) => <span class="badge warning">"+{price(extra)}"</span>
       :items(lost) => <span
         class="badge danger"
+        tabindex="0"
         data-tip={locale.list(lost.map(item => item.name))}
       >
         "Loses {lost.size.with_noun("item", "items")}"
