@@ -126,3 +126,15 @@ test "a large quantity is split just where a minimum is met" {
   items = [item(1, 1000, [offer(1, 0.10, stock: 700), offer(2, 0.11)])]
   expect solve(shops, items) == "Shop 1: 1×600, Shop 2: 1×400 = 104.00"
 }
+
+// Shops 0 to 3 each have a quarter of the list. The others have all but one item of each quarter.
+test "under a cap, small shops that have the whole list between them beat big ones that don't" {
+  shops = List.filled_by(each(9, 16), id => shop(id))
+  items = List.filled_by(40, id => {
+    big_shops = if id < 4 { shops[..0] } else { shops[4..] }
+    item(id, 1, [offer(id % 4, 1.00)] + big_shops.map(it => offer(it.id, 1.00)))
+  })
+
+  plan = search(catalog_of(shops, items), Preferences { max_parcels: 4 }, january(8))
+  expect plan.unavailable.size == 0 and plan.total == 40.00
+}
