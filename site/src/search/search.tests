@@ -1,5 +1,6 @@
+import random
 import ../fixtures { catalog_of, item, january, offer, shop }
-import ../rules/catalog { Item, Shop }
+import ../rules/catalog { Item, Offer, Shop }
 import ./brute_force { Outcome }
 import ./shop_by_shop
 
@@ -137,4 +138,44 @@ test "under a cap, small shops that have the whole list between them beat big on
 
   plan = search(catalog_of(shops, items), Preferences { max_parcels: 4 }, january(8))
   expect plan.unavailable.size == 0 and plan.total == 40.00
+}
+
+// Each item is sold by one small shop, and most by the big ones too. Stock may make it take
+// several.
+fn many_shops(edit dice: random.Rng) -> Catalog {
+  shops = List.filled_by(9 + dice.below(4), id => shop(id))
+  small_count = 3 + dice.below(4)
+  var items = List<Item>()
+  for id in 0..10 + dice.below(20) {
+    var offers: List<Offer> = [offer(id % small_count, 1.00)]
+    for big in shops[small_count..] {
+      if id < small_count or dice.below(8) == 0 { continue }
+      offers.push(offer(big.id, 1.00, stock: 1 + dice.below(9)))
+    }
+
+    items.push(item(id, 1 + dice.below(3), offers))
+  }
+
+  var shuffled = copy shops
+  dice.shuffle(edit shuffled)
+  catalog_of(shuffled, items)
+}
+
+// `set` has a bit for each shop's id.
+fn left_out_by(set: Int, items: [Item]) -> Int {
+  items.count(listed => {
+    in_stock = listed.offers.sum(it => ((set >> it.shop) & 1) * (it.stock else listed.needed))
+    in_stock < listed.needed
+  })
+}
+
+test "with many shops, a cap leaves out no more than the best set of them would" (seed: u32) {
+  set_time_limit(240s)
+  var dice = random.new(seed)
+  catalog = many_shops(edit dice)
+  cap = 1 + dice.below(7)
+  sets = List.filled_by(1 << catalog.shops.size, set => set).filter(set => set.count_ones() == cap)
+  plan = search(catalog, Preferences { max_parcels: cap }, january(1), effort: 0)
+  expect plan.orders.size <= cap
+  expect plan.unavailable.size == sets.map(set => left_out_by(set, catalog.items)).min()
 }
