@@ -3,6 +3,9 @@ import ../rules/catalog { Shop }
 import ./market { Market, Need }
 import ./packs { cheapest_mix }
 
+// This is enough to go through every set of sixteen shops, for forty items.
+const trimming_effort = 1_000_000
+
 // `shops` are positions in the market, in order. `unmet` is exactly how many needs they can't
 // meet, but `estimate` is only good enough to sort by.
 pub data Lineup { shops: List<Int>, unmet: Int, estimate: Int }
@@ -26,7 +29,39 @@ pub fn lineups(market: Market, max_size: Int) -> List<Lineup> {
     all.append(rated)
   }
 
+  // That can miss shops that only do well together, which would leave items out for no reason.
+  var trimmer = Trimmer { quotes, max_size, unmet: all.map(lineup => lineup.unmet).min() else 0 }
+  trimmer.trim(market.positions(), 0, quotes.map(quote => quote.supply.sum() - quote.needed))
+  if trimmer.best is some(shops) { all.push(rate(shops, market, quotes)) }
+
   all.sorted_by(lineup => (lineup.unmet, lineup.estimate))
+}
+
+// Looks for the shops that meet the most needs, at any price. `unmet` is the number to beat.
+type Trimmer {
+  quotes: List<Quotes>,
+  max_size: Int,
+  unmet: Int,
+  best: List<Int>? = none,
+  effort: Int = trimming_effort,
+}
+
+// Tries dropping each shop after the first `kept`. `spare` has their supply of each need, less
+// what's needed. Dropping a shop never meets more, so shops that already meet too few are given up.
+fn Trimmer.trim(edit self, shops: [Int], kept: Int, spare: [Int]) {
+  @effort -= spare.size
+  unmet = spare.count(units => units < 0)
+  if unmet >= @unmet or @effort < 0 { return }
+  if shops.size <= @max_size {
+    @best = shops
+    @unmet = unmet
+    return
+  }
+
+  for at in kept..=@max_size {
+    less = List.filled_by(spare.size, need => spare[need] - @quotes[need].supply[shops[at]])
+    @trim(shops[..at] + shops[at + 1..], at, less)
+  }
 }
 
 fn with_one_more(smaller: [List<Int>], shop_count: Int) -> List<List<Int>> {
