@@ -102,10 +102,18 @@ pub fn Catalog.put_shop(edit self, shop: Shop) {
   }
 }
 
+// The item is there as she entered it, with every offer whose shop exists.
+pub spec fn Catalog.has_saved(self, item: Item) -> Bool {
+  any listed in @items {
+    listed == Item { ..item, offers: listed.offers }
+      and listed.offers == item.offers.filter(offer => @shops.any(shop => shop.id == offer.shop))
+  }
+}
+
 // Replaces the item that has this id, or else adds it. Another tab may have removed a shop while
 // the item was being edited, so offers from unknown shops are dropped.
 pub fn Catalog.put_item(edit self, item: Item) {
-  claim @items.has(sold_only_at(@shops, item)) and @shops == old @shops
+  claim @has_saved(item) and @shops == old @shops
   claim every other in old @items { other.id == item.id or @items.has(other) }
 
   kept = sold_only_at(@shops, item)
@@ -127,9 +135,9 @@ pub fn Catalog.remove_shop(edit self, id: ShopId) {
   claim every shop in @shops { shop.id != id }
   claim every other in old @shops { other.id == id or @shops.has(other) }
 
-  // No item is lost, and no other shop's offer.
+  // No item is lost or otherwise changed, and no other shop's offer.
   claim @items.size == old @items.size and every at, item in old @items {
-    @items[at].id == item.id
+    @items[at] == Item { ..item, offers: @items[at].offers }
       and every offer in item.offers { offer.shop == id or @items[at].offers.has(offer) }
   }
 

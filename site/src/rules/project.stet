@@ -69,6 +69,10 @@ pub fn Project.new(
   Project { catalog, wanted: Preferences {}, currency, is_example }
 }
 
+spec fn differ_only_in_pins(a: Preferences, b: Preferences) -> Bool {
+  a.max_parcels == b.max_parcels and a.deadline == b.deadline
+}
+
 // Pins the item to this shop, or unpins it if it's pinned there already.
 pub fn Project.toggle_pin(edit self, item: ItemId, shop: ShopId) {
   claim if can_pin(@catalog, item, shop) {
@@ -79,6 +83,8 @@ pub fn Project.toggle_pin(edit self, item: ItemId, shop: ShopId) {
     other == item or @wanted.pins.get(other) == (old @wanted.pins).get(other)
   }
 
+  claim @catalog == old @catalog and differ_only_in_pins(@wanted, old @wanted)
+
   if @wanted.pins.get(item) == shop {
     @wanted = @wanted.without(:pin(item))
   } else if can_pin(@catalog, item, shop) {
@@ -86,19 +92,29 @@ pub fn Project.toggle_pin(edit self, item: ItemId, shop: ShopId) {
   }
 }
 
-pub fn Project.cap_parcels(edit self, cap: Parcels?) { @wanted.max_parcels = cap }
+pub fn Project.cap_parcels(edit self, cap: Parcels?) {
+  claim @catalog == old @catalog and @wanted == Preferences { ..old @wanted, max_parcels: cap }
 
-pub fn Project.set_deadline(edit self, day: Date?) { @wanted.deadline = day }
+  @wanted.max_parcels = cap
+}
+
+pub fn Project.set_deadline(edit self, day: Date?) {
+  claim @catalog == old @catalog and @wanted == Preferences { ..old @wanted, deadline: day }
+
+  @wanted.deadline = day
+}
 
 pub fn Project.clear_preferences(edit self) { @wanted = Preferences {} }
 
 pub fn Project.put_item(edit self, item: Item) {
+  claim @catalog.has_saved(item)
   claim identical(@wanted, old @wanted)
 
   @catalog.put_item(item)
 }
 
 pub fn Project.put_shop(edit self, shop: Shop) {
+  claim @catalog.shops.has(shop)
   claim identical(@wanted, old @wanted)
 
   @catalog.put_shop(shop)
@@ -107,6 +123,7 @@ pub fn Project.put_shop(edit self, shop: Shop) {
 pub fn Project.remove_item(edit self, item: ItemId) {
   claim every listed in @catalog.items { listed.id != item }
   claim every other, shop in old @wanted.pins { other == item or @wanted.pins.get(other) == shop }
+  claim differ_only_in_pins(@wanted, old @wanted)
 
   @catalog.remove_item(item)
   @wanted = @wanted.without(:pin(item))
@@ -115,6 +132,7 @@ pub fn Project.remove_item(edit self, item: ItemId) {
 pub fn Project.remove_shop(edit self, shop: ShopId) {
   claim every listed in @catalog.shops { listed.id != shop }
   claim every item, other in old @wanted.pins { other == shop or @wanted.pins.get(item) == other }
+  claim differ_only_in_pins(@wanted, old @wanted)
 
   @catalog.remove_shop(shop)
   @wanted.pins.retain((_, trusted) => trusted != shop)
