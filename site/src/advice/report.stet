@@ -79,6 +79,11 @@ pub fn Report.of(catalog: Catalog, wanted: Preferences, today: Date) -> Report {
     if suits(plain, wanted, today) { is_no_worse(result.plan, plain) }
   }
 
+  // A saving is the difference from that plan, for the same items.
+  claim if cheapest_of_each(catalog, wanted, today) returns plain {
+    is_saving(result.saving, result.plan, plain)
+  }
+
   first = search(catalog, wanted, today)
   var pool = Pool { catalog, today, plans: [Plan.buy_nothing(catalog), first], searched: [wanted] }
   obvious = cheapest_of_each(catalog, wanted, today)
@@ -125,6 +130,7 @@ fn Pool.report(self, wanted: Preferences, caps: [Parcels?], obvious: Plan?) -> R
   claim every one, price in result.costs { @prices_at(price, result.plan, wanted.without(one)) }
   claim @prices_at(result.cost_of_all, result.plan, Preferences {})
   claim every rung in result.ladder { @has_as_rung(rung, wanted) }
+  claim is_saving(result.saving, result.plan, obvious)
 
   plan = @best(wanted)
   Report {
@@ -208,12 +214,16 @@ fn cost(chosen: Plan, without: Plan) -> Cost {
   :money(chosen.total - without.total)
 }
 
-fn saving(chosen: Plan, obvious: Plan?) -> Money? {
-  claim if result is some(saved) {
+spec fn is_saving(amount: Money?, chosen: Plan, obvious: Plan?) -> Bool {
+  if amount is some(saved) {
     obvious is some(other)
       and other.unavailable == chosen.unavailable
       and chosen.total + saved == other.total
   }
+}
+
+fn saving(chosen: Plan, obvious: Plan?) -> Money? {
+  claim is_saving(result, chosen, obvious)
 
   other = try obvious
   if other.unavailable != chosen.unavailable or other.total <= chosen.total { return none }

@@ -185,10 +185,14 @@ fn packs_in(lines: [Line], item: ItemId, position: Int) -> Int {
 }
 
 pub fn Plan.units_of(self, item: ItemId) -> Int {
+  claim result == units_ordered(@orders, item)
+
   @orders.sum(order => units_in(order.lines, item))
 }
 
 pub fn Plan.packs_of(self, item: ItemId, position: Int) -> Int {
+  claim result == packs_ordered(@orders, item, position)
+
   @orders.sum(order => packs_in(order.lines, item, position))
 }
 
