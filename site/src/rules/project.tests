@@ -1,4 +1,5 @@
 import ../fixtures { catalog_of, item, shop }
+import ./catalog { Offer }
 
 test "a pin moves, comes off, and goes with its item or its shop" {
   var project = Project(catalog_of([shop(1), shop(2)], [item(7, 1, []), item(8, 1, [])]))
@@ -39,4 +40,19 @@ test "a pasted item doesn't inherit a pin that was saved for its id" {
   var project = json.decode<Project>(first_saved.replace("[[7,1]]", "[[8,1]]"))
   project.add_rows("Tape,2")
   expect project.catalog.items[1].id == 8 and project.wanted.pins.size == 0
+}
+
+// A list that didn't would be replaced by the example at the next visit.
+test "any names, numbers and date read back" (
+  seller: Shop,
+  listed: Item,
+  year: u16,
+  cap: Parcels?,
+) {
+  offers = listed.offers.map(it => Offer { ..it, shop: seller.id })
+  var project = Project(catalog_of([seller], [Item { ..listed, offers }]))
+  project.toggle_pin(listed.id, seller.id)
+  project.cap_parcels(cap)
+  project.set_deadline(Date.of(year, 2, 28))
+  expect json.try_decode<Project>(json.encode(project)) == project
 }
