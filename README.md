@@ -11,6 +11,28 @@ It's written in Stet, whose pages are experimental. It has only been tried in Ch
     stet prove          # proves the claims
     stet release        # writes the site to site/dist
 
+## Questions for the owner
+
+The brief doesn't settle these, and in each the page keeps its rules and could still let someone down.
+
+1. **Should a pasted row with no stock keep the old one?** Today it replaces the whole offer, so updating
+   just a price turns "2 in stock" into unlimited, and an order can then exceed the real stock. Of two rows
+   for the same shop and pack size, only the last is kept.
+2. **Should a price in another currency be refused?** Today the sign is ignored, so a pasted "£4.50" on a
+   list in dollars is $4.50.
+3. **What should a preference cost when another overlaps it?** If the cap and the date each rule out an
+   item, both say "No extra cost", and only "All together" shows the loss. Under a cap, one that only
+   changes which item is left out says "Loses 1 item". Each could be priced against having none instead.
+4. **Is a slower search worth a cheaper plan?** It misses the cheapest on under 1% of small lists with
+   large needs, by up to about 3%. Raising `max_mixes` and `max_steps` about a hundredfold removed those
+   misses in one trial.
+5. **Should a damaged list be offered back?** Only editing it by hand is known to damage one. An offer or
+   a pin that refers to nothing is dropped with no notice. A list that can't be read gives way to the
+   example, and after the next change it's only in the browser's storage, under "project.unread".
+6. **Should unfinished typing be kept?** Escape or a reload discards an open form, and a browser that's
+   killed can lose its last minute of saves. A date only counts 0.4 seconds after it's typed, and until
+   then the old baskets can be copied.
+
 ## Using it
 
 It opens on an example, of forty supplies from six made-up shops. Press **Start my own list**, and:
@@ -25,7 +47,11 @@ from its first row, where a blank means pieces. In any later row, a blank means 
 Units are matched as names are, ignoring case and surrounding spaces. A row in any other unit is
 refused, even if it has no offer, and then nothing is added. To change a unit, use the item's own form.
 
-Every change can be undone until you reload. The menu saves the list to a file, and sets the
+A row is also refused if its name fits more than one of your items or shops, or if its price has a sign
+among its digits, as in `4€50`. Where commas separate the cells, write numbers without them.
+`Glue, 10, Alder, 4,50` is refused, but `Glue,10,Alder,4,50` means 4.00 for a pack of 50.
+
+The last 100 changes can be undone until you reload. The menu saves the list to a file, and sets the
 currency's sign.
 
 ## The rules, and what's proved
@@ -60,8 +86,8 @@ that no better one exists. That the right searches are run, and their plans comp
 - Each cap on parcels shows the best plan found under it, so a tighter cap never does better. "No limit"
   is always listed. So is your own cap, with the figures of the plan that's shown.
 - The plan is no worse than buying each item where it's cheapest, if that keeps to your preferences. A
-  saving against that is above zero, and compares the same items. Finding where each item is cheapest is
-  only tested.
+  saving is the difference from that plan, for the same items, and is above zero. Finding where each item
+  is cheapest is only tested.
 - An item is never blamed on a pin or a date that you haven't set, and "only 4 in stock" is the sum of
   what its offers have.
 
@@ -69,8 +95,11 @@ These are proved of your list:
 
 - Every offer's shop exists, and so do every pin's item and shop. No two shops share an id, and no two
   items do. A saved list is checked for those as it's read, and that check changes nothing in a sound one.
+- An item or a shop that's saved is on the list as it was given, less any offers from unknown shops.
+  Reading it from the form is only tested.
 - Saving an item or a shop, or pasting, changes none of your preferences. Removing an item or a shop
-  takes off just its own pins.
+  takes off just its own pins, and leaves your cap and your date. Setting one preference changes no other.
+- A pasted row can only change an item if its name matches that one and no other.
 - Once an item is on the list, no pasted row changes its unit, or even how that's spelled.
 - A pasted row that gives a unit can only add or change an item whose unit matches it.
 - A paste that's refused leaves the list as it was. That the page then saves nothing is only tested.
@@ -80,25 +109,28 @@ These are proved of your list:
 A search that proposed nothing would keep those rules. So that the plan is a *good* one is only
 tested, as is the rest of this list.
 
-- **The search,** on three kinds of generated list:
+- **The search,** on four kinds of generated list:
   - With three items, three shops and small stocks, it matches trying every possible purchase.
   - With up to six items and six shops, needs of up to six and mostly unlimited stock, it matches trying
     every order at each shop. On both kinds, so do each preference's cost, the items that it loses,
     "All together" and each cap's figures.
   - With up to forty items, twelve shops and numbers of any size, it keeps the rules. Without a cap, it
     gets every item that an allowed shop has in unlimited stock, at a price above zero.
-- **The explanations:** which reason is given for an unavailable item, what was added for free shipping,
-  and when a saving is shown.
-- **The rest of pasting:** how the text is split into cells, which units match, which rows are
-  refused, and that the others are added.
+  - With nine to twelve shops that have no minimums, a cap leaves out as few items as trying every set of
+    shops does.
+- **The explanations:** which reason is given for an unavailable item, what was added for free shipping
+  or for a minimum, and when a saving is shown.
+- **The rest of pasting:** how the text is split into cells and read as numbers, which names and units
+  match, which rows are refused, and that the others are added.
 - **Saving:** that a list's text reads back, including one that the first version wrote.
 - **The page:** that it shows the plan's figures and today's dates, and its forms, files, undo
   and use in two tabs.
 
 The search's effort is limited, so on a real list it may miss the very cheapest, and the page says
 "Cheapest found". It tries only some ways to split a large quantity. In a trial on 1,000 small lists with
-needs of up to 40, it missed on 8, by 3.2% at worst. With over eight shops it doesn't try every set of
-them, so under a parcel cap it may also leave out more items than it had to.
+needs of up to 40, it missed on 8, by 3.2% at worst. With over eight shops it doesn't price every set of
+them. Under a parcel cap it may then leave out more items than it had to, if a shop's minimum is out of
+reach, or if there are over sixteen shops or forty items.
 
 In Chromium on one machine, a change to the example took a tenth of a second, hard lists of its size
 took up to about a second, and 300 items from 20 shops took 3 to 7 seconds. The search runs in a worker,
