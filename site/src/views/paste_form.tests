@@ -118,3 +118,31 @@ test "the item's own form still changes its unit, which later pastes go by" {
   expect_accepted(tab, "Resin,,Birch,4.00,250,,ml")
   expect_only_basket(tab, "Alder", "1 × 1,000 ml at $12.00", "$12.00")
 }
+
+fn expect_baskets(tab: BrowserTab, shops: [Text], lines: [Text], total: Str) {
+  tab.click(role(:tab, "Baskets"))
+  expect read(tab, ".basket h3") == shops
+  expect read(tab, ".lines small") == lines
+  expect read(tab, ".grand-total strong") == [total]
+}
+
+test "a new price keeps the offer's stock, until a row says that it's unlimited" {
+  tab = open_empty_list()
+  both: List<Text> = ["Alder", "Birch"]
+  expect_accepted(tab, "Glue,5,Alder,4.00,1,2\nGlue,,Birch,6.00")
+  expect_baskets(tab, both, ["2 at $4.00 · 5 in all", "3 at $6.00 · 5 in all"], "$26.00")
+  expect_accepted(tab, "Glue,,Alder,3.50")
+  expect_baskets(tab, both, ["2 at $3.50 · 5 in all", "3 at $6.00 · 5 in all"], "$25.00")
+  expect_accepted(tab, "Glue,,Alder,3.50,1,Unlimited")
+  expect_only_basket(tab, "Alder", "5 at $3.50", "$17.50")
+}
+
+test "a new price leaves an offer sold out, but a new pack size is unlimited" {
+  tab = open_empty_list()
+  expect_accepted(tab, "Glue,5,Alder,4.00,1,0\nGlue,,Birch,6.00")
+  expect_accepted(tab, "Glue,,Alder,3.50")
+  expect_only_basket(tab, "Birch", "5 at $6.00", "$30.00")
+  expect_accepted(tab, "Glue,,Alder,7.00,2")
+  lines: List<Text> = ["2 × pack of 2 at $7.00 · 5 in all", "1 at $6.00 · 5 in all"]
+  expect_baskets(tab, ["Alder", "Birch"], lines, "$20.00")
+}
