@@ -45,6 +45,15 @@ spec fn keeps_units(earlier: [Item], later: [Item]) -> Bool {
     and every at, item in earlier { later[at].id == item.id and later[at].unit == item.unit }
 }
 
+// Each item still has an offer with the same stock, for each shop and pack size that it had.
+spec fn keeps_stock(earlier: [Item], later: [Item]) -> Bool {
+  earlier.size <= later.size and every at, item in earlier {
+    every offer in item.offers {
+      any kept in later[at].offers { kept == Offer { ..offer, price: kept.price } }
+    }
+  }
+}
+
 // Headings in another order aren't skipped, so that their columns can't be mistaken for these.
 fn is_heading(cells: [Text]) -> Bool {
   cells.size <= headings.size and is_same_name(cells.join(","), headings[..cells.size].join(","))
@@ -89,6 +98,9 @@ fn add_row(edit catalog: Catalog, take cells: List<Text>) {
           and (old catalog.items).count(it => is_same_name(it.name, given)) == 1)
     }
   }
+
+  // A row that gives no stock changes none.
+  claim if ((old cells).get(5) else "") == "" { keeps_stock(old catalog.items, catalog.items) }
 
   cells.grow_by(max(0, headings.size - cells.size), "")
   [name, needed, shop, price, pack_size, stock, unit] = cells

@@ -202,3 +202,58 @@ test "a pasted item is added after the others, whatever their ids" (ids: List<In
   after = with_rows(before, "Tape,2").items
   expect after[..after.size - 1] == before.items and after.last()?.name == "Tape"
 }
+
+// Cells for the Stock column, and the limit that each one sets.
+table StockCell | written: Str  | limit: Stock? {
+  blank         | ""            | none
+  sold_out      | "0"           | 0
+  two           | "2"           | 2
+  unlimited     | " UNLIMITED " | none
+}
+
+type OneOrTwo = Int where 1 <= it <= 2
+
+// There are few of these, so that rows often meet.
+data Slot { item: OneOrTwo, shop: OneOrTwo, pack_size: OneOrTwo }
+
+data OfferRow { slot: Slot, dollars: OneOrTwo, stock: StockCell }
+
+fn OfferRow.text(self, needed: Str = "") -> Text {
+  rest = if @stock == :blank and @slot.pack_size == 1 {
+    ""
+  } else {
+    ",{@slot.pack_size},{@stock.written}"
+  }
+
+  "Item {@slot.item},{needed},Shop {@slot.shop},{@dollars}{rest}"
+}
+
+fn offers_in(catalog: Catalog, slot: Slot) -> List<Offer> {
+  offers = catalog.items[slot.item - 1].offers
+  offers.filter(it => it.shop == slot.shop and it.pack_size == slot.pack_size)
+}
+
+// The item's form lets a shop have several offers of one size, so this list may have those too.
+fn typed_offers(rows: [OfferRow]) -> Catalog {
+  items = [1, 2].map(id => {
+    own = rows.filter(row => row.slot.item == id)
+    item(id, 1, own.map(it => offer(it.slot.shop, 9, of: it.slot.pack_size, stock: it.stock.limit)))
+  })
+
+  catalog_of([shop(1), shop(2)], items)
+}
+
+test "a row changes the stock only if it gives one, and only of the offer that it names" (
+  typed: List<OfferRow>,
+  row: OfferRow,
+  other: Slot,
+) {
+  before = typed_offers(typed)
+  after = with_rows(before, row.text())
+  expect other == row.slot or offers_in(after, other) == offers_in(before, other)
+
+  had = offers_in(before, row.slot).map(it => it.stock)
+  expect offers_in(after, row.slot).all(it => it.price.units == 100 * row.dollars)
+  expect offers_in(after, row.slot).map(it => it.stock)
+    == if row.stock == :blank and not had.is_empty() { had } else { [row.stock.limit] }
+}
