@@ -47,6 +47,9 @@ from its first row, where a blank means pieces. In any later row, a blank means 
 Units are matched as names are, ignoring case and surrounding spaces. A row in any other unit is
 refused, even if it has no offer, and then nothing is added. To change a unit, use the item's own form.
 
+A row replaces that shop's offer of the same pack size. A blank or missing stock keeps that offer's stock,
+even 0, and for a new offer it means unlimited. The word "unlimited", in any case, lifts a limit.
+
 A row is also refused if its name fits more than one of your items or shops, or if its price has a sign
 among its digits, as in `4€50`. Where commas separate the cells, write numbers without them.
 `Glue, 10, Alder, 4,50` is refused, but `Glue,10,Alder,4,50` means 4.00 for a pack of 50.
@@ -102,6 +105,8 @@ These are proved of your list:
 - A pasted row can only change an item if its name matches that one and no other.
 - Once an item is on the list, no pasted row changes its unit, or even how that's spelled.
 - A pasted row that gives a unit can only add or change an item whose unit matches it.
+- A pasted row that gives no stock changes no offer's stock. That one which gives a stock changes only the
+  offer that it names is only tested.
 - A paste that's refused leaves the list as it was. That the page then saves nothing is only tested.
 
 ## What's only tested
@@ -151,6 +156,8 @@ and the old figures are dimmed until it's done.
 - Stock counts packs. Quantities are whole numbers up to a million, and amounts go up to 100,000.
 - Pasted rows are matched to items and shops by name, and the last quantity given for an item stands.
   One bad row stops them all.
+- If you've typed in several offers of one pack size at one shop, a pasted row with no stock gives them all
+  its price, and each keeps its stock. A row with a stock replaces them all.
 - A pasted row may say "pieces" for an item whose unit is blank. Any other word, even "pcs", is
   another unit.
 - A saved list that has an offer from an unknown shop, or a pin on an unknown item or shop, opens without

@@ -115,11 +115,26 @@ fn add_row(edit catalog: Catalog, take cells: List<Text>) {
       stock: read_stock(stock),
     }
 
-    item.offers.retain(it => it.shop != offer.shop or it.pack_size != offer.pack_size)
-    item.offers.push(offer)
+    put_offer(edit item, offer, not stock.is_empty())
   }
 
   catalog.put_item(item)
+}
+
+fn is_same_pack(a: Offer, b: Offer) -> Bool { a.shop == b.shop and a.pack_size == b.pack_size }
+
+// The item's form lets a shop have several offers of one size. Without a stock, each keeps its own.
+fn put_offer(edit item: Item, offer: Offer, gives_stock: Bool) {
+  claim every other in old item.offers { is_same_pack(other, offer) or item.offers.has(other) }
+
+  repriced =
+    item.offers.filter(it => is_same_pack(it, offer)).map(it => Offer { ..it, price: offer.price })
+  item.offers.retain(it => not is_same_pack(it, offer))
+  if gives_stock or repriced.is_empty() {
+    item.offers.push(offer)
+  } else {
+    item.offers.append(repriced)
+  }
 }
 
 fn shop_named(catalog: Catalog, text: Str) -> Shop {
@@ -169,7 +184,7 @@ fn read_quantity(text: Str) -> Quantity {
 }
 
 fn read_stock(text: Str) -> Stock? {
-  if text.is_empty() { return none }
+  if text.is_empty() or is_same_name(text, "unlimited") { return none }
   if text.to_int() is some(number) and Stock.of(number) is some(stock) { return stock }
   fail BadCell { problem: "“{text}” isn't a number of packs in stock" }
 }

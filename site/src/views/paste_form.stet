@@ -28,6 +28,10 @@ pub view PasteForm(on.close) {
         "An item's rows share one unit, and units aren't converted. "
         "A blank unit means the item's own, or pieces for a new item."
       </p>
+      <p>
+        "A blank stock keeps that offer's stock, or means unlimited for a new offer. "
+        "Write “unlimited” to lift a limit."
+      </p>
       <textarea
         aria-label="Rows"
         placeholder="Wood glue, 500, {@some_shop}, 3.95, 250, 4, ml"

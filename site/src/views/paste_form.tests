@@ -39,11 +39,13 @@ fn expect_only_basket(tab: BrowserTab, shop: Str, line: Str, total: Str) {
   expect read(tab, ".grand-total strong") == [total]
 }
 
-test "the dialog says how units work" {
+test "the dialog says how units and stock work" {
   tab = open_empty_list()
   tab.click(role(:tab, "Shopping list"))
   tab.click("Paste rows")
   expect tab.has_text(css("dialog"), "An item's rows share one unit, and units aren't converted.")
+  expect tab.has_text(css("dialog"), "A blank stock keeps that offer's stock, or means unlimited")
+  expect tab.has_text(css("dialog"), "Write “unlimited” to lift a limit.")
 }
 
 test "a paste that gives a new item in two units is refused" {
