@@ -148,3 +148,35 @@ test "a new price leaves an offer sold out, but a new pack size is unlimited" {
   lines: List<Text> = ["2 × pack of 2 at $7.00 · 5 in all", "1 at $6.00 · 5 in all"]
   expect_baskets(tab, ["Alder", "Birch"], lines, "$20.00")
 }
+
+test "two quantities for an item are refused in one paste, but a later paste updates it" {
+  tab = open_empty_list()
+  expect_refused(
+    tab,
+    "Screws,100,Alder,0.05\nScrews,20,Birch,0.06",
+    "On line 2, the quantity needed of Screws differs from the one on line 1.",
+  )
+  expect read(tab, ".item button").is_empty()
+  expect_accepted(tab, "Screws,100,Alder,0.05\nScrews,100,Birch,0.06")
+  expect_only_basket(tab, "Alder", "100 at $0.05", "$5.00")
+  expect_accepted(tab, "Screws,20")
+  expect_only_basket(tab, "Alder", "20 at $0.05", "$1.00")
+}
+
+test "two prices or two stocks for an offer are refused, but a repeat is one offer" {
+  tab = open_empty_list()
+  expect_refused(
+    tab,
+    "Glue,5,Alder,4.00,1,2\nGlue,,alder,5.00",
+    "On line 2, the price of Glue differs from the one on line 1, for the same shop and pack size.",
+  )
+  expect_refused(
+    tab,
+    "Glue,5,Alder,4.00,1,2\nGlue,,Alder,4.00,1,3",
+    "On line 2, the stock of Glue differs from the one on line 1, for the same shop and pack size.",
+  )
+  expect_accepted(tab, "Glue,5,Alder,4.00,1,2\nGlue,5,Alder,$4")
+  expect tab.count(css("[aria-label='Pin Glue to Alder']")) == 1
+  tab.click(role(:tab, "Baskets"))
+  expect read(tab, ".unavailable li") == ["Glue: only 2 in stock, of 5"]
+}
