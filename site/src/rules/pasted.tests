@@ -257,3 +257,37 @@ test "a row changes the stock only if it gives one, and only of the offer that i
   expect offers_in(after, row.slot).map(it => it.stock)
     == if row.stock == :blank and not had.is_empty() { had } else { [row.stock.limit] }
 }
+
+data NeedRow { offer: OfferRow, needed: OneOrTwo? }
+
+type NeedRows = List<NeedRow> where it.size <= 5
+
+fn NeedRow.text(self) -> Text { @offer.text(needed: @needed.map(it => "{it}") else "") }
+
+fn NeedRow.holds_in(self, catalog: Catalog) -> Bool {
+  [only] = offers_in(catalog, @offer.slot) else return false
+  (@needed is none or catalog.items[@offer.slot.item - 1].needed == @needed)
+    and only.price.units == 100 * @offer.dollars
+    and (@offer.stock == :blank or only.stock == @offer.stock.limit)
+}
+
+// Whether all that the rows say is true of the list, once each has been pasted by itself.
+fn can_all_hold(rows: [NeedRow]) -> Bool {
+  var catalog = typed_offers([])
+  for row in rows { catalog = with_rows(catalog, row.text()) }
+  rows.all(row => row.holds_in(catalog))
+}
+
+test "all that a paste says comes true, or it's refused by two rows that clash" (rows: NeedRows) {
+  text = "Item,Needed\n\n" + rows.map(row => row.text()).join("\n")
+  first_line = 3
+  after = with_rows(typed_offers([]), text) catch e {
+    at = e.line - first_line
+    named = e.problem.cut_text("on line ").1?.first_bytes(1).to_int() else panic("it names a line")
+    expect can_all_hold(rows[..at])
+    expect named < e.line and not can_all_hold([rows[named - first_line], rows[at]])
+    return
+  }
+
+  expect rows.all(row => row.holds_in(after))
+}
