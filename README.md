@@ -50,6 +50,12 @@ refused, even if it has no offer, and then nothing is added. To change a unit, u
 A row replaces that shop's offer of the same pack size. A blank or missing stock keeps that offer's stock,
 even 0, and for a new offer it means unlimited. The word "unlimited", in any case, lifts a limit.
 
+The rows of one paste have to agree. A row is refused, naming both lines, if it gives a different quantity
+needed than an earlier row for that item, or a different price or stock than an earlier row for that item,
+shop and pack size. A repeat is fine, a blank quantity or stock disagrees with nothing, and a later paste
+still updates the list. **Names ignore case, so "10 mΩ" and "10 MΩ" paste as one item.** Give such items
+names that differ in some other way.
+
 A row is also refused if its name fits more than one of your items or shops, or if its price has a sign
 among its digits, as in `4€50`. Where commas separate the cells, write numbers without them.
 `Glue, 10, Alder, 4,50` is refused, but `Glue,10,Alder,4,50` means 4.00 for a pack of 50.
@@ -154,8 +160,7 @@ and the old figures are dimmed until it's done.
 - Orders are taken to be placed today, delivery is in calendar days, and the date itself is in time.
 - Thresholds and minimums count goods only, and reaching one exactly is enough. There's no tax.
 - Stock counts packs. Quantities are whole numbers up to a million, and amounts go up to 100,000.
-- Pasted rows are matched to items and shops by name, and the last quantity given for an item stands.
-  One bad row stops them all.
+- Pasted rows are matched to items and shops by name. One bad row stops them all.
 - If you've typed in several offers of one pack size at one shop, a pasted row with no stock gives them all
   its price, and each keeps its stock. A row with a stock replaces them all.
 - A pasted row may say "pieces" for an item whose unit is blank. Any other word, even "pcs", is

@@ -13,6 +13,9 @@ pub data BadRow { line: Int, problem: Text }
 
 type BadCell { problem: Text }
 
+// What one row said. Unless it `gives_stock`, its offer's stock was left blank.
+data Row { item: ItemId, name: Text, needed: Quantity?, offer: Offer?, gives_stock: Bool }
+
 // Returns the catalog with these rows added, or fails at the first that doesn't make sense. Items
 // and shops are matched by name, and a row replaces that shop's offer of the same pack size.
 pub fn with_rows(take catalog: Catalog, text: Str) -> Catalog {
@@ -21,7 +24,7 @@ pub fn with_rows(take catalog: Catalog, text: Str) -> Catalog {
 
   separator: csv.Separator = if text.has('\t') { '\t' } else { csv.guess_separator(text) }
   repaired = csv.repair(text, separator, leniency: leniency)
-  var reader = csv.reader(repaired, separator)
+  var reader = csv.reader(repaired, separator), rows_by_line = Map<Int, Row>()
   loop {
     has_row = reader.next() catch e {
       fail BadRow { line: e.line, problem: "its quotes don't match up" }
@@ -35,8 +38,39 @@ pub fn with_rows(take catalog: Catalog, text: Str) -> Catalog {
       fail BadRow { line: reader.line, problem: "“{number}” could be one number or two" }
     }
 
-    add_row(edit catalog, cells) catch e { fail BadRow { line: reader.line, problem: e.problem } }
+    row = add_row(edit catalog, cells) catch e {
+      fail BadRow { line: reader.line, problem: e.problem }
+    }
+
+    for line, earlier in rows_by_line {
+      if disagreement(row, earlier, line) is some(problem) {
+        fail BadRow { line: reader.line, problem }
+      }
+    }
+
+    rows_by_line[reader.line] = row
   }
+}
+
+// Says how a row contradicts the one on an earlier line. A blank contradicts nothing.
+fn disagreement(row: Row, earlier: Row, line: Int) -> Text? {
+  if row.item != earlier.item { return none }
+  differs = "of {row.name} differs from the one on line {line}"
+  if row.needed is some(needed) and earlier.needed is some(other) and needed != other {
+    return "the quantity needed {differs}"
+  }
+
+  (offer, rival) = (try row.offer, try earlier.offer)
+  if not is_same_pack(offer, rival) { return none }
+  if offer.price != rival.price {
+    return "the price {differs}, for the same shop and pack size"
+  }
+
+  if row.gives_stock and earlier.gives_stock and offer.stock != rival.stock {
+    return "the stock {differs}, for the same shop and pack size"
+  }
+
+  none
 }
 
 // Every item is still in its place, with its unit spelled as it was.
@@ -79,7 +113,7 @@ fn is_counted_in(item: Item, unit: Str) -> Bool {
   is_same_name(unit, if item.unit.is_blank() { "pieces" } else { item.unit })
 }
 
-fn add_row(edit catalog: Catalog, take cells: List<Text>) {
+fn add_row(edit catalog: Catalog, take cells: List<Text>) -> Row {
   claim keeps_units(old catalog.items, catalog.items)
   claim catalog.shops == old catalog.shops
 
@@ -107,6 +141,14 @@ fn add_row(edit catalog: Catalog, take cells: List<Text>) {
     else fail BadCell { problem: "it has too many columns" }
 
   var item = item_named(catalog, name, needed, unit)
+  var row = Row {
+    item: item.id,
+    name: item.name,
+    needed: if needed.is_empty() { none } else { item.needed },
+    offer: none,
+    gives_stock: not stock.is_empty(),
+  }
+
   if not (shop.is_empty() and price.is_empty()) {
     offer = Offer {
       shop: shop_named(catalog, shop).id,
@@ -115,10 +157,12 @@ fn add_row(edit catalog: Catalog, take cells: List<Text>) {
       stock: read_stock(stock),
     }
 
-    put_offer(edit item, offer, not stock.is_empty())
+    put_offer(edit item, offer, row.gives_stock)
+    row.offer = offer
   }
 
   catalog.put_item(item)
+  row
 }
 
 fn is_same_pack(a: Offer, b: Offer) -> Bool { a.shop == b.shop and a.pack_size == b.pack_size }

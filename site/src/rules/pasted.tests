@@ -18,6 +18,11 @@ test "a row replaces the offer of the same size, so pasting twice does no harm" 
   expect with_rows(once, "Item 5, 4, Shop 1, 8.00") == once
 }
 
+test "rows agree if their numbers do, however they're written, and names ignore case" {
+  expect with_rows(typed_in, "10 mΩ,7,Shop 1,4,,02\n10 MΩ,07,shop 1,4.00,1,2").items[1..]
+    == [Item { id: 6, name: "10 mΩ", needed: 7, offers: [offer(1, 4.00, stock: 2)] }]
+}
+
 test "a name can have a mark for inches" {
   expect with_rows(typed_in, `1/4" dowel, 2, Shop 1, 0.80`).items[1].name == `1/4" dowel`
 }
@@ -62,31 +67,32 @@ table UnitCell | written: Str | meaning: Str {
 }
 
 type Supply = resin | screws
-data Row { supply: Supply, needed: Quantity?, pack_size: Quantity?, unit: UnitCell }
+data UnitRow { supply: Supply, needed: Quantity?, pack_size: Quantity?, unit: UnitCell }
 
 // A long paste of random rows would nearly always be refused.
-type Paste = List<Row> where it.size <= 4
+type Paste = List<UnitRow> where it.size <= 4
 
-fn Row.text(self) -> Text {
+fn UnitRow.text(self) -> Text {
   needed = @needed.map(it => "{it}") else ""
   offered = @pack_size.map(it => "Shop 1,2.00,{it}") else ",,"
   "{@supply.name},{needed},{offered},,{@unit.written}"
 }
 
 // Returns the line of the first bad row, given the rows that earlier pastes added.
-fn first_bad_line(accepted: [Row], rows: [Row]) -> Int? {
+fn first_bad_line(accepted: [UnitRow], rows: [UnitRow]) -> Int? {
   for at, row in rows {
     first = (accepted + rows[..at]).first_where(it => it.supply == row.supply) else row
     own_unit = if first.unit.meaning == "" { "pieces" } else { first.unit.meaning }
     is_other_unit = row.unit.meaning != "" and row.unit.meaning != own_unit
-    if first.needed is none or is_other_unit { return at + 1 }
+    given = rows[..=at].filter(it => it.supply == row.supply).filter_map(it => it.needed)
+    if first.needed is none or is_other_unit or Set.of(given).size > 1 { return at + 1 }
   }
 
   none
 }
 
 test "every pasted number stays in the unit that it was given in" (pastes: List<Paste>) {
-  var catalog = catalog_of([shop(1)], []), accepted = List<Row>()
+  var catalog = catalog_of([shop(1)], []), accepted = List<UnitRow>()
   for rows in pastes {
     bad_line = first_bad_line(accepted, rows)
     catalog = with_rows(catalog, rows.map(row => row.text()).join("\n")) catch e {

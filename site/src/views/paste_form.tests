@@ -67,7 +67,7 @@ test "a pasted unit matches whatever its case and spaces, and the item keeps its
 
 test "a later row with a blank unit is in the item's own" {
   tab = open_empty_list()
-  expect_accepted(tab, "Resin,1000,Alder,12.00,1000,,ml\nResin,500,Birch,4.00,250")
+  expect_accepted(tab, "Resin,500,Alder,12.00,1000,,ml\nResin,500,Birch,4.00,250")
   expect read(tab, ".item small") == ["Need 500 ml"]
   expect_only_basket(tab, "Birch", "2 × 250 ml at $4.00", "$8.00")
 }
