@@ -180,3 +180,23 @@ test "two prices or two stocks for an offer are refused, but a repeat is one off
   tab.click(role(:tab, "Baskets"))
   expect read(tab, ".unavailable li") == ["Glue: only 2 in stock, of 5"]
 }
+
+fn set_currency(tab: BrowserTab, code: Str) {
+  tab.click("Menu")
+  tab.click("Currency")
+  tab.click(code)
+}
+
+test "a price is refused unless its sign is that of the list's currency" {
+  set_time_limit(120s)
+  tab = open_empty_list()
+  (pounds, dollars) = ("Glue,1,Alder,£4.50", "Tape,1,Alder,$2.00")
+  expect_refused(tab, pounds, "On line 1, the price is in “£”, but your list is in USD.")
+  set_currency(tab, "GBP")
+  expect_accepted(tab, pounds)
+  expect_only_basket(tab, "Alder", "1 at £4.50", "£4.50")
+  expect_refused(tab, dollars, "On line 1, the price is in “$”, but your list is in GBP.")
+  set_currency(tab, "CAD")
+  expect_accepted(tab, dollars)
+  expect_baskets(tab, ["Alder"], ["1 at CA$4.50", "1 at CA$2.00"], "CA$6.50")
+}
