@@ -56,3 +56,20 @@ test "any names, numbers and date read back" (
   project.set_deadline(Date.of(year, 2, 28))
   expect json.try_decode<Project>(json.encode(project)) == project
 }
+
+test "a price is pasted as it stands if its sign fits the list, and is otherwise refused" {
+  currency = each(Currency.all)
+  (sign, fits) = each(("$", "USD CAD AUD"), ("€", "EUR"), ("£", "GBP"), ("¥", ""), ("", "any"))
+  price = each("{sign}4.50", "{sign} 4.50", "4,50{sign}", "4.50 {sign}")
+  before = Project(catalog_of([shop(1)], []), currency: currency)
+  var project = copy before
+  rows = "Tape\t1\tShop 1\t2\nGlue\t1\tShop 1\t{price}"
+  is_fitting = fits == "any" or fits.contains(currency.code)
+  project.add_rows(rows) catch e {
+    expect not is_fitting and e.line == 2 and project == before
+    expect e.problem == "the price is in “{sign}”, but your list is in {currency.code}"
+    return
+  }
+
+  expect is_fitting and project.catalog.items[1].offers.map(it => it.price.units) == [450]
+}
