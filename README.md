@@ -56,12 +56,15 @@ shop and pack size. A repeat is fine, a blank quantity or stock disagrees with n
 still updates the list. **Names ignore case, so "10 mΩ" and "10 MΩ" paste as one item.** Give such items
 names that differ in some other way.
 
+A price is refused if its sign isn't that of the list's currency, and nothing is converted. "$" fits any
+kind of dollar, and a price with no sign fits any list. Prices in CHF take no sign.
+
 A row is also refused if its name fits more than one of your items or shops, or if its price has a sign
 among its digits, as in `4€50`. Where commas separate the cells, write numbers without them.
 `Glue, 10, Alder, 4,50` is refused, but `Glue,10,Alder,4,50` means 4.00 for a pack of 50.
 
 The last 100 changes can be undone until you reload. The menu saves the list to a file, and sets the
-currency's sign.
+currency, which converts nothing.
 
 ## The rules, and what's proved
 

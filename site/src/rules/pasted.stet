@@ -2,7 +2,7 @@
 import csv
 import unicode
 import ./catalog { Catalog, Item, ItemId, Name, Offer, Quantity, Shop, Stock }
-import ./money { Money, Price }
+import ./money { Currency, Money, Price }
 
 pub const headings = ["Item", "Needed", "Shop", "Price", "Pack size", "Stock", "Unit"]
 
@@ -18,7 +18,7 @@ data Row { item: ItemId, name: Text, needed: Quantity?, offer: Offer?, gives_sto
 
 // Returns the catalog with these rows added, or fails at the first that doesn't make sense. Items
 // and shops are matched by name, and a row replaces that shop's offer of the same pack size.
-pub fn with_rows(take catalog: Catalog, text: Str) -> Catalog {
+pub fn with_rows(take catalog: Catalog, text: Str, currency: Currency) -> Catalog {
   claim if succeeds { keeps_units(old catalog.items, result.items) }
   claim if succeeds { result.shops == old catalog.shops }
 
@@ -38,7 +38,7 @@ pub fn with_rows(take catalog: Catalog, text: Str) -> Catalog {
       fail BadRow { line: reader.line, problem: "“{number}” could be one number or two" }
     }
 
-    row = add_row(edit catalog, cells) catch e {
+    row = add_row(edit catalog, cells, currency) catch e {
       fail BadRow { line: reader.line, problem: e.problem }
     }
 
@@ -113,7 +113,7 @@ fn is_counted_in(item: Item, unit: Str) -> Bool {
   is_same_name(unit, if item.unit.is_blank() { "pieces" } else { item.unit })
 }
 
-fn add_row(edit catalog: Catalog, take cells: List<Text>) -> Row {
+fn add_row(edit catalog: Catalog, take cells: List<Text>, currency: Currency) -> Row {
   claim keeps_units(old catalog.items, catalog.items)
   claim catalog.shops == old catalog.shops
 
@@ -152,7 +152,7 @@ fn add_row(edit catalog: Catalog, take cells: List<Text>) -> Row {
   if not (shop.is_empty() and price.is_empty()) {
     offer = Offer {
       shop: shop_named(catalog, shop).id,
-      price: read_price(price) else fail BadCell { problem: "“{price}” isn't a price" },
+      price: price_in(currency, price),
       pack_size: if pack_size.is_empty() { 1 } else { read_quantity(pack_size) },
       stock: read_stock(stock),
     }
@@ -233,6 +233,14 @@ fn read_stock(text: Str) -> Stock? {
   fail BadCell { problem: "“{text}” isn't a number of packs in stock" }
 }
 
+fn price_in(currency: Currency, text: Str) -> Price {
+  if sign_of(text) is some(sign) and sign != currency.sign {
+    fail BadCell { problem: "the price is in “{sign}”, but your list is in {currency.code}" }
+  }
+
+  read_price(text) else fail BadCell { problem: "“{text}” isn't a price" }
+}
+
 // Takes "$4.50" or "4,50 €". It refuses "1,500", which could be either of two amounts.
 fn read_price(text: Str) -> Price? {
   digits = unicode.trim(without_sign(text)).replace(",", ".")
@@ -240,11 +248,13 @@ fn read_price(text: Str) -> Price? {
   Price.of(try Money.read(digits))
 }
 
-fn without_sign(price: Str) -> Str {
-  for sign in ["$", "€", "£"] {
-    if price.strip_prefix(sign) is some(rest) { return rest }
-    if price.strip_suffix(sign) is some(rest) { return rest }
-  }
+fn sign_of(price: Str) -> Char? {
+  chars = price.chars.list()
+  ends = [try chars.first(), try chars.last()]
+  ends.first_where(end => unicode.category(end) == :currency_symbol)
+}
 
-  price
+fn without_sign(price: Str) -> Str {
+  sign = "{sign_of(price) else return price}"
+  price.strip_prefix(sign) else price.strip_suffix(sign) else panic("a sign is at one end")
 }

@@ -3,28 +3,30 @@ import ../fixtures { catalog_of, item, offer, shop }
 const typed_in =
   catalog_of([shop(1), shop(2)], [item(5, 3, [offer(1, 9.00), offer(1, 20.00, of: 3)])])
 
+fn paste(catalog: Catalog, text: Str) -> Catalog { with_rows(catalog, text, :usd) }
+
 test "rows add an item and its offers, under an optional heading" {
   text = "item\tneeded\tshop\tprice\r\n"
     + "Rope, blue\t20\tshop 1\t$4.50\t10\t3\tm\r\n\r\n"
-    + "ROPE, BLUE\t\tShop 2\t0,55 €"
+    + "ROPE, BLUE\t\tShop 2\t0,55 $"
   offers = [offer(1, 4.50, of: 10, stock: 3), offer(2, 0.55)]
-  expect with_rows(typed_in, text).items[1..]
+  expect paste(typed_in, text).items[1..]
     == [Item { id: 6, name: "Rope, blue", needed: 20, unit: "m", offers }]
 }
 
 test "a row replaces the offer of the same size, so pasting twice does no harm" {
-  once = with_rows(typed_in, "Item 5, 4, Shop 1, 8.00")
+  once = paste(typed_in, "Item 5, 4, Shop 1, 8.00")
   expect once.items == [item(5, 4, [offer(1, 20.00, of: 3), offer(1, 8.00)])]
-  expect with_rows(once, "Item 5, 4, Shop 1, 8.00") == once
+  expect paste(once, "Item 5, 4, Shop 1, 8.00") == once
 }
 
 test "rows agree if their numbers do, however they're written, and names ignore case" {
-  expect with_rows(typed_in, "10 mΩ,7,Shop 1,4,,02\n10 MΩ,07,shop 1,4.00,1,2").items[1..]
+  expect paste(typed_in, "10 mΩ,7,Shop 1,4,,02\n10 MΩ,07,shop 1,4.00,1,2").items[1..]
     == [Item { id: 6, name: "10 mΩ", needed: 7, offers: [offer(1, 4.00, stock: 2)] }]
 }
 
 test "a name can have a mark for inches" {
-  expect with_rows(typed_in, `1/4" dowel, 2, Shop 1, 0.80`).items[1].name == `1/4" dowel`
+  expect paste(typed_in, `1/4" dowel, 2, Shop 1, 0.80`).items[1].name == `1/4" dowel`
 }
 
 test "a bad row is refused by its line" {
@@ -41,16 +43,16 @@ test "a bad row is refused by its line" {
     `"Glue,1`,
     "Item,Needed,Shop,Pack size,Price",
   )
-  expect with_rows(typed_in, "Tape,2\n{bad}") fails BadRow { line: 2, .. }
+  expect paste(typed_in, "Tape,2\n{bad}") fails BadRow { line: 2, .. }
 }
 
 test "a row may spell out that its item is counted in pieces, but not abbreviate it" {
-  expect with_rows(typed_in, "Item 5,,,,,,Pieces") == typed_in
-  expect with_rows(typed_in, "Item 5,,,,,,pcs") fails BadRow { line: 1, .. }
+  expect paste(typed_in, "Item 5,,,,,,Pieces") == typed_in
+  expect paste(typed_in, "Item 5,,,,,,pcs") fails BadRow { line: 1, .. }
 }
 
 test "a row in another unit is told so, even if its size isn't whole" {
-  expect with_rows(typed_in, "Resin,500,,,,,ml\nRESIN,0.5,Shop 1,6.00,0.5,,l") fails BadRow {
+  expect paste(typed_in, "Resin,500,,,,,ml\nRESIN,0.5,Shop 1,6.00,0.5,,l") fails BadRow {
     line: 2,
     problem: "the unit is “l”, but Resin is counted in “ml”",
   }
@@ -95,7 +97,7 @@ test "every pasted number stays in the unit that it was given in" (pastes: List<
   var catalog = catalog_of([shop(1)], []), accepted = List<UnitRow>()
   for rows in pastes {
     bad_line = first_bad_line(accepted, rows)
-    catalog = with_rows(catalog, rows.map(row => row.text()).join("\n")) catch e {
+    catalog = paste(catalog, rows.map(row => row.text()).join("\n")) catch e {
       expect e.line == bad_line
       continue
     }
@@ -119,7 +121,7 @@ expect read_price("1,500") is none and read_price("1,500.00") is none
 expect read_price("£1500") == 1500
 
 test "a price with its sign in the middle isn't read as a hundred times as much" {
-  expect with_rows(typed_in, "Glue\t1\tShop 1\t4€50") fails BadRow {
+  expect paste(typed_in, "Glue\t1\tShop 1\t4€50") fails BadRow {
     line: 1,
     problem: "“4€50” isn't a price",
   }
@@ -139,7 +141,7 @@ test "a price may have one sign, before it or after it, and is then read exactly
 }
 
 test "a price of 4,50 in a row with commas doesn't become 4.00 for a pack of 50" {
-  expect with_rows(typed_in, "Glue, 10, Shop 1, 4,50") fails BadRow {
+  expect paste(typed_in, "Glue, 10, Shop 1, 4,50") fails BadRow {
     line: 1,
     problem: "“4,50” could be one number or two",
   }
@@ -158,7 +160,7 @@ test "a number with a comma in it is never read as two" (cents: Cents, size: Cou
   columns = each(1..=3)
   row = "Glue, 10, Shop 1, {numbers[..columns].join(", ")}"
   if numbers[..columns].any(number => number.has(',')) {
-    expect with_rows(typed_in, row) fails BadRow { line: 1, .. }
+    expect paste(typed_in, row) fails BadRow { line: 1, .. }
     return
   }
 
@@ -166,13 +168,13 @@ test "a number with a comma in it is never read as two" (cents: Cents, size: Cou
   if columns > 1 { meant.pack_size = size }
   if columns > 2 { meant.stock = stock }
   for separator in [", ", ",", ";", "\t"] {
-    expect with_rows(typed_in, row.replace(", ", separator)).items[1].offers == [meant]
+    expect paste(typed_in, row.replace(", ", separator)).items[1].offers == [meant]
   }
 }
 
 test "a row for one of two items with the same name doesn't change the other" {
   resistors = [Item { id: 1, name: "10 mΩ", needed: 50 }, Item { id: 2, name: "10 MΩ", needed: 2 }]
-  expect with_rows(catalog_of([shop(1)], resistors), "10 MΩ, 2, Shop 1, 0.10") fails BadRow {
+  expect paste(catalog_of([shop(1)], resistors), "10 MΩ, 2, Shop 1, 0.10") fails BadRow {
     line: 1,
     problem: "more than one of your items is called “10 MΩ”",
   }
@@ -187,7 +189,7 @@ test "a row goes just to the one item and shop that it names" (items: Words, sho
     List.filled_by(items.size, id => Item { id, name: "{items[id].name} strip", needed: 1 }),
   )
   is_clear = items.count(it => it == :oak) <= 1 and shops.count(it => it == :oak) == 1
-  after = with_rows(before, "Oak strip, 7, Oak shop, 2.00") catch _ {
+  after = paste(before, "Oak strip, 7, Oak shop, 2.00") catch _ {
     expect not is_clear
     return
   }
@@ -200,12 +202,12 @@ test "a row goes just to the one item and shop that it names" (items: Words, sho
 
 test "an item can be pasted into a list that already has the largest id" {
   saved = catalog_of([], [item(Int.max_value(), 1, []), item(Int.min_value(), 1, [])])
-  expect with_rows(saved, "Tape,2").items.size == 3
+  expect paste(saved, "Tape,2").items.size == 3
 }
 
 test "a pasted item is added after the others, whatever their ids" (ids: List<Int>) {
   before = catalog_of([], ids.map(id => item(id, 1, [])))
-  after = with_rows(before, "Tape,2").items
+  after = paste(before, "Tape,2").items
   expect after[..after.size - 1] == before.items and after.last()?.name == "Tape"
 }
 
@@ -255,7 +257,7 @@ test "a row changes the stock only if it gives one, and only of the offer that i
   other: Slot,
 ) {
   before = typed_offers(typed)
-  after = with_rows(before, row.text())
+  after = paste(before, row.text())
   expect other == row.slot or offers_in(after, other) == offers_in(before, other)
 
   had = offers_in(before, row.slot).map(it => it.stock)
@@ -280,14 +282,14 @@ fn NeedRow.holds_in(self, catalog: Catalog) -> Bool {
 // Whether all that the rows say is true of the list, once each has been pasted by itself.
 fn can_all_hold(rows: [NeedRow]) -> Bool {
   var catalog = typed_offers([])
-  for row in rows { catalog = with_rows(catalog, row.text()) }
+  for row in rows { catalog = paste(catalog, row.text()) }
   rows.all(row => row.holds_in(catalog))
 }
 
 test "all that a paste says comes true, or it's refused by two rows that clash" (rows: NeedRows) {
   text = "Item,Needed\n\n" + rows.map(row => row.text()).join("\n")
   first_line = 3
-  after = with_rows(typed_offers([]), text) catch e {
+  after = paste(typed_offers([]), text) catch e {
     at = e.line - first_line
     named = e.problem.cut_text("on line ").1?.first_bytes(1).to_int() else panic("it names a line")
     expect can_all_hold(rows[..at])

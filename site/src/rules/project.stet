@@ -2,18 +2,9 @@
 import json { Json }
 import time { Date }
 import ./catalog { Catalog, Item, ItemId, Shop, ShopId }
+import ./money { Currency }
 import ./pasted { with_rows }
 import ./preferences { Parcels, Preferences }
-
-// The currency only changes how amounts are shown. Each of these has a hundred cents.
-pub table Currency | code: Str {
-  usd              | "USD"
-  eur              | "EUR"
-  gbp              | "GBP"
-  cad              | "CAD"
-  aud              | "AUD"
-  chf              | "CHF"
-}
 
 pub type Project {
   pub readonly catalog: Catalog,
@@ -36,7 +27,6 @@ pub data SavedProject {
   is_example: Bool = false,
 }
 
-pub Currency is Json
 pub SavedProject is Json
 
 pub Project is StandIn {
@@ -142,5 +132,5 @@ pub fn Project.add_rows(edit self, text: Str) {
   claim identical(@wanted, old @wanted)
   claim if fails { identical(self, old self) }
 
-  @catalog = with_rows(copy @catalog, text)
+  @catalog = with_rows(copy @catalog, text, @currency)
 }

@@ -4,8 +4,9 @@ import time { Date }
 import extra/undo { History }
 import ../example
 import ../rules/catalog { Catalog, Item, ItemId, Shop, ShopId }
+import ../rules/money { Currency }
 import ../rules/preferences { Parcels }
-import ../rules/project { Currency, Project }
+import ../rules/project { Project }
 
 var history = History<Project>.new(max_steps: 100)
 

@@ -17,6 +17,8 @@ pub view PasteForm(on.close) {
     on.close()
   }
 
+  currency = store.project.currency
+
   <dialog.AlertDialog class="editor" aria-labelledby="paste-title" on.close={on.close()}>
     <form on.submit={add()}>
       <h2 id="paste-title">"Paste from a spreadsheet"</h2>
@@ -31,6 +33,14 @@ pub view PasteForm(on.close) {
       <p>
         "A blank stock keeps that offer's stock, or means unlimited for a new offer. "
         "Write “unlimited” to lift a limit."
+      </p>
+      <p>
+        "Your list is in {currency.code}, and prices aren't converted. "
+        if currency.sign is some(sign) {
+          "A price may have the sign “{sign}” or none, and any other sign is refused."
+        } else {
+          "A price with a currency sign is refused."
+        }
       </p>
       <textarea
         aria-label="Rows"

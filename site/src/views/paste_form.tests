@@ -200,3 +200,15 @@ test "a price is refused unless its sign is that of the list's currency" {
   expect_accepted(tab, dollars)
   expect_baskets(tab, ["Alder"], ["1 at CA$4.50", "1 at CA$2.00"], "CA$6.50")
 }
+
+test "the dialog says which sign a price may have" {
+  (code, rule) = each(
+    ("GBP", "A price may have the sign “£” or none, and any other sign is refused."),
+    ("CHF", "A price with a currency sign is refused."),
+  )
+  tab = open_empty_list()
+  set_currency(tab, code)
+  tab.click(role(:tab, "Shopping list"))
+  tab.click("Paste rows")
+  expect tab.is_visible("Your list is in {code}, and prices aren't converted. {rule}")
+}

@@ -8,7 +8,8 @@ import widgets/menus
 import widgets/toasts
 import ../example
 import ../rules/catalog { Catalog }
-import ../rules/project { Currency, Project }
+import ../rules/money { Currency }
+import ../rules/project { Project }
 import ../state/store
 
 pub view Toolbar() {
