@@ -47,6 +47,18 @@ test "one basket can have a stretch for free shipping, and another for its minim
   ]
 }
 
+test "one item is split three ways, so that two of its parcels ship free" {
+  shops = [
+    shop(1, shipping: 9.00, free_from: 30.00),
+    shop(2, shipping: 5.00, free_from: 30.00),
+    shop(3, shipping: 10.00, free_from: 20.00),
+  ]
+  offers = [offer(1, 2.00, stock: 15), offer(2, 1.50, stock: 15), offer(3, 1.50, stock: 15)]
+  tab = open_with(catalog_of(shops, [item(1, 36, offers)]))
+  expect read(tab, ".grand-total strong") == ["$66.50"]
+  expect read(tab, ".basket dd") is ["$30.00", "Free", _, _, "$5.00", _, _, "Free", _]
+}
+
 test "the summary has each shop's share, and the saving" {
   tab = open_with(workshop())
   expect read(tab, ".legend li") == ["Alder $20.50", "Birch $9.00"]
