@@ -2,6 +2,7 @@ import random
 import ../fixtures { catalog_of, item, january, offer, shop }
 import ../rules/catalog { Item, Offer, Shop }
 import ./brute_force { Outcome }
+import ./offer_by_offer
 import ./shop_by_shop
 
 // Gives each order as "shop: item×units", and then the total.
@@ -109,6 +110,16 @@ test "those lists often call for five or more extra packs, of an offer with unli
   }
 
   expect for_minimum >= 10 and for_shipping >= 10
+}
+
+test "with needs of up to 40, limited stock and tied prices, nothing is cheaper" (seed: u32) {
+  set_time_limit(240s)
+  (catalog, wanted) = offer_by_offer.bulk_problem(seed)
+  plan = search(catalog, wanted, january(1))
+  expect wanted.are_met_by(plan, january(1))
+  bought = catalog.items.filter(it => not plan.lacks(it.id))
+  expect offer_by_offer.cheapest(catalog.shops, bought, wanted, plan.total.units + 1)
+    == plan.total.units
 }
 
 test "hundreds of extra packs are bought, in the mix that lands nearest the minimum" {

@@ -1,0 +1,171 @@
+// A third model of the search, for larger needs. For each choice of how every shop is used, it
+// tries every count of every offer, and gives up only on a purchase that plainly can't be the
+// cheapest. Like the others, it shares no code with the search or the rules.
+import random
+import ../fixtures { catalog_of, item, january, offer, shop }
+import ../rules/catalog { Catalog, Item, Offer, Shop }
+import ../rules/money { Money }
+import ../rules/preferences { Preferences }
+import ./brute_force
+
+// Returns three shops and up to five items, with needs of up to 40. Unit prices often tie, and the
+// stock often forces a split.
+pub fn bulk_problem(seed: u32) -> (Catalog, Preferences) {
+  var dice = random.new(seed), shops = List<Shop>(), items = List<Item>(), wanted = Preferences {}
+  var usual_total = 0
+  for id in 0..1 + dice.below(5) {
+    (needed, usual) = (max(1 + dice.below(40), 1 + dice.below(40)), 50 * (1 + dice.below(4)))
+    var offers = List<Offer>()
+    for at in 0..3 + dice.below(2) {
+      size = if dice.below(4) > 0 { 1 } else { 2 + dice.below(9) }
+      price = Money.units(size * (usual + [0, 0, 25, 50][dice.below(4)]))
+      var made = offer(if at < 3 { at } else { dice.below(3) }, price, of: size)
+      if dice.below(4) > 0 {
+        made.stock = (needed / 3 + 1 + dice.below(needed / 2 + 1)) / size
+      }
+
+      offers.push(made)
+    }
+
+    items.push(item(id, needed, offers))
+    usual_total += needed * usual
+    if dice.below(16) == 0 { wanted.pins[id] = dice.below(3) }
+  }
+
+  // The thresholds are around each shop's fair share, so that they compete.
+  for id in 0..3 {
+    var made = shop(id, shipping: Money.units(100 * dice.below(11)), days: dice.below(5))
+    if dice.below(8) > 0 {
+      made.free_from = Money.units(usual_total * (20 + dice.below(30)) / 100)
+    }
+
+    if dice.below(4) == 0 {
+      made.minimum = Money.units(usual_total * dice.below(30) / 100)
+    }
+
+    shops.push(made)
+  }
+
+  if dice.below(8) == 0 { wanted.max_parcels = 2 }
+  if dice.below(8) == 0 { wanted.deadline = january(4) }
+  (catalog_of(shops, items), wanted)
+}
+
+// How a shop is used: the goods that it has to be sent, and its shipping. None is for no order.
+data Terms { goods: Int, shipping: Int }
+
+fn terms_at(seller: Shop, wanted: Preferences) -> List<Terms?> {
+  var all: List<Terms?> = [none]
+  if wanted.deadline is some(last) and 1 + seller.days > last.day { return all }
+  all.push(Terms { goods: seller.minimum.units, shipping: seller.shipping.units })
+  if seller.free_from is some(threshold) {
+    all.push(Terms { goods: max(threshold, seller.minimum).units, shipping: 0 })
+  }
+
+  all
+}
+
+// Returns the least that all of these items can cost from three shops on January 1, if that's under
+// `ceiling` cents.
+pub fn cheapest(shops: [Shop], items: [Item], wanted: Preferences, ceiling: Int) -> Int? {
+  var least = ceiling
+  for first in terms_at(shops[0], wanted) {
+    for second in terms_at(shops[1], wanted) {
+      for third in terms_at(shops[2], wanted) {
+        terms = [first, second, third]
+        if terms.count(it => it is not none) > (wanted.max_parcels else 3) { continue }
+        var model = Model { steps: steps_for(items, terms, wanted), least }
+        shipping = terms.sum(it => it?.shipping else 0)
+        model.buy(0, 0, [first?.goods else 0, second?.goods else 0, third?.goods else 0], shipping)
+        least = model.least
+      }
+    }
+  }
+
+  if least < ceiling { least } else { none }
+}
+
+// Each item's offers follow a step that starts it, and one more of those ends the list.
+type Step = start(needed: Int) | choose(Offer)
+
+fn steps_for(items: [Item], terms: [Terms?], wanted: Preferences) -> List<Step> {
+  var steps = List<Step>()
+  for listed in items {
+    steps.push(:start(listed.needed))
+    for sold in listed.offers {
+      if wanted.pins.get(listed.id) is some(trusted) and trusted != sold.shop { continue }
+      if terms[sold.shop] is not none { steps.push(:choose(sold)) }
+    }
+  }
+
+  steps + [Step.start(0)]
+}
+
+const impossible = 1_000_000_000
+
+type Model {
+  steps: List<Step>,
+  least: Int,
+  reached_for: Map<(Int, Int, [Int; 3]), Int> = Map(),
+  plain_costs: Map<(Int, Int, Int), Int> = Map(),
+}
+
+// `units` of the item in hand are still needed, and each shop still `lacks` some goods.
+fn Model.buy(edit self, at: Int, units: Int, lacks: [Int; 3], cents: Int) {
+  for set in 0..8 {
+    lacked = [0, 1, 2].sum(seller => ((set >> seller) & 1) * lacks[seller])
+    if cents + lacked + @plain_cost(at, units, set) >= @least { return }
+  }
+
+  if @reached_for.get((at, units, lacks)) is some(earlier) and earlier <= cents { return }
+  @reached_for[(at, units, lacks)] = cents
+
+  match copy @steps.get(at) {
+    none => if lacks.sum() == 0 { @least = cents }
+    some(:start(needed)) => if units == 0 { @buy(at + 1, needed, lacks, cents) }
+    some(:choose(sold)) => {
+      var packs = 0, left = units, after = lacks
+      loop {
+        @buy(at + 1, left, after, cents + packs * sold.price.units)
+        if packs == sold.stock or (left == 0 and (after[sold.shop] == 0 or sold.price == 0)) {
+          break
+        }
+
+        packs += 1
+        left = max(0, left - sold.pack_size)
+        after[sold.shop] = max(0, after[sold.shop] - sold.price.units)
+      }
+    }
+  }
+}
+
+// Returns the least that the rest of the list costs outside a `set` of shops, which has a bit for
+// each.
+fn Model.plain_cost(edit self, at: Int, units: Int, set: Int) -> Int {
+  if @plain_costs.get((at, units, set)) is some(known) { return known }
+  least = match copy @steps.get(at) {
+    none => 0
+    some(:start(needed)) => if units == 0 { @plain_cost(at + 1, needed, set) } else { impossible }
+    some(:choose(sold)) => {
+      price = if (set >> sold.shop) & 1 == 1 { 0 } else { sold.price.units }
+      var best = impossible
+      for packs in 0..=min(units.ceil_div(sold.pack_size), sold.stock else units) {
+        rest = @plain_cost(at + 1, max(0, units - packs * sold.pack_size), set)
+        best = min(best, packs * price + rest)
+      }
+
+      best
+    }
+  }
+
+  @plain_costs[(at, units, set)] = least
+  least
+}
+
+test "on small lists, it agrees with trying everything" (seed: u32) {
+  set_time_limit(120s)
+  (catalog, wanted) = brute_force.small_problem(seed)
+  best = brute_force.best(catalog, wanted)[0]
+  bought = catalog.items.filter(it => not best.left_out.has(it.id))
+  expect cheapest(catalog.shops, bought, wanted, impossible) == best.cents
+}
