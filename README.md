@@ -123,11 +123,13 @@ These are proved of your list:
 A search that proposed nothing would keep those rules. So that the plan is a *good* one is only
 tested, as is the rest of this list.
 
-- **The search,** on four kinds of generated list:
+- **The search,** on five kinds of generated list:
   - With three items, three shops and small stocks, it matches trying every possible purchase.
   - With up to six items and six shops, needs of up to six and mostly unlimited stock, it matches trying
     every order at each shop. On both kinds, so do each preference's cost, the items that it loses,
     "All together" and each cap's figures.
+  - With up to five items and three shops, needs of up to 40, limited stock and tied prices, it matches
+    the true cheapest, which a separate model works out.
   - With up to forty items, twelve shops and numbers of any size, it keeps the rules. Without a cap, it
     gets every item that an allowed shop has in unlimited stock, at a price above zero.
   - With nine to twelve shops that have no minimums, a cap leaves out as few items as trying every set of
@@ -141,10 +143,18 @@ tested, as is the rest of this list.
   and use in two tabs.
 
 The search's effort is limited, so on a real list it may miss the very cheapest, and the page says
-"Cheapest found". It tries only some ways to split a large quantity. In a trial on 1,000 small lists with
-needs of up to 40, it missed on 8, by 3.2% at worst. With over eight shops it doesn't price every set of
-them. Under a parcel cap it may then leave out more items than it had to, if a shop's minimum is out of
-reach, or if there are over sixteen shops or forty items.
+"Cheapest found".
+
+- **On a small list,** of up to 10 items and 60 offers, it tries every split, for up to about a second in
+  all. That can run out if the shops' thresholds add up to almost exactly the cost of the goods, if needs
+  run to thousands, or near that size. The list is then searched as a long one. In a trial on 8,000 lists
+  of up to five items and three shops, with needs of up to 40, it never missed. On 3,000 more that were
+  made to be hard, a search twenty times as long did better on 3, by under 0.1%.
+- **On a long list,** it tries only some ways to split a large quantity, so it can miss a split that would
+  earn free shipping or meet a minimum.
+- **With over eight shops,** it doesn't price every set of them. Under a parcel cap it may then leave out
+  more items than it had to, if a shop's minimum is out of reach, or if there are over sixteen shops or
+  forty items.
 
 In Chromium on one machine, a change to the example took a tenth of a second, hard lists of its size
 took up to about a second, and 300 items from 20 shops took 3 to 7 seconds. The search runs in a worker,

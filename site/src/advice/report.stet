@@ -95,7 +95,13 @@ pub fn Report.of(catalog: Catalog, wanted: Preferences, today: Date) -> Report {
   pool.report(wanted, caps, obvious)
 }
 
-type Pool { catalog: Catalog, today: Date, plans: List<Plan>, searched: List<Preferences> }
+type Pool {
+  catalog: Catalog,
+  today: Date,
+  plans: List<Plan>,
+  searched: List<Preferences>,
+  patience: Int = full_effort,
+}
   claim every plan in @plans { plan.catalog == @catalog }
   claim any plan in @plans { plan.orders.is_empty() }
 
@@ -120,7 +126,8 @@ fn Pool.search_all(edit self, variants: [Preferences]) {
     if @searched.has(variant) { continue }
     @searched.push(variant)
     effort = full_effort / variants.size.ceil_div(3)
-    @plans.push(improve(@best(variant), variant, @today, effort))
+    start = @best(variant)
+    @plans.push(improve(start, variant, @today, effort, edit @patience))
   }
 }
 

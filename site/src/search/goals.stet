@@ -47,7 +47,7 @@ fn Explorer.bound_for(self, goals: [Goal], start: [F64], edit progress: Progress
   tighten(@ways, goals, start, progress.ceiling)
 }
 
-fn goals_at(shop: Shop) -> List<Goal> {
+pub fn goals_at(shop: Shop) -> List<Goal> {
   least = Goal { target: shop.minimum.units, fee: shipping_for(shop, shop.minimum).units }
   if shop.free_from is some(threshold) and least.fee > 0 {
     return [least, Goal { target: threshold.units, fee: 0 }]

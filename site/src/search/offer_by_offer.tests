@@ -76,7 +76,8 @@ pub fn cheapest(shops: [Shop], items: [Item], wanted: Preferences, ceiling: Int)
         if terms.count(it => it is not none) > (wanted.max_parcels else 3) { continue }
         var model = Model { steps: steps_for(items, terms, wanted), least }
         shipping = terms.sum(it => it?.shipping else 0)
-        model.buy(0, 0, [first?.goods else 0, second?.goods else 0, third?.goods else 0], shipping)
+        lacks = [0, 1, 2].map(seller => round_up(terms[seller]?.goods else 0, seller, items))
+        model.buy(0, 0, [lacks[0], lacks[1], lacks[2]], shipping)
         least = model.least
       }
     }
@@ -85,12 +86,22 @@ pub fn cheapest(shops: [Shop], items: [Item], wanted: Preferences, ceiling: Int)
   if least < ceiling { least } else { none }
 }
 
+// A shop whose prices are all in quarters can't be sent 10.10 of goods without being sent 10.25.
+fn round_up(cents: Int, seller: Int, items: [Item]) -> Int {
+  var coin = 0
+  for sold in items.flat_map(it => it.offers) {
+    if sold.shop == seller { coin = coin.gcd(sold.price.units) }
+  }
+
+  if coin == 0 { cents } else { cents.ceil_div(coin) * coin }
+}
+
 // Each item's offers follow a step that starts it, and one more of those ends the list.
 type Step = start(needed: Int) | choose(Offer)
 
 fn steps_for(items: [Item], terms: [Terms?], wanted: Preferences) -> List<Step> {
   var steps = List<Step>()
-  for listed in items {
+  for listed in items.sorted_by(it => -it.offers.sum(sold => sold.price.units)) {
     steps.push(:start(listed.needed))
     for sold in listed.offers {
       if wanted.pins.get(listed.id) is some(trusted) and trusted != sold.shop { continue }

@@ -6,6 +6,7 @@ import ../rules/plan { Plan }
 import ../rules/preferences { Preferences }
 import ./assign { Progress }
 import ./cart { Cart }
+import ./exhaust { exhaust }
 import ./goals { explore }
 import ./lineups { Lineup, lineups }
 import ./market { Market }
@@ -14,23 +15,61 @@ import ./polish { polish }
 // Forty items from six shops seldom need a third of this.
 pub const full_effort = 20_000_000
 
+// A list is small if it has no more than this to choose from.
+const small_items = 10
+const small_offers = 60
+
 pub fn search(
   catalog: Catalog,
   wanted: Preferences,
   today: Date,
   effort: Int = full_effort,
 ) -> Plan {
-  improve(Plan.buy_nothing(catalog), wanted, today, effort)
+  var patience = 2 * effort
+  improve(Plan.buy_nothing(catalog), wanted, today, effort, edit patience)
 }
 
 // Starts from a plan that meets the preferences. The better that is, the less has to be tried.
-pub fn improve(take best: Plan, wanted: Preferences, today: Date, effort: Int) -> Plan {
+//
+// On a small list it first tries everything, for as long as half of `patience` lasts. That's effort
+// which several searches can share, since most need very little of it.
+pub fn improve(
+  take best: Plan,
+  wanted: Preferences,
+  today: Date,
+  effort: Int,
+  edit patience: Int,
+) -> Plan {
   claim result.catalog == old best.catalog
 
+  whole = Market.of(best.catalog, wanted, today)
+  candidates = lineups(whole, wanted.max_parcels else whole.shops.size)
+  if whole.needs.size <= small_items and whole.needs.sum(it => it.sources.size) <= small_offers {
+    // Even with no effort, this gets as much of the list as it can, and gives a total to beat.
+    _ = try_each(edit best, whole, candidates, 0, explore)
+    allowed = patience / 2
+    left = try_each(edit best, whole, candidates, allowed, exhaust)
+    patience -= allowed - max(0, left)
+    if left > 0 { return best }
+  }
+
+  _ = try_each(edit best, whole, candidates, effort, explore)
+  best
+}
+
+// Looks for a better plan in each lineup, and returns how much of the effort is left.
+fn try_each(
+  edit best: Plan,
+  whole: Market,
+  candidates: [Lineup],
+  effort: Int,
+  look_in: fn(Market, edit Progress),
+) -> Int {
+  claim best.catalog == old best.catalog
+
   catalog = copy best.catalog
-  whole = Market.of(catalog, wanted, today)
   var effort_left = effort
-  for lineup in lineups(whole, wanted.max_parcels else whole.shops.size) {
+  for lineup in candidates {
     unavailable = catalog.items.size - whole.needs.size + lineup.unmet
     gets_more = unavailable < best.unavailable.size
     if unavailable > best.unavailable.size or (effort_left <= 0 and not gets_more) { break }
@@ -38,7 +77,7 @@ pub fn improve(take best: Plan, wanted: Preferences, today: Date, effort: Int) -
     market = whole.limited_to(lineup.shops)
     ceiling = if gets_more { Int.max_value() } else { total_to_beat(best, lineup) }
     var progress = Progress { ceiling, effort: effort_left }
-    explore(market, edit progress)
+    look_in(market, edit progress)
     effort_left = progress.effort
 
     var cart = progress.best else continue
@@ -46,7 +85,7 @@ pub fn improve(take best: Plan, wanted: Preferences, today: Date, effort: Int) -
     best = Plan.of(catalog, cart.lines(market, catalog)) else panic("the search broke a rule")
   }
 
-  best
+  effort_left
 }
 
 // The obvious plan, to compare with: each item where it's cheapest, topped up to any minimums.

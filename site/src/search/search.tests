@@ -5,9 +5,17 @@ import ./brute_force { Outcome }
 import ./offer_by_offer
 import ./shop_by_shop
 
+// With no patience, a small list is searched as a long one is.
+fn search_as_long(catalog: Catalog, wanted: Preferences, today: Date) -> Plan {
+  var patience = 0
+  improve(Plan.buy_nothing(catalog), wanted, today, full_effort, edit patience)
+}
+
 // Gives each order as "shop: item×units", and then the total.
 fn solve(shops: [Shop], items: [Item], wanted: Preferences = Preferences {}) -> Text {
-  plan = search(catalog_of(shops, items), wanted, january(8))
+  catalog = catalog_of(shops, items)
+  plan = search(catalog, wanted, january(8))
+  expect search_as_long(catalog, wanted, january(8)) == plan
   orders = plan.orders.map(order => {
     lines = order.lines.map(line => "{line.item.id}×{line.units()}")
     "{order.shop.name}: {lines.join(" ")}"
@@ -79,17 +87,21 @@ test "with no effort to spend, the whole list is still bought" {
 test "on small lists, it does as well as trying everything" (seed: u32) {
   set_time_limit(120s)
   (catalog, wanted) = brute_force.small_problem(seed)
-  plan = search(catalog, wanted, january(1))
-  expect wanted.are_met_by(plan, january(1))
-  expect brute_force.best(catalog, wanted).has(Outcome.of(plan))
+  best = brute_force.best(catalog, wanted)
+  for plan in [search(catalog, wanted, january(1)), search_as_long(catalog, wanted, january(1))] {
+    expect wanted.are_met_by(plan, january(1))
+    expect best.has(Outcome.of(plan))
+  }
 }
 
 test "on lists with unlimited stock, it does as well as trying every order" (seed: u32) {
   set_time_limit(240s)
   (catalog, wanted) = shop_by_shop.roomy_problem(seed)
-  plan = search(catalog, wanted, january(1))
-  expect wanted.are_met_by(plan, january(1))
-  expect shop_by_shop.best(catalog, wanted).has(Outcome.of(plan))
+  best = shop_by_shop.best(catalog, wanted)
+  for plan in [search(catalog, wanted, january(1)), search_as_long(catalog, wanted, january(1))] {
+    expect wanted.are_met_by(plan, january(1))
+    expect best.has(Outcome.of(plan))
+  }
 }
 
 // That comparison would go on passing if its lists became too easy.
@@ -137,6 +149,23 @@ test "a large quantity is split just where a minimum is met" {
   shops = [shop(1), shop(2, minimum: 44.00)]
   items = [item(1, 1000, [offer(1, 0.10, stock: 700), offer(2, 0.11)])]
   expect solve(shops, items) == "Shop 1: 1×600, Shop 2: 1×400 = 104.00"
+}
+
+test "a quantity that's too large to try in full is still split well, and leaves some patience" {
+  shops = [shop(1), shop(2, minimum: 44_000.00)]
+  items = [item(1, 1_000_000, [offer(1, 0.10, stock: 700_000), offer(2, 0.11)])]
+  var patience = full_effort
+  nothing = Plan.buy_nothing(catalog_of(shops, items))
+  plan = improve(nothing, Preferences {}, january(8), full_effort, edit patience)
+  expect plan.total == 104_000.00 and patience == full_effort / 2
+}
+
+test "a list of eleven items spends no time on trying everything" {
+  items = List.filled_by(each(10, 11), id => item(id, 1, [offer(1, 1.00)]))
+  var patience = full_effort
+  nothing = Plan.buy_nothing(catalog_of([shop(1)], items))
+  _ = improve(nothing, Preferences {}, january(8), full_effort, edit patience)
+  expect (patience == full_effort) == (items.size == 11)
 }
 
 // Shops 0 to 3 each have a quarter of the list. The others have all but one item of each quarter.
