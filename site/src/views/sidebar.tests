@@ -1,5 +1,7 @@
-import test_tabs { css }
+import test_tabs { BrowserTab, css, role }
+import ../fixtures { catalog_of, offer }
 import ../pages { open_with, read, settle, workshop }
+import ../rules/catalog { Item, Shop }
 
 with test_tabs
 
@@ -73,4 +75,63 @@ test "the keyboard can find out which items a preference loses" {
   tab.press("tab")
   settle()
   expect read(tab, "[role=tooltip]") == ["Wire"]
+}
+
+const alder = Shop { id: 1, name: "Alder", shipping: 0, days: 2 }
+const birch = Shop { id: 2, name: "Birch", shipping: 0, days: 9 }
+
+test "two pins to one shop each show the shipping that they bring on their own" {
+  glue = Item { id: 1, name: "Glue", needed: 1, offers: [offer(1, 5.00), offer(2, 5.00)] }
+  tape = Item { id: 2, name: "Tape", needed: 1, offers: [offer(1, 3.00), offer(2, 3.00)] }
+  tab = open_with(catalog_of([alder, Shop { ..birch, shipping: 9.00 }], [glue, tape]))
+  tab.click(role(:tab, "Shopping list"))
+  tab.click("Pin Glue to Birch")
+  tab.click("Pin Tape to Birch")
+  settle()
+  expect read(tab, ".grand-total strong") == ["$17.00"]
+  expect read(tab, ".pins .badge")
+    == ["No extra cost", "On its own: +$9.00", "No extra cost", "On its own: +$9.00"]
+  expect read(tab, ".together .badge") == ["+$9.00"]
+
+  tab.click("Unpin Tape")
+  settle()
+  expect read(tab, ".preferences .badge") == ["+$9.00"]
+}
+
+// One parcel could bring either item, and the date rules out the cheaper.
+fn open_saw_or_glue() -> BrowserTab {
+  saw = Item { id: 1, name: "Saw", needed: 1, offers: [offer(1, 30.00)] }
+  glue = Item { id: 2, name: "Glue", needed: 1, offers: [offer(2, 20.00)] }
+  tab = open_with(catalog_of([alder, birch], [saw, glue]))
+  tab.click(css(".ladder .title", text: "At most 1"))
+  tab.type("Arrive by", "2027-03-06")
+  settle()
+  tab
+}
+
+test "a date that changes which item is left out says what it gains, too" {
+  tab = open_saw_or_glue()
+  expect read(tab, ".lines .name, .grand-total strong") == ["$30.00", "Saw"]
+  expect read(tab, ".deadline .badge") == ["Loses 1 item, gains 1", "On its own: Loses 1 item"]
+  expect read(tab, ".parcels .badge") == ["No extra cost", "On its own: Loses 1 item"]
+  expect read(tab, ".together .badge") == ["Loses 1 item"]
+  expect tab.attribute(css(".together .badge"), "data-tip") == "Glue"
+}
+
+test "the keyboard and the mouse can both find what's lost and gained, and lost on its own" {
+  tab = open_saw_or_glue()
+  tab.focus(css(".ladder :checked"))
+  for (keys, tip) in [
+    ("shift+tab", "Saw"),
+    ("tab tab", "Loses Glue. Gains Saw."),
+    ("tab", "Glue"),
+  ] {
+    for key in keys.words() { tab.press(key) }
+    settle()
+    expect read(tab, "[role=tooltip]") == [tip]
+  }
+
+  tab.hover(css(".deadline .cost .badge"))
+  settle()
+  expect read(tab, "[role=tooltip]") == ["Loses Glue. Gains Saw."]
 }
