@@ -1,7 +1,13 @@
+import json
 import test_tabs { BrowserTab, css, role }
-import ../fixtures { catalog_of, offer }
+import time
+import ../fixtures { catalog_of, january, offer }
 import ../pages { open_with, read, settle, workshop }
 import ../rules/catalog { Item, Shop }
+import ../rules/money { Money }
+import ../rules/preferences { Preferences }
+import ../rules/project { SavedProject }
+import ../search/brute_force { Outcome }
 
 with test_tabs
 
@@ -134,4 +140,54 @@ test "the keyboard and the mouse can both find what's lost and gained, and lost 
   tab.hover(css(".deadline .cost .badge"))
   settle()
   expect read(tab, "[role=tooltip]") == ["Loses Glue. Gains Saw."]
+}
+
+// Returns what a badge may say of the difference. There's a choice only where purchases tie.
+fn fair_words(tighter: [Outcome], looser: [Outcome]) -> List<Text> {
+  tighter.flat_map(one => looser.map(other => {
+    lost = one.left_out.count(id => not other.left_out.has(id))
+    gained = other.left_out.count(id => not one.left_out.has(id))
+    if gained > 0 {
+      return "Loses {lost.with_noun("item", "items")}, gains {gained}"
+    }
+
+    if lost > 0 { return "Loses {lost.with_noun("item", "items")}" }
+    if one.cents == other.cents { return "No extra cost" }
+    "+${Money.units(one.cents - other.cents)}"
+  }))
+}
+
+test "each preference shows what dropping it saves, and what it costs on its own" (seed: u32) {
+  set_time_limit(240s)
+  catalog = brute_force.small_problem(seed).0
+  pins = catalog.items[1..].map(it => Preferences {
+    pins: Map.of([it], _ => (it.id, it.offers[0].shop)),
+  })
+
+  wanted = Preferences {
+    pins: Map.of(catalog.items[1..], it => (it.id, it.offers[0].shop)),
+    max_parcels: 1 + Int(seed) % 2,
+    deadline: january(4),
+  }
+
+  // The model orders on January 1, and the page on March 1.
+  tab = open_with(catalog)
+  in_march = Preferences { ..wanted, deadline: time.Date.of(2027, 3, 4) }
+  tab.store(:local, "project", json.encode(SavedProject { catalog, wanted: in_march }))
+  settle()
+
+  (with_all, with_none) =
+    (brute_force.best(catalog, wanted), brute_force.best(catalog, Preferences {}))
+  for (place, alone) in [
+    (".pins .entry:nth-of-type(1)", pins[0]),
+    (".pins .entry:nth-of-type(2)", pins[1]),
+    (".parcels", Preferences { max_parcels: wanted.max_parcels }),
+    (".deadline", Preferences { deadline: wanted.deadline }),
+  ] {
+    badges = read(tab, "{place} .badge")
+    with_others = brute_force.best(catalog, wanted.without(alone.each()[0]))
+    expect fair_words(with_all, with_others).has(badges[0])
+    on_its_own = badges[badges.size - 1].replace("On its own: ", "")
+    expect fair_words(brute_force.best(catalog, alone), with_none).has(on_its_own)
+  }
 }
