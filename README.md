@@ -40,7 +40,8 @@ It opens on an example, of forty supplies from six made-up shops. Press **Start 
 1. Under **Shops**, enter each shop's shipping terms.
 2. Under **Shopping list**, add each item with its offers, or paste rows from a spreadsheet.
 3. **Baskets** has an order for each shop, ready to copy, and says why anything is unavailable.
-4. Pin items to a shop, cap the parcels or set a date. Each of those shows what it costs you.
+4. Pin items to a shop, cap the parcels or set a date. Each of those shows what it costs you, and also
+   what it would cost on its own, if that's different.
 
 When you paste, an item's rows share one unit, and units aren't converted. A new item takes its unit
 from its first row, where a blank means pieces. In any later row, a blank means the item's own unit.
@@ -93,8 +94,10 @@ that no better one exists. That the right searches are run, and their plans comp
 
 - Each preference that you've set has a cost, which is the difference from the best plan found without
   it. "All together" is the difference from the best plan found with none.
-- An amount is never negative, and compares two plans that get the same items. Otherwise the cost names
-  just the items that your plan flags and the other one gets.
+- Its cost on its own is the difference between the best plan found with only that one and the best found
+  with none. That's left out just when it's the same as its first figure.
+- An amount is exact to the cent, is never negative, and compares two plans that get the same items.
+  Otherwise the cost names just the items that the preference loses, and just those that it gains.
 - Each cap on parcels shows the best plan found under it, so a tighter cap never does better. "No limit"
   is always listed. So is your own cap, with the figures of the plan that's shown.
 - The plan is no worse than buying each item where it's cheapest, if that keeps to your preferences. A
@@ -126,8 +129,8 @@ tested, as is the rest of this list.
 - **The search,** on five kinds of generated list:
   - With three items, three shops and small stocks, it matches trying every possible purchase.
   - With up to six items and six shops, needs of up to six and mostly unlimited stock, it matches trying
-    every order at each shop. On both kinds, so do each preference's cost, the items that it loses,
-    "All together" and each cap's figures.
+    every order at each shop. On both kinds, so do each preference's two costs, the items that it loses
+    and gains, "All together" and each cap's figures.
   - With up to five items and three shops, needs of up to 40, limited stock and tied prices, it matches
     the true cheapest, which a separate model works out.
   - With up to forty items, twelve shops and numbers of any size, it keeps the rules. Without a cap, it
@@ -169,7 +172,10 @@ and the old figures are dimmed until it's done.
 - An item may be split between shops and pack sizes. If there isn't enough of it, none is bought.
 - Pins and the date are never bent. An item that they rule out is flagged.
 - A preference costs what you'd save by dropping just that one, so the costs needn't add up to "All
-  together". If it loses items, that's shown in place of an amount.
+  together". With two or more set, each is also priced on its own, against having none, and that's shown
+  if the amount or the items differ.
+- If a preference loses items, that's shown in place of an amount. If it gains others, it says "Loses 1
+  item, gains 1". Point at that badge or tab to it, to see their names.
 - Orders are taken to be placed today, delivery is in calendar days, and the date itself is in time.
 - Thresholds and minimums count goods only, and reaching one exactly is enough. There's no tax.
 - Stock counts packs. Quantities are whole numbers up to a million, and amounts go up to 100,000.

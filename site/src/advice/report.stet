@@ -1,8 +1,8 @@
 // The best plan that was found, and what each preference costs.
 //
-// A preference is priced by searching again without it. The plans from all those searches go in
-// one pool, and every figure is the pool's best for its own preferences. So the figures agree with
-// each other, even where one search was luckier than another.
+// A preference is priced by searching again without it, and with no other. The plans from all those
+// searches go in one pool, and every figure is the pool's best for its own preferences. So the
+// figures agree with each other, even where one search was luckier than another.
 import time { Date }
 import ../rules/catalog { Catalog, Item }
 import ../rules/money { Money }
@@ -11,17 +11,20 @@ import ../rules/preferences { Parcels, Preference, Preferences, is_set, suits }
 import ../search/search { cheapest_of_each, full_effort, improve, search }
 
 // Totals for different items can't be compared, so a preference that loses items costs those.
-pub type Cost = money(Money) | items(List<Item>)
+// Under a cap on parcels, it may gain others in their place.
+pub type Cost = money(Money) | items(lost: List<Item>, gained: List<Item>)
 
 // How the list would come out under some cap on parcels.
 pub data Rung { cap: Parcels?, total: Money, unavailable: Int }
 
-// `saving` is against buying each item where it's cheapest.
+// `costs` has what dropping each preference would save, and `costs_alone` what it would cost if it
+// were her only one. `saving` is against buying each item where it's cheapest.
 pub type Report {
   pub readonly wanted: Preferences,
   pub readonly today: Date,
   pub readonly plan: Plan,
   pub readonly costs: Map<Preference, Cost>,
+  costs_alone: Map<Preference, Cost>,
   pub readonly cost_of_all: Cost,
   pub readonly ladder: List<Rung>,
   pub readonly saving: Money?,
@@ -32,6 +35,8 @@ pub type Report {
   claim every one: Preference { @costs.has(one) == is_set(@wanted, one) }
   claim every _, price in @costs { is_believable(price, @plan) }
   claim is_believable(@cost_of_all, @plan)
+  claim every one: Preference { @costs_alone.has(one) == is_set(@wanted, one) }
+  claim every _, price in @costs_alone { is_no_gain(price) }
   claim if @saving is some(saved) { saved > 0 }
   // Her own cap is on the ladder, with the figures of the plan that's shown, and so is no cap.
   claim any rung in @ladder { rung.cap == @wanted.max_parcels }
@@ -63,12 +68,30 @@ spec fn make_a_ladder(caps: [Parcels?], wanted: Preferences) -> Bool {
   }
 }
 
-// A preference is never said to save her money, or to lose her an item that she's getting.
-spec fn is_believable(price: Cost, shown: Plan) -> Bool {
+// A preference is never said to save her money, or to gain items without losing any.
+spec fn is_no_gain(price: Cost) -> Bool {
   match price {
     :money(extra) => extra >= 0
-    :items(lost) => not lost.is_empty() and every item in lost { shown.unavailable.has(item) }
+    :items(lost, _) => not lost.is_empty()
   }
+}
+
+// Nor is it said to lose her an item that she's getting, or to gain one that she isn't.
+spec fn is_believable(price: Cost, shown: Plan) -> Bool {
+  is_no_gain(price)
+    and if price is :items(lost, gained) {
+      (every item in lost { shown.unavailable.has(item) })
+        and every item in gained { not shown.unavailable.has(item) }
+    }
+}
+
+// Returns what a preference costs on its own, unless that's just what dropping it would save.
+pub fn Report.cost_alone(self, one: Preference) -> Cost? {
+  claim (result is none) == (@costs_alone.get(one) == @costs.get(one))
+  claim if result is some(price) { @costs_alone.get(one) == price }
+
+  alone = try @costs_alone.get(one)
+  if alone == @costs.get(one) { none } else { alone }
 }
 
 pub fn Report.of(catalog: Catalog, wanted: Preferences, today: Date) -> Report {
@@ -92,6 +115,11 @@ pub fn Report.of(catalog: Catalog, wanted: Preferences, today: Date) -> Report {
   pool.search_all(wanted.each().map(one => wanted.without(one)) + [Preferences {}])
   caps = caps_to_offer(pool.best(wanted.without(:parcel_cap)), wanted)
   pool.search_all(caps.map(cap => Preferences { ..wanted, max_parcels: cap }))
+
+  // If the best plan of all keeps to a preference anyway, there's nothing better to look for.
+  freest = pool.best(Preferences {})
+  singles = wanted.each().map(one => wanted.only(one))
+  pool.search_all(singles.filter(single => not single.are_met_by(freest, today)))
   pool.report(wanted, caps, obvious)
 }
 
@@ -135,6 +163,7 @@ fn Pool.report(self, wanted: Preferences, caps: [Parcels?], obvious: Plan?) -> R
   proved require make_a_ladder(caps, wanted)
   claim result.wanted == wanted and result.today == @today and @has_as_best(result.plan, wanted)
   claim every one, price in result.costs { @prices_at(price, result.plan, wanted.without(one)) }
+  claim every one, price in result.costs_alone { @prices_alone_at(price, wanted.only(one)) }
   claim @prices_at(result.cost_of_all, result.plan, Preferences {})
   claim every rung in result.ladder { @has_as_rung(rung, wanted) }
   claim is_saving(result.saving, result.plan, obvious)
@@ -144,6 +173,7 @@ fn Pool.report(self, wanted: Preferences, caps: [Parcels?], obvious: Plan?) -> R
     wanted,
     today: @today,
     costs: Map.of(wanted.each(), one => (one, @price(plan, wanted.without(one)))),
+    costs_alone: Map.of(wanted.each(), one => (one, @price_alone(wanted.only(one)))),
     cost_of_all: @price(plan, Preferences {}),
     ladder: caps.map(cap => @rung(wanted, cap)),
     saving: saving(plan, obvious),
@@ -160,7 +190,9 @@ spec fn Pool.prices_at(self, price: Cost, shown: Plan, looser: Preferences) -> B
 spec fn is_difference(price: Cost, shown: Plan, other: Plan) -> Bool {
   match price {
     :money(extra) => shown.unavailable == other.unavailable and other.total + extra == shown.total
-    :items(lost) => lost == shown.unavailable.filter(item => not other.unavailable.has(item))
+    :items(lost, gained) => lost
+        == shown.unavailable.filter(item => not other.unavailable.has(item))
+      and gained == other.unavailable.filter(item => not shown.unavailable.has(item))
   }
 }
 
@@ -169,6 +201,18 @@ fn Pool.price(self, shown: Plan, looser: Preferences) -> Cost {
   claim is_believable(result, shown) and @prices_at(result, shown, looser)
 
   cost(shown, @best(looser))
+}
+
+spec fn Pool.prices_alone_at(self, price: Cost, single: Preferences) -> Bool {
+  any plan in @plans {
+    @has_as_best(plan, single) and @prices_at(price, plan, Preferences {})
+  }
+}
+
+fn Pool.price_alone(self, single: Preferences) -> Cost {
+  claim is_no_gain(result) and @prices_alone_at(result, single)
+
+  @price(@best(single), Preferences {})
 }
 
 fn Pool.best(self, wanted: Preferences) -> Plan {
@@ -216,7 +260,8 @@ fn cost(chosen: Plan, without: Plan) -> Cost {
   }
 
   lost = chosen.unavailable.filter(item => not without.lacks(item.id))
-  if not lost.is_empty() { return :items(lost) }
+  gained = without.unavailable.filter(item => not chosen.lacks(item.id))
+  if not lost.is_empty() { return :items(lost, gained) }
   proof lack_the_same(chosen, without)
   :money(chosen.total - without.total)
 }

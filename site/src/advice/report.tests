@@ -20,14 +20,26 @@ test "each preference is priced with the others kept, and then all together" {
   expect report.costs.get(:pin(2)) == :money(5.75)
   expect report.costs.get(:deadline) == :money(2.50)
   expect report.costs.get(:parcel_cap) == :money(0)
+  expect wanted.each().all(one => report.cost_alone(one) is none)
   expect report.cost_of_all == :money(8.25)
   expect report.ladder.map(rung => rung.cap else 0) == [0, 5, 1]
+}
+
+test "a preference that only costs something beside another is free on its own" {
+  sellers = [shop(1, days: 9), shop(2), shop(3)]
+  nails = item(4, 1, [offer(1, 1.00), offer(2, 1.00), offer(3, 1.75)])
+  screws = item(5, 1, [offer(1, 2.00), offer(3, 2.00)])
+  wanted = Preferences { deadline: january(12), max_parcels: 1 }
+  report = Report.of(catalog_of(sellers, [nails, screws]), wanted, january(8))
+  for one in wanted.each() {
+    expect report.costs.get(one) == :money(0.75) and report.cost_alone(one) == :money(0)
+  }
 }
 
 test "a preference that loses an item isn't passed off as a saving" {
   report =
     Report.of(catalog_of(shops, [tape, wire]), Preferences { deadline: january(12) }, january(8))
-  expect report.costs.get(:deadline) == :items([wire])
+  expect report.costs.get(:deadline) == :items([wire], [])
 }
 
 test "the saving counts the shipping on each item's cheapest shop" {
@@ -41,9 +53,9 @@ test "a preference is blamed only for the items that dropping it would bring bac
   wanted = Preferences { pins: Map.of([nails], it => (it.id, 3)), deadline: january(12) }
   report = Report.of(catalog_of(shops, [tape, wire, sold_out, nails]), wanted, january(8))
   expect report.plan.unavailable == [wire, sold_out, nails]
-  expect report.costs.get(:deadline) == :items([wire])
-  expect report.costs.get(:pin(5)) == :items([nails])
-  expect report.cost_of_all == :items([wire, nails])
+  expect report.costs.get(:deadline) == :items([wire], [])
+  expect report.costs.get(:pin(5)) == :items([nails], [])
+  expect report.cost_of_all == :items([wire, nails], [])
 }
 
 // Returns what a preference may be said to cost, given the best outcomes without it. There's a
@@ -52,9 +64,19 @@ fn fair_costs(plan: Plan, without: [Outcome]) -> List<Cost> {
   if without.has(Outcome.of(plan)) { return [:money(0)] }
   without.map(other => {
     regained = plan.unavailable.filter(it => not other.left_out.has(it.id))
-    if not regained.is_empty() { return Cost.items(regained) }
+    given_up = plan.catalog.items.filter(it => other.left_out.has(it.id) and not plan.lacks(it.id))
+    if not regained.is_empty() { return Cost.items(regained, given_up) }
     Cost.money(Money.units(plan.total.units - other.cents))
   })
+}
+
+// With no preferences she gets all that can be had, so one on its own never gains an item.
+fn is_cost_of(price: Cost, alone: Outcome, freest: Outcome) -> Bool {
+  lost_ids = alone.left_out.filter(id => not freest.left_out.has(id))
+  match price {
+    :money(extra) => lost_ids.is_empty() and extra.units == alone.cents - freest.cents
+    :items(lost, gained) => lost.map(it => it.id) == lost_ids and gained.is_empty()
+  }
 }
 
 // `best` gives a model's best outcomes under some preferences.
@@ -65,10 +87,14 @@ fn expect_exact_report(
 ) {
   report = Report.of(catalog, wanted, january(1))
   expect best(wanted).has(Outcome.of(report.plan))
+  freest = best(Preferences {})[0]
   expect fair_costs(report.plan, best(Preferences {})).has(report.cost_of_all)
   expect report.costs.keys() == wanted.each()
   for one, price in report.costs {
     expect fair_costs(report.plan, best(wanted.without(one))).has(price)
+    alone = report.cost_alone(one) else price
+    expect best(wanted.only(one)).any(it => is_cost_of(alone, it, freest))
+    expect report.cost_alone(one) != price and (report.costs.size > 1 or alone == price)
   }
 
   for rung in report.ladder {

@@ -53,6 +53,24 @@ pub fn Preferences.without(self, one: Preference) -> Preferences {
   rest
 }
 
+pub fn Preferences.only(self, one: Preference) -> Preferences {
+  claim every item: ItemId {
+    result.pins.get(item) == if one == :pin(item) { @pins.get(item) } else { none }
+  }
+
+  claim result.max_parcels == if one == :parcel_cap { @max_parcels } else { none }
+  claim result.deadline == if one == :deadline { @deadline } else { none }
+
+  var alone = Preferences {}
+  match one {
+    :pin(item) => if @pins.get(item) is some(shop) { alone.pins[item] = shop }
+    :parcel_cap => alone.max_parcels = @max_parcels
+    :deadline => alone.deadline = @deadline
+  }
+
+  alone
+}
+
 // Every order is taken to be placed today.
 pub fn Preferences.is_in_time(self, shop: Shop, today: Date) -> Bool {
   last_day = @deadline else return true

@@ -30,6 +30,11 @@ h3 {
 .entry small { display: block }
 .badge { font-size: 0.8rem; font-weight: 600 }
 
+/* It has a line to itself, under the first figure, so that it doesn't squeeze an item's name. */
+.alone { order: 1; flex-basis: 100%; text-align: end }
+.entry .alone { padding-inline-end: 2rem }
+:is(header, .entry):has(.alone) { flex-wrap: wrap; row-gap: 0.1rem }
+
 @media print {
   .grand-total, .grand-total * { background: none; color: black }
   .preferences { display: none }

@@ -2,6 +2,7 @@
 import icons { Icon }
 import locale
 import ../advice/report { Cost }
+import ../rules/catalog { Item }
 import ../rules/preferences { Preference }
 import ../state/planner
 import ../state/store
@@ -38,7 +39,7 @@ pub view PreferencePanel() {
     if store.wanted.each().size > 1 {
       <header class="together">
         <h3>"All together"</h3>
-        <CostBadge cost={planner.report?.cost_of_all}/>
+        <Costs cost={planner.report?.cost_of_all}/>
         <ClearButton label="Clear all preferences" on.clear={store.clear_preferences()}/>
       </header>
     }
@@ -100,24 +101,43 @@ view Pins() {
   </div>
 }
 
-view CostOf(preference: Preference) { <CostBadge cost={planner.report?.costs.get(preference)}/> }
+view CostOf(preference: Preference) {
+  <Costs
+    cost={planner.report?.costs.get(preference)}
+    alone={planner.report?.cost_alone(preference)}
+  />
+}
 
-view CostBadge(cost: Cost?) {
+view Costs(cost: Cost?, alone: Cost? = none) {
   known = cost else return
 
-  <span class="cost" class.stale={planner.is_stale}>
-    match known {
-      :money(extra) if extra == 0 => <span class="badge success">"No extra cost"</span>
-      :money(extra) => <span class="badge warning">"+{price(extra)}"</span>
-      :items(lost) => <span
-        class="badge danger"
-        tabindex="0"
-        data-tip={locale.list(lost.map(item => item.name))}
-      >
-        "Loses {lost.size.with_noun("item", "items")}"
-      </span>
-    }
-  </span>
+  <span class="cost" class.stale={planner.is_stale}><CostBadge cost={known}/></span>
+  if alone is some(own) {
+    <span class="alone" class.stale={planner.is_stale}>
+      <CostBadge cost={own} label="On its own: "/>
+    </span>
+  }
+}
+
+view CostBadge(cost: Cost, label: Str = "") {
+  match cost {
+    :money(extra) if extra == 0 => <span class="badge success">"{label}No extra cost"</span>
+    :money(extra) => <span class="badge warning">"{label}+{price(extra)}"</span>
+    :items(lost, gained) => <span
+      class="badge danger"
+      tabindex="0"
+      data-tip={name_items(lost, gained)}
+    >
+      "{label}Loses {lost.size.with_noun("item", "items")}"
+      if not gained.is_empty() { ", gains {gained.size}" }
+    </span>
+  }
+}
+
+fn name_items(lost: [Item], gained: [Item]) -> Text {
+  losses = locale.list(lost.map(item => item.name))
+  if gained.is_empty() { return losses }
+  "Loses {losses}. Gains {locale.list(gained.map(item => item.name))}."
 }
 
 view ClearButton(label: Str, on.clear) {

@@ -50,6 +50,7 @@ test "clearing all preferences clears the pins, the cap and the date" {
 
   // The cap and the date each rule out the wire, so dropping just one gains nothing.
   expect read(tab, ".cost") == ["No extra cost", "No extra cost", "No extra cost", "Loses 1 item"]
+  expect read(tab, ".alone") == ["On its own: Loses 1 item", "On its own: Loses 1 item"]
   tab.click("Clear all preferences")
   settle()
   expect read(tab, ".cost").is_empty() and read(tab, ".grand-total strong") == ["$29.50"]
