@@ -26,22 +26,24 @@ pub view PasteForm(on.close) {
         "Use a row for each offer, with these columns: " <b>{headings.join(", ")}</b>
         ". The last three are optional. A row replaces that shop's offer of the same pack size."
       </p>
-      <p>
-        "An item's rows share one unit, and units aren't converted. "
-        "A blank unit means the item's own, or pieces for a new item."
-      </p>
-      <p>
-        "A blank stock keeps that offer's stock, or means unlimited for a new offer. "
-        "Write “unlimited” to lift a limit."
-      </p>
-      <p>
-        "Your list is in {currency.code}, and prices aren't converted. "
-        if currency.sign is some(sign) {
-          "A price may have the sign “{sign}” or none, and any other sign is refused."
-        } else {
-          "A price with a currency sign is refused."
-        }
-      </p>
+      <ul>
+        <li>
+          "An item's rows share one unit, and units aren't converted. "
+          "A blank unit means the item's own, or pieces for a new item."
+        </li>
+        <li>
+          "A blank stock keeps the old offer's stock, or means unlimited for a new offer. "
+          "Write “unlimited” to lift a limit."
+        </li>
+        <li>
+          "Your list is in {currency.code}, and prices aren't converted. "
+          if currency.sign is some(sign) {
+            "A price may have the sign “{sign}” or none, and any other sign is refused."
+          } else {
+            "A price with a currency sign is refused."
+          }
+        </li>
+      </ul>
       <textarea
         aria-label="Rows"
         placeholder="Wood glue, 500, {@some_shop}, 3.95, 250, 4, ml"

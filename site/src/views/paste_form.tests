@@ -44,7 +44,7 @@ test "the dialog says how units and stock work" {
   tab.click(role(:tab, "Shopping list"))
   tab.click("Paste rows")
   expect tab.has_text(css("dialog"), "An item's rows share one unit, and units aren't converted.")
-  expect tab.has_text(css("dialog"), "A blank stock keeps that offer's stock, or means unlimited")
+  expect tab.has_text(css("dialog"), "A blank stock keeps the old offer's stock")
   expect tab.has_text(css("dialog"), "Write “unlimited” to lift a limit.")
 }
 
