@@ -24,7 +24,7 @@ pub fn with_rows(take catalog: Catalog, text: Str, currency: Currency) -> Catalo
 
   separator: csv.Separator = if text.has('\t') { '\t' } else { csv.guess_separator(text) }
   repaired = csv.repair(text, separator, leniency: leniency)
-  var reader = csv.reader(repaired, separator), rows_by_line = Map<Int, Row>()
+  var reader = csv.reader(repaired, separator), rows_by_item = Map<ItemId, List<(Int, Row)>>()
   loop {
     has_row = reader.next() catch e {
       fail BadRow { line: e.line, problem: "its quotes don't match up" }
@@ -42,19 +42,20 @@ pub fn with_rows(take catalog: Catalog, text: Str, currency: Currency) -> Catalo
       fail BadRow { line: reader.line, problem: e.problem }
     }
 
-    for line, earlier in rows_by_line {
+    edit earlier_rows = rows_by_item.get_or_insert(row.item, [])
+    for (line, earlier) in earlier_rows {
       if disagreement(row, earlier, line) is some(problem) {
         fail BadRow { line: reader.line, problem }
       }
     }
 
-    rows_by_line[reader.line] = row
+    earlier_rows.push((reader.line, row))
   }
 }
 
-// Says how a row contradicts the one on an earlier line. A blank contradicts nothing.
+// Says how a row contradicts an earlier one for its item, on that line. A blank contradicts
+// nothing.
 fn disagreement(row: Row, earlier: Row, line: Int) -> Text? {
-  if row.item != earlier.item { return none }
   differs = "of {row.name} differs from the one on line {line}"
   if row.needed is some(needed) and earlier.needed is some(other) and needed != other {
     return "the quantity needed {differs}"
