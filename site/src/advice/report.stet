@@ -172,13 +172,32 @@ fn Pool.report(self, wanted: Preferences, caps: [Parcels?], obvious: Plan?) -> R
   Report {
     wanted,
     today: @today,
-    costs: Map.of(wanted.each(), one => (one, @price(plan, wanted.without(one)))),
-    costs_alone: Map.of(wanted.each(), one => (one, @price_alone(wanted.only(one)))),
+    costs: @costs(plan, wanted),
+    costs_alone: @costs_alone(wanted),
     cost_of_all: @price(plan, Preferences {}),
     ladder: caps.map(cap => @rung(wanted, cap)),
     saving: saving(plan, obvious),
     plan,
   }
+}
+
+fn Pool.costs(self, shown: Plan, wanted: Preferences) -> Map<Preference, Cost> {
+  proved require @plans.has(shown) and suits(shown, wanted, @today)
+  claim every one: Preference { result.has(one) == is_set(wanted, one) }
+  claim every one, price in result {
+    is_believable(price, shown) and @prices_at(price, shown, wanted.without(one))
+  }
+
+  Map.of(wanted.each(), one => (one, @price(shown, wanted.without(one))))
+}
+
+fn Pool.costs_alone(self, wanted: Preferences) -> Map<Preference, Cost> {
+  claim every one: Preference { result.has(one) == is_set(wanted, one) }
+  claim every one, price in result {
+    is_no_gain(price) and @prices_alone_at(price, wanted.only(one))
+  }
+
+  Map.of(wanted.each(), one => (one, @price_alone(wanted.only(one))))
 }
 
 spec fn Pool.prices_at(self, price: Cost, shown: Plan, looser: Preferences) -> Bool {
