@@ -11,28 +11,6 @@ It's written in Stet, whose pages are experimental. It has only been tried in Ch
     stet prove          # proves the claims
     stet release        # writes the site to site/dist
 
-## Questions for the owner
-
-The brief doesn't settle these, and in each the page keeps its rules and could still let someone down.
-
-1. **Should a pasted row with no stock keep the old one?** Today it replaces the whole offer, so updating
-   just a price turns "2 in stock" into unlimited, and an order can then exceed the real stock. Of two rows
-   for the same shop and pack size, only the last is kept.
-2. **Should a price in another currency be refused?** Today the sign is ignored, so a pasted "£4.50" on a
-   list in dollars is $4.50.
-3. **What should a preference cost when another overlaps it?** If the cap and the date each rule out an
-   item, both say "No extra cost", and only "All together" shows the loss. Under a cap, one that only
-   changes which item is left out says "Loses 1 item". Each could be priced against having none instead.
-4. **Is a slower search worth a cheaper plan?** It misses the cheapest on under 1% of small lists with
-   large needs, by up to about 3%. Raising `max_mixes` and `max_steps` about a hundredfold removed those
-   misses in one trial.
-5. **Should a damaged list be offered back?** Only editing it by hand is known to damage one. An offer or
-   a pin that refers to nothing is dropped with no notice. A list that can't be read gives way to the
-   example, and after the next change it's only in the browser's storage, under "project.unread".
-6. **Should unfinished typing be kept?** Escape or a reload discards an open form, and a browser that's
-   killed can lose its last minute of saves. A date only counts 0.4 seconds after it's typed, and until
-   then the old baskets can be copied.
-
 ## Using it
 
 It opens on an example, of forty supplies from six made-up shops. Press **Start my own list**, and:
@@ -139,8 +117,8 @@ tested, as is the rest of this list.
     shops does.
 - **The explanations:** which reason is given for an unavailable item, what was added for free shipping
   or for a minimum, and when a saving is shown.
-- **The rest of pasting:** how the text is split into cells and read as numbers, which names and units
-  match, which rows are refused, and that the others are added.
+- **The rest of pasting:** how the text is split into cells and read as numbers, which names, units and
+  signs match, which rows disagree or are otherwise refused, and that the others are added.
 - **Saving:** that a list's text reads back, including one that the first version wrote.
 - **The page:** that it shows the plan's figures and today's dates, and its forms, files, undo
   and use in two tabs.
@@ -150,9 +128,10 @@ The search's effort is limited, so on a real list it may miss the very cheapest,
 
 - **On a small list,** of up to 10 items and 60 offers, it tries every split, for up to about a second in
   all. That can run out if the shops' thresholds add up to almost exactly the cost of the goods, if needs
-  run to thousands, or near that size. The list is then searched as a long one. In a trial on 8,000 lists
-  of up to five items and three shops, with needs of up to 40, it never missed. On 3,000 more that were
-  made to be hard, a search twenty times as long did better on 3, by under 0.1%.
+  run to thousands, or near that size. The list is then searched as a long one, which can take a few
+  seconds more. In a trial on 8,000 lists of up to five items and three shops, with needs of up to 40, it
+  never missed. On 3,000 more that were made to be hard, a search twenty times as long did better on 3, by
+  under 0.1%.
 - **On a long list,** it tries only some ways to split a large quantity, so it can miss a split that would
   earn free shipping or meet a minimum.
 - **With over eight shops,** it doesn't price every set of them. Under a parcel cap it may then leave out
@@ -160,7 +139,8 @@ The search's effort is limited, so on a real list it may miss the very cheapest,
   forty items.
 
 In Chromium on one machine, a change to the example took a tenth of a second, hard lists of its size
-took up to about a second, and 300 items from 20 shops took 3 to 7 seconds. The search runs in a worker,
+took up to about a second, and 300 items from 20 shops took 3 to 7 seconds. Each preference adds up to two
+searches, so pinning all forty of the example's items takes over a second. The search runs in a worker,
 and the old figures are dimmed until it's done.
 
 ## Where the brief was silent
@@ -169,6 +149,8 @@ and the old figures are dimmed until it's done.
   padded to a shop's minimum if that's the only way to get an item, and its basket says so.
 - If a parcel cap has to leave items out, it leaves out as few as it can, and then takes the cheapest
   plan. There's no way to say which items matter most.
+- On a small list, a cheaper plan is worth a slower search, up to about a second. The limits that are given
+  above, including those under a cap, are accepted.
 - An item may be split between shops and pack sizes. If there isn't enough of it, none is bought.
 - Pins and the date are never bent. An item that they rule out is flagged.
 - A preference costs what you'd save by dropping just that one, so the costs needn't add up to "All
@@ -179,13 +161,19 @@ and the old figures are dimmed until it's done.
 - Orders are taken to be placed today, delivery is in calendar days, and the date itself is in time.
 - Thresholds and minimums count goods only, and reaching one exactly is enough. There's no tax.
 - Stock counts packs. Quantities are whole numbers up to a million, and amounts go up to 100,000.
-- Pasted rows are matched to items and shops by name. One bad row stops them all.
+- Pasted rows are matched to items and shops by name. One bad row stops them all, and so do two that
+  disagree or a price in another currency. A row with no stock keeps the old one.
 - If you've typed in several offers of one pack size at one shop, a pasted row with no stock gives them all
   its price, and each keeps its stock. A row with a stock replaces them all.
-- A pasted row may say "pieces" for an item whose unit is blank. Any other word, even "pcs", is
-  another unit.
+- A blank unit means pieces, and a pasted row may say "pieces" for such an item. Any other word, even
+  "pcs", is another unit.
 - A saved list that has an offer from an unknown shop, or a pin on an unknown item or shop, opens without
   that offer or pin, and doesn't say so. One in which two shops or two items share an id is refused.
+- A list that can't be read gives way to the example, with a notice. After the next change it's only in the
+  browser's storage, under "project.unread". Only editing a list by hand is known to damage one.
+- Unfinished typing isn't kept. Escape or a reload discards an open form, and a browser that's killed can
+  lose its last minute of saves.
+- A date only counts 0.4 seconds after it's typed, and until then the old baskets can be copied.
 - A change in another tab clears this tab's undo history.
 
 ## The code
