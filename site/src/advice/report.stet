@@ -1,6 +1,6 @@
 // The best plan that was found, and what each preference costs.
 //
-// A preference is priced by searching again without it, and with no other. The plans from all those
+// A preference is priced by searching again without it, and with it alone. The plans from all those
 // searches go in one pool, and every figure is the pool's best for its own preferences. So the
 // figures agree with each other, even where one search was luckier than another.
 import time { Date }
@@ -123,6 +123,7 @@ pub fn Report.of(catalog: Catalog, wanted: Preferences, today: Date) -> Report {
   pool.report(wanted, caps, obvious)
 }
 
+// `patience` is the effort that its searches share for trying everything on a small list.
 type Pool {
   catalog: Catalog,
   today: Date,
@@ -209,9 +210,10 @@ spec fn Pool.prices_at(self, price: Cost, shown: Plan, looser: Preferences) -> B
 spec fn is_difference(price: Cost, shown: Plan, other: Plan) -> Bool {
   match price {
     :money(extra) => shown.unavailable == other.unavailable and other.total + extra == shown.total
-    :items(lost, gained) => lost
-        == shown.unavailable.filter(item => not other.unavailable.has(item))
-      and gained == other.unavailable.filter(item => not shown.unavailable.has(item))
+    :items(lost, gained) => {
+      lost == shown.unavailable.filter(item => not other.unavailable.has(item))
+        and gained == other.unavailable.filter(item => not shown.unavailable.has(item))
+    }
   }
 }
 

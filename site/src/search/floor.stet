@@ -19,12 +19,12 @@ pub data Step {
   grain: Int,
 }
 
-// Dear packs come first, which leaves the cheap ones to land each basket on its target.
+// Dear packs come first, which leaves the cheap ones to land each basket on its target. The steps
+// are made from the last, since each describes those after it.
 pub fn steps_of(market: Market) -> List<Step> {
   var steps = List<Step>(), reach = market.shops.map(_ => 0), grain = market.shops.map(_ => 0)
-  for at in cheapest_first(
-    market.needs.map(need => need.sources.sum(it => it.pack.cents) / need.sources.size)
-  ) {
+  averages = market.needs.map(need => need.sources.sum(it => it.pack.cents) / need.sources.size)
+  for at in cheapest_first(averages) {
     need = market.needs[at]
     for rank, source in cheapest_first(need.sources.map(it => it.pack.cents)) {
       (shop, pack) = (need.sources[source].shop, need.sources[source].pack)
