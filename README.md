@@ -20,6 +20,8 @@ It opens on an example, of forty supplies from six made-up shops. Press **Start 
 3. **Baskets** has an order for each shop, ready to copy, and says why anything is unavailable.
 4. Pin items to a shop, cap the parcels or set a date. Each of those shows what it costs you, and also
    what it would cost on its own, if that's different.
+5. As you check out at each shop, press **Mark as placed** on its basket, or **Sold out** on a line that
+   the shop no longer has. The rest is planned around what you've ordered.
 
 When you paste, an item's rows share one unit, and units aren't converted. A new item takes its unit
 from its first row, where a blank means pieces. In any later row, a blank means the item's own unit.
@@ -44,6 +46,30 @@ among its digits, as in `4€50`. Where commas separate the cells, write numbers
 
 The last 100 changes can be undone until you reload. The menu saves the list to a file, and sets the
 currency, which converts nothing.
+
+### Placed orders
+
+A placed order moves to **Placed**, with its shop, lines, prices, shipping, total and two dates. It stays
+just so until you cancel it, undo it or replace the whole list, and it's saved with the list. A basket
+that's out of date can't be placed, so two tabs can't place the same one twice.
+
+- Placed units count toward an item's need, and only the remainder is planned. If that can't be had in
+  full, none of it is bought, and the item is flagged. A fully ordered item is bought again only as
+  padding, for a minimum or free shipping.
+- Placing takes its packs off any limited stock, and **Sold out** sets an offer's stock to 0. A stock that
+  you enter later is taken as it stands.
+- Another order from the same shop is a new parcel, and has to meet the minimum and earn free shipping by
+  itself.
+- Placing a basket, with nothing else changed, doesn't raise the total or lose an item.
+- A new item starts with nothing ordered, even if it has a removed one's name. The unit of an item that's
+  in a placed order can't be changed.
+- Placed orders count toward the parcel cap, and once they reach it nothing more is ordered. No cap below
+  their number is offered, unless it's already yours.
+- Pins and the date bind only new orders. A placed order that's due later says "Arrives after your date".
+- The total, the headline and each cap's figures include placed orders. A preference's costs, and the
+  saving, compare plans with the same placed orders.
+- **Cancel order** removes a placed order, and its items are planned again. It gives no stock back, since
+  the shop may have sold it. Placing, cancelling and **Sold out** are each one step to undo, stock included.
 
 ## The rules, and what's proved
 
