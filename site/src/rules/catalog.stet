@@ -1,7 +1,12 @@
-// What the shopper has typed in: the shops, the items she needs, and the offers for each item.
+// What the shopper has entered: the shops, the items she needs, the offers for each item, and the
+// orders that she has placed.
 import fields
 import json { Json }
+import time { Date }
 import ./money { Price }
+import ./order { Order }
+import ./placed { OrderId, Placed }
+import ./plan { packs_in, packs_listed }
 
 pub type ShopId = Int
 pub type ItemId = Int
@@ -19,6 +24,10 @@ pub data Shop {
   days: Days,
 }
 
+pub fn Shop.arrival(self, today: Date) -> Date {
+  today.plus_days(@days) else panic("delivery takes a year at most")
+}
+
 // `price` is for one pack, and `stock` counts packs. With no stock given, there's no limit.
 pub data Offer { shop: ShopId, pack_size: Quantity, price: Price, stock: Stock? = none }
 
@@ -31,13 +40,20 @@ pub data Item {
   offers: List<Offer> = [],
 }
 
-pub type Catalog { pub readonly shops: List<Shop>, pub readonly items: List<Item> }
-  // No two shops share an id, and no two items do.
+pub type Catalog {
+  pub readonly shops: List<Shop>,
+  pub readonly items: List<Item>,
+  pub readonly placed: List<Placed>,
+}
+  // No two shops share an id, and no two items or placed orders do.
   claim every i in 0..@shops.size {
     every j in 0..i { @shops[i].id != @shops[j].id }
   }
   claim every i in 0..@items.size {
     every j in 0..i { @items[i].id != @items[j].id }
+  }
+  claim every i in 0..@placed.size {
+    every j in 0..i { @placed[i].id != @placed[j].id }
   }
   // Every offer is from one of the shops.
   claim every item in @items {
@@ -46,8 +62,9 @@ pub type Catalog { pub readonly shops: List<Shop>, pub readonly items: List<Item
     }
   }
 
-// A catalog as it's saved, where it may be edited by hand.
-pub data SavedCatalog { shops: List<Shop>, items: List<Item> }
+// A catalog as it's saved, where it may be edited by hand. With no orders placed, it doesn't
+// mention them.
+pub data SavedCatalog { shops: List<Shop>, items: List<Item>, placed: List<Placed>? = none }
 
 pub Shop is fields.Fields
 pub Shop is Json
@@ -56,13 +73,18 @@ pub Item is Json
 pub SavedCatalog is Json
 
 pub Catalog is StandIn {
-  fn stand_in(self) -> SavedCatalog { SavedCatalog { shops: @shops, items: @items } }
+  fn stand_in(self) -> SavedCatalog {
+    placed = if @placed.is_empty() { none } else { some(@placed) }
+    SavedCatalog { shops: @shops, items: @items, placed }
+  }
 
   // An offer from an unknown shop is dropped, since refusing it would lose her the whole list.
   fn from_stand_in(take saved: SavedCatalog) -> Catalog? {
-    SavedCatalog { shops, items } = take saved
+    placed = saved.placed else []
+    (shops, items) = (saved.shops, saved.items)
     if has_repeat(shops.map(it => it.id)) or has_repeat(items.map(it => it.id)) { return none }
-    Catalog { items: items.map(item => sold_only_at(shops, item)), shops }
+    if has_repeat(placed.map(it => it.id)) { return none }
+    Catalog { items: items.map(item => sold_only_at(shops, item)), shops, placed }
   }
 }
 
@@ -85,7 +107,7 @@ fn sold_only_at(shops: [Shop], item: Item) -> Item {
   Item { ..item, offers: item.offers.filter(offer => shops.any(shop => shop.id == offer.shop)) }
 }
 
-pub fn Catalog.new() -> Catalog { Catalog { shops: [], items: [] } }
+pub fn Catalog.new() -> Catalog { Catalog { shops: [], items: [], placed: [] } }
 
 pub fn Catalog.shop(self, id: ShopId) -> Shop? { @shops.first_where(shop => shop.id == id) }
 
@@ -93,7 +115,7 @@ pub fn Catalog.item(self, id: ItemId) -> Item? { @items.first_where(item => item
 
 // Replaces the shop that has this id, or else adds it.
 pub fn Catalog.put_shop(edit self, shop: Shop) {
-  claim @shops.has(shop) and @items == old @items
+  claim @shops.has(shop) and @items == old @items and @placed == old @placed
   claim every other in old @shops { other.id == shop.id or @shops.has(other) }
 
   match @shops.find_where(other => other.id == shop.id) {
@@ -113,7 +135,7 @@ pub spec fn Catalog.has_saved(self, item: Item) -> Bool {
 // Replaces the item that has this id, or else adds it. Another tab may have removed a shop while
 // the item was being edited, so offers from unknown shops are dropped.
 pub fn Catalog.put_item(edit self, item: Item) {
-  claim @has_saved(item) and @shops == old @shops
+  claim @has_saved(item) and @shops == old @shops and @placed == old @placed
   claim every other in old @items { other.id == item.id or @items.has(other) }
 
   kept = sold_only_at(@shops, item)
@@ -124,7 +146,7 @@ pub fn Catalog.put_item(edit self, item: Item) {
 }
 
 pub fn Catalog.remove_item(edit self, id: ItemId) {
-  claim every item in @items { item.id != id }
+  claim @placed == old @placed and every item in @items { item.id != id }
   claim @shops == old @shops and every other in old @items { other.id == id or @items.has(other) }
 
   if @items.find_where(item => item.id == id) is some(at) { _ = @items.remove(at) }
@@ -132,7 +154,7 @@ pub fn Catalog.remove_item(edit self, id: ItemId) {
 
 // The shop's offers go with it.
 pub fn Catalog.remove_shop(edit self, id: ShopId) {
-  claim every shop in @shops { shop.id != id }
+  claim @placed == old @placed and every shop in @shops { shop.id != id }
   claim every other in old @shops { other.id == id or @shops.has(other) }
 
   // No item is lost or otherwise changed, and no other shop's offer.
@@ -143,6 +165,51 @@ pub fn Catalog.remove_shop(edit self, id: ShopId) {
 
   if @shops.find_where(shop => shop.id == id) is some(at) { _ = @shops.remove(at) }
   @items = @items.map(item => Item { ..item, offers: item.offers.filter(it => it.shop != id) })
+}
+
+// Records the order, and takes its packs off any limited stock.
+pub fn Catalog.place(edit self, order: Order, id: OrderId, today: Date) {
+  require @placed.all(other => other.id != id)
+  claim @placed == old @placed + [Placed.of(order, id, today)] and @shops == old @shops
+  claim @items.size == old @items.size
+    and every at, item in old @items { is_left_after(order, item, @items[at]) }
+
+  @placed.push(Placed.of(order, id, today))
+  @items = @items.map(item => left_after(order, item))
+}
+
+// Only the stock has changed, and by just the packs that were ordered.
+pub spec fn is_left_after(order: Order, item: Item, left: Item) -> Bool {
+  left == Item { ..item, offers: left.offers }
+    and left.offers.size == item.offers.size
+    and every position, offer in item.offers {
+      stock = left.offers[position].stock
+      left.offers[position] == Offer { ..offer, stock } and match offer.stock {
+        some(had) =>
+          stock is some(has) and has + packs_listed(order.lines, item.id, position) == had
+        none => stock is none
+      }
+    }
+}
+
+fn left_after(order: Order, item: Item) -> Item {
+  claim is_left_after(order, item, result)
+
+  offers = List.filled_by(item.offers.size, position => {
+    offer = item.offers[position]
+    stock = offer.stock else return offer
+    Offer { ..offer, stock: stock - packs_in(order.lines, item.id, position) }
+  })
+
+  Item { ..item, offers }
+}
+
+// No stock is given back, since the shop may have sold it.
+pub fn Catalog.cancel(edit self, id: OrderId) {
+  claim @placed == (old @placed).filter(order => order.id != id)
+  claim @shops == old @shops and @items == old @items
+
+  @placed = @placed.filter(order => order.id != id)
 }
 
 // Returns how much of `needed` the offers could supply between them.

@@ -20,7 +20,9 @@ data Row { item: ItemId, name: Text, needed: Quantity?, offer: Offer?, gives_sto
 // and shops are matched by name, and a row replaces that shop's offer of the same pack size.
 pub fn with_rows(take catalog: Catalog, text: Str, currency: Currency) -> Catalog {
   claim if succeeds { keeps_units(old catalog.items, result.items) }
-  claim if succeeds { result.shops == old catalog.shops }
+  claim if succeeds {
+    result.shops == old catalog.shops and result.placed == old catalog.placed
+  }
 
   separator: csv.Separator = if text.has('\t') { '\t' } else { csv.guess_separator(text) }
   repaired = csv.repair(text, separator, leniency: leniency)
@@ -116,7 +118,7 @@ fn is_counted_in(item: Item, unit: Str) -> Bool {
 
 fn add_row(edit catalog: Catalog, take cells: List<Text>, currency: Currency) -> Row {
   claim keeps_units(old catalog.items, catalog.items)
-  claim catalog.shops == old catalog.shops
+  claim catalog.shops == old catalog.shops and catalog.placed == old catalog.placed
 
   // A row that gives a unit can only add or change an item that's counted in that unit.
   claim if (old cells).get(6) is some(given) and not given.is_blank() {

@@ -50,7 +50,7 @@ spec fn units_listed(lines: [Line], item: ItemId) -> Int {
   lines.sum(line => if line.item.id == item { line.offer.pack_size * line.packs } else { 0 })
 }
 
-spec fn packs_listed(lines: [Line], item: ItemId, position: Int) -> Int {
+pub spec fn packs_listed(lines: [Line], item: ItemId, position: Int) -> Int {
   lines.sum(line => if line.item.id == item and line.position == position { line.packs } else { 0 })
 }
 
@@ -178,7 +178,7 @@ fn units_in(lines: [Line], item: ItemId) -> Int {
   lines.sum(line => if line.item.id == item { line.units() } else { 0 })
 }
 
-fn packs_in(lines: [Line], item: ItemId, position: Int) -> Int {
+pub fn packs_in(lines: [Line], item: ItemId, position: Int) -> Int {
   claim result == packs_listed(lines, item, position)
 
   lines.sum(line => if line.item.id == item and line.position == position { line.packs } else { 0 })

@@ -1,9 +1,12 @@
 // Everything that's saved, and the changes that can be made to it.
 import json { Json }
 import time { Date }
-import ./catalog { Catalog, Item, ItemId, Shop, ShopId }
+import ./catalog { Catalog, Item, ItemId, Shop, ShopId, is_left_after }
 import ./money { Currency }
+import ./order { Order }
 import ./pasted { with_rows }
+import ./placed { OrderId, Placed }
+import ./plan { Plan }
 import ./preferences { Parcels, Preferences }
 
 pub type Project {
@@ -94,17 +97,21 @@ pub fn Project.set_deadline(edit self, day: Date?) {
   @wanted.deadline = day
 }
 
-pub fn Project.clear_preferences(edit self) { @wanted = Preferences {} }
+pub fn Project.clear_preferences(edit self) {
+  claim @catalog == old @catalog
+
+  @wanted = Preferences {}
+}
 
 pub fn Project.put_item(edit self, item: Item) {
-  claim @catalog.has_saved(item)
+  claim @catalog.has_saved(item) and @catalog.placed == old @catalog.placed
   claim identical(@wanted, old @wanted)
 
   @catalog.put_item(item)
 }
 
 pub fn Project.put_shop(edit self, shop: Shop) {
-  claim @catalog.shops.has(shop)
+  claim @catalog.shops.has(shop) and @catalog.placed == old @catalog.placed
   claim identical(@wanted, old @wanted)
 
   @catalog.put_shop(shop)
@@ -113,7 +120,7 @@ pub fn Project.put_shop(edit self, shop: Shop) {
 pub fn Project.remove_item(edit self, item: ItemId) {
   claim every listed in @catalog.items { listed.id != item }
   claim every other, shop in old @wanted.pins { other == item or @wanted.pins.get(other) == shop }
-  claim differ_only_in_pins(@wanted, old @wanted)
+  claim differ_only_in_pins(@wanted, old @wanted) and @catalog.placed == old @catalog.placed
 
   @catalog.remove_item(item)
   @wanted = @wanted.without(:pin(item))
@@ -122,15 +129,48 @@ pub fn Project.remove_item(edit self, item: ItemId) {
 pub fn Project.remove_shop(edit self, shop: ShopId) {
   claim every listed in @catalog.shops { listed.id != shop }
   claim every item, other in old @wanted.pins { other == shop or @wanted.pins.get(item) == other }
-  claim differ_only_in_pins(@wanted, old @wanted)
+  claim differ_only_in_pins(@wanted, old @wanted) and @catalog.placed == old @catalog.placed
 
   @catalog.remove_shop(shop)
   @wanted.pins.retain((_, trusted) => trusted != shop)
 }
 
 pub fn Project.add_rows(edit self, text: Str) {
-  claim identical(@wanted, old @wanted)
+  claim identical(@wanted, old @wanted) and @catalog.placed == old @catalog.placed
   claim if fails { identical(self, old self) }
 
   @catalog = with_rows(copy @catalog, text, @currency)
+}
+
+// She pressed a button on a basket that was planned for an earlier list.
+pub data OutOfDate {}
+
+// Places one of the orders of a plan that was made for these preferences. That changes the catalog,
+// so the same plan can't be used again.
+pub fn Project.place(
+  edit self,
+  order: Order,
+  plan: Plan,
+  wanted: Preferences,
+  id: OrderId,
+  today: Date,
+) {
+  require plan.orders.has(order)
+  claim succeeds == (plan.catalog == old @catalog and wanted == old @wanted)
+  claim if fails { identical(self, old self) }
+  claim identical(@wanted, old @wanted)
+  claim if succeeds {
+    @catalog.placed == old @catalog.placed + [Placed.of(order, id, today)]
+      and every at, item in old @catalog.items { is_left_after(order, item, @catalog.items[at]) }
+  }
+
+  if plan.catalog != @catalog or wanted != @wanted { fail OutOfDate {} }
+  @catalog.place(order, id, today)
+}
+
+pub fn Project.cancel(edit self, id: OrderId) {
+  claim @catalog.placed == (old @catalog.placed).filter(order => order.id != id)
+  claim @catalog.items == old @catalog.items and identical(@wanted, old @wanted)
+
+  @catalog.cancel(id)
 }

@@ -1,11 +1,9 @@
 // The catalog as the search sees it: only what can be used, in cents, with positions for ids.
 import time { Date }
 import ../rules/catalog { Catalog, Item, Offer, Shop }
+import ../rules/placed { plenty }
 import ../rules/preferences { Preferences }
 import ./packs { Mix, Pack, cheapest_mix }
-
-// This many packs reach any quantity, and any threshold even at a cent each.
-const plenty = 10_000_000
 
 // An offer. `shop` is a position in the market's shops, and `position` in the item's offers.
 pub data Source { shop: Size, position: Size, pack: Pack }

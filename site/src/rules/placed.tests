@@ -1,0 +1,77 @@
+import ../fixtures { catalog_of, item, january, offer, shop }
+import ./catalog { Catalog, Item }
+import ./plan { Plan }
+import ./preferences { Preferences }
+import ./project { OutOfDate, Project }
+
+const screws = Item {
+  ..item(1, 25, [offer(1, 2.00, of: 10, stock: 3), offer(1, 0.30), offer(2, 0.25, stock: 9)]),
+  unit: "g",
+}
+
+const glue = item(2, 1, [offer(2, 4.15, stock: 1)])
+const shelf = catalog_of([shop(1, shipping: 3.00, days: 4), shop(2)], [screws, glue])
+
+fn first_plan() -> Plan {
+  lines = [(screws, 0, 2), (screws, 1, 5), (glue, 0, 1)].map(((what, position, packs)) => Line {
+    item: what,
+    position,
+    offer: what.offers[position],
+    packs,
+  })
+
+  Plan.of(shelf, lines) else panic("these lines keep the rules")
+}
+
+// The screws are ordered from Shop 1, as order 77.
+fn with_screws_placed() -> Project {
+  var project = Project(shelf)
+  project.place(first_plan().orders[0], first_plan(), Preferences {}, 77, january(8))
+  project
+}
+
+fn stocks(project: Project) -> List<Int?> {
+  project.catalog.items.flat_map(it => it.offers.map(sold => sold.stock))
+}
+
+test "placing copies the order, and takes its packs off limited stock only" {
+  project = with_screws_placed()
+  [order] = project.catalog.placed else panic("one order was placed")
+  expect order.shop == "Shop 1" and order.placed_on == january(8)
+  expect order.arrives_on == january(12)
+  expect order.lines.map(it => "{it.name}: {it.packs} × {it.pack_size} {it.unit} = {it.cost()}")
+    == ["Item 1: 2 × 10 g = 4.00", "Item 1: 5 × 1 g = 1.50"]
+  expect order.goods() == 5.50 and order.shipping == 3.00 and order.total() == 8.50
+  expect stocks(project) == [1, none, 9, 1]
+}
+
+test "no order can be placed from a plan that has been used, or whose preferences have changed" {
+  var project = with_screws_placed()
+  if each(true, false) {
+    project = Project(shelf)
+    project.toggle_pin(2, 2)
+  }
+
+  order = each(first_plan().orders)
+  expect project.place(order, first_plan(), Preferences {}, 78, january(8)) fails OutOfDate {}
+}
+
+test "cancelling removes just that order, and gives no stock back" {
+  var project = with_screws_placed()
+  project.cancel(78)
+  expect project == with_screws_placed()
+  project.cancel(77)
+  expect project.catalog.placed.is_empty() and stocks(project) == [1, none, 9, 1]
+}
+
+test "a placed order reads back, even without its shop and its item, unless two share an id" {
+  var project = with_screws_placed()
+  project.remove_shop(1)
+  project.remove_item(1)
+  expect project.catalog.placed == with_screws_placed().catalog.placed
+  expect json.try_decode<Project>(json.encode(project)) == project
+
+  order = json.encode(project.catalog.placed[0])
+  expect json.try_decode<Catalog>(json.encode(project.catalog).replace(order, "{order},{order}"))
+    is none
+}
