@@ -113,6 +113,11 @@ pub fn Catalog.shop(self, id: ShopId) -> Shop? { @shops.first_where(shop => shop
 
 pub fn Catalog.item(self, id: ItemId) -> Item? { @items.first_where(item => item.id == id) }
 
+// Whether a placed order has this item, which may since have been removed from the list.
+pub fn Catalog.has_placed(self, item: ItemId) -> Bool {
+  @placed.any(order => order.lines.any(line => line.item == item))
+}
+
 // Replaces the shop that has this id, or else adds it.
 pub fn Catalog.put_shop(edit self, shop: Shop) {
   claim @shops.has(shop) and @items == old @items and @placed == old @placed

@@ -24,6 +24,9 @@ pub fn with_rows(take catalog: Catalog, text: Str, currency: Currency) -> Catalo
     result.shops == old catalog.shops and result.placed == old catalog.placed
   }
 
+  // A new item starts with nothing ordered.
+  claim if succeeds { are_unordered(result, old catalog.items.size) }
+
   separator: csv.Separator = if text.has('\t') { '\t' } else { csv.guess_separator(text) }
   repaired = csv.repair(text, separator, leniency: leniency)
   var reader = csv.reader(repaired, separator), rows_by_item = Map<ItemId, List<(Int, Row)>>()
@@ -82,6 +85,11 @@ spec fn keeps_units(earlier: [Item], later: [Item]) -> Bool {
     and every at, item in earlier { later[at].id == item.id and later[at].unit == item.unit }
 }
 
+// No placed order has any of the items from this position on.
+spec fn are_unordered(catalog: Catalog, from: Int) -> Bool {
+  every at in from..catalog.items.size { not catalog.has_placed(catalog.items[at].id) }
+}
+
 // Each item still has an offer with the same stock, for each shop and pack size that it had.
 spec fn keeps_stock(earlier: [Item], later: [Item]) -> Bool {
   earlier.size <= later.size and every at, item in earlier {
@@ -118,6 +126,7 @@ fn is_counted_in(item: Item, unit: Str) -> Bool {
 
 fn add_row(edit catalog: Catalog, take cells: List<Text>, currency: Currency) -> Row {
   claim keeps_units(old catalog.items, catalog.items)
+  claim are_unordered(catalog, old catalog.items.size)
   claim catalog.shops == old catalog.shops and catalog.placed == old catalog.placed
 
   // A row that gives a unit can only add or change an item that's counted in that unit.
@@ -211,10 +220,10 @@ fn item_named(catalog: Catalog, text: Str, needed: Str, unit: Str) -> Item {
 }
 
 fn unused_id(catalog: Catalog) -> ItemId {
-  claim every item in catalog.items { item.id != result }
+  claim not catalog.has_placed(result) and every item in catalog.items { item.id != result }
 
   var id = catalog.items.map(it => it.id).max() else 1
-  while catalog.item(id) is not none { id = id +% 1 }
+  while catalog.item(id) is not none or catalog.has_placed(id) { id = id +% 1 }
   id
 }
 

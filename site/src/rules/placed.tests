@@ -2,7 +2,7 @@ import ../fixtures { catalog_of, item, january, offer, shop }
 import ./catalog { Catalog, Item }
 import ./plan { Plan }
 import ./preferences { Preferences }
-import ./project { OutOfDate, Project }
+import ./project { OutOfDate, Project, UnitInUse }
 
 const screws = Item {
   ..item(1, 25, [offer(1, 2.00, of: 10, stock: 3), offer(1, 0.30), offer(2, 0.25, stock: 9)]),
@@ -74,4 +74,30 @@ test "a placed order reads back, even without its shop and its item, unless two 
   order = json.encode(project.catalog.placed[0])
   expect json.try_decode<Catalog>(json.encode(project.catalog).replace(order, "{order},{order}"))
     is none
+}
+
+test "the unit of an ordered item can't be changed, even once it's removed, until she cancels" {
+  var project = with_screws_placed()
+  if each(true, false) { project.remove_item(1) }
+  in_kilos = Item { ..screws, unit: "kg" }
+  expect project.put_item(in_kilos) fails UnitInUse {}
+  project.put_item(Item { ..screws, name: "Bolts", needed: 3 })
+  project.put_item(Item { ..glue, unit: "ml" })
+  project.cancel(77)
+  project.put_item(in_kilos)
+  expect project.catalog.item(1) == in_kilos
+}
+
+test "a saved list is refused if an item was ordered in another unit" {
+  saved = json.encode(with_screws_placed())
+  edited = saved.replace(`"unit":"g","offers"`, `"unit":"kg","offers"`)
+  expect json.try_decode<Project>(edited) is none
+}
+
+test "a pasted item doesn't take over what was ordered of a removed one" {
+  var project = with_screws_placed()
+  project.remove_item(1)
+  project.remove_item(2)
+  project.add_rows("Item 1,25\nTape,1")
+  expect project.catalog.items.map(it => project.catalog.has_placed(it.id)) == [false, false]
 }

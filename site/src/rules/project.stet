@@ -17,6 +17,13 @@ pub type Project {
 }
   // Each pin's item and shop exist. Otherwise she couldn't see the pin, or take it off.
   claim every item, shop in @wanted.pins { can_pin(@catalog, item, shop) }
+  // What's ordered of an item is in the item's own unit. Otherwise it couldn't count toward her
+  // need.
+  claim every item in @catalog.items { fits_placed(item, @catalog.placed) }
+
+fn fits_placed(item: Item, placed: [Placed]) -> Bool {
+  placed.all(order => order.lines.all(line => line.item != item.id or line.unit == item.unit))
+}
 
 fn can_pin(catalog: Catalog, item: ItemId, shop: ShopId) -> Bool {
   catalog.items.any(it => it.id == item) and catalog.shops.any(it => it.id == shop)
@@ -46,6 +53,7 @@ pub Project is StandIn {
   fn from_stand_in(take saved: SavedProject) -> Project? {
     saved.wanted.pins.retain((item, shop) => can_pin(saved.catalog, item, shop))
     SavedProject { catalog, wanted, currency, is_example } = take saved
+    if not catalog.items.all(item => fits_placed(item, catalog.placed)) { return none }
     Project { catalog, wanted, currency, is_example }
   }
 }
@@ -59,6 +67,8 @@ pub fn Project.new(
   currency: Currency = :usd,
   is_example: Bool = false,
 ) -> Project {
+  require catalog.items.all(item => fits_placed(item, catalog.placed))
+
   Project { catalog, wanted: Preferences {}, currency, is_example }
 }
 
@@ -103,10 +113,15 @@ pub fn Project.clear_preferences(edit self) {
   @wanted = Preferences {}
 }
 
-pub fn Project.put_item(edit self, item: Item) {
-  claim @catalog.has_saved(item) and @catalog.placed == old @catalog.placed
-  claim identical(@wanted, old @wanted)
+// The item is in a placed order, in another unit.
+pub data UnitInUse {}
 
+pub fn Project.put_item(edit self, item: Item) {
+  claim succeeds == fits_placed(item, old @catalog.placed)
+  claim if succeeds { @catalog.has_saved(item) } else { identical(self, old self) }
+  claim identical(@wanted, old @wanted) and @catalog.placed == old @catalog.placed
+
+  if not fits_placed(item, @catalog.placed) { fail UnitInUse {} }
   @catalog.put_item(item)
 }
 

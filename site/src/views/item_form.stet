@@ -26,6 +26,7 @@ fn offer_from(entry: Entry) -> Offer? {
 // Edits the item that has this id, or adds one if there's none. `on.next` asks for a new one.
 pub view ItemForm(id: ItemId, on.close, on.next) {
   var item = store.catalog.item(id)
+  var is_unit_refused = false
 
   fn save(
     name: Name,
@@ -40,7 +41,12 @@ pub view ItemForm(id: ItemId, on.close, on.next) {
     if store.catalog.item(id) != last_seen { return }
 
     offers = entries.filter_map(offer_from)
-    store.put_item(Item { id, name: name.trim(), needed, unit: unit.trim(), offers })
+    store.put_item(Item { id, name: name.trim(), needed, unit: unit.trim(), offers }) catch _ {
+      @is_unit_refused = true
+      Window.focus("unit")
+      return
+    }
+
     if adds_another { on.next() } else { on.close() }
   }
 
@@ -65,8 +71,22 @@ pub view ItemForm(id: ItemId, on.close, on.next) {
         <label>
           "Needed" <input name="needed" inputmode="numeric" value={@item?.needed else 1}/>
         </label>
-        <label>"Unit" <input name="unit" placeholder="pieces" value={@item?.unit}/></label>
+        <label>
+          "Unit"
+          <input
+            id="unit"
+            name="unit"
+            placeholder="pieces"
+            value={@item?.unit}
+            on.input={@is_unit_refused = false}
+          />
+        </label>
       </div>
+      if @is_unit_refused {
+        <p class="alert danger" role="alert">
+          "The unit can't be changed, since this item is in a placed order and units aren't converted."
+        </p>
+      }
       if store.catalog.shops.is_empty() {
         <p class="muted">"Once you've added a shop, you can enter its prices here."</p>
       } else {
