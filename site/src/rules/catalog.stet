@@ -3,9 +3,9 @@
 import fields
 import json { Json }
 import time { Date }
-import ./money { Price }
+import ./money { Money, Price }
 import ./order { Order }
-import ./placed { OrderId, Placed }
+import ./placed { OrderId, Placed, cents_paid }
 import ./plan { packs_in, packs_listed }
 
 pub type ShopId = Int
@@ -118,6 +118,35 @@ pub fn Catalog.has_placed(self, item: ItemId) -> Bool {
   @placed.any(order => order.lines.any(line => line.item == item))
 }
 
+pub spec fn units_placed(placed: [Placed], item: ItemId) -> Int {
+  placed.sum(order => order.lines.sum(line => if line.item == item {
+    line.pack_size * line.packs
+  } else {
+    0
+  }))
+}
+
+// Returns how much of the item is in placed orders.
+pub fn Catalog.ordered(self, item: ItemId) -> Int {
+  claim result == units_placed(@placed, item) and result >= 0
+
+  @placed.sum(order => order.lines.sum(line => if line.item == item { line.units() } else { 0 }))
+}
+
+// Returns how much of the item is still to be ordered.
+pub fn Catalog.remainder(self, item: Item) -> Int {
+  claim result == max(0, item.needed - units_placed(@placed, item.id))
+
+  max(0, item.needed - @ordered(item.id))
+}
+
+// Returns what the placed orders came to, with their shipping.
+pub fn Catalog.paid(self) -> Money {
+  claim result.units == @placed.sum(order => cents_paid(order))
+
+  Money.units(@placed.sum(order => order.total().units))
+}
+
 // Replaces the shop that has this id, or else adds it.
 pub fn Catalog.put_shop(edit self, shop: Shop) {
   claim @shops.has(shop) and @items == old @items and @placed == old @placed
@@ -218,6 +247,6 @@ pub fn Catalog.cancel(edit self, id: OrderId) {
 }
 
 // Returns how much of `needed` the offers could supply between them.
-pub fn supply(offers: [Offer], needed: Quantity) -> Int {
+pub fn supply(offers: [Offer], needed: Int) -> Int {
   min(needed, offers.sum(offer => offer.pack_size * (offer.stock else needed)))
 }

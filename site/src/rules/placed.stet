@@ -70,6 +70,8 @@ pub spec fn cents_paid(order: Placed) -> Int {
   order.lines.sum(line => line.price.units * line.packs) + order.shipping.units
 }
 
+pub fn PlacedLine.units(self) -> Int { @pack_size * @packs }
+
 pub fn PlacedLine.cost(self) -> Money {
   claim result.units == @price.units * @packs
 

@@ -1,8 +1,11 @@
 // A whole set of orders. The search only proposes what to buy, and the page only shows Plans, so
 // the claims here hold for everything that the shopper sees.
-import ./catalog { Catalog, Item, ItemId, Shop }
+//
+// `orders` are those still to be placed. The catalog has the others, and `total` counts both.
+import ./catalog { Catalog, Item, ItemId, Shop, units_placed }
 import ./money { Money }
 import ./order { Line, Order }
+import ./placed { cents_paid }
 
 part proofs/plan
 
@@ -12,14 +15,18 @@ pub type Plan {
   pub readonly unavailable: List<Item>,
   pub readonly total: Money,
 }
-  // Each item is bought in at least the quantity needed, or is flagged as unavailable.
+  // Counting placed orders, each item is bought in at least the quantity needed, or is flagged as
+  // unavailable.
   claim every item in @catalog.items {
-    units_ordered(@orders, item.id) >= item.needed or @unavailable.has(item)
+    units_placed(@catalog.placed, item.id) + units_ordered(@orders, item.id) >= item.needed
+      or @unavailable.has(item)
   }
-  // No money goes on an item that she's told she won't get.
+  // No more money goes on an item that she's told she won't get.
   claim every item in @unavailable { units_ordered(@orders, item.id) == 0 }
+  // An item that she has ordered in full is never flagged.
+  claim every item in @unavailable { units_placed(@catalog.placed, item.id) < item.needed }
   // Only items on her list are flagged, and each just once, so they can be counted.
-  claim @unavailable == @catalog.items.filter(item => units_ordered(@orders, item.id) == 0)
+  claim @unavailable == @catalog.items.filter(item => goes_without(@catalog, @orders, item))
   // No offer's stock is exceeded, however its packs are spread over lines.
   claim every item in @catalog.items {
     every position in 0..item.offers.size {
@@ -32,11 +39,16 @@ pub type Plan {
   claim every order in @orders {
     @catalog.shops.has(order.shop) and every line in order.lines { was_entered(@catalog, line) }
   }
-  // Each shop gets one order at most.
+  // Each shop gets one new order at most.
   claim every i in 0..@orders.size {
     every j in 0..i { @orders[i].shop.id != @orders[j].shop.id }
   }
-  claim @total.units == @orders.sum(order => order.total.units)
+  claim @total.units
+    == @catalog.placed.sum(order => cents_paid(order)) + @orders.sum(order => order.total.units)
+
+spec fn goes_without(catalog: Catalog, orders: [Order], item: Item) -> Bool {
+  units_ordered(orders, item.id) == 0 and units_placed(catalog.placed, item.id) < item.needed
+}
 
 spec fn units_ordered(orders: [Order], item: ItemId) -> Int {
   orders.sum(order => units_listed(order.lines, item))
@@ -56,7 +68,9 @@ pub spec fn packs_listed(lines: [Line], item: ItemId, position: Int) -> Int {
 
 spec fn keeps_the_rules(catalog: Catalog, lines: [Line]) -> Bool {
   (every line in lines { was_entered(catalog, line) })
-    and (every item in catalog.items { buy_all_or_none(lines, item) and fit_stock(lines, item) })
+    and (every item in catalog.items {
+      buy_all_or_none(catalog, lines, item) and fit_stock(lines, item)
+    })
     and every shop in catalog.shops { meet_minimum(lines, shop) }
 }
 
@@ -66,8 +80,9 @@ spec fn was_entered(catalog: Catalog, line: Line) -> Bool {
     and line.item.offers.get(line.position) == line.offer
 }
 
-spec fn buy_all_or_none(lines: [Line], item: Item) -> Bool {
-  units_listed(lines, item.id) == 0 or units_listed(lines, item.id) >= item.needed
+spec fn buy_all_or_none(catalog: Catalog, lines: [Line], item: Item) -> Bool {
+  units = units_listed(lines, item.id)
+  units == 0 or units_placed(catalog.placed, item.id) + units >= item.needed
 }
 
 spec fn fit_stock(lines: [Line], item: Item) -> Bool {
@@ -103,18 +118,21 @@ pub fn Plan.of(catalog: Catalog, lines: [Line]) -> Plan? {
   }
 
   if not lines.all(line => is_on_offer(catalog, line)) { return none }
-  if not catalog.items.all(item => is_all_or_nothing(lines, item)) { return none }
+  if not catalog.items.all(item => is_all_or_nothing(catalog, lines, item)) { return none }
   if not catalog.items.all(item => is_in_stock(lines, item)) { return none }
   orders = try orders_for(catalog, lines)
   proof nothing_is_lost(orders, lines)
 
-  unavailable = catalog.items.filter(item => units_in(lines, item.id) == 0)
-  Plan { catalog, orders, unavailable, total: Money.units(orders.sum(order => order.total.units)) }
+  unavailable =
+    catalog.items.filter(item => units_in(lines, item.id) == 0 and catalog.remainder(item) > 0)
+  total = catalog.paid() + Money.units(orders.sum(order => order.total.units))
+  Plan { catalog, orders, unavailable, total }
 }
 
 // The plan that's always possible.
 pub fn Plan.buy_nothing(catalog: Catalog) -> Plan {
-  Plan { catalog, orders: [], unavailable: catalog.items, total: 0 }
+  unavailable = catalog.items.filter(item => catalog.remainder(item) > 0)
+  Plan { catalog, orders: [], unavailable, total: catalog.paid() }
 }
 
 fn orders_for(catalog: Catalog, lines: [Line]) -> List<Order>? {
@@ -155,11 +173,11 @@ fn is_on_offer(catalog: Catalog, line: Line) -> Bool {
     and line.item.offers.get(line.position) == line.offer
 }
 
-fn is_all_or_nothing(lines: [Line], item: Item) -> Bool {
-  claim result == buy_all_or_none(lines, item)
+fn is_all_or_nothing(catalog: Catalog, lines: [Line], item: Item) -> Bool {
+  claim result == buy_all_or_none(catalog, lines, item)
 
   units = units_in(lines, item.id)
-  units == 0 or units >= item.needed
+  units == 0 or units >= catalog.remainder(item)
 }
 
 fn is_in_stock(lines: [Line], item: Item) -> Bool {
@@ -206,22 +224,32 @@ pub proof fn lack_the_same(plan: Plan, other: Plan) {
 
   wider_filter(
     plan.catalog.items,
-    item => units_ordered(plan.orders, item.id) == 0,
-    item => units_ordered(other.orders, item.id) == 0,
+    item => goes_without(plan.catalog, plan.orders, item),
+    item => goes_without(other.catalog, other.orders, item),
   )
 }
 
 pub fn Plan.goods(self) -> Money {
-  claim result.units == @orders.sum(order => order.goods.units)
+  claim result.units + @shipping().units == @total.units
 
-  @orders.sum(order => order.goods)
+  @catalog.placed.sum(order => order.goods()) + @orders.sum(order => order.goods)
 }
 
 pub fn Plan.shipping(self) -> Money {
-  claim @orders.sum(order => order.goods.units) + result.units == @total.units
+  claim result.units
+    == @catalog.placed.sum(order => order.shipping.units)
+      + @orders.sum(order => order.shipping.units)
 
-  @orders.sum(order => order.shipping)
+  @catalog.placed.sum(order => order.shipping) + @orders.sum(order => order.shipping)
 }
+
+pub fn Plan.still_to_order(self) -> Money {
+  claim result.units == @orders.sum(order => order.total.units)
+
+  @total - @catalog.paid()
+}
+
+pub fn Plan.parcels(self) -> Int { @catalog.placed.size + @orders.size }
 
 // Getting more of the list comes first, then paying less, and then having fewer parcels.
 pub fn Plan.is_better_than(self, other: Plan) -> Bool {

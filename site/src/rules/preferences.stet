@@ -71,7 +71,7 @@ pub fn Preferences.only(self, one: Preference) -> Preferences {
   alone
 }
 
-// Every order is taken to be placed today.
+// Every new order is taken to be placed today.
 pub fn Preferences.is_in_time(self, shop: Shop, today: Date) -> Bool {
   last_day = @deadline else return true
   shop.days <= time.days_between(today, last_day)
@@ -81,19 +81,24 @@ pub fn Preferences.pins_allow(self, item: ItemId, shop: ShopId) -> Bool {
   (@pins.get(item) else shop) == shop
 }
 
+// Placed orders count toward the cap, and may be past it already. Pins and the date don't bind
+// them.
 pub spec fn suits(plan: Plan, wanted: Preferences, today: Date) -> Bool {
-  (if wanted.max_parcels is some(cap) { plan.orders.size <= cap }) and every order in plan.orders {
-    (if wanted.deadline is some(day) { today.day_number() + order.shop.days <= day.day_number() })
-      and every line in order.lines {
-        if wanted.pins.get(line.item.id) is some(trusted) { order.shop.id == trusted }
-      }
-  }
+  (if wanted.max_parcels is some(cap) {
+    plan.orders.is_empty() or plan.catalog.placed.size + plan.orders.size <= cap
+  })
+    and every order in plan.orders {
+      (if wanted.deadline is some(day) { today.day_number() + order.shop.days <= day.day_number() })
+        and every line in order.lines {
+          if wanted.pins.get(line.item.id) is some(trusted) { order.shop.id == trusted }
+        }
+    }
 }
 
 pub fn Preferences.are_met_by(self, plan: Plan, today: Date) -> Bool {
   claim result == suits(plan, self, today)
 
-  if @max_parcels is some(cap) and plan.orders.size > cap { return false }
+  if @max_parcels is some(cap) and plan.parcels() > cap { return plan.orders.is_empty() }
   plan.orders.all(
     order => @is_in_time(order.shop, today)
       and order.lines.all(line => @pins_allow(line.item.id, order.shop.id))

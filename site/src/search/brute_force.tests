@@ -3,6 +3,8 @@ import random
 import ../fixtures { catalog_of, item, january, offer, shop }
 import ../rules/catalog { Catalog, Item, Offer, Shop }
 import ../rules/money { Money }
+import ../rules/order { Line, Order }
+import ../rules/placed { Placed }
 import ../rules/plan { Plan }
 import ../rules/preferences { Preferences }
 
@@ -32,12 +34,45 @@ pub fn small_problem(seed: u32) -> (Catalog, Preferences) {
   (catalog_of(shops, items), wanted)
 }
 
-// What a purchase comes to. `left_out` has the ids of the items that it goes without, in order.
+// Places up to three orders, of any size. She then enters the stock again, as it was.
+pub fn with_placed(catalog: Catalog, seed: u32) -> Catalog {
+  var dice = random.new(~seed), later = copy catalog
+  for id in 0..1 + dice.below(3) {
+    seller = Shop { ..catalog.shops[dice.below(catalog.shops.size)], minimum: 0 }
+    var lines = List<Line>()
+    for listed in catalog.items {
+      for position, sold in listed.offers {
+        enough = listed.needed.ceil_div(sold.pack_size)
+        packs = min(dice.below(enough + 1), sold.stock else enough)
+        if sold.shop == seller.id and packs > 0 {
+          lines.push(Line { item: listed, position, offer: sold, packs })
+        }
+      }
+    }
+
+    later.place(Order.at(seller, lines) else continue, id, january(1))
+    for listed in catalog.items { later.put_item(listed) }
+  }
+
+  later
+}
+
+pub fn still_needed(listed: Item, placed: [Placed]) -> Int {
+  lines = placed.flat_map(it => it.lines).filter(it => it.item == listed.id)
+  max(0, listed.needed - lines.sum(it => it.pack_size * it.packs))
+}
+
+pub fn cents_spent(placed: [Placed]) -> Int {
+  placed.sum(it => it.shipping.units + it.lines.sum(line => line.price.units * line.packs))
+}
+
+// What a purchase comes to, with any placed orders. `left_out` has the ids of the items that it
+// goes without, in order.
 pub data Outcome { left_out: List<Int>, cents: Int, parcels: Int }
 
 pub fn Outcome.of(plan: Plan) -> Outcome {
   left_out = plan.unavailable.map(it => it.id)
-  Outcome { left_out, cents: plan.total.units, parcels: plan.orders.size }
+  Outcome { left_out, cents: plan.total.units, parcels: plan.parcels() }
 }
 
 fn Outcome.rank(self) -> (Int, Int, Int) { (@left_out.size, @cents, @parcels) }
@@ -81,11 +116,12 @@ fn score(catalog: Catalog, wanted: Preferences, code: Int) -> Outcome? {
       is_used[sold.shop] = true
     }
 
-    if 0 < units < needed.needed { return none }
-    if units == 0 { left_out.push(needed.id) }
+    short = still_needed(needed, catalog.placed)
+    if 0 < units < short { return none }
+    if units < short { left_out.push(needed.id) }
   }
 
-  var total = 0, parcels = 0
+  var total = cents_spent(catalog.placed), parcels = catalog.placed.size
   for at, seller in catalog.shops {
     if not is_used[at] { continue }
     if cents[at] < seller.minimum.units { return none }
@@ -93,8 +129,8 @@ fn score(catalog: Catalog, wanted: Preferences, code: Int) -> Outcome? {
     is_free = seller.free_from is some(threshold) and cents[at] >= threshold.units
     total += cents[at] + if is_free { 0 } else { seller.shipping.units }
     parcels += 1
+    if wanted.max_parcels is some(cap) and parcels > cap { return none }
   }
 
-  if parcels > (wanted.max_parcels else 3) { return none }
   Outcome { left_out, cents: total, parcels }
 }

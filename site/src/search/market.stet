@@ -8,7 +8,8 @@ import ./packs { Mix, Pack, cheapest_mix }
 // An offer. `shop` is a position in the market's shops, and `position` in the item's offers.
 pub data Source { shop: Size, position: Size, pack: Pack }
 
-// An item. `item` is its position in the catalog.
+// An item. `item` is its position in the catalog, and `needed` is what's still to be ordered. If
+// that's 0, it's only here as padding.
 pub data Need { item: Size, needed: Int, sources: List<Source> }
 
 // Every need here can be met in full from these shops.
@@ -20,7 +21,12 @@ pub fn Market.of(catalog: Catalog, wanted: Preferences, today: Date) -> Market {
   shops = catalog.shops.filter(shop => wanted.is_in_time(shop, today))
   var market = Market { shops, needs: [] }
   for at, item in catalog.items {
-    need = Need { item: at, needed: item.needed, sources: sources_of(item, shops, wanted) }
+    need = Need {
+      item: at,
+      needed: catalog.remainder(item),
+      sources: sources_of(item, shops, wanted),
+    }
+
     if need.can_be_met() { market.needs.push(need) }
   }
 
@@ -61,7 +67,8 @@ pub fn Need.units_in(self, counts: [Int]) -> Int {
 }
 
 fn Need.can_be_met(self) -> Bool {
-  @sources.sum(source => min(@needed, source.pack.size * source.pack.stock)) >= @needed
+  not @sources.is_empty()
+    and @sources.sum(source => min(@needed, source.pack.size * source.pack.stock)) >= @needed
 }
 
 pub fn Market.positions(self) -> List<Int> { List.filled_by(@shops.size, at => at) }

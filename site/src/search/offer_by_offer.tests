@@ -5,8 +5,9 @@ import random
 import ../fixtures { catalog_of, item, january, offer, shop }
 import ../rules/catalog { Catalog, Item, Offer, Shop }
 import ../rules/money { Money }
+import ../rules/placed { Placed }
 import ../rules/preferences { Preferences }
-import ./brute_force
+import ./brute_force { still_needed }
 
 // Returns three shops and up to five items, with needs of up to 40. Unit prices often tie, and the
 // stock often forces a split.
@@ -65,16 +66,26 @@ fn terms_at(seller: Shop, wanted: Preferences) -> List<Terms?> {
   all
 }
 
-// Returns the least that all of these items can cost from three shops on January 1, if that's under
-// `ceiling` cents.
-pub fn cheapest(shops: [Shop], items: [Item], wanted: Preferences, ceiling: Int) -> Int? {
+// Returns the least that the rest of these items can cost from three shops on January 1, if that's
+// under `ceiling` cents.
+pub fn cheapest(
+  shops: [Shop],
+  items: [Item],
+  wanted: Preferences,
+  ceiling: Int,
+  placed: [Placed] = [],
+) -> Int? {
   var least = ceiling
   for first in terms_at(shops[0], wanted) {
     for second in terms_at(shops[1], wanted) {
       for third in terms_at(shops[2], wanted) {
         terms = [first, second, third]
-        if terms.count(it => it is not none) > (wanted.max_parcels else 3) { continue }
-        var model = Model { steps: steps_for(items, terms, wanted), least }
+        parcels = terms.count(it => it is not none)
+        if parcels > 0 and wanted.max_parcels is some(cap) and placed.size + parcels > cap {
+          continue
+        }
+
+        var model = Model { steps: steps_for(items, terms, wanted, placed), least }
         shipping = terms.sum(it => it?.shipping else 0)
         lacks = [0, 1, 2].map(seller => round_up(terms[seller]?.goods else 0, seller, items))
         model.buy(0, 0, [lacks[0], lacks[1], lacks[2]], shipping)
@@ -99,10 +110,10 @@ fn round_up(cents: Int, seller: Int, items: [Item]) -> Int {
 // Each item's offers follow a step that starts it, and one more of those ends the list.
 type Step = start(needed: Int) | choose(Offer)
 
-fn steps_for(items: [Item], terms: [Terms?], wanted: Preferences) -> List<Step> {
+fn steps_for(items: [Item], terms: [Terms?], wanted: Preferences, placed: [Placed]) -> List<Step> {
   var steps = List<Step>()
   for listed in items.sorted_by(it => -it.offers.sum(sold => sold.price.units)) {
-    steps.push(:start(listed.needed))
+    steps.push(:start(still_needed(listed, placed)))
     for sold in listed.offers {
       if wanted.pins.get(listed.id) is some(trusted) and trusted != sold.shop { continue }
       if terms[sold.shop] is not none { steps.push(:choose(sold)) }

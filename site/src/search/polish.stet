@@ -9,8 +9,30 @@ data Swap { need: Int, from: Int, to: Int, packs: Int }
 pub fn polish(edit cart: Cart, market: Market) {
   loop {
     before = cart.total(market)
+    drop_idle_padding(edit cart, market)
     for need in 0..market.needs.size { polish_need(edit cart, market, need) }
     if cart.total(market) == before { return }
+  }
+}
+
+// A fully ordered item is only bought again to pad a basket that has something she still needs, and
+// a pack that's free pads nothing.
+fn drop_idle_padding(edit cart: Cart, market: Market) {
+  var is_needed = market.shops.map(_ => false)
+  for at, need in market.needs {
+    for source, from in need.sources {
+      if need.needed > 0 and cart.counts[at][source] > 0 { is_needed[from.shop] = true }
+    }
+  }
+
+  for at, need in market.needs {
+    if need.needed > 0 { continue }
+    var counts = copy cart.counts[at]
+    for source, from in need.sources {
+      if not is_needed[from.shop] or from.pack.cents == 0 { counts[source] = 0 }
+    }
+
+    cart.set(market, at, counts)
   }
 }
 

@@ -43,7 +43,8 @@ pub fn improve(
   claim result.catalog == old best.catalog
 
   whole = Market.of(best.catalog, wanted, today)
-  candidates = lineups(whole, wanted.max_parcels else whole.shops.size)
+  room = wanted.max_parcels.map(cap => max(0, cap - best.catalog.placed.size))
+  candidates = lineups(whole, room else whole.shops.size)
   if whole.needs.size <= small_items and whole.needs.sum(it => it.sources.size) <= small_offers {
     // Even with no effort, this gets as much of the list as it can, and gives a total to beat.
     _ = try_each(edit best, whole, candidates, 0, explore)
@@ -68,9 +69,11 @@ fn try_each(
   claim best.catalog == old best.catalog
 
   catalog = copy best.catalog
+  outstanding = catalog.items.count(item => catalog.remainder(item) > 0)
+  out_of_reach = outstanding - whole.needs.count(need => need.needed > 0)
   var effort_left = effort
   for lineup in candidates {
-    unavailable = catalog.items.size - whole.needs.size + lineup.unmet
+    unavailable = out_of_reach + lineup.unmet
     gets_more = unavailable < best.unavailable.size
     if unavailable > best.unavailable.size or (effort_left <= 0 and not gets_more) { break }
 
@@ -100,5 +103,5 @@ pub fn cheapest_of_each(catalog: Catalog, wanted: Preferences, today: Date) -> P
 
 // A tie will do, if it takes fewer parcels.
 fn total_to_beat(best: Plan, lineup: Lineup) -> Int {
-  best.total.units + if lineup.shops.size < best.orders.size { 1 } else { 0 }
+  best.still_to_order().units + if lineup.shops.size < best.orders.size { 1 } else { 0 }
 }

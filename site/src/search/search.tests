@@ -1,7 +1,7 @@
 import random
 import ../fixtures { catalog_of, item, january, offer, shop }
 import ../rules/catalog { Item, Offer, Shop }
-import ./brute_force { Outcome }
+import ./brute_force { Outcome, with_placed }
 import ./offer_by_offer
 import ./shop_by_shop
 
@@ -132,6 +132,54 @@ test "with needs of up to 40, limited stock and tied prices, nothing is cheaper"
   bought = catalog.items.filter(it => not plan.lacks(it.id))
   expect offer_by_offer.cheapest(catalog.shops, bought, wanted, plan.total.units + 1)
     == plan.total.units
+}
+
+// No basket is all padding, and none has a free pack of something that's fully ordered.
+fn pads_only_what_is_needed(plan: Plan) -> Bool {
+  plan.orders.all(order => {
+    padding = order.lines.filter(it => brute_force.still_needed(it.item, plan.catalog.placed) == 0)
+    padding.size < order.lines.size and padding.all(it => it.offer.price > 0)
+  })
+}
+
+test "with orders placed, it does as well as trying every order for the rest" (seed: u32) {
+  set_time_limit(240s)
+  (fresh, wanted) = each(brute_force.small_problem(seed), shop_by_shop.roomy_problem(seed))
+  catalog = with_placed(fresh, seed)
+  best = shop_by_shop.best(catalog, wanted)
+  for plan in [search(catalog, wanted, january(1)), search_as_long(catalog, wanted, january(1))] {
+    expect wanted.are_met_by(plan, january(1)) and pads_only_what_is_needed(plan)
+    expect best.has(Outcome.of(plan))
+  }
+
+  expect pads_only_what_is_needed(search(catalog, wanted, january(1), effort: 0))
+}
+
+// That comparison would go on passing if its placed orders became too plain.
+test "those orders often call for padding, leave part of an item out, or pass the cap" {
+  var padded = 0, part_flagged = 0, past_cap = 0
+  for seed in 0..300 {
+    (fresh, wanted) = shop_by_shop.roomy_problem(u32(seed))
+    catalog = with_placed(fresh, u32(seed))
+    plan = search(catalog, wanted, january(1))
+    padded += plan.orders.count(order => order.lines.any(it => catalog.remainder(it.item) == 0))
+    part_flagged += plan.unavailable.count(it => catalog.ordered(it.id) > 0)
+    if wanted.max_parcels is some(cap) and catalog.placed.size > cap { past_cap += 1 }
+  }
+
+  expect padded >= 5 and part_flagged >= 5 and past_cap >= 5
+}
+
+test "with needs of up to 40 and orders placed, nothing is cheaper for the rest" (seed: u32) {
+  set_time_limit(240s)
+  (fresh, wanted) = offer_by_offer.bulk_problem(seed)
+  catalog = with_placed(fresh, seed)
+  plan = search(catalog, wanted, january(1))
+  expect wanted.are_met_by(plan, january(1))
+  bought = catalog.items.filter(it => not plan.lacks(it.id))
+  cents = plan.total.units - brute_force.cents_spent(catalog.placed)
+  expect offer_by_offer.cheapest(catalog.shops, bought, wanted, cents + 1, placed: catalog.placed)
+    == cents
 }
 
 test "hundreds of extra packs are bought, in the mix that lands nearest the minimum" {

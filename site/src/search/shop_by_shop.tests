@@ -5,8 +5,9 @@ import random
 import ../fixtures { catalog_of, item, january, offer, shop }
 import ../rules/catalog { Catalog, Item, Offer, Shop }
 import ../rules/money { Money }
+import ../rules/placed { Placed }
 import ../rules/preferences { Preferences }
-import ./brute_force { Outcome, best_of }
+import ./brute_force { Outcome, best_of, cents_spent, still_needed, with_placed }
 
 // Returns up to six shops and six items. Most stock is unlimited, and some packs are so cheap that
 // it takes dozens to reach a minimum or a threshold.
@@ -51,12 +52,13 @@ data Haul { units: Units, parcels: Int }
 pub fn best(catalog: Catalog, wanted: Preferences) -> List<Outcome> {
   items = catalog.items
   var cheapest = Map<Haul, Int>()
-  cheapest[Haul { units: items.map(_ => 0), parcels: 0 }] = 0
+  cheapest[Haul { units: items.map(_ => 0), parcels: catalog.placed.size }] =
+    cents_spent(catalog.placed)
   for seller in catalog.shops {
     if wanted.deadline is some(last) and 1 + seller.days > last.day { continue }
     orders = orders_at(seller, items, wanted)
     for haul, spent in copy cheapest {
-      if haul.parcels == wanted.max_parcels { continue }
+      if wanted.max_parcels is some(cap) and haul.parcels >= cap { continue }
       for more, cents in orders {
         units = List.filled_by(items.size, at => min(items[at].needed, haul.units[at] + more[at]))
         keep_least(edit cheapest, Haul { units, parcels: haul.parcels + 1 }, spent + cents)
@@ -66,7 +68,7 @@ pub fn best(catalog: Catalog, wanted: Preferences) -> List<Outcome> {
 
   var outcomes = List<Outcome>()
   for haul, cents in cheapest {
-    left_out = left_out_by(haul.units, items) else continue
+    left_out = left_out_by(haul.units, items, catalog.placed) else continue
     outcomes.push(Outcome { left_out, cents, parcels: haul.parcels })
   }
 
@@ -79,11 +81,12 @@ fn keep_least<K: Key + Copy>(edit least: Map<K, Int>, take what: K, cents: Int) 
 }
 
 // Returns none if only part of an item is bought.
-fn left_out_by(units: Units, items: [Item]) -> List<Int>? {
+fn left_out_by(units: Units, items: [Item], placed: [Placed]) -> List<Int>? {
   var left_out = List<Int>()
   for at, listed in items {
-    if 0 < units[at] < listed.needed { return none }
-    if units[at] == 0 { left_out.push(listed.id) }
+    short = still_needed(listed, placed)
+    if 0 < units[at] < short { return none }
+    if units[at] < short { left_out.push(listed.id) }
   }
 
   left_out
@@ -129,5 +132,7 @@ fn baskets_at(seller: Shop, items: [Item], wanted: Preferences) -> Set<(Units, I
 test "on small lists, the two models agree" (seed: u32) {
   set_time_limit(120s)
   (catalog, wanted) = brute_force.small_problem(seed)
-  expect best(catalog, wanted) == brute_force.best(catalog, wanted)
+  for list in [catalog, with_placed(catalog, seed)] {
+    expect best(list, wanted) == brute_force.best(list, wanted)
+  }
 }
