@@ -2,6 +2,7 @@
 import time
 import ./rules/catalog { Catalog, Days, Item, Offer, Quantity, Shop, Stock }
 import ./rules/money { Price }
+import ./rules/order { Line, Order }
 
 pub fn january(day: Int) -> time.Date { time.Date.of(2027, 1, day) else panic("not in January") }
 
@@ -28,4 +29,13 @@ pub fn catalog_of(shops: [Shop], items: [Item]) -> Catalog {
   for one in shops { made.put_shop(one) }
   for one in items { made.put_item(one) }
   made
+}
+
+// Places an order on January 1, for packs of the item's offer at this position.
+pub fn with_order(take catalog: Catalog, listed: Item, position: Size, packs: Int) -> Catalog {
+  line = Line { item: listed, position, offer: listed.offers[position], packs }
+  seller = catalog.shop(line.offer.shop) else panic("an offer's shop exists")
+  order = Order.at(seller, [line]) else panic("the order is under its minimum")
+  catalog.place(order, catalog.placed.size, january(1))
+  catalog
 }

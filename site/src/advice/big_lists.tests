@@ -4,6 +4,7 @@ import ../fixtures { catalog_of, item, january, offer, shop }
 import ../rules/catalog { Catalog, Item, Offer, Shop }
 import ../rules/money { Money }
 import ../rules/preferences { Preferences }
+import ../search/brute_force { with_placed }
 import ../search/search { cheapest_of_each, search }
 import ./reasons { reason_for }
 import ./stretches { stretches }
@@ -79,7 +80,8 @@ fn is_easy_to_get(listed: Item, catalog: Catalog, wanted: Preferences) -> Bool {
 // A proposal that `Plan.of` refuses is a panic, so this fails on one of those too.
 test "with numbers of any size, the search keeps the rules and can be explained" (seed: u32) {
   set_time_limit(240s)
-  (catalog, wanted) = wild_problem(seed)
+  (fresh, wanted) = wild_problem(seed)
+  catalog = each(fresh, with_placed(fresh, seed))
   plan = search(catalog, wanted, january(1), effort: 1_000_000)
   expect wanted.are_met_by(plan, january(1))
   expect cheapest_of_each(catalog, wanted, january(1)) is not none

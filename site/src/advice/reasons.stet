@@ -6,11 +6,11 @@ import ../search/market { Market }
 
 pub type Reason = no_offers | low_stock(units: Int) | pinned | too_late | minimum | parcel_cap
 
-// Returns the first thing that stands in the way of an item that the search left out.
+// Returns the first thing that stands in the way of the rest of an item that the search left out.
 pub fn reason_for(item: Item, catalog: Catalog, wanted: Preferences, today: Date) -> Reason {
   claim (result == :no_offers) == item.offers.is_empty()
   claim if result is :low_stock(units) {
-    units < item.needed
+    units < catalog.remainder(item)
       and units == item.offers.sum(offer => offer.pack_size * (offer.stock else 0))
       and every offer in item.offers { offer.stock is not none }
   }
@@ -21,16 +21,17 @@ pub fn reason_for(item: Item, catalog: Catalog, wanted: Preferences, today: Date
 
   if item.offers.is_empty() { return :no_offers }
 
-  in_stock = supply(item.offers, item.needed)
-  if in_stock < item.needed { return :low_stock(in_stock) }
+  needed = catalog.remainder(item)
+  in_stock = supply(item.offers, needed)
+  if in_stock < needed { return :low_stock(in_stock) }
 
   trusted = item.offers.filter(offer => wanted.pins_allow(item.id, offer.shop))
-  if supply(trusted, item.needed) < item.needed { return :pinned }
+  if supply(trusted, needed) < needed { return :pinned }
 
   in_time = trusted.filter(
     offer => catalog.shop(offer.shop) is some(shop) and wanted.is_in_time(shop, today)
   )
-  if supply(in_time, item.needed) < item.needed { return :too_late }
+  if supply(in_time, needed) < needed { return :too_late }
 
   market = Market.of(catalog, wanted, today)
   if market.needs.any(need => catalog.items[need.item].id == item.id) {

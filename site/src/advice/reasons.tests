@@ -1,4 +1,4 @@
-import ../fixtures { catalog_of, item, january, offer, shop }
+import ../fixtures { catalog_of, item, january, offer, shop, with_order }
 import ../rules/catalog { Offer }
 import ../search/brute_force
 import ../search/search { search }
@@ -20,8 +20,17 @@ expect reason([offer(1, 1)], wanted: Preferences { deadline: january(12) }) == :
 expect reason([offer(2, 1, stock: 49)]) == :minimum
 expect reason([offer(1, 1)], wanted: Preferences { max_parcels: 1 }) == :parcel_cap
 
+test "the reason is about what's left to order" {
+  (stock, expected) = each((9, Reason.low_stock(3)), (10, Reason.parcel_cap))
+  glue = item(1, 10, [offer(1, 1, stock: stock)])
+  catalog = with_order(catalog_of([shop(1)], [glue]), glue, 0, 6)
+  expect reason_for(catalog.items[0], catalog, Preferences { max_parcels: 1 }, january(8))
+    == expected
+}
+
 test "the parcel cap is never blamed unless there is one" (seed: u32) {
-  (catalog, wanted) = brute_force.small_problem(seed)
+  (fresh, wanted) = brute_force.small_problem(seed)
+  catalog = each(fresh, brute_force.with_placed(fresh, seed))
   for left_out in search(catalog, wanted, january(1)).unavailable {
     expect wanted.max_parcels is not none
       or reason_for(left_out, catalog, wanted, january(1)) != :parcel_cap

@@ -44,6 +44,8 @@ pub type Report {
     if rung.cap == @wanted.max_parcels { describes(rung, @plan) }
   }
   claim any rung in @ladder { rung.cap is none }
+  // No cap is below the number of placed orders, unless it's hers.
+  claim every rung in @ladder { may_offer(rung.cap, @plan.catalog, @wanted) }
   // The caps get tighter down the ladder, and a tighter one never does better.
   claim every at, lower in @ladder {
     every above in 0..at {
@@ -66,6 +68,10 @@ spec fn make_a_ladder(caps: [Parcels?], wanted: Preferences) -> Bool {
   caps.has(none) and caps.has(wanted.max_parcels) and every at, cap in caps {
     every above in 0..at { is_tighter(cap, caps[above]) }
   }
+}
+
+spec fn may_offer(cap: Parcels?, catalog: Catalog, wanted: Preferences) -> Bool {
+  cap == wanted.max_parcels or if cap is some(most) { most >= catalog.placed.size }
 }
 
 // A preference is never said to save her money, or to gain items without losing any.
@@ -162,6 +168,7 @@ fn Pool.search_all(edit self, variants: [Preferences]) {
 
 fn Pool.report(self, wanted: Preferences, caps: [Parcels?], obvious: Plan?) -> Report {
   proved require make_a_ladder(caps, wanted)
+  proved require every cap in caps { may_offer(cap, @catalog, wanted) }
   claim result.wanted == wanted and result.today == @today and @has_as_best(result.plan, wanted)
   claim every one, price in result.costs { @prices_at(price, result.plan, wanted.without(one)) }
   claim every one, price in result.costs_alone { @prices_alone_at(price, wanted.only(one)) }
@@ -256,18 +263,22 @@ fn Pool.rung(self, wanted: Preferences, cap: Parcels?) -> Rung {
   Rung { cap, total: plan.total, unavailable: plan.unavailable.size }
 }
 
-// A cap above what the uncapped plan uses would change nothing, so it's listed only if it's hers.
+// A cap above what the uncapped plan uses would change nothing, and one below the number of placed
+// orders can't be kept. So those are listed only if they're hers.
 fn caps_to_offer(uncapped: Plan, wanted: Preferences) -> List<Parcels?> {
   claim make_a_ladder(result, wanted)
+  claim every cap in result { may_offer(cap, uncapped.catalog, wanted) }
 
+  (fewest, most) = (max(1, uncapped.catalog.placed.size), uncapped.parcels())
   var caps: List<Parcels?> = [none]
-  if wanted.max_parcels is some(cap) and cap > uncapped.orders.size { caps.push(cap) }
-  for cap in reverse 1..=uncapped.orders.size {
+  if wanted.max_parcels is some(cap) and cap > most { caps.push(cap) }
+  for cap in reverse fewest..=most {
     invariant caps.has(wanted.max_parcels) or (wanted.max_parcels is some(own) and own <= cap)
 
     caps.push(cap)
   }
 
+  if wanted.max_parcels is some(cap) and cap < fewest { caps.push(cap) }
   caps
 }
 

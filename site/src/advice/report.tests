@@ -1,4 +1,4 @@
-import ../fixtures { catalog_of, item, january, offer, shop }
+import ../fixtures { catalog_of, item, january, offer, shop, with_order }
 import ../search/brute_force { Outcome }
 import ../search/shop_by_shop
 import ./big_lists { hard_list }
@@ -113,6 +113,22 @@ test "with unlimited stock, each cost and each rung is what trying every order g
   set_time_limit(240s)
   (catalog, wanted) = shop_by_shop.roomy_problem(seed)
   expect_exact_report(catalog, wanted, variant => shop_by_shop.best(catalog, variant))
+}
+
+test "with orders placed, each cost and each rung is what trying every order gives" (seed: u32) {
+  set_time_limit(240s)
+  (fresh, wanted) = shop_by_shop.roomy_problem(seed)
+  catalog = brute_force.with_placed(fresh, seed)
+  expect_exact_report(catalog, wanted, variant => shop_by_shop.best(catalog, variant))
+}
+
+test "the caps go down to the number of placed orders, and hers may be lower" {
+  once = with_order(catalog_of(shops, [tape, glue, wire]), tape, 0, 1)
+  catalog = with_order(once, glue, 1, 1)
+  (cap, rungs) = each((5, [0, 5, 3, 2]), (2, [0, 3, 2]), (1, [0, 3, 2, 1]))
+  report = Report.of(catalog, Preferences { max_parcels: cap }, january(8))
+  expect report.ladder.map(rung => rung.cap else 0) == rungs
+  expect report.plan.total == if cap == 5 { 11.25 } else { 4.25 }
 }
 
 test "on a list that's too hard to search in full, the figures still agree with each other" {

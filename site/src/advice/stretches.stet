@@ -43,7 +43,7 @@ pub fn stretches(order: Order, plan: Plan, wanted: Preferences) -> List<Stretch>
 
 // Compares the lines with the cheapest way for the same shop to supply its part of the item.
 fn within_shop(item: Item, lines: [Line], order: Order, plan: Plan) -> Stretch? {
-  surplus = plan.units_of(item.id) - item.needed
+  surplus = plan.units_of(item.id) - plan.catalog.remainder(item)
   offers = offers_at(item, order.shop.id)
   plain = try cheapest_mix(offers.map(pack_of), lines.sum(line => line.units()) - surplus)
 
@@ -76,12 +76,13 @@ fn count_spares(lines: [Line], surplus: Int) -> Int {
   spares
 }
 
-// Looks for a lower price on the whole item, at another shop that's sending a parcel anyway.
+// Looks for a lower price on all that's left of the item, at another shop that's sending a parcel
+// anyway.
 fn between_shops(item: Item, lines: [Line], order: Order, plan: Plan) -> Stretch? {
   aim = try aim_of(order, cost_of(lines))
   others = plan.orders.map(it => it.shop).filter(shop => shop.id != order.shop.id)
   rivals = others.filter_map(shop => {
-    mix = try cheapest_mix(offers_at(item, shop.id).map(pack_of), item.needed)
+    mix = try cheapest_mix(offers_at(item, shop.id).map(pack_of), plan.catalog.remainder(item))
     some(Stretch {
       item,
       tactic: :moved_from(shop.name),

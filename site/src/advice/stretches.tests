@@ -1,4 +1,4 @@
-import ../fixtures { catalog_of, item, january, offer, shop }
+import ../fixtures { catalog_of, item, january, offer, shop, with_order }
 import ../rules/money { Price }
 import ../search/search { search }
 import ../search/shop_by_shop
@@ -26,6 +26,17 @@ test "a moved item is pointed out, unless it's pinned there" {
   ]
   expect explain(items) == [(2, :moved_from("Shop 2"), 0.90)]
   expect explain(items, wanted: Preferences { pins: Map.of([2], id => (id, 1)) }).is_empty()
+}
+
+test "spare packs and moved items are counted from what's left to order" {
+  (tape, glue) =
+    (item(1, 3, [offer(1, 1.25), offer(2, 1.25)]), item(2, 9, [offer(1, 4.00), offer(2, 3.10)]))
+  others = [item(3, 1, [offer(1, 13.50)]), item(4, 1, [offer(2, 1.00)])]
+  fresh = catalog_of([shop(1, shipping: 5.00, free_from: 20.00), shop(2)], [tape, glue] + others)
+  plan = search(with_order(with_order(fresh, tape, 1, 3), glue, 1, 8), Preferences {}, january(8))
+  expect stretches(plan.orders[0], plan, Preferences {})
+      .map(it => (it.item.id, it.tactic, it.extra))
+    == [(1, :spare_packs(2), 2.50), (2, :moved_from("Shop 2"), 0.90)]
 }
 
 test "a big pack that's simply the cheapest isn't a stretch" {
