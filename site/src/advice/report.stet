@@ -6,8 +6,10 @@
 import time { Date }
 import ../rules/catalog { Catalog, Item }
 import ../rules/money { Money }
+import ../rules/placed { KeptLine }
 import ../rules/plan { Plan, lack_the_same }
 import ../rules/preferences { Parcels, Preference, Preferences, is_set, suits }
+import ../search/resume { resume }
 import ../search/search { cheapest_of_each, full_effort, improve, search }
 
 // Totals for different items can't be compared, so a preference that loses items costs those.
@@ -100,7 +102,13 @@ pub fn Report.cost_alone(self, one: Preference) -> Cost? {
   if alone == @costs.get(one) { none } else { alone }
 }
 
-pub fn Report.of(catalog: Catalog, wanted: Preferences, today: Date) -> Report {
+// `kept` has the baskets that were left when she placed one, if she has changed nothing since.
+pub fn Report.of(
+  catalog: Catalog,
+  wanted: Preferences,
+  today: Date,
+  kept: [KeptLine] = [],
+) -> Report {
   claim result.plan.catalog == catalog and result.wanted == wanted and result.today == today
 
   // However the search fares, she does no worse than by buying each item where it's cheapest.
@@ -108,13 +116,29 @@ pub fn Report.of(catalog: Catalog, wanted: Preferences, today: Date) -> Report {
     if suits(plain, wanted, today) { is_no_worse(result.plan, plain) }
   }
 
-  // A saving is the difference from that plan, for the same items.
+  // Nor does she do worse than with the baskets that were left.
+  claim if resume(catalog, kept, wanted, today) returns some(left) {
+    if suits(left, wanted, today) { is_no_worse(result.plan, left) }
+  }
+
+  // A saving is the difference from buying each item where it's cheapest, for the same items.
   claim if cheapest_of_each(catalog, wanted, today) returns plain {
     is_saving(result.saving, result.plan, plain)
   }
 
-  first = search(catalog, wanted, today)
-  var pool = Pool { catalog, today, plans: [Plan.buy_nothing(catalog), first], searched: [wanted] }
+  // The first plan wins a tie, so the baskets that were left only change for a better plan.
+  left = resume(catalog, kept, wanted, today)
+  var pool = Pool {
+    catalog,
+    today,
+    wanted,
+    left,
+    plans: [Plan.buy_nothing(catalog)],
+    searched: [wanted],
+  }
+
+  if left is some(plan) { pool.plans.push(plan) }
+  pool.add(search(catalog, wanted, today))
   obvious = cheapest_of_each(catalog, wanted, today)
   if obvious is some(plan) { pool.plans.push(plan) }
 
@@ -129,10 +153,13 @@ pub fn Report.of(catalog: Catalog, wanted: Preferences, today: Date) -> Report {
   pool.report(wanted, caps, obvious)
 }
 
-// `patience` is the effort that its searches share for trying everything on a small list.
+// `wanted` is what she has set, and `left` is the plan from before she placed a basket. `patience`
+// is the effort that its searches share for trying everything on a small list.
 type Pool {
   catalog: Catalog,
   today: Date,
+  wanted: Preferences,
+  left: Plan?,
   plans: List<Plan>,
   searched: List<Preferences>,
   patience: Int = full_effort,
@@ -152,6 +179,20 @@ spec fn is_no_worse(plan: Plan, other: Plan) -> Bool {
     or (plan.unavailable.size == other.unavailable.size and plan.total <= other.total)
 }
 
+// Under a cap, placing a basket can make it cheaper to give up an item that's half paid for, and
+// get another. Placing mustn't lose her an item, so such a plan isn't allowed to win.
+fn Pool.add(edit self, take plan: Plan) {
+  proved require plan.catalog == @catalog
+  claim @catalog == old @catalog and @today == old @today
+  claim every other in old @plans { @plans.has(other) }
+
+  if @left is some(left) and plan.is_better_than(left) and @wanted.are_met_by(plan, @today) {
+    if plan.unavailable.any(item => not left.lacks(item.id)) { return }
+  }
+
+  @plans.push(plan)
+}
+
 // The searches share their effort, so that many pins don't mean a long wait.
 fn Pool.search_all(edit self, variants: [Preferences]) {
   claim @catalog == old @catalog and @today == old @today
@@ -162,7 +203,8 @@ fn Pool.search_all(edit self, variants: [Preferences]) {
     @searched.push(variant)
     effort = full_effort / variants.size.ceil_div(3)
     start = @best(variant)
-    @plans.push(improve(start, variant, @today, effort, edit @patience))
+    found = improve(start, variant, @today, effort, edit @patience)
+    @add(found)
   }
 }
 

@@ -32,7 +32,12 @@ pub data Placed {
   arrives_on: Date,
 }
 
+// A line of one of the other baskets, as it stood when she placed an order. `position` is the
+// offer's place among the item's offers.
+pub data KeptLine { item: ItemId, position: Size, packs: Packs }
+
 pub PlacedLine is Json
+pub KeptLine is Json
 pub Placed is Json
 
 pub fn Placed.of(order: Order, id: OrderId, today: Date) -> Placed {

@@ -5,13 +5,16 @@ import ./catalog { Catalog, Item, ItemId, Shop, ShopId, is_left_after }
 import ./money { Currency }
 import ./order { Order }
 import ./pasted { with_rows }
-import ./placed { OrderId, Placed }
+import ./placed { KeptLine, OrderId, Placed }
 import ./plan { Plan }
 import ./preferences { Parcels, Preferences }
 
+// `kept` has the baskets that were left when she placed one, until she changes the list or a
+// preference. A new search might not find them again, and placing mustn't make the plan worse.
 pub type Project {
   pub readonly catalog: Catalog,
   pub readonly wanted: Preferences,
+  pub readonly kept: List<KeptLine> = [],
   pub currency: Currency,
   pub is_example: Bool,
 }
@@ -33,6 +36,7 @@ fn can_pin(catalog: Catalog, item: ItemId, shop: ShopId) -> Bool {
 pub data SavedProject {
   catalog: Catalog,
   wanted: Preferences = Preferences {},
+  kept: List<KeptLine>? = none,
   currency: Currency = :usd,
   is_example: Bool = false,
 }
@@ -44,6 +48,7 @@ pub Project is StandIn {
     SavedProject {
       catalog: @catalog,
       wanted: @wanted,
+      kept: if @kept.is_empty() { none } else { some(@kept) },
       currency: @currency,
       is_example: @is_example,
     }
@@ -52,9 +57,9 @@ pub Project is StandIn {
   // A pin whose item or shop is unknown is dropped, as it would be if she had removed that.
   fn from_stand_in(take saved: SavedProject) -> Project? {
     saved.wanted.pins.retain((item, shop) => can_pin(saved.catalog, item, shop))
-    SavedProject { catalog, wanted, currency, is_example } = take saved
+    SavedProject { catalog, wanted, kept, currency, is_example } = take saved
     if not catalog.items.all(item => fits_placed(item, catalog.placed)) { return none }
-    Project { catalog, wanted, currency, is_example }
+    Project { catalog, wanted, kept: kept else [], currency, is_example }
   }
 }
 
@@ -93,24 +98,29 @@ pub fn Project.toggle_pin(edit self, item: ItemId, shop: ShopId) {
   } else if can_pin(@catalog, item, shop) {
     @wanted.pins[item] = shop
   }
+
+  @kept = []
 }
 
 pub fn Project.cap_parcels(edit self, cap: Parcels?) {
   claim @catalog == old @catalog and @wanted == Preferences { ..old @wanted, max_parcels: cap }
 
   @wanted.max_parcels = cap
+  @kept = []
 }
 
 pub fn Project.set_deadline(edit self, day: Date?) {
   claim @catalog == old @catalog and @wanted == Preferences { ..old @wanted, deadline: day }
 
   @wanted.deadline = day
+  @kept = []
 }
 
 pub fn Project.clear_preferences(edit self) {
   claim @catalog == old @catalog
 
   @wanted = Preferences {}
+  @kept = []
 }
 
 // The item is in a placed order, in another unit.
@@ -123,6 +133,7 @@ pub fn Project.put_item(edit self, item: Item) {
 
   if not fits_placed(item, @catalog.placed) { fail UnitInUse {} }
   @catalog.put_item(item)
+  @kept = []
 }
 
 pub fn Project.put_shop(edit self, shop: Shop) {
@@ -130,6 +141,7 @@ pub fn Project.put_shop(edit self, shop: Shop) {
   claim identical(@wanted, old @wanted)
 
   @catalog.put_shop(shop)
+  @kept = []
 }
 
 pub fn Project.remove_item(edit self, item: ItemId) {
@@ -139,6 +151,7 @@ pub fn Project.remove_item(edit self, item: ItemId) {
 
   @catalog.remove_item(item)
   @wanted = @wanted.without(:pin(item))
+  @kept = []
 }
 
 pub fn Project.remove_shop(edit self, shop: ShopId) {
@@ -148,6 +161,7 @@ pub fn Project.remove_shop(edit self, shop: ShopId) {
 
   @catalog.remove_shop(shop)
   @wanted.pins.retain((_, trusted) => trusted != shop)
+  @kept = []
 }
 
 pub fn Project.add_rows(edit self, text: Str) {
@@ -155,6 +169,7 @@ pub fn Project.add_rows(edit self, text: Str) {
   claim if fails { identical(self, old self) }
 
   @catalog = with_rows(copy @catalog, text, @currency)
+  @kept = []
 }
 
 // She pressed a button on a basket that was planned for an earlier list.
@@ -181,11 +196,16 @@ pub fn Project.place(
 
   if plan.catalog != @catalog or wanted != @wanted { fail OutOfDate {} }
   @catalog.place(order, id, today)
+  others = plan.orders.filter(it => it.shop.id != order.shop.id).flat_map(it => it.lines)
+  @kept =
+    others.map(line => KeptLine { item: line.item.id, position: line.position, packs: line.packs })
 }
 
 pub fn Project.cancel(edit self, id: OrderId) {
   claim @catalog.placed == (old @catalog.placed).filter(order => order.id != id)
   claim @catalog.items == old @catalog.items and identical(@wanted, old @wanted)
 
+  if not @catalog.placed.any(order => order.id == id) { return }
   @catalog.cancel(id)
+  @kept = []
 }

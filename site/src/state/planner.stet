@@ -16,13 +16,13 @@ pub live is_stale = not (@report is some(shown)
   and shown.plan.catalog == store.catalog)
 
 task make_report {
-  restart on store.catalog, store.wanted, @today
+  restart on store.catalog, store.wanted, store.project.kept, @today
 
-  (catalog, wanted, day) = (store.catalog, store.wanted, @today)
-  from_worker = await worker.run(() => Report.of(catalog, wanted, day))
+  (catalog, wanted, kept, day) = (store.catalog, store.wanted, store.project.kept, @today)
+  from_worker = await worker.run(() => Report.of(catalog, wanted, day, kept: kept))
 
   // A worker may not load, as when the connection has dropped.
-  @report = from_worker else Report.of(catalog, wanted, day)
+  @report = from_worker else Report.of(catalog, wanted, day, kept: kept)
 }
 
 // A page that's left open overnight mustn't promise yesterday's delivery dates.

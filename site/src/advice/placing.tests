@@ -1,0 +1,135 @@
+// Placing a basket, with nothing else changed, doesn't raise the total or lose an item.
+import json
+import random
+import ../fixtures { catalog_of, item, january, offer, shop }
+import ../rules/catalog { Catalog }
+import ../rules/order { Line }
+import ../rules/plan { Plan }
+import ../rules/preferences { Preferences }
+import ../rules/project { Project, SavedProject }
+import ../search/brute_force
+import ../search/offer_by_offer
+import ../search/resume { resume }
+import ../search/shop_by_shop
+import ./big_lists { hard_list }
+import ./report { Report }
+
+fn project_of(catalog: Catalog, wanted: Preferences) -> Project {
+  json.decode<Project>(json.encode(SavedProject { catalog, wanted }))
+}
+
+fn plan_for(project: Project) -> Plan {
+  Report.of(project.catalog, project.wanted, january(1), kept: project.kept).plan
+}
+
+// She reloads the page afterward.
+fn place(edit project: Project, plan: Plan, at: Int) {
+  wanted = copy project.wanted
+  project.place(plan.orders[at], plan, wanted, project.catalog.placed.size, january(1))
+  project = json.decode<Project>(json.encode(project))
+}
+
+fn flagged(plan: Plan) -> List<Int> { plan.unavailable.map(it => it.id) }
+
+test "on drawn lists, baskets placed in any order leave the total and the items as they were" (
+  seed: u32,
+) {
+  set_time_limit(240s)
+  (catalog, wanted) = each(
+    brute_force.small_problem(seed),
+    shop_by_shop.roomy_problem(seed),
+    offer_by_offer.bulk_problem(seed),
+  )
+  var dice = random.new(seed), project = project_of(catalog, wanted)
+  first = plan_for(project)
+  var plan = copy first
+  while not plan.orders.is_empty() {
+    place(edit project, plan, dice.below(plan.orders.size))
+    plan = plan_for(project)
+    expect plan.total == first.total and flagged(plan) == flagged(first)
+    expect plan.parcels() == first.parcels()
+  }
+
+  for listed in catalog.items {
+    expect plan.lacks(listed.id) or brute_force.still_needed(listed, project.catalog.placed) == 0
+  }
+}
+
+test "on a list that's too hard to search in full, the total doesn't rise where a new search's would" {
+  set_time_limit(240s)
+  var project = Project(hard_list(60, 12)), rescued = 0
+  var plan = plan_for(project)
+  while not plan.orders.is_empty() {
+    before = plan.total
+    place(edit project, plan, 0)
+    plan = plan_for(project)
+    expect plan.total <= before and plan.unavailable.is_empty()
+    if Report.of(project.catalog, Preferences {}, january(1)).plan.total > before { rescued += 1 }
+  }
+
+  expect rescued > 0
+}
+
+// Half of item 2 earns Shop 1's free shipping. Once that's paid for, item 3 from Shop 3 is cheaper
+// than the other half from Shop 2, and there's only room for one of them.
+fn half_placed() -> Project {
+  shops = [shop(1, shipping: 9.00, free_from: 12.00), shop(2), shop(3)]
+  items = [
+    item(1, 1, [offer(1, 10.00, stock: 1)]),
+    item(2, 2, [offer(1, 2.00, stock: 1), offer(2, 3.00, stock: 1)]),
+    item(3, 1, [offer(3, 1.00)]),
+    item(4, 1, [offer(1, 0)]),
+  ]
+  var project = project_of(catalog_of(shops, items), Preferences { max_parcels: 2 })
+  plan = plan_for(project)
+  expect plan.total == 15.00 and flagged(plan) == [3]
+  place(edit project, plan, 0)
+  project
+}
+
+test "under a cap, placing half of an item doesn't trade the other half for something cheaper" {
+  project = half_placed()
+  expect plan_for(project).total == 15.00 and flagged(plan_for(project)) == [3]
+
+  afresh = Report.of(project.catalog, project.wanted, january(1)).plan
+  expect afresh.total == 13.00 and flagged(afresh) == [2]
+}
+
+test "any change to the list or a preference lets the rest be planned afresh" {
+  var project = half_placed()
+  expect not project.kept.is_empty()
+  match each(0..9) {
+    0 => project.toggle_pin(1, 1)
+    1 => project.cap_parcels(3)
+    2 => project.set_deadline(january(9))
+    3 => project.clear_preferences()
+    4 => project.put_item(item(5, 1, []))
+    5 => project.put_shop(shop(4))
+    6 => project.remove_item(4)
+    7 => project.remove_shop(3)
+    else => if each(true, false) { project.add_rows("Tape,1") } else { project.cancel(0) }
+  }
+
+  expect project.kept.is_empty()
+}
+
+test "the baskets that were left aren't used once they'd be late" {
+  project = half_placed()
+  wanted = Preferences { deadline: january(4) }
+  expect resume(project.catalog, project.kept, wanted, january(1))?.total == 15.00
+  expect resume(project.catalog, project.kept, wanted, january(2)) is none
+}
+
+test "what the placed order has made needless is taken out of the baskets that were left" {
+  tape = item(1, 1, [offer(1, 1.00), offer(2, 0), offer(2, 2.00), offer(3, 1.00)])
+  glue = item(2, 1, [offer(2, 5.00)])
+  catalog = catalog_of([shop(1), shop(2), shop(3, minimum: 1.00)], [tape, glue])
+  var lines =
+    List.filled_by(4, at => Line { item: tape, position: at, offer: tape.offers[at], packs: 1 })
+  lines.push(Line { item: glue, position: 0, offer: glue.offers[0], packs: 1 })
+
+  var project = Project(catalog)
+  place(edit project, Plan.of(catalog, lines) else panic("these lines keep the rules"), 0)
+  left = resume(project.catalog, project.kept, Preferences {}, january(1))
+  expect left.map(plan => plan.orders.flat_map(it => it.lines)) == some([lines[4]])
+}
