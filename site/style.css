@@ -20,6 +20,7 @@ h2 { font-family: var(--font-heading); font-size: 1.3rem }
 .shop-5 { --shop: light-dark(#a0650b, #e8b356) }
 .shop-6 { --shop: light-dark(#10787a, #62cbcd) }
 .shop-7 { --shop: light-dark(#6d6257, #bdb1a4) }
+.shop-placed { --shop: var(--muted-foreground) }
 
 .paper {
   background: var(--paper);

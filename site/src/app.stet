@@ -67,10 +67,10 @@ view Masthead() {
 }
 
 view Workspace() {
-  has_items = not store.catalog.items.is_empty()
+  has_plan = not (store.catalog.items.is_empty() and store.catalog.placed.is_empty())
 
   <div class="workspace on-{@screen.name}">
-    if has_items {
+    if has_plan {
       <aside>
         <Total/>
         <PreferencePanel/>
@@ -79,7 +79,7 @@ view Workspace() {
     <main>
       <tabs.Panel id="screens" class="panel">
         match @screen {
-          :baskets if has_items => <Baskets/>
+          :baskets if has_plan => <Baskets/>
           :baskets => <FirstSteps on.shops={@screen = :shops} on.items={@screen = :items}/>
           :items => <Items/>
           :shops => <Shops/>

@@ -1,8 +1,9 @@
 // What the page tests share. Their clock starts on Monday, March 1, 2027.
 import json
-import test_tabs { BrowserTab, css, open_blank_tab, wait }
+import test_tabs { BrowserTab, css, open_blank_tab, role, wait }
 import ./fixtures { catalog_of, offer }
 import ./rules/catalog { Catalog, Item, Shop }
+import ./rules/pasted { with_rows }
 import ./rules/project { Project }
 
 // By hand, the best plan takes two packs of screws, the paint and a spare glue from Alder, for
@@ -40,3 +41,32 @@ pub fn open_with(catalog: Catalog, language: Str = "en-US", zone: Str = "UTC") -
 pub fn settle() { wait(1s) }
 
 pub fn read(tab: BrowserTab, selector: Str) -> List<Text> { tab.texts(css(selector)) }
+
+pub fn total(tab: BrowserTab) -> Text { read(tab, ".grand-total strong").join(" and ") }
+
+// Presses each of these in turn, and waits for the search.
+pub fn use(tab: BrowserTab, buttons: [Str]) {
+  for button in buttons {
+    tab.click(button)
+    settle()
+  }
+}
+
+// Pastes the rows, and goes back to the baskets.
+pub fn paste(tab: BrowserTab, rows: Str) {
+  tab.click(role(:tab, "Shopping list"))
+  tab.click("Paste rows")
+  tab.type("Rows", rows)
+  tab.click("Add to the list")
+  tab.click(role(:tab, "Baskets"))
+  settle()
+}
+
+// The plan is Glue and the Saw from Alder for 31.00, and Paint from Birch for 14.00.
+pub fn open_saw_list() -> BrowserTab {
+  alder = Shop { id: 1, name: "Alder", shipping: 5.00, free_from: 30.00, days: 2 }
+  birch = Shop { id: 2, name: "Birch", shipping: 4.00, days: 5 }
+  rows = "Glue,1,Alder,6\nGlue,1,Birch,5\nPaint,1,Alder,16\nPaint,1,Birch,10\nSaw,1,Alder,25,1,1"
+  catalog = with_rows(catalog_of([alder, birch], []), rows, :usd) catch _ { panic("the rows are sound") }
+  open_with(catalog)
+}

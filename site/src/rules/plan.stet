@@ -2,6 +2,7 @@
 // the claims here hold for everything that the shopper sees.
 //
 // `orders` are those still to be placed. The catalog has the others, and `total` counts both.
+import time { Date }
 import ./catalog { Catalog, Item, ItemId, Shop, units_placed }
 import ./money { Money }
 import ./order { Line, Order }
@@ -250,6 +251,11 @@ pub fn Plan.still_to_order(self) -> Money {
 }
 
 pub fn Plan.parcels(self) -> Int { @catalog.placed.size + @orders.size }
+
+// Returns when the last parcel is due, if the new orders are placed today.
+pub fn Plan.last_arrival(self, today: Date) -> Date? {
+  (@catalog.placed.map(it => it.arrives_on) + @orders.map(it => it.shop.arrival(today))).max()
+}
 
 // Getting more of the list comes first, then paying less, and then having fewer parcels.
 pub fn Plan.is_better_than(self, other: Plan) -> Bool {

@@ -3,6 +3,8 @@ import locale
 import time { Date }
 import worker
 import ../advice/report { Report }
+import ../rules/order { Order }
+import ../rules/project { OutOfDate }
 import ./store
 
 pub var today = local_date()
@@ -31,6 +33,13 @@ task follow_calendar {
     await sleep(1m)
     @today = local_date()
   }
+}
+
+// Midnight may have passed since the calendar was last read, and the order would keep the wrong dates.
+pub fn place(order: Order, shown: Report) {
+  @today = local_date()
+  if shown.today != @today { fail OutOfDate {} }
+  store.place(order, shown)
 }
 
 fn local_date() -> Date { locale.local_date(Clock.now()) else time.date(Clock.now()) }

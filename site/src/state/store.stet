@@ -2,9 +2,12 @@
 import storage
 import time { Date }
 import extra/undo { History }
+import ../advice/report { Report }
 import ../example
 import ../rules/catalog { Catalog, Item, ItemId, Shop, ShopId }
 import ../rules/money { Currency }
+import ../rules/order { Order }
+import ../rules/placed { OrderId }
 import ../rules/preferences { Parcels }
 import ../rules/project { Project }
 
@@ -79,6 +82,14 @@ pub fn put_item(item: Item) { change(it => it.put_item(item)) }
 pub fn remove_item(item: ItemId) { change(it => it.remove_item(item)) }
 
 pub fn add_rows(text: Str) { change(it => it.add_rows(text)) }
+
+// Fails if the report isn't for the newest saved list, as when another tab has placed this order.
+pub fn place(order: Order, report: Report) {
+  id = new_id()
+  change(it => it.place(order, report.plan, report.wanted, id, report.today))
+}
+
+pub fn cancel(order: OrderId) { change(it => it.cancel(order)) }
 
 // Ids are random so that two tabs can each add something.
 pub fn new_id() -> Int { Random.below(1 << 48) }

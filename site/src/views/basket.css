@@ -1,4 +1,4 @@
-.basket {
+.basket, .receipt {
   display: grid;
   gap: 0.8rem;
   margin-bottom: 1.25rem;
@@ -12,13 +12,13 @@
 
 @media screen {
   /* This tears the bottom edge, as on a till receipt. */
-  .basket {
+  .basket, .receipt {
     mask: conic-gradient(from -45deg at bottom, #0000, #000 1deg 89deg, #0000 90deg) 50% / 14px 100%;
   }
 }
 
 .copy { flex: none; margin-inline-end: -0.6rem }
-@media print { .copy { display: none } }
+@media print { .copy, .checkout { display: none } }
 
 header { display: flex; align-items: start; justify-content: space-between; gap: 0.5rem }
 h3 { color: var(--shop); font-family: var(--font-heading); font-size: 1.3rem }
@@ -26,6 +26,9 @@ small { display: block; color: var(--muted-foreground) }
 ul { margin: 0; padding: 0; list-style: none }
 
 .lines { columns: 16rem; column-gap: 2rem; margin-inline-start: -0.3rem }
+
+.receipt .lines { margin-inline-start: 0 }
+.receipt .badge { justify-self: start }
 
 .lines li {
   display: flex;

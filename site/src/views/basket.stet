@@ -1,12 +1,15 @@
-// One shop's order, drawn as a receipt.
+// One shop's order, drawn as a receipt, before and after it's placed.
 import icons { Icon }
 import widgets/toasts
 import ../advice/report { Report }
 import ../advice/stretches { Aim, Stretch, stretches }
 import ../rules/catalog { Shop }
+import ../rules/money { Money }
 import ../rules/order { Line, Order }
+import ../rules/placed { Placed }
 import ../rules/plan { Plan }
 import ../state/planner
+import ../state/store
 import ./pin_button { PinButton }
 import ./shop_name { color_of }
 import ./words { price, quantity }
@@ -18,7 +21,7 @@ pub view Basket(order: Order, report: Report) {
     <header>
       <hgroup>
         <h3>{order.shop.name}</h3>
-        <p>"Arrives {words.arrival(report.today, order.shop.days)}"</p>
+        <p>"Arrives {words.date(order.shop.arrival(report.today))}"</p>
       </hgroup>
       <CopyButton order={order}/>
     </header>
@@ -31,17 +34,67 @@ pub view Basket(order: Order, report: Report) {
         <BasketLine line={line} shop={order.shop} plan={report.plan}/>
       }
     </ul>
-    <dl>
-      <div><dt>"Goods"</dt><dd class="amount">{price(order.goods)}</dd></div>
-      <div>
-        <dt>"Shipping"</dt>
-        <dd class="amount">
-          if order.shipping == 0 { "Free" } else { {price(order.shipping)} }
-        </dd>
-      </div>
-      <div class="total"><dt>"Total"</dt><dd class="amount">{price(order.total)}</dd></div>
-    </dl>
+    <Sums goods={order.goods} shipping={order.shipping} total={order.total}/>
+    <button
+      class="checkout"
+      aria-label="Mark as placed: {order.shop.name}"
+      disabled={planner.is_stale}
+      on.click={planner.place(order, report) catch _ { say_out_of_date() }}
+    >
+      <Icon name={icons.check}/>"Mark as placed"
+    </button>
   </article>
+}
+
+fn say_out_of_date() {
+  toasts.show("That basket was out of date, so nothing was changed.", kind: :error)
+}
+
+pub view PlacedOrder(order: Placed) {
+  <article class="receipt shop-placed" aria-label="Placed with {order.shop}">
+    <header>
+      <hgroup>
+        <h3>{order.shop}</h3>
+        <p>"Placed {words.date(order.placed_on)}"</p>
+        <p>"Arrives {words.date(order.arrives_on)}"</p>
+      </hgroup>
+    </header>
+    if store.wanted.deadline is some(day) and order.arrives_on > day {
+      <span class="badge warning">"Arrives after your date"</span>
+    }
+    <ul class="lines">
+      for at, line in order.lines key at {
+        <li>
+          <div>
+            <span class="name">{line.name}</span>
+            <small>{words.packs_of(line.packs, line.pack_size, line.unit, line.price)}</small>
+          </div>
+          <span class="amount">{price(line.cost())}</span>
+        </li>
+      }
+    </ul>
+    <Sums goods={order.goods()} shipping={order.shipping} total={order.total()}/>
+    <button
+      class="checkout ghost danger"
+      aria-label="Cancel order from {order.shop}"
+      on.click={store.cancel(order.id)}
+    >
+      "Cancel order"
+    </button>
+  </article>
+}
+
+view Sums(goods: Money, shipping: Money, total: Money) {
+  <dl>
+    <div><dt>"Goods"</dt><dd class="amount">{price(goods)}</dd></div>
+    <div>
+      <dt>"Shipping"</dt>
+      <dd class="amount">
+        if shipping == 0 { "Free" } else { {price(shipping)} }
+      </dd>
+    </div>
+    <div class="total"><dt>"Total"</dt><dd class="amount">{price(total)}</dd></div>
+  </dl>
 }
 
 view CopyButton(order: Order) {

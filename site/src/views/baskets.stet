@@ -1,15 +1,16 @@
-// The answer: what it all comes to, what can't be had, and a basket for each shop.
+// The answer: what it all comes to, what can't be had, a basket for each shop, and the orders that she has placed.
 import ../advice/reasons { reason_for }
 import ../advice/report { Report }
 import ../rules/catalog { Item }
 import ../state/planner
-import ./basket { Basket }
+import ../state/store
+import ./basket { Basket, PlacedOrder }
 import ./shop_name { ShopName, color_of }
 import ./words { price, quantity }
 
 pub view Baskets() {
   if planner.report is some(report) {
-    <div class="answer" class.stale={planner.is_stale}>
+    <div class="answer" class.stale={planner.is_stale} tabindex="-1">
       <Summary report={report}/>
       if not report.plan.unavailable.is_empty() { <Unavailable report={report}/> }
       // With no more columns than baskets, one or two spread out to fill the width.
@@ -22,6 +23,23 @@ pub view Baskets() {
   } else {
     <p class="empty">"Comparing the shops…"</p>
   }
+  <PlacedOrders/>
+}
+
+// These don't wait for a search, since none can change them.
+view PlacedOrders() {
+  placed = store.catalog.placed
+  if placed.is_empty() { return }
+
+  <section class="placed" tabindex="-1">
+    <h2>"Placed"</h2>
+    <p class="muted">
+      "Cancelling an order plans its items again. It gives no stock back, since the shop may have sold it."
+    </p>
+    <div class="baskets" style.column-count="{placed.size}">
+      for order in placed { <PlacedOrder order={order}/> }
+    </div>
+  </section>
 }
 
 view Summary(report: Report) {
@@ -51,12 +69,12 @@ view Summary(report: Report) {
 
 fn headline(report: Report) -> Text {
   plan = report.plan
-  slowest = plan.orders.map(order => order.shop.days).max() else return "Nothing can be ordered yet"
+  latest = plan.last_arrival(report.today) else return "Nothing can be ordered yet"
   listed = plan.catalog.items.size
   part = if plan.unavailable.is_empty() { "" } else { "{listed - plan.unavailable.size} of " }
   (items, parcels) =
-    (listed.with_noun("item", "items"), plan.orders.size.with_noun("parcel", "parcels"))
-  "{part}{items} in {parcels}, here by {words.arrival(report.today, slowest)}"
+    (listed.with_noun("item", "items"), plan.parcels().with_noun("parcel", "parcels"))
+  "{part}{items} in {parcels}, here by {words.date(latest)}"
 }
 
 view Unavailable(report: Report) {

@@ -99,7 +99,8 @@ fn may_replace_list() -> Bool {
   store.catch_up()
   if store.catalog == Catalog() or store.catalog == example.catalog() { return true }
 
-  detail = "Its items, shops and preferences will be removed."
+  orders = if store.catalog.placed.is_empty() { "" } else { ", placed orders" }
+  detail = "Its items, shops{orders} and preferences will be removed."
   await dialog.confirm(
     "Replace your list?",
     detail: detail,

@@ -8,13 +8,18 @@ import ../state/store
 
 pub fn price(amount: Money) -> Text { locale.money(amount, store.project.currency.code) }
 
-pub fn quantity(units: Int, item: Item) -> Text { "{locale.number(units)} {item.unit}".trim() }
+pub fn quantity(units: Int, item: Item) -> Text { in_unit(units, item.unit) }
+
+fn in_unit(units: Int, unit: Str) -> Text { "{locale.number(units)} {unit}".trim() }
 
 pub fn packs(line: Line) -> Text {
-  (count, size) = (locale.number(line.packs), quantity(line.offer.pack_size, line.item))
-  each = price(line.offer.price)
-  if not line.item.unit.is_blank() { return "{count} × {size} at {each}" }
-  if line.offer.pack_size == 1 { "{count} at {each}" } else { "{count} × pack of {size} at {each}" }
+  packs_of(line.packs, line.offer.pack_size, line.item.unit, line.offer.price)
+}
+
+pub fn packs_of(number: Int, pack_size: Int, unit: Str, pack_price: Money) -> Text {
+  (count, size, each) = (locale.number(number), in_unit(pack_size, unit), price(pack_price))
+  if not unit.is_blank() { return "{count} × {size} at {each}" }
+  if pack_size == 1 { "{count} at {each}" } else { "{count} × pack of {size} at {each}" }
 }
 
 pub fn order_text(order: Order) -> Text {
@@ -23,7 +28,6 @@ pub fn order_text(order: Order) -> Text {
   "{order.shop.name}\n{lines.join("\n")}\n{totals}"
 }
 
-pub fn arrival(today: Date, days: Int) -> Text {
-  day = today.plus_days(days) else panic("delivery takes a year at most")
+pub fn date(day: Date) -> Text {
   "{locale.date(day, :short_weekday)}, {locale.date(day, :month_and_day)}"
 }
