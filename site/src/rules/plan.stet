@@ -252,6 +252,14 @@ pub fn Plan.still_to_order(self) -> Money {
 
 pub fn Plan.parcels(self) -> Int { @catalog.placed.size + @orders.size }
 
+pub fn Plan.is_all_ordered(self) -> Bool {
+  claim if result {
+    every item in @catalog.items { units_placed(@catalog.placed, item.id) >= item.needed }
+  }
+
+  @orders.is_empty() and @unavailable.is_empty()
+}
+
 // Returns when the last parcel is due, if the new orders are placed today.
 pub fn Plan.last_arrival(self, today: Date) -> Date? {
   (@catalog.placed.map(it => it.arrives_on) + @orders.map(it => it.shop.arrival(today))).max()

@@ -35,7 +35,8 @@ task follow_calendar {
   }
 }
 
-// Midnight may have passed since the calendar was last read, and the order would keep the wrong dates.
+// Midnight may have passed since the calendar was last read, and the order would keep the wrong
+// dates.
 pub fn place(order: Order, shown: Report) {
   @today = local_date()
   if shown.today != @today { fail OutOfDate {} }

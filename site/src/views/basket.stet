@@ -130,7 +130,7 @@ view BasketLine(line: Line, shop: Shop, plan: Plan) {
 }
 
 fn remark(line: Line, plan: Plan) -> Text {
-  (item, units) = (line.item, plan.units_of(line.item.id))
+  (item, units) = (line.item, plan.catalog.ordered(line.item.id) + plan.units_of(line.item.id))
   if units > line.units() { return " · {quantity(units, item)} in all" }
   if units > item.needed { " · {quantity(units - item.needed, item)} spare" } else { "" }
 }

@@ -1,11 +1,12 @@
-// The answer: what it all comes to, what can't be had, a basket for each shop, and the orders that she has placed.
+// The answer: what it all comes to, what can't be had, a basket for each shop, and the orders that
+// she has placed.
 import ../advice/reasons { reason_for }
 import ../advice/report { Report }
 import ../rules/catalog { Item }
 import ../state/planner
 import ../state/store
 import ./basket { Basket, PlacedOrder }
-import ./shop_name { ShopName, color_of }
+import ./shop_name { PlacedName, ShopName, color_of }
 import ./words { price, quantity }
 
 pub view Baskets() {
@@ -29,6 +30,7 @@ pub view Baskets() {
 // These don't wait for a search, since none can change them.
 view PlacedOrders() {
   placed = store.catalog.placed
+
   if placed.is_empty() { return }
 
   <section class="placed" tabindex="-1">
@@ -54,11 +56,17 @@ view Summary(report: Report) {
     }
     if plan.total > 0 {
       <div class="shares" aria-hidden="true">
+        for order in plan.catalog.placed {
+          <div class="shop-placed" style.flex-grow="{order.total().units}"></div>
+        }
         for order in plan.orders key order.shop.id {
           <div class="shop-{color_of(order.shop.id)}" style.flex-grow="{order.total.units}"></div>
         }
       </div>
       <ul class="legend">
+        for order in plan.catalog.placed {
+          <li><PlacedName order={order}/>" "<b class="amount">{price(order.total())}</b></li>
+        }
         for order in plan.orders key order.shop.id {
           <li><ShopName shop={order.shop}/>" "<b class="amount">{price(order.total)}</b></li>
         }
@@ -81,16 +89,31 @@ view Unavailable(report: Report) {
   <section class="unavailable paper">
     <h3>"{report.plan.unavailable.size.with_noun("item is", "items are")} unavailable"</h3>
     <ul>
-      for item in report.plan.unavailable { <li><b>"{item.name}: "</b>{why_not(item, report)}</li> }
+      for item in report.plan.unavailable {
+        <li><b>"{item.name}: "</b>"{why_not(item, report)}{part_ordered(item, report)}"</li>
+      }
     </ul>
   </section>
 }
 
+fn part_ordered(item: Item, report: Report) -> Text {
+  ordered = report.plan.catalog.ordered(item.id)
+  if ordered == 0 { return "" }
+  " ({quantity(ordered, item)} of {quantity(item.needed, item)} ordered)"
+}
+
 fn why_not(item: Item, report: Report) -> Text {
+  left = report.plan.catalog.remainder(item)
+  needed = if left == item.needed {
+    quantity(left, item)
+  } else {
+    "{quantity(left, item)} still needed"
+  }
+
   match reason_for(item, report.plan.catalog, report.wanted, report.today) {
     :no_offers => "no shop offers it yet"
     :low_stock(0) => "out of stock everywhere"
-    :low_stock(units) => "only {quantity(units, item)} in stock, of {quantity(item.needed, item)}"
+    :low_stock(units) => "only {quantity(units, item)} in stock, of {needed}"
     :pinned => "the shop it's pinned to hasn't enough"
     :too_late => "not enough can arrive by your date"
     :minimum => "its shop's minimum order is out of reach"

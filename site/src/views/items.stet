@@ -65,10 +65,13 @@ fn columns_for(shops: [Shop]) -> List<Column> {
 }
 
 view ItemName(item: Item, on.open) {
+  ordered = store.catalog.ordered(item.id)
+
   <div class="item">
     <button class="link" aria-label="Edit {item.name}" on.click={on.open()}>{item.name}</button>
     <small>
       "Need {quantity(item.needed, item)}"
+      if ordered > 0 { " · {quantity(ordered, item)} ordered" }
       if planner.report is some(report) and report.plan.lacks(item.id) {
         " " <span class="badge warning">"Unavailable"</span>
       }

@@ -8,6 +8,8 @@
 
 .grand-total strong { color: white; font: 700 2.6rem / 1.2 var(--font-heading) }
 .grand-total p { margin: 0 }
+.progress { margin-top: 0.5rem; padding-top: 0.5rem; border-top: 1px solid #ffffff40 }
+.done { display: flex; align-items: center; gap: 0.35rem; font-weight: 700 }
 .without { color: #ffd98e; font-weight: 600 }
 
 .preferences { display: grid; gap: 0.85rem; outline: none }

@@ -19,6 +19,15 @@ pub view Total() {
     </span>
     <strong class="amount">{price(plan.total)}</strong>
     <p>"{price(plan.goods())} of goods + {price(plan.shipping())} shipping"</p>
+    if not plan.catalog.placed.is_empty() {
+      <div class="progress">
+        <p>"{price(plan.catalog.paid())} placed"</p>
+        <p>"{price(plan.still_to_order())} still to order"</p>
+        if plan.is_all_ordered() {
+          <p class="done"><Icon name={icons.check}/>"Everything is ordered"</p>
+        }
+      </div>
+    }
     if not plan.unavailable.is_empty() {
       <p class="without">"Without {plan.unavailable.size.with_noun("item", "items")}"</p>
     }
