@@ -98,7 +98,7 @@ test "under a cap, placing half of an item doesn't trade the other half for some
 test "any change to the list or a preference lets the rest be planned afresh" {
   var project = half_placed()
   expect not project.kept.is_empty()
-  match each(0..9) {
+  match each(0..11) {
     0 => project.toggle_pin(1, 1)
     1 => project.cap_parcels(3)
     2 => project.set_deadline(january(9))
@@ -107,7 +107,9 @@ test "any change to the list or a preference lets the rest be planned afresh" {
     5 => project.put_shop(shop(4))
     6 => project.remove_item(4)
     7 => project.remove_shop(3)
-    else => if each(true, false) { project.add_rows("Tape,1") } else { project.cancel(0) }
+    8 => project.add_rows("Tape,1")
+    9 => project.sell_out(plan_for(project).orders[0].lines[0])
+    else => project.cancel(0)
   }
 
   expect project.kept.is_empty()

@@ -101,3 +101,13 @@ test "a pasted item doesn't take over what was ordered of a removed one" {
   project.add_rows("Item 1,25\nTape,1")
   expect project.catalog.items.map(it => project.catalog.has_placed(it.id)) == [false, false]
 }
+
+test "selling out empties just that offer, unless its item has been edited since" {
+  var project = Project(shelf)
+  line = first_plan().orders[0].lines[1]
+  project.sell_out(line)
+  expect stocks(project) == [3, 0, 9, 1]
+
+  project.put_item(Item { ..screws, offers: screws.offers.reversed() })
+  expect project.sell_out(line) fails OutOfDate {}
+}

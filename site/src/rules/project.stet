@@ -1,9 +1,9 @@
 // Everything that's saved, and the changes that can be made to it.
 import json { Json }
 import time { Date }
-import ./catalog { Catalog, Item, ItemId, Shop, ShopId, is_left_after }
+import ./catalog { Catalog, Item, ItemId, Offer, Shop, ShopId, is_left_after }
 import ./money { Currency }
-import ./order { Order }
+import ./order { Line, Order }
 import ./pasted { with_rows }
 import ./placed { KeptLine, OrderId, Placed }
 import ./plan { Plan }
@@ -208,4 +208,31 @@ pub fn Project.cancel(edit self, id: OrderId) {
   if not @catalog.placed.any(order => order.id == id) { return }
   @catalog.cancel(id)
   @kept = []
+}
+
+// Sets the stock of the line's offer to 0. Its position means nothing once the item has been
+// edited.
+pub fn Project.sell_out(edit self, line: Line) {
+  require line.position < line.item.offers.size
+  claim succeeds == old @catalog.items.has(line.item)
+  claim if fails { identical(self, old self) }
+  claim identical(@wanted, old @wanted) and @catalog.placed == old @catalog.placed
+  claim if succeeds { @catalog.has_saved(sold_out(line)) }
+  claim every other in old @catalog.items { other.id == line.item.id or @catalog.items.has(other) }
+
+  if not @catalog.items.has(line.item) { fail OutOfDate {} }
+  @catalog.put_item(sold_out(line))
+  @kept = []
+}
+
+fn sold_out(line: Line) -> Item {
+  require line.position < line.item.offers.size
+  claim result == Item { ..line.item, offers: result.offers }
+  claim result.offers.size == line.item.offers.size and every at, offer in line.item.offers {
+    result.offers[at] == if at == line.position { Offer { ..offer, stock: 0 } } else { offer }
+  }
+
+  var item = copy line.item
+  item.offers[line.position].stock = 0
+  item
 }

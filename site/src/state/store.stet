@@ -6,7 +6,7 @@ import ../advice/report { Report }
 import ../example
 import ../rules/catalog { Catalog, Item, ItemId, Shop, ShopId }
 import ../rules/money { Currency }
-import ../rules/order { Order }
+import ../rules/order { Line, Order }
 import ../rules/placed { OrderId }
 import ../rules/preferences { Parcels }
 import ../rules/project { Project }
@@ -90,6 +90,8 @@ pub fn place(order: Order, report: Report) {
 }
 
 pub fn cancel(order: OrderId) { change(it => it.cancel(order)) }
+
+pub fn sell_out(line: Line) { change(it => it.sell_out(line)) }
 
 // Ids are random so that two tabs can each add something.
 pub fn new_id() -> Int { Random.below(1 << 48) }

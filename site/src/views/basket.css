@@ -18,7 +18,7 @@
 }
 
 .copy { flex: none; margin-inline-end: -0.6rem }
-@media print { .copy, .checkout { display: none } }
+@media print { .copy, .checkout, .sold-out { display: none } }
 
 header { display: flex; align-items: start; justify-content: space-between; gap: 0.5rem }
 h3 { color: var(--shop); font-family: var(--font-heading); font-size: 1.3rem }
@@ -41,6 +41,8 @@ ul { margin: 0; padding: 0; list-style: none }
 }
 
 .lines li > div { flex: 1 }
+.lines li > .cost-and-stock { display: grid; flex: none; justify-items: end }
+.sold-out { min-height: 1.5rem; color: var(--muted-foreground); font-size: 0.8rem; text-decoration: underline }
 .name { font-weight: 500 }
 
 dl {

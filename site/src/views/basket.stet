@@ -125,7 +125,17 @@ view BasketLine(line: Line, shop: Shop, plan: Plan) {
       <span class="name">{line.item.name}</span>
       <small>"{words.packs(line)}{remark(line, plan)}"</small>
     </div>
-    <span class="amount">{price(line.cost())}</span>
+    <div class="cost-and-stock">
+      <span class="amount">{price(line.cost())}</span>
+      <button
+        class="sold-out link"
+        aria-label="Sold out: {line.item.name} at {shop.name}"
+        disabled={planner.is_stale}
+        on.click={store.sell_out(line) catch _ { say_out_of_date() }}
+      >
+        "Sold out"
+      </button>
+    </div>
   </li>
 }
 

@@ -1,5 +1,7 @@
 import test_tabs { BrowserTab, css, open_tab, role, wait }
-import ../pages { open_saw_list, paste, read, settle, total, use }
+import ../fixtures { catalog_of, offer }
+import ../pages { open_saw_list, open_with, paste, read, settle, total, use }
+import ../rules/catalog { Item, Shop }
 
 with test_tabs
 
@@ -104,7 +106,7 @@ test "a basket can't be placed while a search is running" {
   settle()
   expect tab.is_enabled("Mark as placed: Birch")
   tab.store(:local, "project", saved.replace("10.00", "11.00"))
-  expect tab.is_disabled("Mark as placed: Birch")
+  expect tab.is_disabled("Mark as placed: Birch") and tab.is_disabled("Sold out: Paint at Birch")
 }
 
 test "a tab that missed another's save can't place the same basket again" {
@@ -142,4 +144,45 @@ test "just after midnight, yesterday's basket isn't placed" {
   expect receipt(tab).is_empty()
   use(tab, ["Mark as placed: Alder"])
   expect read(tab, ".receipt p") == ["Placed Tue, Mar 2", "Arrives Thu, Mar 4"]
+}
+
+test "after a line sells out, the same shop gets a new parcel, and each step can be undone" {
+  tab = open_saw_list()
+  before = tab.stored(:local, "project")
+  use(tab, ["Mark as placed: Alder"])
+  expect total(tab) == "$45.00"
+  expect read(tab, ".progress p") == ["$31.00 placed", "$14.00 still to order"]
+
+  use(tab, ["Sold out: Paint at Birch"])
+  expect read(tab, ".basket :is(h3, .name, dd)") == ["Alder", "Paint", "$16.00", "$5.00", "$21.00"]
+  expect receipt(tab) == alder_receipt and total(tab) == "$52.00"
+  expect read(tab, ".summary h2") == ["3 items in 2 parcels, here by Wed, Mar 3"]
+
+  use(tab, ["Undo", "Undo"])
+  expect receipt(tab).is_empty() and total(tab) == "$45.00"
+  expect tab.stored(:local, "project") == before
+}
+
+test "only the remainder is planned, from the stock that's left or that she enters later" {
+  shops = [
+    Shop { id: 1, name: "Alder", shipping: 0, days: 2 },
+    Shop { id: 2, name: "Birch", shipping: 0, days: 5 },
+  ]
+  glue = Item { id: 1, name: "Glue", needed: 5, offers: [offer(1, 4.00, stock: 2), offer(2, 6.00)] }
+  tab = open_with(catalog_of(shops, [glue]))
+  basket = ".basket :is(h3, .lines small)"
+  use(tab, ["Mark as placed: Alder"])
+  expect read(tab, basket) == ["Birch", "3 at $6.00 · 5 in all"] and total(tab) == "$26.00"
+  tab.click(role(:tab, "Shopping list"))
+  expect tab.is_visible("0 in stock") and tab.is_visible("Need 5 · 2 ordered")
+
+  paste(tab, "Glue,6")
+  expect read(tab, basket) == ["Birch", "4 at $6.00 · 6 in all"] and total(tab) == "$32.00"
+
+  use(tab, ["Sold out: Glue at Birch"])
+  expect read(tab, ".unavailable li") == ["Glue: out of stock everywhere (2 of 6 ordered)"]
+  expect total(tab) == "$8.00"
+
+  paste(tab, "Glue,,Alder,4.00,1,4")
+  expect read(tab, basket) == ["Alder", "4 at $4.00 · 6 in all"] and total(tab) == "$24.00"
 }
