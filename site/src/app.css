@@ -22,6 +22,7 @@ h1 img { width: 1.4em }
 .screens :global([role="tab"]) { font-size: 1rem }
 .alert { margin-bottom: 1.25rem }
 .panel { margin: 0; padding: 0 }
+.to-preferences { display: none }
 
 .workspace, aside {
   display: grid;
@@ -40,6 +41,21 @@ h1 img { width: 1.4em }
 @media screen and (width < 56rem) {
   .screens { order: 1; width: 100% }
   .workspace:not(.on-baskets) aside { order: 1 }
+
+  /* The baskets go between the total and the preferences, and a button follows her down to those. */
+  .on-baskets { reading-flow: grid-order }
+  .on-baskets aside { display: contents }
+  .on-baskets :global(#preferences) { order: 1 }
+
+  .to-preferences {
+    position: sticky;
+    bottom: 0.75rem;
+    display: flex;
+    margin-inline: auto;
+    border-radius: 2rem;
+    background: var(--paper);
+    box-shadow: 0 2px 10px #0004;
+  }
 }
 
 @media print { .screens { display: none } }

@@ -1,3 +1,4 @@
+import icons { Icon }
 import widgets/dialog
 import widgets/shortcuts { Command }
 import widgets/tabs
@@ -85,6 +86,11 @@ view Workspace() {
           :shops => <Shops/>
         }
       </tabs.Panel>
+      if has_plan and @screen == :baskets {
+        <button class="to-preferences" on.click={Window.focus("preferences")}>
+          <Icon name={icons.sliders_horizontal}/>"Preferences"
+        </button>
+      }
     </main>
   </div>
 }

@@ -175,6 +175,28 @@ test "every screen fits a phone" {
   }
 }
 
+test "on a phone, the baskets come before the preferences, which are one press away" {
+  set_time_limit(120s)
+  tab = open_tab("/")
+  settle()
+  expect not tab.is_visible("Preferences")
+  tab.resize(390, 800)
+  settle()
+  top_of_basket = tab.bounding_box(css(".basket:first-child")).y
+  expect tab.bounding_box(css(".grand-total")).y < top_of_basket < 720.0
+  expect tab.bounding_box(css(".preferences")).y > tab.bounding_box(css(".basket:last-child")).y
+  expect 0.0 < tab.bounding_box("Preferences").y < 780.0
+
+  tab.click("Preferences")
+  settle()
+  expect 0.0 <= tab.bounding_box(css(".preferences h2")).y < 400.0
+
+  // The baskets above it change in length, and mustn't push it off the screen.
+  tab.click(css(".ladder .title", text: "At most 1"))
+  settle()
+  expect 0.0 <= tab.bounding_box(css(".preferences h2")).y < 400.0
+}
+
 test "on every screen, whatever has a tooltip can take the focus" {
   tab = open_with(workshop())
   tab.click("Pin Wire to Birch")

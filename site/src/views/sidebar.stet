@@ -35,7 +35,7 @@ pub view Total() {
 }
 
 pub view PreferencePanel() {
-  <section class="preferences paper" tabindex="-1">
+  <section id="preferences" class="preferences paper" tabindex="-1">
     <h2>"Your preferences"</h2>
     <div class="parcels">
       <header>
