@@ -35,15 +35,25 @@ pub view Basket(order: Order, report: Report) {
       }
     </ul>
     <Sums goods={order.goods} shipping={order.shipping} total={order.total}/>
-    <button
-      class="checkout"
-      aria-label="Mark as placed: {order.shop.name}"
-      disabled={planner.is_stale}
-      on.click={planner.place(order, report) catch _ { say_out_of_date() }}
-    >
-      <Icon name={icons.check}/>"Mark as placed"
-    </button>
+    <PlaceButton order={order} report={report}/>
   </article>
+}
+
+view PlaceButton(order: Order, report: Report) {
+  // The Placed section is often off the screen, so this says where the basket went.
+  fn place() {
+    planner.place(order, report) catch _ { return say_out_of_date() }
+    toasts.show("Moved the order from {order.shop.name} to Placed.", kind: :success)
+  }
+
+  <button
+    class="checkout"
+    aria-label="Mark as placed: {order.shop.name}"
+    disabled={planner.is_stale}
+    on.click={place()}
+  >
+    <Icon name={icons.check}/>"Mark as placed"
+  </button>
 }
 
 fn say_out_of_date() {
@@ -130,6 +140,7 @@ view BasketLine(line: Line, shop: Shop, plan: Plan) {
       <button
         class="sold-out link"
         aria-label="Sold out: {line.item.name} at {shop.name}"
+        data-tip="Set this offer's stock to 0"
         disabled={planner.is_stale}
         on.click={store.sell_out(line) catch _ { say_out_of_date() }}
       >

@@ -20,6 +20,7 @@ test "a placed order stays as it was, whatever happens to its shop, its items an
   tab = open_saw_list()
   use(tab, ["Mark as placed: Alder"])
   expect receipt(tab) == alder_receipt and read(tab, ".basket h3") == ["Birch"]
+  expect tab.is_visible("Moved the order from Alder to Placed.")
 
   tab.click(role(:tab, "Shops"))
   tab.click("Edit Alder")

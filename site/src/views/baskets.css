@@ -1,6 +1,6 @@
 .answer { display: grid; gap: 1.25rem; overflow-wrap: anywhere }
 .answer, .placed { outline: none }
-.placed { margin-top: 0.5rem }
+.placed { margin-top: 1.25rem }
 .placed > h2 { margin: 0 }
 .placed > p { margin: 0.2rem 0 0.9rem }
 .baskets { columns: 19rem; column-gap: 1.25rem }
