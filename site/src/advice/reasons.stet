@@ -1,6 +1,6 @@
 // Why an item is unavailable.
 import time { Date }
-import ../rules/catalog { Catalog, Item, supply }
+import ../rules/catalog { Catalog, Item, supply, units_placed }
 import ../rules/preferences { Preferences }
 import ../search/market { Market }
 
@@ -10,7 +10,7 @@ pub type Reason = no_offers | low_stock(units: Int) | pinned | too_late | minimu
 pub fn reason_for(item: Item, catalog: Catalog, wanted: Preferences, today: Date) -> Reason {
   claim (result == :no_offers) == item.offers.is_empty()
   claim if result is :low_stock(units) {
-    units < catalog.remainder(item)
+    units_placed(catalog.placed, item.id) + units < item.needed
       and units == item.offers.sum(offer => offer.pack_size * (offer.stock else 0))
       and every offer in item.offers { offer.stock is not none }
   }

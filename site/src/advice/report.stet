@@ -150,11 +150,12 @@ pub fn Report.of(
   freest = pool.best(Preferences {})
   singles = wanted.each().map(one => wanted.only(one))
   pool.search_all(singles.filter(single => not single.are_met_by(freest, today)))
+  prove if left is some(plan) { pool.plans.has(plan) }
   pool.report(wanted, caps, obvious)
 }
 
-// `wanted` is what she has set, and `left` is the plan from before she placed a basket. `patience`
-// is the effort that its searches share for trying everything on a small list.
+// `wanted` is what she has set, and `left` has the baskets that were left when she placed one.
+// `patience` is the effort that its searches share for trying everything on a small list.
 type Pool {
   catalog: Catalog,
   today: Date,

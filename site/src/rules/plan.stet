@@ -178,7 +178,7 @@ fn is_all_or_nothing(catalog: Catalog, lines: [Line], item: Item) -> Bool {
   claim result == buy_all_or_none(catalog, lines, item)
 
   units = units_in(lines, item.id)
-  units == 0 or units >= catalog.remainder(item)
+  units == 0 or catalog.ordered(item.id) + units >= item.needed
 }
 
 fn is_in_stock(lines: [Line], item: Item) -> Bool {
@@ -231,7 +231,9 @@ pub proof fn lack_the_same(plan: Plan, other: Plan) {
 }
 
 pub fn Plan.goods(self) -> Money {
-  claim result.units + @shipping().units == @total.units
+  claim result.units
+    == @catalog.placed.sum(order => cents_paid(order) - order.shipping.units)
+      + @orders.sum(order => order.goods.units)
 
   @catalog.placed.sum(order => order.goods()) + @orders.sum(order => order.goods)
 }
@@ -240,6 +242,10 @@ pub fn Plan.shipping(self) -> Money {
   claim result.units
     == @catalog.placed.sum(order => order.shipping.units)
       + @orders.sum(order => order.shipping.units)
+  claim @catalog.placed.sum(order => cents_paid(order) - order.shipping.units)
+      + @orders.sum(order => order.goods.units)
+      + result.units
+    == @total.units
 
   @catalog.placed.sum(order => order.shipping) + @orders.sum(order => order.shipping)
 }
