@@ -44,6 +44,8 @@ A row is also refused if its name fits more than one of your items or shops, or 
 among its digits, as in `4€50`. Where commas separate the cells, write numbers without them.
 `Glue, 10, Alder, 4,50` is refused, but `Glue,10,Alder,4,50` means 4.00 for a pack of 50.
 
+On a phone, the baskets come before the preferences, and a **Preferences** button stays on the screen.
+
 The last 100 changes can be undone until you reload. The menu saves the list to a file, and sets the
 currency, which converts nothing.
 
@@ -60,7 +62,10 @@ that's out of date can't be placed, so two tabs can't place the same one twice.
   you enter later is taken as it stands.
 - Another order from the same shop is a new parcel, and has to meet the minimum and earn free shipping by
   itself.
-- Placing a basket, with nothing else changed, doesn't raise the total or lose an item.
+- Placing a basket, with nothing else changed, doesn't raise the total or lose an item. The other baskets
+  are saved, and only give way to a better plan that has all of their items. **The search puts one limit on
+  this:** under a cap with over eight shops, it may now find room for an item that it had missed, and the
+  total can then rise by getting more of the list. After any other change, the rest is planned afresh.
 - A new item starts with nothing ordered, even if it has a removed one's name. The unit of an item that's
   in a placed order can't be changed.
 - Placed orders count toward the parcel cap, and once they reach it nothing more is ordered. No cap below
@@ -75,20 +80,24 @@ that's out of date can't be placed, so two tabs can't place the same one twice.
 
 These are proved of every plan, as claims on the types `Order`, `Plan` and `Report`:
 
-- Each item is bought in at least the quantity needed, or is flagged as unavailable. None of a
-  flagged item is bought.
-- No order exceeds an offer's stock, or is under its shop's minimum.
-- Every line is an offer that you entered, at its price, and each shop gets one order at most.
-- Each basket's total, and the total of them all, is exact to the cent.
+- Counting placed orders, each item is bought in at least the quantity needed, or is flagged as
+  unavailable. No more of a flagged item is bought, and a fully ordered one is never flagged.
+- No new order exceeds the stock that's left, or is under its shop's minimum by itself.
+- Every new line is an offer that you entered, at its price, and each shop gets one new order at most.
+- Each basket's total, and the total of them all with the placed orders, is exact to the cent. So are the
+  amounts placed and still to order.
 - A shop's shipping charge is dropped just when that basket's goods reach the shop's threshold.
-- The plan keeps to your pins, your cap on parcels and your date.
+- New orders keep to your pins and your date, and to what the placed orders leave of your cap on parcels.
+- A plan only counts as "Everything is ordered" if placed orders cover every item's need.
 
 The totals and the shipping are worked out by proved code. The other rules are checked on every
 search, since the search only proposes what to buy. What's proved is that check:
 
 - A proposal becomes a plan just when it keeps to the offers, quantities, stock and minimums. The plan
-  then has exactly the lines proposed, and flags just the items that they don't buy.
-- The plan that's shown is the best one found that keeps to your preferences.
+  then has exactly the lines proposed, and flags just the items that they don't buy and that aren't
+  fully ordered.
+- The plan that's shown is the best one found that keeps to your preferences. Just after you place a basket,
+  a plan that would beat the other baskets by giving up one of their items doesn't count as found.
 
 That the search's proposals pass the check is only tested. One that broke a preference would be passed
 over, and one that broke another rule would stop the search with a panic.
@@ -103,17 +112,22 @@ that no better one exists. That the right searches are run, and their plans comp
 - An amount is exact to the cent, is never negative, and compares two plans that get the same items.
   Otherwise the cost names just the items that the preference loses, and just those that it gains.
 - Each cap on parcels shows the best plan found under it, so a tighter cap never does better. "No limit"
-  is always listed. So is your own cap, with the figures of the plan that's shown.
+  is always listed. So is your own cap, with the figures of the plan that's shown. No other is below the
+  number of placed orders.
 - The plan is no worse than buying each item where it's cheapest, if that keeps to your preferences. A
   saving is the difference from that plan, for the same items, and is above zero. Finding where each item
   is cheapest is only tested.
+- The plan is no worse than the one made from the baskets that were left when you placed one, if that keeps
+  to your preferences. That those baskets do make a plan, at no higher total, and that none of their items
+  is lost, is only tested.
 - An item is never blamed on a pin or a date that you haven't set, and "only 4 in stock" is the sum of
   what its offers have.
 
 These are proved of your list:
 
 - Every offer's shop exists, and so do every pin's item and shop. No two shops share an id, and no two
-  items do. A saved list is checked for those as it's read, and that check changes nothing in a sound one.
+  items or placed orders do. An item is in the unit that it was ordered in. A saved list is checked for
+  those as it's read, and that check changes nothing in a sound one.
 - An item or a shop that's saved is on the list as it was given, less any offers from unknown shops.
   Reading it from the form is only tested.
 - Saving an item or a shop, or pasting, changes none of your preferences. Removing an item or a shop
@@ -124,6 +138,19 @@ These are proved of your list:
 - A pasted row that gives no stock changes no offer's stock. That one which gives a stock changes only the
   offer that it names is only tested.
 - A paste that's refused leaves the list as it was. That the page then saves nothing is only tested.
+
+These are proved of placed orders:
+
+- A placed order has its basket's shop, lines, prices, shipping and total, and its arrival date counts from
+  the day that it's given. Placing takes just its packs off each limited stock.
+- A basket is placed just when it was planned for the list, the placed orders and the preferences as they
+  now are. Otherwise nothing changes. That it's also refused on a later day is only tested.
+- Saving or removing an item or a shop, pasting, setting a preference, "Sold out" and placing another
+  basket change no placed order. Cancelling removes just that one, and changes no stock.
+- "Sold out" sets that offer's stock to 0, and changes no other offer.
+- Saving an item is refused just when it was ordered in another unit.
+- An item that a paste adds has nothing ordered. One from the form gets a random id, so that's only very
+  likely.
 
 ## What's only tested
 
@@ -141,13 +168,16 @@ tested, as is the rest of this list.
     gets every item that an allowed shop has in unlimited stock, at a price above zero.
   - With nine to twelve shops that have no minimums, a cap leaves out as few items as trying every set of
     shops does.
+- **The search with orders placed,** in the same ways on the first four kinds of list. On the first two, no
+  basket is all padding. On the first three, placing the baskets in a drawn order changes neither the total
+  nor the items, and on one hard list of 60 items the total never rises.
 - **The explanations:** which reason is given for an unavailable item, what was added for free shipping
   or for a minimum, and when a saving is shown.
 - **The rest of pasting:** how the text is split into cells and read as numbers, which names, units and
   signs match, which rows disagree or are otherwise refused, and that the others are added.
 - **Saving:** that a list's text reads back, including one that the first version wrote.
-- **The page:** that it shows the plan's figures and today's dates, and its forms, files, undo
-  and use in two tabs.
+- **The page:** that it shows the plan's figures and today's dates, and its forms, files, undo,
+  use in two tabs and layout on a phone.
 
 The search's effort is limited, so on a real list it may miss the very cheapest, and the page says
 "Cheapest found".
@@ -184,7 +214,7 @@ and the old figures are dimmed until it's done.
   if the amount or the items differ.
 - If a preference loses items, that's shown in place of an amount. If it gains others, it says "Loses 1
   item, gains 1". Point at that badge or tab to it, to see their names.
-- Orders are taken to be placed today, delivery is in calendar days, and the date itself is in time.
+- New orders are taken to be placed today, delivery is in calendar days, and the date itself is in time.
 - Thresholds and minimums count goods only, and reaching one exactly is enough. There's no tax.
 - Stock counts packs. Quantities are whole numbers up to a million, and amounts go up to 100,000.
 - Pasted rows are matched to items and shops by name. One bad row stops them all, and so do two that
@@ -194,13 +224,22 @@ and the old figures are dimmed until it's done.
 - A blank unit means pieces, and a pasted row may say "pieces" for such an item. Any other word, even
   "pcs", is another unit.
 - A saved list that has an offer from an unknown shop, or a pin on an unknown item or shop, opens without
-  that offer or pin, and doesn't say so. One in which two shops or two items share an id is refused.
+  that offer or pin, and doesn't say so. One in which two shops, items or placed orders share an id is
+  refused, and so is one in which an item isn't in the unit that it was ordered in.
 - A list that can't be read gives way to the example, with a notice. After the next change it's only in the
   browser's storage, under "project.unread". Only editing a list by hand is known to damage one.
 - Unfinished typing isn't kept. Escape or a reload discards an open form, and a browser that's killed can
   lose its last minute of saves.
-- A date only counts 0.4 seconds after it's typed, and until then the old baskets can be copied.
+- A date only counts 0.4 seconds after it's typed, and until then the old baskets can be copied or placed.
 - A change in another tab clears this tab's undo history.
+- Not losing an item when you place a basket comes before the cheapest plan under a cap. Otherwise the page
+  could give up an item that you've half paid for, to get a cheaper one.
+- "Everything is ordered" needs both that no basket is left and that no item is flagged.
+- An order for an item that you've since removed still counts in the total and toward the cap.
+- An ordered item's unit can't even be respelled, as from "ml" to "mL".
+- Changing the currency changes the sign on placed orders too, and none of their amounts.
+- Cancelling doesn't ask first, since it can be undone. Like placing, it tells the shop nothing.
+- "Sold out" waits for the search, as placing does. A placed order's lines don't have it.
 
 ## The code
 
