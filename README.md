@@ -189,7 +189,7 @@ The search's effort is limited, so on a real list it may miss the very cheapest,
   never missed. On 3,000 more that were made to be hard, a search twenty times as long did better on 3, by
   under 0.1%.
 - **On a long list,** it tries only some ways to split a large quantity, so it can miss a split that would
-  earn free shipping or meet a minimum.
+  earn free shipping or meet a minimum. It tries only some mixes of padding too, so it can overshoot one.
 - **With over eight shops,** it doesn't price every set of them. Under a parcel cap it may then leave out
   more items than it had to, if a shop's minimum is out of reach, or if there are over sixteen shops or
   forty items.

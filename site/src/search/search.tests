@@ -147,12 +147,29 @@ test "with orders placed, it does as well as trying every order for the rest" (s
   (fresh, wanted) = each(brute_force.small_problem(seed), shop_by_shop.roomy_problem(seed))
   catalog = with_placed(fresh, seed)
   best = shop_by_shop.best(catalog, wanted)
-  for plan in [search(catalog, wanted, january(1)), search_as_long(catalog, wanted, january(1))] {
+  (found, as_long) =
+    (search(catalog, wanted, january(1)), search_as_long(catalog, wanted, january(1)))
+  for plan in [found, as_long, search(catalog, wanted, january(1), effort: 0)] {
     expect wanted.are_met_by(plan, january(1)) and pads_only_what_is_needed(plan)
-    expect best.has(Outcome.of(plan))
   }
 
-  expect pads_only_what_is_needed(search(catalog, wanted, january(1), effort: 0))
+  expect best.has(Outcome.of(found))
+
+  // The search for long lists tries only so many mixes of padding, which may not be all of a dozen
+  // kinds.
+  offers = catalog.items.flat_map(it => it.offers)
+  if catalog.shops.all(seller => offers.count(it => it.shop == seller.id) < 12) {
+    expect best.has(Outcome.of(as_long))
+  } else {
+    expect as_long.unavailable.size == best[0].left_out.size
+  }
+}
+
+test "padding from thirteen kinds of pack lands right on a minimum" {
+  seed: u32 = 1449305835
+  (fresh, wanted) = shop_by_shop.roomy_problem(seed)
+  plan = search(with_placed(fresh, seed), wanted, january(1))
+  expect plan.orders.map(it => it.goods) == [1.59] and plan.orders[0].shop.minimum == 1.59
 }
 
 // That comparison would go on passing if its placed orders became too plain.
