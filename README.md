@@ -20,8 +20,9 @@ It opens on an example, of forty supplies from six made-up shops. Press **Start 
 3. **Baskets** has an order for each shop, ready to copy, and says why anything is unavailable.
 4. Pin items to a shop, cap the parcels or set a date. Each of those shows what it costs you, and also
    what it would cost on its own, if that's different.
-5. As you check out at each shop, press **Mark as placed** on its basket, or **Sold out** on a line that
-   the shop no longer has. The rest is planned around what you've ordered.
+5. As you check out at each shop, press **Mark as placed** on its basket, or **Mark sold out** on a line
+   that the shop no longer has. If you go ahead without some lines, press **Place only some** first. The
+   rest is planned around what you've ordered.
 
 When you paste, an item's rows share one unit, and units aren't converted. A new item takes its unit
 from its first row, where a blank means pieces. In any later row, a blank means the item's own unit.
@@ -58,14 +59,14 @@ that's out of date can't be placed, so two tabs can't place the same one twice.
 - Placed units count toward an item's need, and only the remainder is planned. If that can't be had in
   full, none of it is bought, and the item is flagged. A fully ordered item is bought again only as
   padding, for a minimum or free shipping.
-- Placing takes its packs off any limited stock, and **Sold out** sets an offer's stock to 0. A stock that
-  you enter later is taken as it stands.
+- Placing takes its packs off any limited stock, and **Mark sold out** sets an offer's stock to 0. A stock
+  that you enter later is taken as it stands.
 - Another order from the same shop is a new parcel, and has to meet the minimum and earn free shipping by
   itself.
-- Placing a basket, with nothing else changed, doesn't raise the total or lose an item. The other baskets
-  are saved, and only give way to a better plan that has all of their items. **The search puts one limit on
-  this:** under a cap with over eight shops, it may now find room for an item that it had missed, and the
-  total can then rise by getting more of the list. After any other change, the rest is planned afresh.
+- Placing a whole basket, with nothing else changed, doesn't raise the total or lose an item. The other
+  baskets are saved, and only give way to a better plan that has all of their items. **The search puts one
+  limit on this:** under a cap with over eight shops, it may now find room for an item that it had missed,
+  and the total can then rise by getting more of the list. After any other change, the rest is planned afresh.
 - A new item starts with nothing ordered, even if it has a removed one's name. The unit of an item that's
   in a placed order can't be changed.
 - Placed orders count toward the parcel cap, and once they reach it nothing more is ordered. No cap below
@@ -74,7 +75,27 @@ that's out of date can't be placed, so two tabs can't place the same one twice.
 - The total, the headline and each cap's figures include placed orders. A preference's costs, and the
   saving, compare plans with the same placed orders.
 - **Cancel order** removes a placed order, and its items are planned again. It gives no stock back, since
-  the shop may have sold it. Placing, cancelling and **Sold out** are each one step to undo, stock included.
+  the shop may have sold it. Placing, cancelling and **Mark sold out** are each one step to undo, stock
+  included.
+
+### Placing only some lines
+
+**Place only some,** on a basket of two or more lines, puts a tick box on each. **Mark as placed** then shows
+what you'll pay, and places just the ticked lines, each with all of its packs. The result is an ordinary
+placed order, and one step to undo. With every line ticked, it's the same as placing the basket.
+
+- The ticked lines have to earn free shipping by themselves. They can't be placed if there are none, or if
+  they're under the shop's minimum order, and the basket says why.
+- Only the ticked lines count as ordered and come off the stock. What you left out is planned again, from
+  any shop, even this one. That may raise the total, or leave an item flagged under a parcel cap.
+- The other baskets are still saved, and only give way to a better plan that has all of their items. So
+  under a cap it's what you left out that's flagged, even if giving up another basket would cost less or
+  flag fewer items.
+- An item that's split between a line you left out and another basket is planned again as a whole. If that
+  basket is under its minimum without it, all of the rest is planned afresh.
+- Ticking changes nothing else: not the plan, its figures or what **Copy** gives. Ticks aren't saved, and
+  aren't steps to undo. A reload drops them, and so does any change to the list, its currency, the
+  preferences or the placed orders, in any tab.
 
 ## The rules, and what's proved
 
@@ -145,9 +166,9 @@ These are proved of placed orders:
   the day that it's given. Placing takes just its packs off each limited stock.
 - A basket is placed just when it was planned for the list, the placed orders and the preferences as they
   now are. Otherwise nothing changes. That it's also refused on a later day is only tested.
-- Saving or removing an item or a shop, pasting, setting a preference, "Sold out" and placing another
-  basket change no placed order. Cancelling removes just that one, and changes no stock.
-- "Sold out" sets that offer's stock to 0, and changes no other offer.
+- Saving or removing an item or a shop, pasting, setting a preference, "Mark sold out" and placing
+  another basket change no placed order. Cancelling removes just that one, and changes no stock.
+- "Mark sold out" sets that offer's stock to 0, and changes no other offer.
 - Saving an item is refused just when it was ordered in another unit.
 - An item that a paste adds has nothing ordered. One from the form gets a random id, so that's only very
   likely.
@@ -239,7 +260,7 @@ and the old figures are dimmed until it's done.
 - An ordered item's unit can't even be respelled, as from "ml" to "mL".
 - Changing the currency changes the sign on placed orders too, and none of their amounts.
 - Cancelling doesn't ask first, since it can be undone. Like placing, it tells the shop nothing.
-- "Sold out" waits for the search, as placing does. A placed order's lines don't have it.
+- "Mark sold out" waits for the search, as placing does. A placed order's lines don't have it.
 
 ## The code
 
