@@ -139,12 +139,12 @@ view BasketLine(line: Line, shop: Shop, plan: Plan) {
       <span class="amount">{price(line.cost())}</span>
       <button
         class="sold-out link"
-        aria-label="Sold out: {line.item.name} at {shop.name}"
+        aria-label="Mark sold out: {line.item.name} at {shop.name}"
         data-tip="Set this offer's stock to 0"
         disabled={planner.is_stale}
         on.click={store.sell_out(line) catch _ { say_out_of_date() }}
       >
-        "Sold out"
+        "Mark sold out"
       </button>
     </div>
   </li>

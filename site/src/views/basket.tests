@@ -107,7 +107,8 @@ test "a basket can't be placed while a search is running" {
   settle()
   expect tab.is_enabled("Mark as placed: Birch")
   tab.store(:local, "project", saved.replace("10.00", "11.00"))
-  expect tab.is_disabled("Mark as placed: Birch") and tab.is_disabled("Sold out: Paint at Birch")
+  expect tab.is_disabled("Mark as placed: Birch")
+    and tab.is_disabled("Mark sold out: Paint at Birch")
 }
 
 test "a tab that missed another's save can't place the same basket again" {
@@ -154,7 +155,8 @@ test "after a line sells out, the same shop gets a new parcel, and each step can
   expect total(tab) == "$45.00"
   expect read(tab, ".progress p") == ["$31.00 placed", "$14.00 still to order"]
 
-  use(tab, ["Sold out: Paint at Birch"])
+  expect read(tab, ".sold-out") == ["Mark sold out"]
+  use(tab, ["Mark sold out: Paint at Birch"])
   expect read(tab, ".basket :is(h3, .name, dd)") == ["Alder", "Paint", "$16.00", "$5.00", "$21.00"]
   expect receipt(tab) == alder_receipt and total(tab) == "$52.00"
   expect read(tab, ".summary h2") == ["3 items in 2 parcels, here by Wed, Mar 3"]
@@ -180,7 +182,7 @@ test "only the remainder is planned, from the stock that's left or that she ente
   paste(tab, "Glue,6")
   expect read(tab, basket) == ["Birch", "4 at $6.00 · 6 in all"] and total(tab) == "$32.00"
 
-  use(tab, ["Sold out: Glue at Birch"])
+  use(tab, ["Mark sold out: Glue at Birch"])
   expect read(tab, ".unavailable li") == ["Glue: out of stock everywhere (2 of 6 ordered)"]
   expect total(tab) == "$8.00"
 
