@@ -1,10 +1,19 @@
 // One shop's basket, and what it costs.
-import ./catalog { Item, Offer, Shop }
+import ./catalog { Item, ItemId, Offer, Shop }
 import ./money { Money }
 
 // Some packs of one offer. `position` is the offer's place among the item's offers, which tells
 // apart two that look alike.
 pub data Line { item: Item, position: Size, offer: Offer, packs: Int }
+
+// Which offer a line is for.
+pub data LineId { item: ItemId, position: Size }
+
+pub fn Line.id(self) -> LineId {
+  claim result.item == @item.id and result.position == @position
+
+  LineId { item: @item.id, position: @position }
+}
 
 pub fn Line.units(self) -> Int { @offer.pack_size * @packs }
 
@@ -46,6 +55,18 @@ pub fn Order.at(shop: Shop, lines: [Line]) -> Order? {
   if goods < shop.minimum { return none }
   shipping = shipping_for(shop, goods)
   Order { shop, lines, goods, shipping, total: goods + shipping }
+}
+
+// Returns the order that the other lines make by themselves, or none if the shop wouldn't take it.
+pub fn Order.without(self, left_out: [LineId]) -> Order? {
+  spec rest = @lines.filter(line => not left_out.has(line.id()))
+  claim if result is some(order) { order.shop == @shop and order.lines == rest }
+  claim (result is not none)
+    == (not rest.is_empty()
+      and rest.sum(line => line.offer.price.units * line.packs) >= @shop.minimum.units)
+  claim if left_out.is_empty() { result == self }
+
+  Order.at(@shop, @lines.filter(line => not left_out.has(line.id())))
 }
 
 pub fn shipping_for(shop: Shop, goods: Money) -> Money {

@@ -28,3 +28,21 @@ test "an order can't be empty, or hold another shop's goods" {
   expect Order.at(shop(1), []) is none
   expect Order.at(shop(1), [line(1.00, 1), line(1.00, 1, shop_id: 2)]) is none
 }
+
+test "the lines that are left have to earn free shipping and meet the minimum by themselves" {
+  seller = shop(1, shipping: 5.00, free_from: 30.00, minimum: 10.00)
+  prices: List<Price> = [10.00, 20.00, 9.99]
+  lines = List.filled_by(3, position => Line { ..line(prices[position], 1), position })
+  order = Order.at(seller, lines) else panic("it's over the minimum")
+  ids = lines.map(it => it.id())
+  expect order.without([]) == order and order.total == 39.99
+  expect order.without([ids[2]])?.total == 30.00
+  expect order.without([ids[0]])?.total == 34.99
+  expect order.without([ids[1], ids[2]])?.total == 15.00
+  expect order.without([ids[0], ids[1]]) is none
+}
+
+test "an order can't be left with no lines, even at a shop with no minimum" {
+  order = Order.at(shop(1), [line(1.00, 1)]) else panic("it has no minimum")
+  expect order.without([order.lines[0].id()]) is none
+}

@@ -45,6 +45,17 @@ test "placing copies the order, and takes its packs off limited stock only" {
   expect stocks(project) == [1, none, 9, 1]
 }
 
+test "a line that's left out isn't ordered and keeps its stock, even if its item has another" {
+  (at, units, cents, left) = each((0, 5, 450, 3), (1, 20, 700, 1))
+  order = first_plan().orders[0]
+  var project = Project(shelf)
+  project.place(order, first_plan(), Preferences {}, 77, january(8), left_out: [
+    order.lines[at].id(),
+  ])
+  expect project.catalog.placed.map(it => (it.lines.size, it.total().units)) == [(1, cents)]
+  expect project.catalog.ordered(screws.id) == units and stocks(project) == [left, none, 9, 1]
+}
+
 test "no order can be placed from a plan that has been used, or whose preferences have changed" {
   var project = with_screws_placed()
   if each(true, false) {

@@ -3,7 +3,7 @@ import json { Json }
 import time { Date }
 import ./catalog { Catalog, Item, ItemId, Offer, Shop, ShopId, is_left_after }
 import ./money { Currency }
-import ./order { Line, Order }
+import ./order { Line, LineId, Order }
 import ./pasted { with_rows }
 import ./placed { KeptLine, OrderId, Placed }
 import ./plan { Plan }
@@ -175,8 +175,8 @@ pub fn Project.add_rows(edit self, text: Str) {
 // She pressed a button on a basket that was planned for an earlier list.
 pub data OutOfDate {}
 
-// Places one of the orders of a plan that was made for these preferences. That changes the catalog,
-// so the same plan can't be used again.
+// Places one of the orders of a plan that was made for these preferences, less any lines that she
+// left out. That changes the catalog, so the same plan can't be used again.
 pub fn Project.place(
   edit self,
   order: Order,
@@ -184,18 +184,20 @@ pub fn Project.place(
   wanted: Preferences,
   id: OrderId,
   today: Date,
+  left_out: [LineId] = [],
 ) {
-  require plan.orders.has(order)
+  require plan.orders.has(order), order.without(left_out) is not none
   claim succeeds == (plan.catalog == old @catalog and wanted == old @wanted)
   claim if fails { identical(self, old self) }
   claim identical(@wanted, old @wanted)
   claim if succeeds {
-    @catalog.placed == old @catalog.placed + [Placed.of(order, id, today)]
-      and every at, item in old @catalog.items { is_left_after(order, item, @catalog.items[at]) }
+    order.without(left_out) is some(ticked)
+      and @catalog.placed == old @catalog.placed + [Placed.of(ticked, id, today)]
+      and every at, item in old @catalog.items { is_left_after(ticked, item, @catalog.items[at]) }
   }
 
   if plan.catalog != @catalog or wanted != @wanted { fail OutOfDate {} }
-  @catalog.place(order, id, today)
+  @catalog.place(order.without(left_out) else panic("the shop takes this order"), id, today)
   others = plan.orders.filter(it => it.shop.id != order.shop.id).flat_map(it => it.lines)
   @kept =
     others.map(line => KeptLine { item: line.item.id, position: line.position, packs: line.packs })
