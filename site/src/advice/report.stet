@@ -9,7 +9,7 @@ import ../rules/money { Money }
 import ../rules/placed { KeptLine }
 import ../rules/plan { Plan, lack_the_same }
 import ../rules/preferences { Parcels, Preference, Preferences, is_set, suits }
-import ../search/resume { resume }
+import ../search/resume { build_on, resume }
 import ../search/search { cheapest_of_each, full_effort, improve, search }
 
 // Totals for different items can't be compared, so a preference that loses items costs those.
@@ -128,17 +128,20 @@ pub fn Report.of(
 
   // The first plan wins a tie, so the baskets that were left only change for a better plan.
   left = resume(catalog, kept, wanted, today)
+  found = search(catalog, wanted, today)
+  built = left.map(plan => build_on(plan, found, wanted, today))
   var pool = Pool {
     catalog,
     today,
     wanted,
-    left,
+    left: built,
     plans: [Plan.buy_nothing(catalog)],
     searched: [wanted],
   }
 
   if left is some(plan) { pool.plans.push(plan) }
-  pool.add(search(catalog, wanted, today))
+  if built is some(plan) { pool.plans.push(plan) }
+  pool.add(found)
   obvious = cheapest_of_each(catalog, wanted, today)
   if obvious is some(plan) { pool.plans.push(plan) }
 
@@ -154,8 +157,9 @@ pub fn Report.of(
   pool.report(wanted, caps, obvious)
 }
 
-// `wanted` is what she has set, and `left` has the baskets that were left when she placed one.
-// `patience` is the effort that its searches share for trying everything on a small list.
+// `wanted` is what she has set, and `left` is the best plan with the items of the baskets that were
+// left when she placed one. `patience` is the effort that its searches share for trying everything
+// on a small list.
 type Pool {
   catalog: Catalog,
   today: Date,

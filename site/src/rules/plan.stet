@@ -174,7 +174,7 @@ fn is_on_offer(catalog: Catalog, line: Line) -> Bool {
     and line.item.offers.get(line.position) == line.offer
 }
 
-fn is_all_or_nothing(catalog: Catalog, lines: [Line], item: Item) -> Bool {
+pub fn is_all_or_nothing(catalog: Catalog, lines: [Line], item: Item) -> Bool {
   claim result == buy_all_or_none(catalog, lines, item)
 
   units = units_in(lines, item.id)

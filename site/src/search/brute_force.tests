@@ -88,15 +88,15 @@ pub fn best_of(outcomes: [Outcome]) -> List<Outcome> {
   tied.sorted_by(it => it.left_out[..])
 }
 
-// Returns the best outcomes of any purchase that's made on January 1.
-pub fn best(catalog: Catalog, wanted: Preferences) -> List<Outcome> {
+// Returns the best outcomes of any purchase that's made on January 1, and gets the `keeping` items.
+pub fn best(catalog: Catalog, wanted: Preferences, keeping: [Int] = []) -> List<Outcome> {
   var purchases = 1, outcomes = List<Outcome>()
   for sold in catalog.items.flat_map(it => it.offers) { purchases *= choices_of(sold) }
   for code in 0..purchases {
     if score(catalog, wanted, code) is some(found) { outcomes.push(found) }
   }
 
-  best_of(outcomes)
+  best_of(outcomes.filter(it => not it.left_out.any(id => keeping.has(id))))
 }
 
 fn choices_of(sold: Offer) -> Int { 1 + (sold.stock else panic("every stock is given")) }

@@ -15,8 +15,8 @@ pub data Lineup { shops: List<Int>, unmet: Int, estimate: Int }
 data Quotes { needed: Int, supply: List<Int>, alone: List<Int?>, pooled: Int }
 
 // Grows lineups a shop at a time, keeping the likeliest of each size. With up to eight shops,
-// that's all of them. The most promising come first.
-pub fn lineups(market: Market, max_size: Int) -> List<Lineup> {
+// that's all of them. `also` is listed in any case. The most promising come first.
+pub fn lineups(market: Market, max_size: Int, also: List<Int>? = none) -> List<Lineup> {
   quotes = market.needs.map(need => quotes_for(need, market.shops.size))
   width = max(4, 4500 / max(1, market.shops.size * market.shops.size))
 
@@ -33,6 +33,9 @@ pub fn lineups(market: Market, max_size: Int) -> List<Lineup> {
   var trimmer = Trimmer { quotes, max_size, unmet: all.map(lineup => lineup.unmet).min() else 0 }
   trimmer.trim(market.positions(), 0, quotes.map(quote => quote.supply.sum() - quote.needed))
   if trimmer.best is some(shops) { all.push(rate(shops, market, quotes)) }
+  if also is some(shops) and not all.any(lineup => lineup.shops == shops) {
+    all.push(rate(shops, market, quotes))
+  }
 
   all.sorted_by(lineup => (lineup.unmet, lineup.estimate))
 }

@@ -2,6 +2,7 @@
 import time { Date }
 import ../rules/catalog { Catalog, Item, Offer, Shop }
 import ../rules/placed { plenty }
+import ../rules/plan { Plan }
 import ../rules/preferences { Preferences }
 import ./packs { Mix, Pack, cheapest_mix }
 
@@ -72,6 +73,11 @@ fn Need.can_be_met(self) -> Bool {
 }
 
 pub fn Market.positions(self) -> List<Int> { List.filled_by(@shops.size, at => at) }
+
+// Returns the positions of the shops that the plan orders from.
+pub fn Market.shops_of(self, plan: Plan) -> List<Int> {
+  @positions().filter(at => plan.orders.any(order => order.shop == @shops[at]))
+}
 
 fn Market.can_reach_minimum(self, shop: Int) -> Bool {
   minimum = @shops[shop].minimum.units

@@ -3,11 +3,12 @@ import time { Date }
 import ../rules/catalog { Catalog }
 import ../rules/order { Line }
 import ../rules/placed { KeptLine }
-import ../rules/plan { Plan }
+import ../rules/plan { Plan, is_all_or_nothing }
 import ../rules/preferences { Preferences }
 import ./cart { Cart }
 import ./market { Market }
 import ./polish { polish }
+import ./search { full_effort, improve }
 
 // Returns the plan that has those baskets, less anything that the placed order has made needless.
 // Returns none if they won't do, as when a day has passed and one would now be late.
@@ -22,12 +23,12 @@ pub fn resume(catalog: Catalog, kept: [KeptLine], wanted: Preferences, today: Da
     lines.push(Line { item, position: one.position, offer, packs: one.packs })
   }
 
-  plan = try Plan.of(catalog, lines)
+  // If she left out a line, these baskets may have just the other part of its item.
+  plan = try Plan.of(catalog, lines.filter(line => is_all_or_nothing(catalog, lines, line.item)))
   if not wanted.are_met_by(plan, today) { return none }
 
   whole = Market.of(catalog, wanted, today)
-  used = whole.positions().filter(at => plan.orders.any(order => order.shop == whole.shops[at]))
-  market = whole.limited_to(used)
+  market = whole.limited_to(whole.shops_of(plan))
   var cart = Cart(market)
   for at, need in market.needs {
     id = catalog.items[need.item].id
@@ -36,4 +37,16 @@ pub fn resume(catalog: Catalog, kept: [KeptLine], wanted: Preferences, today: Da
 
   polish(edit cart, market)
   Plan.of(catalog, cart.lines(market, catalog)) else panic("the search broke a rule")
+}
+
+// The baskets that were left lack any lines that she left out. This returns the best plan found that
+// has all of their items, given what a new search `found`.
+pub fn build_on(left: Plan, found: Plan, wanted: Preferences, today: Date) -> Plan {
+  proved require found.catalog == left.catalog
+  claim result.catalog == left.catalog
+
+  if not found.is_better_than(left) { return left }
+  if found.unavailable.all(item => left.lacks(item.id)) { return found }
+  var patience = 2 * full_effort
+  improve(left, wanted, today, full_effort, edit patience, keeps_items: true)
 }

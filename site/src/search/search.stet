@@ -29,7 +29,9 @@ pub fn search(
   improve(Plan.buy_nothing(catalog), wanted, today, effort, edit patience)
 }
 
-// Starts from a plan that meets the preferences. The better that is, the less has to be tried.
+// Starts from a plan that meets the preferences. The better that is, the less has to be tried. With
+// `keeps_items`, it only tries shops that can supply every item that this plan gets, and always
+// tries the plan's own.
 //
 // On a small list it first tries everything, for as long as half of `patience` lasts. That's effort
 // which several searches can share, since most need very little of it.
@@ -39,12 +41,18 @@ pub fn improve(
   today: Date,
   effort: Int,
   edit patience: Int,
+  keeps_items: Bool = false,
 ) -> Plan {
   claim result.catalog == old best.catalog
 
   whole = Market.of(best.catalog, wanted, today)
   room = wanted.max_parcels.map(cap => max(0, cap - best.catalog.placed.size))
-  candidates = lineups(whole, room else whole.shops.size)
+  own = if keeps_items { some(whole.shops_of(best)) } else { none }
+  var candidates = lineups(whole, room else whole.shops.size, also: own)
+  if keeps_items {
+    candidates.retain(lineup => can_supply(whole.limited_to(lineup.shops), best))
+  }
+
   if whole.needs.size <= small_items and whole.needs.sum(it => it.sources.size) <= small_offers {
     // Even with no effort, this gets as much of the list as it can, and gives a total to beat.
     _ = try_each(edit best, whole, candidates, 0, explore)
@@ -56,6 +64,13 @@ pub fn improve(
 
   _ = try_each(edit best, whole, candidates, effort, explore)
   best
+}
+
+fn can_supply(market: Market, plan: Plan) -> Bool {
+  met = market.needs.map(need => plan.catalog.items[need.item].id)
+  plan.catalog.items.all(
+    item => met.has(item.id) or plan.lacks(item.id) or plan.catalog.remainder(item) == 0
+  )
 }
 
 // Looks for a better plan in each lineup, and returns how much of the effort is left.

@@ -48,8 +48,8 @@ type Units = List<Int>
 
 data Haul { units: Units, parcels: Int }
 
-// Returns the best outcomes of any purchase that's made on January 1.
-pub fn best(catalog: Catalog, wanted: Preferences) -> List<Outcome> {
+// Returns the best outcomes of any purchase that's made on January 1, and gets the `keeping` items.
+pub fn best(catalog: Catalog, wanted: Preferences, keeping: [Int] = []) -> List<Outcome> {
   items = catalog.items
   var cheapest = Map<Haul, Int>()
   cheapest[Haul { units: items.map(_ => 0), parcels: catalog.placed.size }] =
@@ -72,7 +72,7 @@ pub fn best(catalog: Catalog, wanted: Preferences) -> List<Outcome> {
     outcomes.push(Outcome { left_out, cents, parcels: haul.parcels })
   }
 
-  best_of(outcomes)
+  best_of(outcomes.filter(it => not it.left_out.any(id => keeping.has(id))))
 }
 
 fn keep_least<K: Key + Copy>(edit least: Map<K, Int>, take what: K, cents: Int) {
