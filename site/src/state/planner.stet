@@ -3,7 +3,7 @@ import locale
 import time { Date }
 import worker
 import ../advice/report { Report }
-import ../rules/order { Order }
+import ../rules/order { LineId, Order }
 import ../rules/project { OutOfDate }
 import ./store
 
@@ -37,10 +37,10 @@ task follow_calendar {
 
 // Midnight may have passed since the calendar was last read, and the order would keep the wrong
 // dates.
-pub fn place(order: Order, shown: Report) {
+pub fn place(order: Order, shown: Report, left_out: [LineId]) {
   @today = local_date()
   if shown.today != @today { fail OutOfDate {} }
-  store.place(order, shown)
+  store.place(order, shown, left_out)
 }
 
 fn local_date() -> Date { locale.local_date(Clock.now()) else time.date(Clock.now()) }

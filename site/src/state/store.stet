@@ -6,7 +6,7 @@ import ../advice/report { Report }
 import ../example
 import ../rules/catalog { Catalog, Item, ItemId, Shop, ShopId }
 import ../rules/money { Currency }
-import ../rules/order { Line, Order }
+import ../rules/order { Line, LineId, Order }
 import ../rules/placed { OrderId }
 import ../rules/preferences { Parcels }
 import ../rules/project { Project }
@@ -84,9 +84,9 @@ pub fn remove_item(item: ItemId) { change(it => it.remove_item(item)) }
 pub fn add_rows(text: Str) { change(it => it.add_rows(text)) }
 
 // Fails if the report isn't for the newest saved list, as when another tab has placed this order.
-pub fn place(order: Order, report: Report) {
+pub fn place(order: Order, report: Report, left_out: [LineId]) {
   id = new_id()
-  change(it => it.place(order, report.plan, report.wanted, id, report.today))
+  change(it => it.place(order, report.plan, report.wanted, id, report.today, left_out: left_out))
 }
 
 pub fn cancel(order: OrderId) { change(it => it.cancel(order)) }

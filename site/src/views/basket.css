@@ -18,7 +18,8 @@
 }
 
 .copy { flex: none; margin-inline-end: -0.6rem }
-@media print { .copy, .checkout, .sold-out { display: none } }
+.checkout { display: grid; gap: 0.4rem }
+@media print { .copy, .checkout, .cancel, .sold-out { display: none } }
 
 header { display: flex; align-items: start; justify-content: space-between; gap: 0.5rem }
 h3 { color: var(--shop); font-family: var(--font-heading); font-size: 1.3rem }
@@ -44,6 +45,13 @@ ul { margin: 0; padding: 0; list-style: none }
 .lines li > .cost-and-stock { display: grid; flex: none; justify-items: end }
 .sold-out { min-height: 1.5rem; color: var(--muted-foreground); font-size: 0.8rem; text-decoration: underline }
 .name { font-weight: 500 }
+
+/* The line's words tick its box too, which gives a finger more to aim at. */
+.tick { display: flex; flex: 1; align-items: start; align-self: stretch; gap: 0.5rem; margin: 0; font: inherit }
+.tick input { flex: none; margin-top: 0.2rem }
+.left-out :is(.name, .amount) { color: var(--muted-foreground); text-decoration: line-through }
+
+.ticked { margin: 0; font-size: 0.85rem }
 
 dl {
   display: grid;

@@ -5,17 +5,19 @@ import ../advice/report { Report }
 import ../advice/stretches { Aim, Stretch, stretches }
 import ../rules/catalog { Shop }
 import ../rules/money { Money }
-import ../rules/order { Line, Order }
+import ../rules/order { Line, LineId, Order }
 import ../rules/placed { Placed }
 import ../rules/plan { Plan }
 import ../state/planner
 import ../state/store
+import ../state/ticks
 import ./pin_button { PinButton }
 import ./shop_name { color_of }
 import ./words { price, quantity }
 
 pub view Basket(order: Order, report: Report) {
   found = stretches(order, report.plan, report.wanted)
+  left_out = ticks.left_out(order)
 
   <article class="basket shop-{color_of(order.shop.id)}" aria-label={order.shop.name}>
     <header>
@@ -31,29 +33,83 @@ pub view Basket(order: Order, report: Report) {
     }
     <ul class="lines">
       for line in order.lines key (line.item.id, line.position) {
-        <BasketLine line={line} shop={order.shop} plan={report.plan}/>
+        <BasketLine
+          line={line}
+          shop={order.shop}
+          plan={report.plan}
+          is_ticked={left_out.map(ids => not ids.has(line.id()))}
+        />
       }
     </ul>
     <Sums goods={order.goods} shipping={order.shipping} total={order.total}/>
-    <PlaceButton order={order} report={report}/>
+    <div class="checkout">
+      if left_out is some(ids) {
+        <PlaceTicked order={order} report={report} left_out={ids}/>
+      } else {
+        <button
+          aria-label="Mark as placed: {order.shop.name}"
+          disabled={planner.is_stale}
+          on.click={place(order, report, [])}
+        >
+          <Icon name={icons.check}/>"Mark as placed"
+        </button>
+      }
+      if order.lines.size > 1 {
+        <TicksButton order={order} is_on={left_out is not none}/>
+      }
+    </div>
   </article>
 }
 
-view PlaceButton(order: Order, report: Report) {
-  // The Placed section is often off the screen, so this says where the basket went.
-  fn place() {
-    planner.place(order, report) catch _ { return say_out_of_date() }
-    toasts.show("Moved the order from {order.shop.name} to Placed.", kind: :success)
+view PlaceTicked(order: Order, report: Report, left_out: [LineId]) {
+  ticked = order.without(left_out)
+  cost = ticked.map(it => " for {price(it.total)}") else ""
+
+  <p class="ticked" class.danger={ticked is none} role="status">
+    if ticked is some(part) {
+      "{part.lines.size} of {order.lines.size} lines: "
+      "{price(part.goods)} of goods + {price(part.shipping)} shipping"
+    } else if left_out.size == order.lines.size {
+      "Tick at least one line."
+    } else {
+      "The ticked lines are under this shop's minimum order of {price(order.shop.minimum)}."
+    }
+  </p>
+  <button
+    aria-label="Mark as placed{cost}: {order.shop.name}"
+    disabled={planner.is_stale or ticked is none}
+    on.click={place(order, report, left_out)}
+  >
+    <Icon name={icons.check}/>"Mark as placed{cost}"
+  </button>
+}
+
+// It's one button both ways, so that it keeps the focus when she backs out.
+view TicksButton(order: Order, is_on: Bool) {
+  label = if is_on { "Back to the whole basket" } else { "Place only some" }
+
+  fn toggle() {
+    if is_on { return ticks.stop(order) }
+    ticks.start(order)
+    Window.focus(tick_id(order.lines[0]))
   }
 
   <button
-    class="checkout"
-    aria-label="Mark as placed: {order.shop.name}"
+    class="ghost small"
+    aria-label="{label}: {order.shop.name}"
     disabled={planner.is_stale}
-    on.click={place()}
+    on.click={toggle()}
   >
-    <Icon name={icons.check}/>"Mark as placed"
+    {label}
   </button>
+}
+
+fn tick_id(line: Line) -> HtmlName { "tick-{line.item.id}-{line.position}" }
+
+// The Placed section is often off the screen, so this says where the basket went.
+fn place(order: Order, report: Report, left_out: [LineId]) {
+  planner.place(order, report, left_out) catch _ { return say_out_of_date() }
+  toasts.show("Moved the order from {order.shop.name} to Placed.", kind: :success)
 }
 
 fn say_out_of_date() {
@@ -85,7 +141,7 @@ pub view PlacedOrder(order: Placed) {
     </ul>
     <Sums goods={order.goods()} shipping={order.shipping} total={order.total()}/>
     <button
-      class="checkout ghost danger"
+      class="cancel ghost danger"
       aria-label="Cancel order from {order.shop}"
       on.click={store.cancel(order.id)}
     >
@@ -128,13 +184,24 @@ view CopyButton(order: Order) {
   </button>
 }
 
-view BasketLine(line: Line, shop: Shop, plan: Plan) {
-  <li>
+// `is_ticked` is none if the line has no tick box.
+view BasketLine(line: Line, shop: Shop, plan: Plan, is_ticked: Bool?) {
+  <li class.left-out={is_ticked == false}>
     <PinButton item={line.item} shop={shop}/>
-    <div>
-      <span class="name">{line.item.name}</span>
-      <small>"{words.packs(line)}{remark(line, plan)}"</small>
-    </div>
+    if is_ticked is some(is_checked) {
+      <label class="tick">
+        <input
+          type="checkbox"
+          id={tick_id(line)}
+          aria-label="{line.item.name}, {words.packs(line)}, from {shop.name}"
+          checked={is_checked}
+          on.change={ticks.set(line, checked)}
+        />
+        <NameAndPacks line={line} plan={plan}/>
+      </label>
+    } else {
+      <NameAndPacks line={line} plan={plan}/>
+    }
     <div class="cost-and-stock">
       <span class="amount">{price(line.cost())}</span>
       <button
@@ -148,6 +215,13 @@ view BasketLine(line: Line, shop: Shop, plan: Plan) {
       </button>
     </div>
   </li>
+}
+
+view NameAndPacks(line: Line, plan: Plan) {
+  <div>
+    <span class="name">{line.item.name}</span>
+    <small>"{words.packs(line)}{remark(line, plan)}"</small>
+  </div>
 }
 
 fn remark(line: Line, plan: Plan) -> Text {

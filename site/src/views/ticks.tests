@@ -1,0 +1,151 @@
+// Placing a basket without some of its lines.
+import test_tabs { BrowserTab, css, open_tab, role, wait }
+import ../fixtures { catalog_of, offer }
+import ../pages { open_with, paste, read, settle, total, use }
+import ../rules/catalog { Item, Shop }
+
+with test_tabs
+
+const alder = Shop { id: 1, name: "Alder", shipping: 5.00, days: 2 }
+const birch = Shop { id: 2, name: "Birch", shipping: 4.00, days: 5 }
+
+const glue = "Glue, 1 at $6.00, from Alder"
+const tape = "Tape, 1 at $3.00, from Alder"
+const saw = "Saw, 1 at $25.00, from Alder"
+
+// The plan is Glue, Tape and the Saw from Alder for 39.00, and Paint from Birch for 14.00.
+fn open_list(first_shop: Shop = alder) -> BrowserTab {
+  items = [
+    Item { id: 1, name: "Glue", needed: 1, offers: [offer(1, 6.00), offer(2, 8.00)] },
+    Item { id: 2, name: "Tape", needed: 1, offers: [offer(1, 3.00, stock: 4)] },
+    Item { id: 3, name: "Saw", needed: 1, offers: [offer(1, 25.00, stock: 1)] },
+    Item { id: 4, name: "Paint", needed: 1, offers: [offer(2, 10.00)] },
+  ]
+  open_with(catalog_of([first_shop, birch], items))
+}
+
+fn untick(tab: BrowserTab, lines: [Str]) {
+  use(tab, ["Place only some: Alder"])
+  use(tab, lines)
+}
+
+fn baskets(tab: BrowserTab) -> List<Text> { read(tab, ".basket :is(h3, .name, .total dd)") }
+fn placed(tab: BrowserTab) -> List<Text> { read(tab, ".receipt :is(h3, .name, .total dd)") }
+fn tick_boxes(tab: BrowserTab) -> Int { tab.count(css(".basket [type=checkbox]")) }
+
+fn on_the_list(tab: BrowserTab, ending: Str) -> List<Text> {
+  tab.click(role(:tab, "Shopping list"))
+  found = read(tab, "main small").filter(text => text.ends_with(ending))
+  tab.click(role(:tab, "Baskets"))
+  found
+}
+
+test "only a basket of two or more lines can be placed in part" {
+  tab = open_list()
+  expect baskets(tab) == ["Alder", "Glue", "Tape", "Saw", "$39.00", "Birch", "Paint", "$14.00"]
+  expect read(tab, ".checkout button") == ["Mark as placed", "Place only some", "Mark as placed"]
+  expect tick_boxes(tab) == 0 and total(tab) == "$53.00"
+}
+
+test "a line that's left out goes to another shop, and placing is one step to undo" {
+  tab = open_list()
+  untick(tab, [glue])
+  expect tab.is_visible("Mark as placed for $33.00") and total(tab) == "$53.00"
+  expect read(tab, ".ticked") == ["2 of 3 lines: $28.00 of goods + $5.00 shipping"]
+  use(tab, ["Mark as placed for $33.00: Alder"])
+  expect placed(tab) == ["Alder", "Tape", "Saw", "$33.00"]
+  expect on_the_list(tab, "in stock") == ["3 in stock", "0 in stock"]
+  expect baskets(tab) == ["Birch", "Glue", "Paint", "$22.00"] and total(tab) == "$55.00"
+
+  use(tab, ["Undo"])
+  expect placed(tab).is_empty() and total(tab) == "$53.00" and tick_boxes(tab) == 0
+  expect on_the_list(tab, "in stock") == ["4 in stock", "1 in stock"] and tab.is_disabled("Undo")
+}
+
+test "a line that's left out keeps its stock, and can come from the same shop" {
+  tab = open_list()
+  untick(tab, [tape])
+  use(tab, ["Mark as placed for $36.00: Alder"])
+  for _ in 0..2 {
+    expect placed(tab) == ["Alder", "Glue", "Saw", "$36.00"]
+    expect on_the_list(tab, "in stock") == ["4 in stock", "0 in stock"]
+    expect baskets(tab) == ["Alder", "Tape", "$8.00", "Birch", "Paint", "$14.00"]
+    expect total(tab) == "$58.00" and tab.has_text(css(".summary h2"), "4 items in 3 parcels")
+    tab.reload()
+    settle()
+  }
+
+  use(tab, ["Mark sold out: Tape at Alder"])
+  expect read(tab, ".unavailable li") == ["Tape: out of stock everywhere"]
+  expect total(tab) == "$50.00"
+}
+
+test "under a cap, a line that's left out may be flagged" {
+  tab = open_list()
+  tab.click(css(".ladder .title", text: "At most 1"))
+  settle()
+  expect read(tab, ".unavailable b") == ["Paint:"] and total(tab) == "$39.00"
+  untick(tab, [glue])
+  use(tab, ["Mark as placed for $33.00: Alder"])
+  expect read(tab, ".unavailable li") == [
+    "Glue: left out to keep to your parcel limit",
+    "Paint: left out to keep to your parcel limit",
+  ]
+  expect total(tab) == "$33.00"
+}
+
+test "with none ticked nothing can be placed, and with all ticked it's the whole basket" {
+  tab = open_list()
+  use(tab, ["Mark as placed: Alder"])
+  whole = tab.stored(:local, "project") else panic("it was just stored")
+  use(tab, ["Undo"])
+
+  untick(tab, [glue, tape, saw])
+  expect tab.is_disabled("Mark as placed: Alder") and tab.is_visible("Tick at least one line.")
+  use(tab, [saw, glue, tape, "Mark as placed for $39.00: Alder"])
+  expect placed(tab) == ["Alder", "Glue", "Tape", "Saw", "$39.00"] and total(tab) == "$53.00"
+  expect without_order_id(tab.stored(:local, "project") else "") == without_order_id(whole)
+}
+
+fn without_order_id(saved: Str) -> Text {
+  (before, some(after)) = saved.cut_text(`"placed":[{"id":`) else panic("nothing was placed")
+  "{before}{after.cut(',').1 else panic("an order has more than an id")}"
+}
+
+test "another tab's change drops the ticks" {
+  tab = open_list()
+  untick(tab, [glue])
+  expect tick_boxes(tab) == 3
+  paste(open_tab("/"), "Tape,,Alder,3.50")
+  expect tick_boxes(tab) == 0 and placed(tab).is_empty() and total(tab) == "$53.50"
+  use(tab, ["Place only some: Alder"])
+  expect [glue, "Tape, 1 at $3.50, from Alder", saw].all(line => tab.is_checked(line))
+}
+
+test "one of an item's two lines can be left out" {
+  offers = [offer(1, 10.00, of: 4), offer(1, 3.00)]
+  tab = open_with(catalog_of([alder], [Item { id: 1, name: "Glue", needed: 5, offers }]))
+  expect baskets(tab) == ["Alder", "Glue", "Glue", "$18.00"]
+  untick(tab, ["Glue, 1 at $3.00, from Alder"])
+  use(tab, ["Mark as placed for $15.00: Alder"])
+  expect read(tab, ".receipt small") == ["1 × pack of 4 at $10.00"]
+  expect on_the_list(tab, "ordered") == ["Need 5 · 4 ordered"]
+  expect baskets(tab) == ["Alder", "Glue", "$8.00"] and total(tab) == "$23.00"
+}
+
+test "the ticked lines pay for shipping if they miss the threshold" {
+  tab = open_list(first_shop: Shop { ..alder, free_from: 31.00 })
+  untick(tab, [tape])
+  expect tab.is_visible("Mark as placed for $31.00")
+  use(tab, [tape, glue, "Mark as placed for $33.00: Alder"])
+  expect read(tab, ".receipt dd") == ["$28.00", "$5.00", "$33.00"]
+}
+
+test "the ticked lines can't be placed if they're under the minimum" {
+  tab = open_list(first_shop: Shop { ..alder, minimum: 31.00 })
+  untick(tab, [glue])
+  expect tab.is_disabled("Mark as placed: Alder")
+  expect read(tab, ".ticked") == ["The ticked lines are under this shop's minimum order of $31.00."]
+  use(tab, [glue, tape, "Mark as placed for $36.00: Alder"])
+  expect placed(tab) == ["Alder", "Glue", "Saw", "$36.00"]
+}
