@@ -49,7 +49,11 @@ ul { margin: 0; padding: 0; list-style: none }
 /* The line's words tick its box too, which gives a finger more to aim at. */
 .tick { display: flex; flex: 1; align-items: start; align-self: stretch; gap: 0.5rem; margin: 0; font: inherit }
 .tick input { flex: none; margin-top: 0.2rem }
-.left-out :is(.name, .amount) { color: var(--muted-foreground); text-decoration: line-through }
+@media print { .tick input { display: none } }
+
+@media screen {
+  .left-out :is(.name, .amount) { color: var(--muted-foreground); text-decoration: line-through }
+}
 
 .ticked { margin: 0; font-size: 0.85rem }
 

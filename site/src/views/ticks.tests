@@ -1,5 +1,5 @@
 // Placing a basket without some of its lines.
-import test_tabs { BrowserTab, css, open_tab, role, wait }
+import test_tabs { BrowserTab, css, open_blank_tab, open_tab, role, wait }
 import ../fixtures { catalog_of, offer }
 import ../pages { open_with, paste, read, settle, total, use }
 import ../rules/catalog { Item, Shop }
@@ -148,4 +148,130 @@ test "the ticked lines can't be placed if they're under the minimum" {
   expect read(tab, ".ticked") == ["The ticked lines are under this shop's minimum order of $31.00."]
   use(tab, [glue, tape, "Mark as placed for $36.00: Alder"])
   expect placed(tab) == ["Alder", "Glue", "Saw", "$36.00"]
+}
+
+test "ticking and backing out change no figure, nothing that's saved or copied, and no undo" {
+  tab = open_list()
+  figures = ":is(.grand-total, .summary, .preferences, .basket dl, .lines)"
+  (before, saved) = (read(tab, figures), tab.stored(:local, "project"))
+  tab.click("Copy the basket for Alder")
+  text = tab.copied()
+
+  untick(tab, [glue])
+  use(tab, ["Copy the basket for Birch", "Copy the basket for Alder"])
+  expect tab.copied() == text and read(tab, figures) == before
+  expect tab.stored(:local, "project") == saved and tab.is_disabled("Undo")
+
+  use(tab, ["Back to the whole basket: Alder"])
+  expect tick_boxes(tab) == 0 and read(tab, figures) == before
+  use(tab, ["Place only some: Alder"])
+  expect tab.is_checked(glue)
+  use(tab, [glue, "Back to the whole basket: Alder", "Mark as placed: Alder"])
+  expect placed(tab) == ["Alder", "Glue", "Tape", "Saw", "$39.00"]
+}
+
+test "a change that leaves the basket as it was drops the ticks, and undoing it doesn't restore them" {
+  tab = open_list()
+  untick(tab, [glue])
+  changer = if each(true, false) { tab } else { open_tab("/") }
+  settle()
+  expect tick_boxes(tab) == 3
+  changer.click(
+    each("Pin Paint to Birch", "Mark sold out: Paint at Birch", "Mark as placed: Birch")
+  )
+  if each(true, false) { changer.click("Undo") }
+  settle()
+  expect tick_boxes(tab) == 0 and baskets(tab)[..5] == ["Alder", "Glue", "Tape", "Saw", "$39.00"]
+}
+
+test "a reload or another currency drops the ticks" {
+  tab = open_list()
+  untick(tab, [glue])
+  if each(true, false) { tab.reload() } else { use(tab, ["Menu", "Currency", "EUR"]) }
+  settle()
+  expect tick_boxes(tab) == 0 and tab.is_visible("Place only some")
+}
+
+test "ticks outlast a look at the list, and each basket has its own" {
+  set_time_limit(120s)
+  tab = open_tab("/")
+  settle()
+  use(tab, ["Place only some: Tiny Acres", "Static grass, 2 × 50 g at $7.95, from Tiny Acres"])
+  use(tab, ["Place only some: The Paint Pot", "Hide this note"])
+  tab.click(role(:tab, "Shopping list"))
+  tab.click(role(:tab, "Baskets"))
+  expect read(tab, ".ticked") == [
+    "4 of 5 lines: $40.95 of goods + $4.95 shipping",
+    "8 of 8 lines: $36.15 of goods + $0.00 shipping",
+  ]
+}
+
+test "ticks don't carry over to a basket that a new day has changed" {
+  tab = open_list(first_shop: Shop { ..alder, days: 1 })
+  paste(tab, "Paint,,Alder,20")
+  tab.type("Arrive by", "2027-03-06")
+  settle()
+  untick(tab, [glue])
+  expect tick_boxes(tab) == 3
+  wait(24h)
+  expect baskets(tab) == ["Alder", "Glue", "Tape", "Saw", "Paint", "$59.00"]
+  expect tick_boxes(tab) == 0
+}
+
+test "a tab that missed another's save can't place its ticked lines" {
+  tab = open_list()
+  untick(tab, [glue])
+  newer = (tab.stored(:local, "project") else panic("it was just stored")).replace("3.00", "3.50")
+  tab.store(:local, "project", newer, is_heard: false)
+  use(tab, ["Mark as placed for $33.00: Alder"])
+  expect tab.is_visible("That basket was out of date, so nothing was changed.")
+  expect tab.stored(:local, "project") == newer and tick_boxes(tab) == 0
+}
+
+test "when two tabs have ticks on one basket, placing in one drops the other's" {
+  first = open_list()
+  second = open_tab("/")
+  settle()
+  untick(first, [glue])
+  untick(second, [tape])
+  second.click("Mark as placed for $36.00: Alder")
+  expect tick_boxes(first) == 0 and first.is_disabled("Place only some: Alder")
+  settle()
+  expect placed(first) == ["Alder", "Glue", "Saw", "$36.00"]
+}
+
+test "it can all be done by keyboard, and a second Enter doesn't place what was left out" {
+  tab = open_list()
+  tab.press_in("Place only some: Alder", "enter")
+  expect tab.is_focused(glue)
+  tab.press_in("Back to the whole basket: Alder", "enter")
+  expect tab.is_focused("Place only some: Alder")
+
+  // Each line also has a pin, and "Mark sold out".
+  for key in ["enter", "tab", "tab", "tab", "space"] { tab.press(key) }
+  expect tab.is_focused(tape) and not tab.is_checked(tape)
+  for _ in 0..5 { tab.press("tab") }
+  for _ in 0..2 {
+    tab.press("enter")
+    settle()
+    expect placed(tab) == ["Alder", "Glue", "Saw", "$36.00"]
+  }
+}
+
+test "on a phone, a tap on a line's words unticks it" {
+  set_time_limit(120s)
+  tab = open_blank_tab()
+  tab.add_touch_screen()
+  tab.resize(360, 740)
+  tab.visit("/")
+  settle()
+  tab.tap("Place only some: Tiny Acres")
+  settle()
+  tab.tap(css(".tick .name", text: "Static grass"))
+  settle()
+  expect not tab.overflows_horizontally(css("html"))
+  tab.tap("Mark as placed for $45.90: Tiny Acres")
+  settle()
+  expect placed(tab)
+    == ["Tiny Acres", "Pine trees", "Plaster cloth", "Foam board", "Balsa strips", "$45.90"]
 }
