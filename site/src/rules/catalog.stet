@@ -6,7 +6,7 @@ import time { Date }
 import ./money { Money, Price }
 import ./order { Order }
 import ./placed { OrderId, Placed, cents_paid }
-import ./plan { packs_in, packs_listed }
+import ./plan { packs_in, packs_listed, units_listed }
 
 pub type ShopId = Int
 pub type ItemId = Int
@@ -207,6 +207,9 @@ pub fn Catalog.place(edit self, order: Order, id: OrderId, today: Date) {
   claim @placed == old @placed + [Placed.of(order, id, today)] and @shops == old @shops
   claim @items.size == old @items.size
     and every at, item in old @items { is_left_after(order, item, @items[at]) }
+  claim every item: ItemId {
+    units_placed(@placed, item) == units_placed(old @placed, item) + units_listed(order.lines, item)
+  }
 
   @placed.push(Placed.of(order, id, today))
   @items = @items.map(item => left_after(order, item))

@@ -59,7 +59,7 @@ spec fn packs_ordered(orders: [Order], item: ItemId, position: Int) -> Int {
   orders.sum(order => packs_listed(order.lines, item, position))
 }
 
-spec fn units_listed(lines: [Line], item: ItemId) -> Int {
+pub spec fn units_listed(lines: [Line], item: ItemId) -> Int {
   lines.sum(line => if line.item.id == item { line.offer.pack_size * line.packs } else { 0 })
 }
 

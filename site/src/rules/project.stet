@@ -1,12 +1,12 @@
 // Everything that's saved, and the changes that can be made to it.
 import json { Json }
 import time { Date }
-import ./catalog { Catalog, Item, ItemId, Offer, Shop, ShopId, is_left_after }
+import ./catalog { Catalog, Item, ItemId, Offer, Shop, ShopId, is_left_after, units_placed }
 import ./money { Currency }
 import ./order { Line, LineId, Order }
 import ./pasted { with_rows }
 import ./placed { KeptLine, OrderId, Placed }
-import ./plan { Plan }
+import ./plan { Plan, units_listed }
 import ./preferences { Parcels, Preferences }
 
 // `kept` has the baskets that were left when she placed one, until she changes the list or a
@@ -196,11 +196,51 @@ pub fn Project.place(
       and every at, item in old @catalog.items { is_left_after(ticked, item, @catalog.items[at]) }
   }
 
+  // With every line ticked, it's the basket itself that's placed.
+  claim if succeeds and left_out.is_empty() {
+    @catalog.placed == old @catalog.placed + [Placed.of(order, id, today)]
+      and every at, item in old @catalog.items { is_left_after(order, item, @catalog.items[at]) }
+  }
+
+  // A line that she leaves out is never counted as ordered, and its stock is untouched.
+  claim if succeeds {
+    every item: ItemId {
+      units_placed(@catalog.placed, item)
+        == units_placed(old @catalog.placed, item) + units_ticked(order, left_out, item)
+    }
+  }
+
+  claim every at, item in old @catalog.items {
+    every position, offer in item.offers {
+      if left_out.has(LineId { item: item.id, position }) {
+        @catalog.items[at].offers[position] == offer
+      }
+    }
+  }
+
   if plan.catalog != @catalog or wanted != @wanted { fail OutOfDate {} }
-  @catalog.place(order.without(left_out) else panic("the shop takes this order"), id, today)
+  chosen = order.without(left_out) else panic("the shop takes this order")
+  prove every item: ItemId {
+    units_listed(chosen.lines, item) == units_ticked(order, left_out, item)
+  }
+
+  prove every line in chosen.lines { @catalog.items.has(line.item) }
+  prove every item in @catalog.items {
+    every line in chosen.lines { line.item.id != item.id or line.item.unit == item.unit }
+  }
+
+  @catalog.place(chosen, id, today)
+  prove every item in old @catalog.items { fits_placed(item, @catalog.placed) }
   others = plan.orders.filter(it => it.shop.id != order.shop.id).flat_map(it => it.lines)
   @kept =
     others.map(line => KeptLine { item: line.item.id, position: line.position, packs: line.packs })
+}
+
+spec fn units_ticked(order: Order, left_out: [LineId], item: ItemId) -> Int {
+  order.lines.sum(line => {
+    is_ticked = not left_out.has(LineId { item, position: line.position })
+    if line.item.id == item and is_ticked { line.offer.pack_size * line.packs } else { 0 }
+  })
 }
 
 pub fn Project.cancel(edit self, id: OrderId) {

@@ -39,8 +39,8 @@ pub fn resume(catalog: Catalog, kept: [KeptLine], wanted: Preferences, today: Da
   Plan.of(catalog, cart.lines(market, catalog)) else panic("the search broke a rule")
 }
 
-// The baskets that were left lack any lines that she left out. This returns the best plan found that
-// has all of their items, given what a new search `found`.
+// The baskets that were left lack any lines that she left out. This returns the best plan found
+// that has all of their items, given what a new search `found`.
 pub fn build_on(left: Plan, found: Plan, wanted: Preferences, today: Date) -> Plan {
   proved require found.catalog == left.catalog
   claim result.catalog == left.catalog
