@@ -139,8 +139,8 @@ that no better one exists. That the right searches are run, and their plans comp
   saving is the difference from that plan, for the same items, and is above zero. Finding where each item
   is cheapest is only tested.
 - The plan is no worse than the one made from the baskets that were left when you placed one, if that keeps
-  to your preferences. That those baskets do make a plan, at no higher total, and that none of their items
-  is lost, is only tested.
+  to your preferences. That those baskets do make a plan, that none of their items is lost, and that placing
+  a whole basket doesn't raise the total, is only tested.
 - An item is never blamed on a pin or a date that you haven't set, and "only 4 in stock" is the sum of
   what its offers have.
 
@@ -162,8 +162,13 @@ These are proved of your list:
 
 These are proved of placed orders:
 
-- A placed order has its basket's shop, lines, prices, shipping and total, and its arrival date counts from
-  the day that it's given. Placing takes just its packs off each limited stock.
+- A placed order has its basket's shop, and just the lines that weren't left out, with their packs and prices.
+  Its shipping and total are those of these lines alone, and its arrival date counts from the day that it's
+  given. Placing takes just its packs off each limited stock.
+- A line that's left out is never counted as ordered, and its stock is untouched. With none left out, the
+  order has the basket's own lines, shipping and total.
+- Some of a basket's lines make an order just when there's at least one, and they reach the shop's minimum.
+  That the page leaves out just the unticked lines, and shows that order's total on the button, is only tested.
 - A basket is placed just when it was planned for the list, the placed orders and the preferences as they
   now are. Otherwise nothing changes. That it's also refused on a later day is only tested.
 - Saving or removing an item or a shop, pasting, setting a preference, "Mark sold out" and placing
@@ -192,12 +197,15 @@ tested, as is the rest of this list.
 - **The search with orders placed,** in the same ways on the first four kinds of list. On the first two, no
   basket is all padding. On the first three, placing the baskets in a drawn order changes neither the total
   nor the items, and on one hard list of 60 items the total never rises.
+- **The search after lines are left out.** On the first two kinds of list, it matches the best plan that has
+  the other baskets' items. On lists of twenty shops under a cap, it keeps those items, and flags none that
+  a basket's shop sells.
 - **The explanations:** which reason is given for an unavailable item, what was added for free shipping
   or for a minimum, and when a saving is shown.
 - **The rest of pasting:** how the text is split into cells and read as numbers, which names, units and
   signs match, which rows disagree or are otherwise refused, and that the others are added.
 - **Saving:** that a list's text reads back, including one that the first version wrote.
-- **The page:** that it shows the plan's figures and today's dates, and its forms, files, undo,
+- **The page:** that it shows the plan's figures and today's dates, and its forms, files, tick boxes, undo,
   use in two tabs and layout on a phone.
 
 The search's effort is limited, so on a real list it may miss the very cheapest, and the page says
@@ -261,12 +269,18 @@ and the old figures are dimmed until it's done.
 - Changing the currency changes the sign on placed orders too, and none of their amounts.
 - Cancelling doesn't ask first, since it can be undone. Like placing, it tells the shop nothing.
 - "Mark sold out" waits for the search, as placing does. A placed order's lines don't have it.
+- Ticked lines under a shop's minimum can't be placed, since no order may be. If the shop took the order
+  anyway, lower its minimum under **Shops** first.
+- Ticks outlast a look at another screen, and several baskets can have them at once. At midnight, a basket
+  only loses them if it changes.
+- While the other baskets are saved, a tighter cap's figure also passes over a plan that would beat them by
+  giving up one of their items. Choosing that cap plans afresh, so it can then do better than it showed.
 
 ## The code
 
 In site/src, `rules/` has the types and their claims (with some lemmas in `rules/proofs/`),
 `search/` proposes plans, and `advice/` prices the preferences and explains the result. None of those
-has any state. `state/` has the saved project and the running search, and `views/` draws them.
+has any state. `state/` has the saved project, the running search and the ticks, and `views/` draws them.
 
 The page uses Stet's look, data table, undo, icons, file button, dialogs, menus, tabs, toasts,
 tooltips and shortcuts. It leaves out two parts that might have fitted:
