@@ -117,30 +117,34 @@ search, since the search only proposes what to buy. What's proved is that check:
 - A proposal becomes a plan just when it keeps to the offers, quantities, stock and minimums. The plan
   then has exactly the lines proposed, and flags just the items that they don't buy and that aren't
   fully ordered.
-- The plan that's shown is the best one found that keeps to your preferences. Just after you place a basket,
-  a plan that would beat the other baskets by giving up one of their items doesn't count as found.
 
 That the search's proposals pass the check is only tested. One that broke a preference would be passed
 over, and one that broke another rule would stop the search with a panic.
 
-These are proved of the figures beside the plan. They compare the plans that were found, and don't say
-that no better one exists. That the right searches are run, and their plans compared, is only tested.
+The page runs several searches, and keeps their plans on a shortlist. Below, the "best" plan is the one on
+that shortlist that gets the most items, and then costs least. **Which plans get on the shortlist is only
+tested,** so a better one may exist. After you place a basket, and until your next change, a better plan is
+left off if it gives up another basket's item. Under a cap, a pin or a date can then say "No extra cost"
+though it has one, and a tighter cap can look worse than it is.
 
-- Each preference that you've set has a cost, which is the difference from the best plan found without
-  it. "All together" is the difference from the best plan found with none.
-- Its cost on its own is the difference between the best plan found with only that one and the best found
-  with none. That's left out just when it's the same as its first figure.
-- An amount is exact to the cent, is never negative, and compares two plans that get the same items.
-  Otherwise the cost names just the items that the preference loses, and just those that it gains.
-- Each cap on parcels shows the best plan found under it, so a tighter cap never does better. "No limit"
+These are proved of how the plan is chosen, and of the figures beside it:
+
+- The plan that's shown is the best that keeps to your preferences.
+- Each preference that you've set has a cost, which is the difference from the best plan without it. "All
+  together" is the difference from the best plan with none.
+- Its cost "on its own" compares the best plan with only that preference and the best with none. It's
+  hidden just when the two costs are the same.
+- A cost in money is exact to the cent, is never negative, and compares two plans that get the same items.
+  If their items differ, the cost names just those that the preference loses and those that it gains.
+- Each cap on parcels shows the best plan under it, so a tighter cap never shows a better result. "No limit"
   is always listed. So is your own cap, with the figures of the plan that's shown. No other is below the
   number of placed orders.
 - The plan is no worse than buying each item where it's cheapest, if that keeps to your preferences. A
   saving is the difference from that plan, for the same items, and is above zero. Finding where each item
   is cheapest is only tested.
-- The plan is no worse than the one made from the baskets that were left when you placed one, if that keeps
-  to your preferences. That those baskets do make a plan, that none of their items is lost, and that placing
-  a whole basket doesn't raise the total, is only tested.
+- After you place a basket, the plan is no worse than keeping the other baskets, if they still keep to your
+  preferences. Saving and restoring those baskets is only tested. So is the rule that placing a whole
+  basket loses no item and doesn't raise the total.
 - An item is never blamed on a pin or a date that you haven't set, and "only 4 in stock" is the sum of
   what its offers have.
 
@@ -153,30 +157,30 @@ These are proved of your list:
   Reading it from the form is only tested.
 - Saving an item or a shop, or pasting, changes none of your preferences. Removing an item or a shop
   takes off just its own pins, and leaves your cap and your date. Setting one preference changes no other.
-- A pasted row can only change an item if its name matches that one and no other.
+- A pasted row can only change an item if its name matches that one and no other. Splitting a paste into
+  rows is only tested, so it isn't proved that every row is added.
 - Once an item is on the list, no pasted row changes its unit, or even how that's spelled.
 - A pasted row that gives a unit can only add or change an item whose unit matches it.
-- A pasted row that gives no stock changes no offer's stock. That one which gives a stock changes only the
-  offer that it names is only tested.
+- A pasted row that gives no stock changes no offer's stock. What a row does when it gives one is only tested.
 - A paste that's refused leaves the list as it was. That the page then saves nothing is only tested.
 
 These are proved of placed orders:
 
 - A placed order has its basket's shop, and just the lines that weren't left out, with their packs and prices.
-  Its shipping and total are those of these lines alone, and its arrival date counts from the day that it's
-  given. Placing takes just its packs off each limited stock.
+  Its shipping and total are those of these lines alone, and it's due the shop's delivery time after its own
+  date. Placing takes just its packs off each limited stock.
 - A line that's left out is never counted as ordered, and its stock is untouched. With none left out, the
   order has the basket's own lines, shipping and total.
-- Some of a basket's lines make an order just when there's at least one, and they reach the shop's minimum.
-  That the page leaves out just the unticked lines, and shows that order's total on the button, is only tested.
+- Part of a basket can be placed just when it has at least one line, and reaches the shop's minimum. The tick
+  boxes that choose those lines, and the total on the button, are only tested.
 - A basket is placed just when it was planned for the list, the placed orders and the preferences as they
   now are. Otherwise nothing changes. That it's also refused on a later day is only tested.
 - Saving or removing an item or a shop, pasting, setting a preference, "Mark sold out" and placing
   another basket change no placed order. Cancelling removes just that one, and changes no stock.
 - "Mark sold out" sets that offer's stock to 0, and changes no other offer.
 - Saving an item is refused just when it was ordered in another unit.
-- An item that a paste adds has nothing ordered. One from the form gets a random id, so that's only very
-  likely.
+- An item that a paste adds starts with nothing ordered. For an item from the form that isn't proved, and
+  rests on its random id being new.
 
 ## What's only tested
 
