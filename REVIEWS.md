@@ -88,3 +88,78 @@ README.md gives each of these, and some were accepted before. Each was tried, an
   item or adding one pack beat just one plan, by 6 cents on $584.10.
 - The largest amounts and quantities, 1,000 items, and 60 shops. The slowest was 300 items from 20 shops
   with 100 pins, at 20 seconds on a busy machine.
+
+## 2027-01-08, a second review, of 0f8a24d
+
+The code is the same as above, so bugs 1 to 3 still stand. Here are three more, each seen on the built
+page in Chromium. All are smaller than those: none makes a basket or a total wrong, or loses data.
+
+### Bugs, worst first
+
+**4. With a pin or a date, the page can claim a saving over a plan that's cheaper than its own.** Alder
+ships for $5.00, and Birch for $4.00. Paste these rows, and pin Glue to Alder.
+
+    Glue,1,Alder,20
+    Glue,1,Birch,5
+    Paint,1,Alder,10
+    Paint,1,Birch,9
+
+- Right: no saving, or words that say what it's really measured against. Both items are cheapest at Birch,
+  for $18.00 with shipping, and the pinned plan is $35.00. README.md says that a saving is the difference
+  from "buying each item where it's cheapest".
+- Seen: $35.00, and "$3.00 less than buying each item wherever it's cheapest", though it's $17.00 more. The
+  pin's own "+$17.00" is right. The example does it too. It opens at $272.30 and "$11.90 less", which makes
+  that plan $284.20. With a date five days off, it says $299.05 and "$12.75 less".
+
+**5. Two baskets each call the same spare packs their own, so packs that she needs are called extra.** Alder
+and Birch each ship for $9.00, or free from $20.00. Paste:
+
+    Saw,1,Alder,14
+    Paint,1,Birch,14
+    Glue,3,Alder,2
+    Glue,3,Birch,2
+
+- Right: 3 extra packs in all, for $6.00. The plan rightly buys three Glue at each shop, and she needs three.
+- Seen: both baskets say "To earn free shipping: Glue, 3 extra packs, for $6.00 more". That's 6 extra for
+  $12.00, and it reads as if she needs none of the Glue. It didn't come up in 400 drawn lists.
+
+**6. A sound paste with semicolons and decimal commas is refused, depending on the order of its rows.** Alder
+ships for $5.00, and Birch for $4.00. Paste:
+
+    Glue;1;Alder;4,50
+    Tape;2;Birch;3,20;10
+
+- Right: two items for $16.70. The form says that the last three columns are optional. Each row is taken by
+  itself, and so are both in the other order, or with tabs.
+- Seen: "Nothing was added. On line 2, “20;10” isn't a whole number from 1 to 1000000."
+
+### For the owner to decide
+
+README.md gives each of these limits, and the first review didn't list them. Each was tried.
+
+- **With many shops, the plan can be several percent too dear.** On 20 drawn lists of 40 items from 15 to 30
+  shops with small stocks, a separate search beat 8 by over 2%. The worst was $228.92 from a choice
+  of 27 shops. Given only 6 of those shops, the page itself finds $212.25.
+- **With many shops, a cap can flag an item that would fit.** With 24 or 30 shops and a cap of 4 or 6, it
+  flagged one too many in 3 of 80 tries.
+- **On a long list, a pin's cost isn't always what unpinning saves,** even with nothing placed. With 40 items,
+  6 shops and needs in the hundreds, a pin said "+$4.77", and unpinning saved $5.40. On another list, adding a
+  pin lowered the total by $1.65.
+- **Pasting the same sheet again undoes "Mark sold out",** if the sheet has stocks. The sold-out line is back
+  in its basket, with no warning.
+- **`Glue,10,Alder,4,50` is taken as $4.00 for a pack of 50.** If she meant 4,50 each, her $45.00 of Glue is
+  planned as $4.00. `$1,250` likewise becomes $1.00 for 250. The paste form doesn't mention this.
+
+### What was tried, and held
+
+- 400 drawn lists from six shops, with pins, caps and dates. Read off the page and checked separately, every
+  plan kept to its needs, stock, minimums, thresholds and preferences, and added up to the cent.
+- A separate search, on 136 lists of 11 to 240 items from 6 to 12 shops, with tied prices and large needs. It
+  never beat the page by 1%. On 48 lists with nothing placed, each cap gave just the figures that it had shown.
+- Dates typed slowly, in part, with a short year, and as February 31. A bad one takes off the date that she
+  had, but a notice says that it's bad once she leaves the field, and Undo brings the old one back.
+- Both forms in ten browser languages, and the item form on a phone. Double clicks on its buttons, and on
+  unpinning. Ctrl+Z in a dialog or a field, which leaves the list alone. Sorting and searching the tables.
+- Names that are blank, very long or full of markup, through placing and a reload. Twenty more odd pastes.
+  Files with damaged saved baskets, far dates or a byte order mark.
+- Changes during a search, and with the connection gone. 300 items in 51 parcels took 23 seconds on a busy machine.
