@@ -62,6 +62,12 @@ pub fn paste(tab: BrowserTab, rows: Str) {
   settle()
 }
 
+pub const usual_shops = [
+  Shop { id: 1, name: "Alder", shipping: 5.00, days: 2 },
+  Shop { id: 2, name: "Birch", shipping: 4.00, days: 2 },
+  Shop { id: 3, name: "Cedar", shipping: 4.00, days: 9 },
+]
+
 // The plan is Glue and the Saw from Alder for 31.00, and Paint from Birch for 14.00.
 pub fn open_saw_list() -> BrowserTab {
   alder = Shop { id: 1, name: "Alder", shipping: 5.00, free_from: 30.00, days: 2 }

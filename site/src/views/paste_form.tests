@@ -1,6 +1,6 @@
 import test_tabs { BrowserTab, css, open_tab, role }
 import ../fixtures { catalog_of }
-import ../pages { open_with, read, settle }
+import ../pages { open_with, read, settle, usual_shops }
 import ../rules/catalog { Shop }
 
 with test_tabs
@@ -211,4 +211,28 @@ test "the dialog says which sign a price may have" {
   tab.click(role(:tab, "Shopping list"))
   tab.click("Paste rows")
   expect tab.is_visible("Your list is in {code}, and prices aren't converted. {rule}")
+}
+
+test "rows between two bare inch marks aren't swallowed, and quoted marks are read" {
+  tab = open_with(catalog_of(usual_shops, []))
+  rows = [
+    `Dowel,24,Alder,1.50,12,,"`,
+    "Glue,1,Birch,3",
+    "Tape,1,Birch,2",
+    `Brass rod,36,Birch,1.40,12,,"`,
+  ]
+  text = rows.join("\n").replace(",", each(",", "\t"))
+  expect_refused(tab, text, "On line 1, its quotes don't match up.")
+  expect_accepted(tab, text.replace(`"`, `""""`))
+  expect read(tab, ".item button") == ["Dowel", "Glue", "Tape", "Brass rod"]
+  expect read(tab, ".grand-total strong") == ["$21.20"]
+}
+
+test "ditto marks are refused, but a name can have an inch mark, in quotes or not" {
+  tab = open_with(catalog_of(usual_shops, []))
+  dittos = ["Glue,1,Alder,6", `",1,Birch,5`, "Saw,1,Alder,25", `",1,Birch,24`]
+  expect_refused(tab, dittos.join("\n"), "On line 2, its quotes don't match up.")
+  expect_accepted(tab, [`"1/4"" dowel, oak",1,Birch,2`, `1/2" rod,1,Birch,3`].join("\n"))
+  expect read(tab, ".item button") == [`1/4" dowel, oak`, `1/2" rod`]
+  expect read(tab, ".grand-total strong") == ["$9.00"]
 }
