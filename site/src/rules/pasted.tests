@@ -299,3 +299,47 @@ test "all that a paste says comes true, or it's refused by two rows that clash" 
 
   expect rows.all(row => row.holds_in(after))
 }
+
+// Ways that a name or a unit may end, and what's read. With none, a quote is left open.
+table Quoting | opening: Str | closing: Str | ending: Str? {
+  plain       | ""           | ""           | ""
+  inch_mark   | ""           | `"`          | `"`
+  quoted      | `"`          | `"`          | ""
+  doubled     | ` "`         | `,""" `      | `,"`
+  left_open   | `"`          | ""           | none
+  open_inches | ` "`         | `""`         | none
+}
+
+// With no `unit`, that cell is a bare inch mark.
+data QuotedRow { name: Quoting, unit: Quoting? }
+
+type QuotedRows = List<QuotedRow> where it.size <= 4
+
+fn Quoting.around(self, text: Str) -> Text { "{@opening}{text}{@closing}" }
+
+fn QuotedRow.is_sound(self) -> Bool { @name.ending is not none and @unit?.ending is not none }
+
+fn QuotedRow.cells(self, number: Int) -> List<Text> {
+  // An open name would be closed by a quote in its own line's unit.
+  unit = if @name.ending is none { "m" } else { @unit?.around("m") else `"` }
+  [@name.around("Rod {number}"), "1", "Shop 1", "2", "", "", unit]
+}
+
+test "each line becomes an item, or the first with an open quote is named" (rows: QuotedRows) {
+  (separator, line_end) = (each(",", ", ", ";", "\t"), each("\n", "\r\n", "\r"))
+
+  // Without headings, the guess at the separator can take semicolons for commas.
+  var lines: List<Text> = if separator == ";" { [headings.join(";")] } else { [] }
+  bad_line = rows.find_where(row => not row.is_sound()).map(at => lines.size + at + 1)
+  for at, row in rows { lines.push(row.cells(at + 1).join(separator)) }
+  after = paste(catalog_of([shop(1)], []), lines.join(line_end)) catch e {
+    expect e.line == bad_line
+    return
+  }
+
+  expect bad_line is none and after.items.size == rows.size
+  for at, row in rows {
+    expect after.items[at].name.strip_prefix("Rod {at + 1}") == row.name.ending
+    expect after.items[at].unit.strip_prefix("m") == row.unit?.ending
+  }
+}
