@@ -24,10 +24,14 @@ It opens on an example, of forty supplies from six made-up shops. Press **Start 
    that the shop no longer has. If you go ahead without some lines, press **Place only some** first. The
    rest is planned around what you've ordered.
 
-When you paste, an item's rows share one unit, and units aren't converted. A new item takes its unit
-from its first row, where a blank means pieces. In any later row, a blank means the item's own unit.
-Units are matched as names are, ignoring case and surrounding spaces. A row in any other unit is
-refused, even if it has no offer, and then nothing is added. To change a unit, use the item's own form.
+When you paste, a row ends at the end of its line, so **a quoted cell can't hold a line break.** If a quote
+opens a cell and doesn't close it on that line, the paste is refused, naming the line. An inch mark can be
+inside a name, but as a whole cell it has to be written `""""`.
+
+An item's pasted rows share one unit, and units aren't converted. A new item takes its unit from its first
+row, where a blank means pieces. In any later row, a blank means the item's own unit. Units are matched as
+names are, ignoring case and surrounding spaces. A row in any other unit is refused, even if it has no
+offer, and then nothing is added. To change a unit, use the item's own form.
 
 A row replaces that shop's offer of the same pack size. A blank or missing stock keeps that offer's stock,
 even 0, and for a new offer it means unlimited. The word "unlimited", in any case, lifts a limit.
@@ -206,7 +210,7 @@ tested, as is the rest of this list.
   a basket's shop sells.
 - **The explanations:** which reason is given for an unavailable item, what was added for free shipping
   or for a minimum, and when a saving is shown.
-- **The rest of pasting:** how the text is split into cells and read as numbers, which names, units and
+- **The rest of pasting:** how the text is split into rows and cells and read as numbers, which names, units and
   signs match, which rows disagree or are otherwise refused, and that the others are added.
 - **Saving:** that a list's text reads back, including one that the first version wrote.
 - **The page:** that it shows the plan's figures and today's dates, and its forms, files, tick boxes, undo,

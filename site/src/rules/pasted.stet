@@ -28,34 +28,34 @@ pub fn with_rows(take catalog: Catalog, text: Str, currency: Currency) -> Catalo
   claim if succeeds { are_unordered(result, old catalog.items.size) }
 
   separator: csv.Separator = if text.has('\t') { '\t' } else { csv.guess_separator(text) }
-  repaired = csv.repair(text, separator, leniency: leniency)
-  var reader = csv.reader(repaired, separator), rows_by_item = Map<ItemId, List<(Int, Row)>>()
-  loop {
-    has_row = reader.next() catch e {
-      fail BadRow { line: e.line, problem: "its quotes don't match up" }
-    }
+  var rows_by_item = Map<ItemId, List<(Int, Row)>>()
 
-    if not has_row { return catalog }
+  // Each line is read by itself, so that a quote that's left open can't swallow the next.
+  for at, written in text.replace("\r\n", "\n").replace("\r", "\n").lines() {
+    line = at + 1
+    var reader = csv.reader(csv.repair(written, separator, leniency: leniency), separator)
+    has_row = reader.next() catch _ { fail BadRow { line, problem: "its quotes don't match up" } }
+    if not has_row { continue }
 
     cells = reader.row.map(cell => "{unicode.trim(cell)}")
     if cells.all(cell => cell.is_empty()) or is_heading(cells) { continue }
     if separator == ',' and cut_number(reader.row) is some(number) {
-      fail BadRow { line: reader.line, problem: "“{number}” could be one number or two" }
+      fail BadRow { line, problem: "“{number}” could be one number or two" }
     }
 
     row = add_row(edit catalog, cells, currency) catch e {
-      fail BadRow { line: reader.line, problem: e.problem }
+      fail BadRow { line, problem: e.problem }
     }
 
     edit earlier_rows = rows_by_item.get_or_insert(row.item, [])
-    for (line, earlier) in earlier_rows {
-      if disagreement(row, earlier, line) is some(problem) {
-        fail BadRow { line: reader.line, problem }
-      }
+    for (earlier_line, earlier) in earlier_rows {
+      if disagreement(row, earlier, earlier_line) is some(problem) { fail BadRow { line, problem } }
     }
 
-    earlier_rows.push((reader.line, row))
+    earlier_rows.push((line, row))
   }
+
+  catalog
 }
 
 // Says how a row contradicts an earlier one for its item, on that line. A blank contradicts
