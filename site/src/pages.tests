@@ -73,9 +73,15 @@ pub fn open_saw_list() -> BrowserTab {
   alder = Shop { id: 1, name: "Alder", shipping: 5.00, free_from: 30.00, days: 2 }
   birch = Shop { id: 2, name: "Birch", shipping: 4.00, days: 5 }
   rows = "Glue,1,Alder,6\nGlue,1,Birch,5\nPaint,1,Alder,16\nPaint,1,Birch,10\nSaw,1,Alder,25,1,1"
-  catalog = with_rows(catalog_of([alder, birch], []), rows, :usd) catch _ {
-    panic("the rows are sound")
-  }
+  open_pasted([alder, birch], rows)
+}
 
+pub fn open_pasted(shops: [Shop], rows: Str) -> BrowserTab {
+  catalog = with_rows(catalog_of(shops, []), rows, :usd) catch _ { panic("the rows are sound") }
   open_with(catalog)
+}
+
+pub fn choose_cap(tab: BrowserTab, title: Str) {
+  tab.click(css(".ladder .title", text: title))
+  settle()
 }
