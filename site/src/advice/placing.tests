@@ -2,7 +2,7 @@
 import json
 import random
 import ../fixtures { catalog_of, item, january, offer, shop }
-import ../rules/catalog { Catalog }
+import ../rules/catalog { Catalog, Item }
 import ../rules/order { Line }
 import ../rules/plan { Plan }
 import ../rules/preferences { Preferences }
@@ -113,6 +113,47 @@ test "any change to the list or a preference lets the rest be planned afresh" {
   }
 
   expect project.kept.is_empty()
+}
+
+// The order of an item's offers settles ties, and the baskets that were left name offers by it.
+test "on drawn lists, saving or pasting what's already there changes nothing" (seed: u32) {
+  set_time_limit(120s)
+  (catalog, wanted) = shop_by_shop.roomy_problem(seed)
+  var dice = random.new(seed), project = project_of(catalog, wanted)
+  plan = plan_for(project)
+  if not plan.orders.is_empty() { place(edit project, plan, 0) }
+  before = copy project
+
+  var rows = List<Text>()
+  for listed in before.catalog.items {
+    var offers = copy listed.offers
+    dice.shuffle(edit offers)
+    project.put_item(Item { ..listed, offers })
+    expect project == before
+
+    // A row stands for all of a shop's offers of one size.
+    for sold in offers {
+      if offers.count(it => it.shop == sold.shop and it.pack_size == sold.pack_size) > 1 {
+        continue
+      }
+
+      stock = if dice.below(2) == 0 { "" } else { sold.stock.map(it => "{it}") else "unlimited" }
+      rows.push(
+        "{listed.name},{listed.needed},Shop {sold.shop},{sold.price},{sold.pack_size},{stock}"
+      )
+    }
+  }
+
+  for seller in before.catalog.shops { project.put_shop(seller) }
+  project.add_rows(rows.join("\n"))
+  expect project == before
+}
+
+test "one more of an offer that she already has is a real change" {
+  var project = half_placed()
+  twice = item(3, 1, [offer(3, 1.00), offer(3, 1.00)])
+  project.put_item(twice)
+  expect project.catalog.items.has(twice) and project.kept.is_empty()
 }
 
 test "the baskets that were left aren't used once they'd be late" {

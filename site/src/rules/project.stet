@@ -23,6 +23,10 @@ pub type Project {
   // What's ordered of an item is in the item's own unit. Otherwise it couldn't count toward her
   // need.
   claim every item in @catalog.items { fits_placed(item, @catalog.placed) }
+  // The baskets that were left are given up just when the list or a preference really changes.
+  claim every pub method except [place] {
+    if @catalog == old @catalog and @wanted == old @wanted { @kept == old @kept } else { @kept.is_empty() }
+  }
 
 fn fits_placed(item: Item, placed: [Placed]) -> Bool {
   placed.all(order => order.lines.all(line => line.item != item.id or line.unit == item.unit))
