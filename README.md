@@ -71,6 +71,8 @@ that's out of date can't be placed, so two tabs can't place the same one twice.
   baskets are saved, and only give way to a better plan that has all of their items. **The search puts one
   limit on this:** under a cap with over eight shops, it may now find room for an item that it had missed,
   and the total can then rise by getting more of the list. After any other change, the rest is planned afresh.
+- Saving an item or a shop as it already is, pasting rows that say nothing new, or typing the same date again
+  is no change. It alters no basket and no figure, and isn't a step to undo.
 - A new item starts with nothing ordered, even if it has a removed one's name. The unit of an item that's
   in a placed order can't be changed.
 - Placed orders count toward the parcel cap, and once they reach it nothing more is ordered. No cap below
@@ -157,8 +159,8 @@ These are proved of your list:
 - Every offer's shop exists, and so do every pin's item and shop. No two shops share an id, and no two
   items or placed orders do. An item is in the unit that it was ordered in. A saved list is checked for
   those as it's read, and that check changes nothing in a sound one.
-- An item or a shop that's saved is on the list as it was given, less any offers from unknown shops.
-  Reading it from the form is only tested.
+- An item or a shop that's saved is on the list as it was given, less any offers from unknown shops, and
+  apart from the order of its offers. Reading it from the form is only tested.
 - Saving an item or a shop, or pasting, changes none of your preferences. Removing an item or a shop
   takes off just its own pins, and leaves your cap and your date. Setting one preference changes no other.
 - A pasted row can only change an item if its name matches that one and no other. Splitting a paste into
@@ -181,6 +183,9 @@ These are proved of placed orders:
   now are. Otherwise nothing changes. That it's also refused on a later day is only tested.
 - Saving or removing an item or a shop, pasting, setting a preference, "Mark sold out" and placing
   another basket change no placed order. Cancelling removes just that one, and changes no stock.
+- Saving, removing, pasting, setting a preference, "Mark sold out" and cancelling give up the saved baskets
+  just when they alter the list, the placed orders or the preferences. That saving or pasting what's already
+  there alters none of those is only tested.
 - "Mark sold out" sets that offer's stock to 0, and changes no other offer.
 - Saving an item is refused just when it was ordered in another unit.
 - An item that a paste adds starts with nothing ordered. For an item from the form that isn't proved, and

@@ -158,11 +158,14 @@ pub fn Catalog.put_shop(edit self, shop: Shop) {
   }
 }
 
-// The item is there as she entered it, with every offer whose shop exists.
+// The item is there as she entered it, with every offer whose shop exists, in some order.
 pub spec fn Catalog.has_saved(self, item: Item) -> Bool {
   any listed in @items {
     listed == Item { ..item, offers: listed.offers }
-      and listed.offers == item.offers.filter(offer => @shops.any(shop => shop.id == offer.shop))
+      and is_permutation(
+        listed.offers,
+        item.offers.filter(offer => @shops.any(shop => shop.id == offer.shop)),
+      )
   }
 }
 
@@ -171,12 +174,35 @@ pub spec fn Catalog.has_saved(self, item: Item) -> Bool {
 pub fn Catalog.put_item(edit self, item: Item) {
   claim @has_saved(item) and @shops == old @shops and @placed == old @placed
   claim every other in old @items { other.id == item.id or @items.has(other) }
+  claim @items.size >= old @items.size and every at, other in old @items {
+    if other.id != item.id {
+      @items[at] == other
+    } else {
+      every offer in item.offers {
+        if @shops.any(shop => shop.id == offer.shop) { @items[at].offers.has(offer) }
+      }
+    }
+  }
 
   kept = sold_only_at(@shops, item)
   match @items.find_where(other => other.id == item.id) {
-    some(at) => @items[at] = kept
+    some(at) => if not is_same_item(@items[at], kept) { @items[at] = kept }
     none => @items.push(kept)
   }
+}
+
+// The form and a paste each put offers in their own order. That's no change to her list, and
+// mustn't be saved as one, since the order settles ties and a basket's lines go by it.
+fn is_same_item(a: Item, b: Item) -> Bool {
+  claim if result {
+    every offer in b.offers { a.offers.has(offer) }
+  }
+
+  a == Item { ..b, offers: a.offers } and in_order(a.offers) == in_order(b.offers)
+}
+
+fn in_order(offers: [Offer]) -> List<Offer> {
+  offers.sorted_by(offer => (offer.shop, offer.pack_size, offer.price.units, offer.stock else -1))
 }
 
 pub fn Catalog.remove_item(edit self, id: ItemId) {

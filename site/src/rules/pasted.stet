@@ -173,6 +173,16 @@ fn add_row(edit catalog: Catalog, take cells: List<Text>, currency: Currency) ->
     row.offer = offer
   }
 
+  prove if stock.is_empty() {
+    every listed in catalog.items {
+      if listed.id == item.id {
+        every had in listed.offers {
+          any kept in item.offers { kept == Offer { ..had, price: kept.price } }
+        }
+      }
+    }
+  }
+
   catalog.put_item(item)
   row
 }
@@ -182,6 +192,11 @@ fn is_same_pack(a: Offer, b: Offer) -> Bool { a.shop == b.shop and a.pack_size =
 // The item's form lets a shop have several offers of one size. Without a stock, each keeps its own.
 fn put_offer(edit item: Item, offer: Offer, gives_stock: Bool) {
   claim every other in old item.offers { is_same_pack(other, offer) or item.offers.has(other) }
+  claim if not gives_stock {
+    every other in old item.offers {
+      not is_same_pack(other, offer) or item.offers.has(Offer { ..other, price: offer.price })
+    }
+  }
 
   repriced =
     item.offers.filter(it => is_same_pack(it, offer)).map(it => Offer { ..it, price: offer.price })

@@ -25,7 +25,11 @@ pub type Project {
   claim every item in @catalog.items { fits_placed(item, @catalog.placed) }
   // The baskets that were left are given up just when the list or a preference really changes.
   claim every pub method except [place] {
-    if @catalog == old @catalog and @wanted == old @wanted { @kept == old @kept } else { @kept.is_empty() }
+    if @catalog == old @catalog and @wanted == old @wanted {
+      @kept == old @kept
+    } else {
+      @kept.is_empty()
+    }
   }
 
 fn fits_placed(item: Item, placed: [Placed]) -> Bool {
@@ -85,6 +89,10 @@ spec fn differ_only_in_pins(a: Preferences, b: Preferences) -> Bool {
   a.max_parcels == b.max_parcels and a.deadline == b.deadline
 }
 
+fn Project.plan_afresh_if_changed(edit self, before: Project) {
+  if @catalog != before.catalog or @wanted != before.wanted { @kept = [] }
+}
+
 // Pins the item to this shop, or unpins it if it's pinned there already.
 pub fn Project.toggle_pin(edit self, item: ItemId, shop: ShopId) {
   claim if can_pin(@catalog, item, shop) {
@@ -97,34 +105,38 @@ pub fn Project.toggle_pin(edit self, item: ItemId, shop: ShopId) {
 
   claim @catalog == old @catalog and differ_only_in_pins(@wanted, old @wanted)
 
+  before = copy self
   if @wanted.pins.get(item) == shop {
     @wanted = @wanted.without(:pin(item))
   } else if can_pin(@catalog, item, shop) {
     @wanted.pins[item] = shop
   }
 
-  @kept = []
+  @plan_afresh_if_changed(before)
 }
 
 pub fn Project.cap_parcels(edit self, cap: Parcels?) {
   claim @catalog == old @catalog and @wanted == Preferences { ..old @wanted, max_parcels: cap }
 
+  before = copy self
   @wanted.max_parcels = cap
-  @kept = []
+  @plan_afresh_if_changed(before)
 }
 
 pub fn Project.set_deadline(edit self, day: Date?) {
   claim @catalog == old @catalog and @wanted == Preferences { ..old @wanted, deadline: day }
 
+  before = copy self
   @wanted.deadline = day
-  @kept = []
+  @plan_afresh_if_changed(before)
 }
 
 pub fn Project.clear_preferences(edit self) {
   claim @catalog == old @catalog
 
+  before = copy self
   @wanted = Preferences {}
-  @kept = []
+  @plan_afresh_if_changed(before)
 }
 
 // The item is in a placed order, in another unit.
@@ -136,16 +148,18 @@ pub fn Project.put_item(edit self, item: Item) {
   claim identical(@wanted, old @wanted) and @catalog.placed == old @catalog.placed
 
   if not fits_placed(item, @catalog.placed) { fail UnitInUse {} }
+  before = copy self
   @catalog.put_item(item)
-  @kept = []
+  @plan_afresh_if_changed(before)
 }
 
 pub fn Project.put_shop(edit self, shop: Shop) {
   claim @catalog.shops.has(shop) and @catalog.placed == old @catalog.placed
   claim identical(@wanted, old @wanted)
 
+  before = copy self
   @catalog.put_shop(shop)
-  @kept = []
+  @plan_afresh_if_changed(before)
 }
 
 pub fn Project.remove_item(edit self, item: ItemId) {
@@ -153,9 +167,10 @@ pub fn Project.remove_item(edit self, item: ItemId) {
   claim every other, shop in old @wanted.pins { other == item or @wanted.pins.get(other) == shop }
   claim differ_only_in_pins(@wanted, old @wanted) and @catalog.placed == old @catalog.placed
 
+  before = copy self
   @catalog.remove_item(item)
   @wanted = @wanted.without(:pin(item))
-  @kept = []
+  @plan_afresh_if_changed(before)
 }
 
 pub fn Project.remove_shop(edit self, shop: ShopId) {
@@ -163,17 +178,19 @@ pub fn Project.remove_shop(edit self, shop: ShopId) {
   claim every item, other in old @wanted.pins { other == shop or @wanted.pins.get(item) == other }
   claim differ_only_in_pins(@wanted, old @wanted) and @catalog.placed == old @catalog.placed
 
+  before = copy self
   @catalog.remove_shop(shop)
   @wanted.pins.retain((_, trusted) => trusted != shop)
-  @kept = []
+  @plan_afresh_if_changed(before)
 }
 
 pub fn Project.add_rows(edit self, text: Str) {
   claim identical(@wanted, old @wanted) and @catalog.placed == old @catalog.placed
   claim if fails { identical(self, old self) }
 
+  before = copy self
   @catalog = with_rows(copy @catalog, text, @currency)
-  @kept = []
+  @plan_afresh_if_changed(before)
 }
 
 // She pressed a button on a basket that was planned for an earlier list.
@@ -251,9 +268,9 @@ pub fn Project.cancel(edit self, id: OrderId) {
   claim @catalog.placed == (old @catalog.placed).filter(order => order.id != id)
   claim @catalog.items == old @catalog.items and identical(@wanted, old @wanted)
 
-  if not @catalog.placed.any(order => order.id == id) { return }
+  before = copy self
   @catalog.cancel(id)
-  @kept = []
+  @plan_afresh_if_changed(before)
 }
 
 // Sets the stock of the line's offer to 0. Its position means nothing once the item has been
@@ -267,8 +284,9 @@ pub fn Project.sell_out(edit self, line: Line) {
   claim every other in old @catalog.items { other.id == line.item.id or @catalog.items.has(other) }
 
   if not @catalog.items.has(line.item) { fail OutOfDate {} }
+  before = copy self
   @catalog.put_item(sold_out(line))
-  @kept = []
+  @plan_afresh_if_changed(before)
 }
 
 fn sold_out(line: Line) -> Item {
