@@ -85,3 +85,14 @@ pub fn choose_cap(tab: BrowserTab, title: Str) {
   tab.click(css(".ladder .title", text: title))
   settle()
 }
+
+// Places just this item's line of the shop's basket.
+pub fn place_only(tab: BrowserTab, item: Str, shop: Str) {
+  tab.click("Place only some: {shop}")
+  for name in read(tab, ".tick .name") {
+    if name != item { tab.click(css(".tick .name", text: name)) }
+  }
+
+  tab.click(css(".ticked + button"))
+  settle()
+}

@@ -1,7 +1,8 @@
 import test_tabs { BrowserTab, css, open_tab, role }
 import ../fixtures { catalog_of, item, offer, shop }
 import ../pages {
-  choose_cap, open_pasted, open_saw_list, open_with, paste, read, settle, total, use, usual_shops,
+  choose_cap, open_pasted, open_saw_list, open_with, paste, place_only, read, settle, total, use,
+  usual_shops,
 }
 import ../rules/catalog { Shop }
 
@@ -152,4 +153,28 @@ test "typing the same date again keeps that basket too" {
   for day in ["2027-03-02", "2027-03-20"] { tab.type("Arrive by", day) }
   settle()
   expect_wire_kept(tab)
+}
+
+const cheapest = "than buying each item wherever it's cheapest"
+
+test "with a pin, the saving says that the other plan keeps to it too" {
+  tab = open_pasted(
+    usual_shops,
+    "Glue,1,Alder,20\nGlue,1,Birch,5\nPaint,1,Alder,10\nPaint,1,Birch,9",
+  )
+  tab.click(role(:tab, "Shopping list"))
+  tab.click("Pin Glue to Alder")
+  tab.click(role(:tab, "Baskets"))
+  settle()
+  expect total(tab) == "$35.00" and read(tab, ".pins .badge") == ["+$17.00"]
+  expect read(tab, ".saving") == ["$3.00 less {cheapest} while keeping to your pin too."]
+}
+
+test "with an order placed, the saving is said to be on what's left" {
+  rows = "Saw,1,Alder,25\nTape,1,Alder,3\nGlue,1,Alder,6\nGlue,1,Birch,5\nPaint,1,Alder,10\nPaint,1,Birch,9"
+  tab = open_pasted(usual_shops, rows)
+  expect total(tab) == "$49.00" and read(tab, ".saving") == ["$2.00 less {cheapest}."]
+  place_only(tab, "Saw", "Alder")
+  expect total(tab) == "$54.00"
+  expect read(tab, ".saving") == ["$2.00 less on what's left to order {cheapest}."]
 }
