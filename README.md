@@ -49,6 +49,10 @@ A row is also refused if its name fits more than one of your items or shops, or 
 among its digits, as in `4€50`. Where commas separate the cells, write numbers without them.
 `Glue, 10, Alder, 4,50` is refused, but `Glue,10,Alder,4,50` means 4.00 for a pack of 50.
 
+Above the baskets, the saving compares the plan with buying each item wherever it's cheapest. That other plan
+keeps to your pins and your date too, and the page names those that you've set. It ignores your cap. With an
+order placed, the saving is on what's left to order, and the page says so.
+
 On a phone, the baskets come before the preferences, and a **Preferences** button stays on the screen.
 
 The last 100 changes can be undone until you reload. The menu saves the list to a file, and sets the
@@ -145,9 +149,9 @@ These are proved of how the plan is chosen, and of the figures beside it:
 - Each cap on parcels shows the best plan under it, so a tighter cap never shows a better result. "No limit"
   is always listed. So is your own cap, with the figures of the plan that's shown. No other is below the
   number of placed orders.
-- The plan is no worse than buying each item where it's cheapest, if that keeps to your preferences. A
-  saving is the difference from that plan, for the same items, and is above zero. Finding where each item
-  is cheapest is only tested.
+- The plan is no worse than buying what's left to order where each item is cheapest, within your pins and
+  your date, if that keeps to your cap. A saving is the difference from that plan, for the same items, and
+  is above zero. Finding where each item is cheapest within those is only tested, as are the saving's words.
 - After you place a basket, the plan is no worse than keeping the other baskets, if they still keep to your
   preferences. Saving and restoring those baskets is only tested. So is the rule that placing a whole
   basket loses no item and doesn't raise the total.

@@ -50,9 +50,7 @@ view Summary(report: Report) {
   <section class="summary paper">
     <h2>{headline(report)}</h2>
     if report.saving is some(saving) {
-      <p class="saving">
-        <b>"{price(saving)} less"</b>" than buying each item wherever it's cheapest."
-      </p>
+      <p class="saving"><b>"{price(saving)} less"</b>" {compared_with(report)}."</p>
     }
     if plan.total > 0 {
       <div class="shares" aria-hidden="true">
@@ -73,6 +71,26 @@ view Summary(report: Report) {
       </ul>
     }
   </section>
+}
+
+// The other plan has the same placed orders, and keeps to her pins and her date, but not her cap.
+fn compared_with(report: Report) -> Text {
+  var kept_to = List<Text>()
+  pins = report.wanted.pins.size
+  if pins > 0 {
+    kept_to.push(if pins == 1 { "your pin" } else { "your pins" })
+  }
+
+  if report.wanted.deadline is not none { kept_to.push("your date") }
+
+  part = if report.plan.catalog.placed.is_empty() { "" } else { "on what's left to order " }
+  terms = if kept_to.is_empty() {
+    ""
+  } else {
+    ", in a plan that keeps to {kept_to.join(" and ")} too"
+  }
+
+  "{part}than buying each item wherever it's cheapest{terms}"
 }
 
 fn headline(report: Report) -> Text {

@@ -167,7 +167,7 @@ test "with a pin, the saving says that the other plan keeps to it too" {
   tab.click(role(:tab, "Baskets"))
   settle()
   expect total(tab) == "$35.00" and read(tab, ".pins .badge") == ["+$17.00"]
-  expect read(tab, ".saving") == ["$3.00 less {cheapest} while keeping to your pin too."]
+  expect read(tab, ".saving") == ["$3.00 less {cheapest}, in a plan that keeps to your pin too."]
 }
 
 test "with an order placed, the saving is said to be on what's left" {
