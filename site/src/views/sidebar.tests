@@ -2,7 +2,9 @@ import json
 import test_tabs { BrowserTab, css, role }
 import time
 import ../fixtures { catalog_of, january, offer }
-import ../pages { open_with, read, settle, workshop }
+import ../pages {
+  choose_cap, open_pasted, open_with, place_only, read, settle, total, use, usual_shops, workshop,
+}
 import ../rules/catalog { Item, Shop }
 import ../rules/money { Money }
 import ../rules/preferences { Preferences }
@@ -191,4 +193,34 @@ test "each preference shows what dropping it saves, and what it costs on its own
     on_its_own = badges[badges.size - 1].replace("On its own: ", "")
     expect fair_words(brute_force.best(catalog, alone), with_none).has(on_its_own)
   }
+}
+
+test "after placing under a cap, a pin or a date costs what dropping it changes" {
+  set_time_limit(120s)
+  rows = "Saw,1,Alder,25\nGlue,1,Alder,6\nTape,1,Alder,3\nPaint,1,Birch,10\nPaint,1,Cedar,2"
+  tab = open_pasted(usual_shops, rows)
+  (place, drop) = each((".pins", "Unpin Paint"), (".deadline", "Clear the date"))
+  if place == ".pins" {
+    tab.click(role(:tab, "Shopping list"))
+    tab.click("Pin Paint to Birch")
+    tab.click(role(:tab, "Baskets"))
+  } else {
+    tab.type("Arrive by", "2027-03-06")
+  }
+
+  settle()
+  choose_cap(tab, "At most 2")
+  place_only(tab, "Saw", "Alder")
+  plan = ".unavailable b, .basket :is(h3, .name)"
+  for _ in 0..2 {
+    expect read(tab, plan) == ["Glue:", "Tape:", "Birch", "Paint"] and total(tab) == "$44.00"
+    expect read(tab, "{place} .badge") == ["Loses 2 items, gains 1", "On its own: +$8.00"]
+    expect tab.attribute(css("{place} .cost .badge"), "data-tip")
+      == "Loses Glue and Tape. Gains Paint."
+    tab.reload()
+    settle()
+  }
+
+  use(tab, [drop])
+  expect read(tab, plan) == ["Paint:", "Alder", "Glue", "Tape"] and total(tab) == "$44.00"
 }
