@@ -84,6 +84,8 @@ that's out of date can't be placed, so two tabs can't place the same one twice.
 - Pins and the date bind only new orders. A placed order that's due later says "Arrives after your date".
 - The total, the headline and each cap's figures include placed orders. A preference's costs, and the
   saving, compare plans with the same placed orders.
+- A preference's cost compares the plan that's shown with the one that you'd get by dropping it. Dropping it
+  plans the rest afresh, so under a cap even a pin that's in no plan's way can lose items and gain others.
 - **Cancel order** removes a placed order, and its items are planned again. It gives no stock back, since
   the shop may have sold it. Placing, cancelling and **Mark sold out** are each one step to undo, stock
   included.
@@ -134,8 +136,8 @@ over, and one that broke another rule would stop the search with a panic.
 The page runs several searches, and keeps their plans on a shortlist. Below, the "best" plan is the one on
 that shortlist that gets the most items, and then costs least. **Which plans get on the shortlist is only
 tested,** so a better one may exist. After you place a basket, and until your next change, a better plan is
-left off if it gives up another basket's item. Under a cap, a pin or a date can then say "No extra cost"
-though it has one, and a tighter cap can look worse than it is.
+passed over if it gives up another basket's item. It isn't shown, and a tighter cap's figure leaves it out, so
+that cap can look worse than it is. It does count for each preference's costs, and for a looser cap.
 
 These are proved of how the plan is chosen, and of the figures beside it:
 
@@ -143,7 +145,7 @@ These are proved of how the plan is chosen, and of the figures beside it:
 - Each preference that you've set has a cost, which is the difference from the best plan without it. "All
   together" is the difference from the best plan with none.
 - Its cost "on its own" compares the best plan with only that preference and the best with none. It's
-  hidden just when the two costs are the same.
+  hidden just when the two costs are the same, as they always are if it's your only one.
 - A cost in money is exact to the cent, is never negative, and compares two plans that get the same items.
   If their items differ, the cost names just those that the preference loses and those that it gains.
 - Each cap on parcels shows the best plan under it, so a tighter cap never shows a better result. "No limit"
@@ -217,6 +219,8 @@ tested, as is the rest of this list.
 - **The search after lines are left out.** On the first two kinds of list, it matches the best plan that has
   the other baskets' items. On lists of twenty shops under a cap, it keeps those items, and flags none that
   a basket's shop sells.
+- **The costs during a checkout.** On drawn lists of seven items under a cap, where no plans tie, each cost
+  and each looser cap's figure is what making that change really gives, after each basket or part of one.
 - **The explanations:** which reason is given for an unavailable item, what was added for free shipping
   or for a minimum, and when a saving is shown.
 - **The rest of pasting:** how the text is split into rows and cells and read as numbers, which names, units and
@@ -258,6 +262,9 @@ and the old figures are dimmed until it's done.
 - A preference costs what you'd save by dropping just that one, so the costs needn't add up to "All
   together". With two or more set, each is also priced on its own, against having none, and that's shown
   if the amount or the items differ.
+- Under a cap, two plans can leave out different items, and tie in their number and in the total. A cost may
+  then be measured against one, though dropping the preference gives the other. So dropping one that says "No
+  extra cost" can swap items, but gets no more of them and saves nothing.
 - If a preference loses items, that's shown in place of an amount. If it gains others, it says "Loses 1
   item, gains 1". Point at that badge or tab to it, to see their names.
 - New orders are taken to be placed today, delivery is in calendar days, and the date itself is in time.

@@ -94,3 +94,22 @@ test "whatever has been placed, each cost is what dropping that preference chang
     project.place(basket, report.plan, report.wanted, id, january(1), left_out: left_out)
   }
 }
+
+// The other half of item 2 and all of item 3 cost the same, and there's only room for one of them.
+test "a cost names the half-paid item that a new search would give up on a tie" {
+  items = [
+    item(1, 1, [offer(1, 10.00)]),
+    item(2, 2, [offer(1, 2.00, stock: 1), offer(3, 3.00, stock: 1)]),
+    item(3, 1, [offer(2, 3.00)]),
+  ]
+  var project =
+    Project(catalog_of([shop(1, shipping: 9.00, free_from: 12.00), shop(2), shop(3)], items))
+  project.cap_parcels(2)
+  project.toggle_pin(1, 1)
+  first = report_for(project)
+  project.place(first.plan.orders[0], first.plan, first.wanted, 0, january(1))
+
+  report = report_for(project)
+  expect report.costs.get(:pin(1)) == :items([items[2]], [project.catalog.items[1]])
+  expect_true_costs(project, report)
+}

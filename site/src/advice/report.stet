@@ -2,7 +2,8 @@
 //
 // A preference is priced by searching again without it, and with it alone. The plans from all those
 // searches go in one pool, and every figure is the pool's best for its own preferences. So the
-// figures agree with each other, even where one search was luckier than another.
+// figures agree with each other, even where one search was luckier than another. After she places a
+// basket, some plans may not be shown, but they still count toward what a preference costs.
 import time { Date }
 import ../rules/catalog { Catalog, Item }
 import ../rules/money { Money }
@@ -136,6 +137,7 @@ pub fn Report.of(
     wanted,
     left: built,
     plans: [Plan.buy_nothing(catalog)],
+    passed_over: [found],
     searched: [wanted],
   }
 
@@ -158,18 +160,21 @@ pub fn Report.of(
 }
 
 // `wanted` is what she has set, and `left` is the best plan with the items of the baskets that were
-// left when she placed one. `patience` is the effort that its searches share for trying everything
-// on a small list.
+// left when she placed one. `passed_over` has what a new search found, and any plan that beats
+// `left` by giving up one of those items. `patience` is the effort that its searches share for
+// trying everything on a small list.
 type Pool {
   catalog: Catalog,
   today: Date,
   wanted: Preferences,
   left: Plan?,
   plans: List<Plan>,
+  passed_over: List<Plan> = [],
   searched: List<Preferences>,
   patience: Int = full_effort,
 }
   claim every plan in @plans { plan.catalog == @catalog }
+  claim every plan in @passed_over { plan.catalog == @catalog }
   claim any plan in @plans { plan.orders.is_empty() }
 
 // It suits her, and no other plan that does gets more of the list, or as much of it for less.
@@ -190,12 +195,22 @@ fn Pool.add(edit self, take plan: Plan) {
   proved require plan.catalog == @catalog
   claim @catalog == old @catalog and @today == old @today
   claim every other in old @plans { @plans.has(other) }
+  claim @plans.has(old plan) or @passed_over.has(old plan)
 
   if @left is some(left) and plan.is_better_than(left) and @wanted.are_met_by(plan, @today) {
-    if plan.unavailable.any(item => not left.lacks(item.id)) { return }
+    if plan.unavailable.any(item => not left.lacks(item.id)) { return @passed_over.push(plan) }
   }
 
   @plans.push(plan)
+}
+
+// Dropping or loosening a preference gives up the baskets that were left, so then any plan may win,
+// and a tie goes to the new search.
+fn Pool.afresh(self) -> Pool {
+  claim result.plans == @passed_over + @plans
+  claim result.catalog == @catalog and result.today == @today
+
+  Pool { ..self, left: none, plans: @passed_over + @plans, passed_over: [] }
 }
 
 // The searches share their effort, so that many pins don't mean a long wait.
@@ -217,20 +232,42 @@ fn Pool.report(self, wanted: Preferences, caps: [Parcels?], obvious: Plan?) -> R
   proved require make_a_ladder(caps, wanted)
   proved require every cap in caps { may_offer(cap, @catalog, wanted) }
   claim result.wanted == wanted and result.today == @today and @has_as_best(result.plan, wanted)
-  claim every one, price in result.costs { @prices_at(price, result.plan, wanted.without(one)) }
-  claim every one, price in result.costs_alone { @prices_alone_at(price, wanted.only(one)) }
-  claim @prices_at(result.cost_of_all, result.plan, Preferences {})
-  claim every rung in result.ladder { @has_as_rung(rung, wanted) }
+  claim every one, price in result.costs {
+    @afresh().prices_at(price, result.plan, wanted.without(one))
+  }
+
+  // If she has just one preference, it's already on its own.
+  claim if result.costs.size == 1 {
+    result.costs_alone == result.costs
+  } else {
+    every one, price in result.costs_alone { @afresh().prices_alone_at(price, wanted.only(one)) }
+  }
+
+  claim @afresh().prices_at(result.cost_of_all, result.plan, Preferences {})
+  claim every rung in result.ladder {
+    if is_tighter(wanted.max_parcels, rung.cap) {
+      @afresh().has_as_rung(rung, wanted)
+    } else {
+      @has_as_rung(rung, wanted)
+    }
+  }
+
   claim is_saving(result.saving, result.plan, obvious)
 
   plan = @best(wanted)
+  afresh = @afresh()
+  costs = afresh.costs(plan, wanted)
   Report {
     wanted,
     today: @today,
-    costs: @costs(plan, wanted),
-    costs_alone: @costs_alone(wanted),
-    cost_of_all: @price(plan, Preferences {}),
-    ladder: caps.map(cap => @rung(wanted, cap)),
+    costs_alone: if costs.size == 1 { costs } else { afresh.costs_alone(wanted) },
+    costs,
+    cost_of_all: afresh.price(plan, Preferences {}),
+    ladder: caps.map(cap => if loosens(cap, wanted) {
+      afresh.rung(wanted, cap)
+    } else {
+      @rung(wanted, cap)
+    }),
     saving: saving(plan, obvious),
     plan,
   }
@@ -308,6 +345,11 @@ fn Pool.rung(self, wanted: Preferences, cap: Parcels?) -> Rung {
 
   plan = @best(Preferences { ..wanted, max_parcels: cap })
   Rung { cap, total: plan.total, unavailable: plan.unavailable.size }
+}
+
+fn loosens(cap: Parcels?, wanted: Preferences) -> Bool {
+  own = wanted.max_parcels else return false
+  (cap else return true) > own
 }
 
 // A cap above what the uncapped plan uses would change nothing, and one below the number of placed
