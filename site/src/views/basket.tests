@@ -1,6 +1,8 @@
 import test_tabs { BrowserTab, css, open_tab, role, wait }
 import ../fixtures { catalog_of, offer }
-import ../pages { open_saw_list, open_with, paste, read, settle, total, use }
+import ../pages {
+  open_pasted, open_saw_list, open_with, paste, read, settle, total, use, usual_shops,
+}
 import ../rules/catalog { Item, Shop }
 
 with test_tabs
@@ -188,4 +190,12 @@ test "only the remainder is planned, from the stock that's left or that she ente
 
   paste(tab, "Glue,,Alder,4.00,1,4")
   expect read(tab, basket) == ["Alder", "4 at $4.00 · 6 in all"] and total(tab) == "$24.00"
+}
+
+test "two baskets that are padded with one item don't both name its spare packs" {
+  shops = usual_shops[..2].map(it => Shop { ..it, shipping: 9.00, free_from: 20.00 })
+  tab = open_pasted(shops, "Saw,1,Alder,14\nPaint,1,Birch,14\nGlue,3,Alder,2\nGlue,3,Birch,2")
+  expect read(tab, ".lines small").count(it => it == "3 at $2.00 · 6 in all") == 2
+  expect total(tab) == "$40.00"
+  expect read(tab, ".stretches li") == ["Glue 3 extra packs, for $6.00 more"]
 }
