@@ -1,4 +1,6 @@
+import random
 import ../fixtures { catalog_of, item, january, offer, shop, with_order }
+import ../rules/catalog { Shop }
 import ../rules/money { Price }
 import ../search/search { search }
 import ../search/shop_by_shop
@@ -93,4 +95,69 @@ test "what's only for free shipping can be left out, and the shop still takes th
       expect (stretch.aim == :free_shipping) == (rest >= order.shop.minimum)
     }
   }
+}
+
+// Each of three shops sells one item in two sizes, and its basket is at or a little over its
+// threshold. She needs some of what they come to, and may have ordered a pack already.
+fn shared_item_plan(seed: u32) -> Plan {
+  var dice = random.new(seed), offers = List<Offer>(), packs = List<Int>(), shops = List<Shop>()
+  var units = 0
+  for id in 0..3 {
+    var cents = 0
+    for least in [1, 0] {
+      sold = offer(id, Money.units(1 + dice.below(9)), of: 1 + dice.below(4))
+      count = least + dice.below(3)
+      cents += count * sold.price.units
+      units += count * sold.pack_size
+      offers.push(sold)
+      packs.push(count)
+    }
+
+    threshold = Money.units(max(1, cents - dice.below(2) * dice.below(9)))
+    shops.push(shop(id, shipping: 5.00, free_from: threshold))
+  }
+
+  listed = item(1, 1 + dice.below(units), offers)
+  var catalog = catalog_of(shops, [listed])
+  if dice.below(3) == 0 { catalog = with_order(catalog, listed, 0, 1) }
+  lines = List.filled_by(6, at => Line {
+    item: listed,
+    position: at,
+    offer: offers[at],
+    packs: packs[at],
+  })
+
+  Plan.of(catalog, lines.filter(it => it.packs > 0)) else panic("these lines keep the rules")
+}
+
+fn most_units_for(cents: Int, offers: [Offer]) -> Int {
+  first = offers.first() else return 0
+  choices = List.filled_by(cents / first.price.units + 1, count => {
+    count * first.pack_size + most_units_for(cents - count * first.price.units, offers[1..])
+  })
+
+  choices.max() else panic("buying none is a choice")
+}
+
+test "she can do without all the extra packs, or all the extra money, at once" (seed: u32) {
+  plan = shared_item_plan(seed)
+  listed = plan.catalog.items[0]
+  var without_packs = plan.catalog.ordered(listed.id), without_money = without_packs
+  for order in plan.orders {
+    sizes = order.lines.flat_map(it => List.filled(it.packs, it.offer.pack_size)).sorted()
+    extra =
+      stretches(order, plan, Preferences {}).first_where(it => it.tactic is not :moved_from(_))
+    named = if extra?.tactic is some(:spare_packs(count)) { count } else { 0 }
+    without_packs += sizes[named..].sum()
+    without_money += if extra is some(stretch) {
+      most_units_for(
+        (order.goods - stretch.extra).units,
+        listed.offers.filter(it => it.shop == order.shop.id),
+      )
+    } else {
+      sizes.sum()
+    }
+  }
+
+  expect without_packs >= listed.needed and without_money >= listed.needed
 }
