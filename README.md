@@ -222,7 +222,7 @@ tested, as is the rest of this list.
 - **The costs during a checkout.** On drawn lists of seven items under a cap, where no plans tie, each cost
   and each looser cap's figure is what making that change really gives, after each basket or part of one.
 - **The explanations:** which reason is given for an unavailable item, what was added for free shipping
-  or for a minimum, and when a saving is shown.
+  or for a minimum, that you can do without all the extras at once, and when a saving is shown.
 - **The rest of pasting:** how the text is split into rows and cells and read as numbers, which names, units and
   signs match, which rows disagree or are otherwise refused, and that the others are added.
 - **Saving:** that a list's text reads back, including one that the first version wrote.
@@ -258,6 +258,8 @@ and the old figures are dimmed until it's done.
 - On a small list, a cheaper plan is worth a slower search, up to about a second. The limits that are given
   above, including those under a cap, are accepted.
 - An item may be split between shops and pack sizes. If there isn't enough of it, none is bought.
+- You can do without all that the baskets call extra, at once, and still have what you need. If several are
+  padded with one item, its spare packs are named first where it's dearest.
 - Pins and the date are never bent. An item that they rule out is flagged.
 - A preference costs what you'd save by dropping just that one, so the costs needn't add up to "All
   together". With two or more set, each is also priced on its own, against having none, and that's shown

@@ -11,7 +11,8 @@ pub type Aim = free_shipping | minimum | both
 
 pub type Tactic = spare_packs(count: Int) | bigger_pack | other_packs | moved_from(shop: Text)
 
-pub data Stretch { item: Item, tactic: Tactic, extra: Money, aim: Aim }
+// `spare_units` is how much less of the item she'd have without it.
+pub data Stretch { item: Item, tactic: Tactic, extra: Money, aim: Aim, spare_units: Int = 0 }
 
 // Returns what the order would miss if its goods dropped by this much.
 fn aim_of(order: Order, drop: Money) -> Aim? {
@@ -28,10 +29,10 @@ fn aim_of(order: Order, drop: Money) -> Aim? {
 pub fn stretches(order: Order, plan: Plan, wanted: Preferences) -> List<Stretch> {
   var found = List<Stretch>()
   for item in plan.catalog.items {
-    lines = order.lines.filter(line => line.item.id == item.id)
+    lines = lines_for(item, order)
     if lines.is_empty() { continue }
 
-    if within_shop(item, lines, order, plan) is some(stretch) {
+    if within_shop(item, order, surplus_for(item, order, plan)) is some(stretch) {
       found.push(stretch)
     } else if not wanted.pins.has(item.id) {
       if between_shops(item, lines, order, plan) is some(stretch) { found.push(stretch) }
@@ -41,18 +42,32 @@ pub fn stretches(order: Order, plan: Plan, wanted: Preferences) -> List<Stretch>
   found
 }
 
-// Compares the lines with the cheapest way for the same shop to supply its part of the item.
-fn within_shop(item: Item, lines: [Line], order: Order, plan: Plan) -> Stretch? {
-  surplus = plan.units_of(item.id) - plan.catalog.remainder(item)
-  offers = offers_at(item, order.shop.id)
-  plain = try cheapest_mix(offers.map(pack_of), lines.sum(line => line.units()) - surplus)
-
-  var largest_plain = 0
-  for at, count in plain.counts {
-    if count > 0 { largest_plain = max(largest_plain, offers[at].pack_size) }
+// Returns how much of the item this order may call extra. The orders that have it share one
+// surplus, and the one where it's dearest counts first.
+fn surplus_for(item: Item, order: Order, plan: Plan) -> Int {
+  var surplus = plan.units_of(item.id) - plan.catalog.remainder(item)
+  sharing = plan.orders.filter(it => it.lines.any(line => line.item.id == item.id))
+  for other in sharing.sorted_by(it => -unit_price(lines_for(item, it))) {
+    if other.shop.id == order.shop.id { break }
+    surplus -= within_shop(item, other, surplus)?.spare_units else 0
   }
 
-  spares = count_spares(lines, surplus)
+  surplus
+}
+
+// Compares the order with the cheapest way for the same shop to supply its part of the item.
+fn within_shop(item: Item, order: Order, surplus: Int) -> Stretch? {
+  lines = lines_for(item, order)
+  offers = offers_at(item, order.shop.id)
+  plain = try cheapest_mix(offers.map(pack_of), units_of(lines) - surplus)
+
+  var largest_plain = 0, plain_units = 0
+  for at, count in plain.counts {
+    if count > 0 { largest_plain = max(largest_plain, offers[at].pack_size) }
+    plain_units += count * offers[at].pack_size
+  }
+
+  (spares, units_in_spares) = count_spares(lines, surplus)
   tactic = if spares > 0 {
     Tactic.spare_packs(spares)
   } else if lines.any(line => line.offer.pack_size > largest_plain) {
@@ -62,10 +77,12 @@ fn within_shop(item: Item, lines: [Line], order: Order, plan: Plan) -> Stretch? 
   }
 
   extra = cost_of(lines) - Money.units(plain.cents)
-  Stretch { item, tactic, extra, aim: try aim_of(order, extra) }
+  spare_units = max(units_in_spares, units_of(lines) - plain_units)
+  Stretch { item, tactic, extra, aim: try aim_of(order, extra), spare_units }
 }
 
-fn count_spares(lines: [Line], surplus: Int) -> Int {
+// Returns the number of packs, and how much is in them.
+fn count_spares(lines: [Line], surplus: Int) -> (Int, Int) {
   var spares = 0, left = surplus
   for line in lines {
     packs = min(line.packs, left / line.offer.pack_size)
@@ -73,7 +90,7 @@ fn count_spares(lines: [Line], surplus: Int) -> Int {
     left -= packs * line.offer.pack_size
   }
 
-  spares
+  (spares, surplus - left)
 }
 
 // Looks for a lower price on all that's left of the item, at another shop that's sending a parcel
@@ -98,4 +115,12 @@ fn offers_at(item: Item, shop: ShopId) -> List<Offer> {
   item.offers.filter(offer => offer.shop == shop)
 }
 
+fn lines_for(item: Item, order: Order) -> List<Line> {
+  order.lines.filter(line => line.item.id == item.id)
+}
+
+fn units_of(lines: [Line]) -> Int { lines.sum(line => line.units()) }
+
 fn cost_of(lines: [Line]) -> Money { lines.sum(line => line.cost()) }
+
+fn unit_price(lines: [Line]) -> F64 { F64(cost_of(lines).units) / F64(units_of(lines)) }

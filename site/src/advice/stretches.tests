@@ -161,3 +161,19 @@ test "she can do without all the extra packs, or all the extra money, at once" (
 
   expect without_packs >= listed.needed and without_money >= listed.needed
 }
+
+// Shop 1 takes two of item 1 to ship free, and Shop 2 takes three, at a higher price.
+test "all the spare packs are named, starting where they're dearest" {
+  (needed, named) = each((1, [1, 3]), (2, [0, 3]), (3, [0, 2]), (5, [0, 0]))
+  items = [
+    item(1, needed, [offer(1, 1.00), offer(2, 1.25)]),
+    item(2, 1, [offer(1, 18.00)]),
+    item(3, 1, [offer(2, 16.25)]),
+  ]
+  shops = [1, 2].map(id => shop(id, shipping: 9.00, free_from: 20.00))
+  plan = search(catalog_of(shops, items), Preferences {}, january(8))
+  for at, order in plan.orders {
+    expect stretches(order, plan, Preferences {}).map(it => it.tactic)
+      == if named[at] == 0 { [] } else { [Tactic.spare_packs(named[at])] }
+  }
+}
