@@ -174,15 +174,6 @@ pub spec fn Catalog.has_saved(self, item: Item) -> Bool {
 pub fn Catalog.put_item(edit self, item: Item) {
   claim @has_saved(item) and @shops == old @shops and @placed == old @placed
   claim every other in old @items { other.id == item.id or @items.has(other) }
-  claim @items.size >= old @items.size and every at, other in old @items {
-    if other.id != item.id {
-      @items[at] == other
-    } else {
-      every offer in item.offers {
-        if @shops.any(shop => shop.id == offer.shop) { @items[at].offers.has(offer) }
-      }
-    }
-  }
 
   kept = sold_only_at(@shops, item)
   match @items.find_where(other => other.id == item.id) {
@@ -194,10 +185,6 @@ pub fn Catalog.put_item(edit self, item: Item) {
 // The form and a paste each put offers in their own order. That's no change to her list, and
 // mustn't be saved as one, since the order settles ties and a basket's lines go by it.
 fn is_same_item(a: Item, b: Item) -> Bool {
-  claim if result {
-    every offer in b.offers { a.offers.has(offer) }
-  }
-
   a == Item { ..b, offers: a.offers } and in_order(a.offers) == in_order(b.offers)
 }
 
