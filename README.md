@@ -48,6 +48,7 @@ kind of dollar, and a price with no sign fits any list. Prices in CHF take no si
 A row is also refused if its name fits more than one of your items or shops, or if its price has a sign
 among its digits, as in `4€50`. Where commas separate the cells, write numbers without them.
 `Glue, 10, Alder, 4,50` is refused, but `Glue,10,Alder,4,50` means 4.00 for a pack of 50.
+If semicolons separate the cells and a cell has a comma, a sound paste may be refused. Use tabs for those.
 
 Above the baskets, the saving compares the plan with buying each item wherever it's cheapest. That other plan
 keeps to your pins and your date too, and the page names those that you've set. It ignores your cap. With an

@@ -1,8 +1,10 @@
 # Reviews
 
+Bugs 1 to 5 below have since been mended. Bug 6 is still open.
+
 ## 2027-01-08, of a70b72e
 
-Three bugs, each seen on the built page in Chromium. None is mended yet.
+Three bugs, each seen on the built page in Chromium.
 
 ### Bugs, worst first
 
