@@ -1,6 +1,7 @@
 // What's planned after she places a basket without some of its lines.
 import json
 import random
+import ../drawn { roomy_problem, small_problem }
 import ../fixtures { catalog_of, item, january, offer, shop }
 import ../rules/catalog { Catalog, Item, Offer }
 import ../rules/money { Money }
@@ -8,7 +9,8 @@ import ../rules/order { Line }
 import ../rules/plan { Plan }
 import ../rules/preferences { Parcels, Preferences }
 import ../rules/project { Project, SavedProject }
-import ../search/brute_force { Outcome, still_needed }
+import ../search/brute_force
+import ../search/outcomes { Outcome, still_needed }
 import ../search/shop_by_shop
 import ./report { Report }
 
@@ -45,13 +47,9 @@ test "on drawn lists, the rest is the best plan that has the other baskets' item
   set_time_limit(240s)
   is_small = each(true, false)
   var dice = random.new(seed)
-  (catalog, drawn) = if is_small {
-    brute_force.small_problem(seed)
-  } else {
-    shop_by_shop.roomy_problem(seed)
-  }
+  (catalog, as_drawn) = if is_small { small_problem(seed) } else { roomy_problem(seed) }
 
-  wanted = Preferences { ..drawn, max_parcels: each(drawn.max_parcels, some(2)) }
+  wanted = Preferences { ..as_drawn, max_parcels: each(as_drawn.max_parcels, some(2)) }
   first = Report.of(catalog, wanted, january(1))
   for at, basket in first.plan.orders {
     var left_out = List<Line>()

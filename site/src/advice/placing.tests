@@ -1,17 +1,15 @@
 // Placing a basket, with nothing else changed, doesn't raise the total or lose an item.
 import json
 import random
+import ../drawn { bulk_problem, hard_list, roomy_problem, small_problem }
 import ../fixtures { catalog_of, item, january, offer, shop }
 import ../rules/catalog { Catalog, Item }
 import ../rules/order { Line }
 import ../rules/plan { Plan }
 import ../rules/preferences { Preferences }
 import ../rules/project { Project, SavedProject }
-import ../search/brute_force
-import ../search/offer_by_offer
+import ../search/outcomes { still_needed }
 import ../search/resume { resume }
-import ../search/shop_by_shop
-import ./big_lists { hard_list }
 import ./report { Report }
 
 fn project_of(catalog: Catalog, wanted: Preferences) -> Project {
@@ -35,11 +33,7 @@ test "on drawn lists, baskets placed in any order leave the total and the items 
   seed: u32,
 ) {
   set_time_limit(240s)
-  (catalog, wanted) = each(
-    brute_force.small_problem(seed),
-    shop_by_shop.roomy_problem(seed),
-    offer_by_offer.bulk_problem(seed),
-  )
+  (catalog, wanted) = each(small_problem(seed), roomy_problem(seed), bulk_problem(seed))
   var dice = random.new(seed), project = project_of(catalog, wanted)
   first = plan_for(project)
   var plan = copy first
@@ -51,7 +45,7 @@ test "on drawn lists, baskets placed in any order leave the total and the items 
   }
 
   for listed in catalog.items {
-    expect plan.lacks(listed.id) or brute_force.still_needed(listed, project.catalog.placed) == 0
+    expect plan.lacks(listed.id) or still_needed(listed, project.catalog.placed) == 0
   }
 }
 
@@ -118,7 +112,7 @@ test "any change to the list or a preference lets the rest be planned afresh" {
 // The order of an item's offers settles ties, and the baskets that were left name offers by it.
 test "on drawn lists, saving or pasting what's already there changes nothing" (seed: u32) {
   set_time_limit(120s)
-  (catalog, wanted) = shop_by_shop.roomy_problem(seed)
+  (catalog, wanted) = roomy_problem(seed)
   var dice = random.new(seed), project = project_of(catalog, wanted)
   plan = plan_for(project)
   if not plan.orders.is_empty() { place(edit project, plan, 0) }

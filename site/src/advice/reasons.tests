@@ -1,6 +1,6 @@
+import ../drawn { small_problem, with_placed }
 import ../fixtures { catalog_of, item, january, offer, shop, with_order }
 import ../rules/catalog { Offer }
-import ../search/brute_force
 import ../search/search { search }
 
 fn reason(offers: [Offer], wanted: Preferences = Preferences {}) -> Reason {
@@ -29,8 +29,8 @@ test "the reason is about what's left to order" {
 }
 
 test "the parcel cap is never blamed unless there is one" (seed: u32) {
-  (fresh, wanted) = brute_force.small_problem(seed)
-  catalog = each(fresh, brute_force.with_placed(fresh, seed))
+  (fresh, wanted) = small_problem(seed)
+  catalog = each(fresh, with_placed(fresh, seed))
   for left_out in search(catalog, wanted, january(1)).unavailable {
     expect wanted.max_parcels is not none
       or reason_for(left_out, catalog, wanted, january(1)) != :parcel_cap

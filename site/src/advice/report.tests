@@ -1,7 +1,8 @@
+import ../drawn { hard_list, roomy_problem, small_problem, with_placed }
 import ../fixtures { catalog_of, item, january, offer, shop, with_order }
-import ../search/brute_force { Outcome }
+import ../search/brute_force
+import ../search/outcomes { Outcome }
 import ../search/shop_by_shop
-import ./big_lists { hard_list }
 
 const tape = item(1, 1, [offer(1, 1.00), offer(2, 3.50), offer(3, 4.00)])
 const glue = item(2, 1, [offer(2, 9.00), offer(3, 2.25)])
@@ -105,20 +106,20 @@ fn expect_exact_report(
 
 test "on small lists, each cost and each rung is what trying everything gives" (seed: u32) {
   set_time_limit(120s)
-  (catalog, wanted) = brute_force.small_problem(seed)
+  (catalog, wanted) = small_problem(seed)
   expect_exact_report(catalog, wanted, variant => brute_force.best(catalog, variant))
 }
 
 test "with unlimited stock, each cost and each rung is what trying every order gives" (seed: u32) {
   set_time_limit(240s)
-  (catalog, wanted) = shop_by_shop.roomy_problem(seed)
+  (catalog, wanted) = roomy_problem(seed)
   expect_exact_report(catalog, wanted, variant => shop_by_shop.best(catalog, variant))
 }
 
 test "with orders placed, each cost and each rung is what trying every order gives" (seed: u32) {
   set_time_limit(240s)
-  (fresh, wanted) = shop_by_shop.roomy_problem(seed)
-  catalog = brute_force.with_placed(fresh, seed)
+  (fresh, wanted) = roomy_problem(seed)
+  catalog = with_placed(fresh, seed)
   expect_exact_report(catalog, wanted, variant => shop_by_shop.best(catalog, variant))
 }
 

@@ -1,9 +1,9 @@
 import random
+import ../drawn { roomy_problem }
 import ../fixtures { catalog_of, item, january, offer, shop, with_order }
 import ../rules/catalog { Shop }
 import ../rules/money { Price }
 import ../search/search { search }
-import ../search/shop_by_shop
 
 // Shop 1 ships free from 20.00, and its order is the one that's explained.
 fn explain(items: [Item], wanted: Preferences = Preferences {}) -> List<(Int, Tactic, Money)> {
@@ -86,7 +86,7 @@ test "nothing is said to earn free shipping that the order would have earned wit
 test "what's only for free shipping can be left out, and the shop still takes the order" (
   seed: u32,
 ) {
-  (catalog, wanted) = shop_by_shop.roomy_problem(seed)
+  (catalog, wanted) = roomy_problem(seed)
   plan = search(catalog, wanted, january(1))
   for order in plan.orders {
     for stretch in stretches(order, plan, wanted) {

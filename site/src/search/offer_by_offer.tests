@@ -1,56 +1,10 @@
 // A third model of the search, for larger needs. For each choice of how every shop is used, it
 // tries every count of every offer, and gives up only on a purchase that plainly can't be the
 // cheapest. Like the others, it shares no code with the search or the rules.
-import random
-import ../fixtures { catalog_of, item, january, offer, shop }
-import ../rules/catalog { Catalog, Item, Offer, Shop }
-import ../rules/money { Money }
+import ../rules/catalog { Item, Offer, Shop }
 import ../rules/placed { Placed }
 import ../rules/preferences { Preferences }
-import ./brute_force { still_needed }
-
-// Returns three shops and up to five items, with needs of up to 40. Unit prices often tie, and the
-// stock often forces a split.
-pub fn bulk_problem(seed: u32) -> (Catalog, Preferences) {
-  var dice = random.new(seed), shops = List<Shop>(), items = List<Item>(), wanted = Preferences {}
-  var usual_total = 0
-  for id in 0..1 + dice.below(5) {
-    (needed, usual) = (max(1 + dice.below(40), 1 + dice.below(40)), 50 * (1 + dice.below(4)))
-    var offers = List<Offer>()
-    for at in 0..3 + dice.below(2) {
-      size = if dice.below(4) > 0 { 1 } else { 2 + dice.below(9) }
-      price = Money.units(size * (usual + [0, 0, 25, 50][dice.below(4)]))
-      var made = offer(if at < 3 { at } else { dice.below(3) }, price, of: size)
-      if dice.below(4) > 0 {
-        made.stock = (needed / 3 + 1 + dice.below(needed / 2 + 1)) / size
-      }
-
-      offers.push(made)
-    }
-
-    items.push(item(id, needed, offers))
-    usual_total += needed * usual
-    if dice.below(16) == 0 { wanted.pins[id] = dice.below(3) }
-  }
-
-  // The thresholds are around each shop's fair share, so that they compete.
-  for id in 0..3 {
-    var made = shop(id, shipping: Money.units(100 * dice.below(11)), days: dice.below(5))
-    if dice.below(8) > 0 {
-      made.free_from = Money.units(usual_total * (20 + dice.below(30)) / 100)
-    }
-
-    if dice.below(4) == 0 {
-      made.minimum = Money.units(usual_total * dice.below(30) / 100)
-    }
-
-    shops.push(made)
-  }
-
-  if dice.below(8) == 0 { wanted.max_parcels = 2 }
-  if dice.below(8) == 0 { wanted.deadline = january(4) }
-  (catalog_of(shops, items), wanted)
-}
+import ./outcomes { still_needed }
 
 // How a shop is used: the goods that it has to be sent, and its shipping. None is for no order.
 data Terms { goods: Int, shipping: Int }
@@ -123,7 +77,7 @@ fn steps_for(items: [Item], terms: [Terms?], wanted: Preferences, placed: [Place
   steps + [Step.start(0)]
 }
 
-const impossible = 1_000_000_000
+pub const impossible = 1_000_000_000
 
 type Model {
   steps: List<Step>,
@@ -182,12 +136,4 @@ fn Model.plain_cost(edit self, at: Int, units: Int, set: Int) -> Int {
 
   @plain_costs[(at, units, set)] = least
   least
-}
-
-test "on small lists, it agrees with trying everything" (seed: u32) {
-  set_time_limit(120s)
-  (catalog, wanted) = brute_force.small_problem(seed)
-  best = brute_force.best(catalog, wanted)[0]
-  bought = catalog.items.filter(it => not best.left_out.has(it.id))
-  expect cheapest(catalog.shops, bought, wanted, impossible) == best.cents
 }

@@ -1,8 +1,10 @@
 import random
+import ../drawn { bulk_problem, roomy_problem, small_problem, with_placed }
 import ../fixtures { catalog_of, item, january, offer, shop }
 import ../rules/catalog { Item, Offer, Shop }
-import ./brute_force { Outcome, with_placed }
+import ./brute_force
 import ./offer_by_offer
+import ./outcomes { Outcome, cents_spent, still_needed }
 import ./shop_by_shop
 
 // With no patience, a small list is searched as a long one is.
@@ -86,7 +88,7 @@ test "with no effort to spend, the whole list is still bought" {
 
 test "on small lists, it does as well as trying everything" (seed: u32) {
   set_time_limit(120s)
-  (catalog, wanted) = brute_force.small_problem(seed)
+  (catalog, wanted) = small_problem(seed)
   best = brute_force.best(catalog, wanted)
   for plan in [search(catalog, wanted, january(1)), search_as_long(catalog, wanted, january(1))] {
     expect wanted.are_met_by(plan, january(1))
@@ -96,7 +98,7 @@ test "on small lists, it does as well as trying everything" (seed: u32) {
 
 test "on lists with unlimited stock, it does as well as trying every order" (seed: u32) {
   set_time_limit(240s)
-  (catalog, wanted) = shop_by_shop.roomy_problem(seed)
+  (catalog, wanted) = roomy_problem(seed)
   best = shop_by_shop.best(catalog, wanted)
   for plan in [search(catalog, wanted, january(1)), search_as_long(catalog, wanted, january(1))] {
     expect wanted.are_met_by(plan, january(1))
@@ -108,7 +110,7 @@ test "on lists with unlimited stock, it does as well as trying every order" (see
 test "those lists often call for five or more extra packs, of an offer with unlimited stock" {
   var for_minimum = 0, for_shipping = 0
   for seed in 0..200 {
-    (catalog, wanted) = shop_by_shop.roomy_problem(u32(seed))
+    (catalog, wanted) = roomy_problem(u32(seed))
     plan = search(catalog, wanted, january(1))
     for order in plan.orders {
       is_padded = order.lines.any(
@@ -126,7 +128,7 @@ test "those lists often call for five or more extra packs, of an offer with unli
 
 test "with needs of up to 40, limited stock and tied prices, nothing is cheaper" (seed: u32) {
   set_time_limit(240s)
-  (catalog, wanted) = offer_by_offer.bulk_problem(seed)
+  (catalog, wanted) = bulk_problem(seed)
   plan = search(catalog, wanted, january(1))
   expect wanted.are_met_by(plan, january(1))
   bought = catalog.items.filter(it => not plan.lacks(it.id))
@@ -137,14 +139,14 @@ test "with needs of up to 40, limited stock and tied prices, nothing is cheaper"
 // No basket is all padding, and none has a free pack of something that's fully ordered.
 fn pads_only_what_is_needed(plan: Plan) -> Bool {
   plan.orders.all(order => {
-    padding = order.lines.filter(it => brute_force.still_needed(it.item, plan.catalog.placed) == 0)
+    padding = order.lines.filter(it => still_needed(it.item, plan.catalog.placed) == 0)
     padding.size < order.lines.size and padding.all(it => it.offer.price > 0)
   })
 }
 
 test "with orders placed, it does as well as trying every order for the rest" (seed: u32) {
   set_time_limit(240s)
-  (fresh, wanted) = each(brute_force.small_problem(seed), shop_by_shop.roomy_problem(seed))
+  (fresh, wanted) = each(small_problem(seed), roomy_problem(seed))
   catalog = with_placed(fresh, seed)
   best = shop_by_shop.best(catalog, wanted)
   (found, as_long) =
@@ -167,7 +169,7 @@ test "with orders placed, it does as well as trying every order for the rest" (s
 
 test "padding from thirteen kinds of pack lands right on a minimum" {
   seed: u32 = 1449305835
-  (fresh, wanted) = shop_by_shop.roomy_problem(seed)
+  (fresh, wanted) = roomy_problem(seed)
   plan = search(with_placed(fresh, seed), wanted, january(1))
   expect plan.orders.map(it => it.goods) == [1.59] and plan.orders[0].shop.minimum == 1.59
 }
@@ -176,7 +178,7 @@ test "padding from thirteen kinds of pack lands right on a minimum" {
 test "those orders often call for padding, leave part of an item out, or pass the cap" {
   var padded = 0, part_flagged = 0, past_cap = 0
   for seed in 0..300 {
-    (fresh, wanted) = shop_by_shop.roomy_problem(u32(seed))
+    (fresh, wanted) = roomy_problem(u32(seed))
     catalog = with_placed(fresh, u32(seed))
     plan = search(catalog, wanted, january(1))
     padded += plan.orders.count(order => order.lines.any(it => catalog.remainder(it.item) == 0))
@@ -189,12 +191,12 @@ test "those orders often call for padding, leave part of an item out, or pass th
 
 test "with needs of up to 40 and orders placed, nothing is cheaper for the rest" (seed: u32) {
   set_time_limit(240s)
-  (fresh, wanted) = offer_by_offer.bulk_problem(seed)
+  (fresh, wanted) = bulk_problem(seed)
   catalog = with_placed(fresh, seed)
   plan = search(catalog, wanted, january(1))
   expect wanted.are_met_by(plan, january(1))
   bought = catalog.items.filter(it => not plan.lacks(it.id))
-  cents = plan.total.units - brute_force.cents_spent(catalog.placed)
+  cents = plan.total.units - cents_spent(catalog.placed)
   expect offer_by_offer.cheapest(catalog.shops, bought, wanted, cents + 1, placed: catalog.placed)
     == cents
 }

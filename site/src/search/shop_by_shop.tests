@@ -1,47 +1,10 @@
 // A second model of the search, for lists that have too many purchases to try one by one. It tries
 // every order that each shop could be sent, and keeps only the cheapest of the purchases that come
 // to the same haul. Like the first, it shares no code with the search or the rules.
-import random
-import ../fixtures { catalog_of, item, january, offer, shop }
-import ../rules/catalog { Catalog, Item, Offer, Shop }
-import ../rules/money { Money }
+import ../rules/catalog { Catalog, Item, Shop }
 import ../rules/placed { Placed }
 import ../rules/preferences { Preferences }
-import ./brute_force { Outcome, best_of, cents_spent, still_needed, with_placed }
-
-// Returns up to six shops and six items. Most stock is unlimited, and some packs are so cheap that
-// it takes dozens to reach a minimum or a threshold.
-pub fn roomy_problem(seed: u32) -> (Catalog, Preferences) {
-  var dice = random.new(seed), shops = List<Shop>(), items = List<Item>(), wanted = Preferences {}
-
-  // Ids count down, so that one that's mistaken for a position is noticed.
-  for at in 0..1 + dice.below(6) {
-    var made = shop(9 - at, shipping: Money.units(dice.below(5) * 53), days: dice.below(5))
-    if dice.below(4) > 0 { made.free_from = Money.units(dice.below(240)) }
-    if dice.below(2) > 0 { made.minimum = Money.units(dice.below(160)) }
-    shops.push(made)
-  }
-
-  for at in 0..1 + dice.below(6) {
-    var offers = List<Offer>()
-    for _ in 0..1 + dice.below(4) {
-      price = Money.units(dice.below(if dice.below(3) == 0 { 12 } else { 60 }))
-      var made = offer(shops[dice.below(shops.size)].id, price, of: 1 + dice.below(4))
-      if dice.below(3) == 0 {
-        made.stock = dice.below(if dice.below(2) == 0 { 3 } else { 30 })
-      }
-
-      offers.push(made)
-    }
-
-    items.push(item(7 - at, 1 + dice.below(6), offers))
-    if dice.below(8) == 0 { wanted.pins[7 - at] = offers[0].shop }
-  }
-
-  if dice.below(3) == 0 { wanted.max_parcels = 1 + dice.below(3) }
-  if dice.below(4) == 0 { wanted.deadline = january(1 + dice.below(5)) }
-  (catalog_of(shops, items), wanted)
-}
+import ./outcomes { Outcome, best_of, cents_spent, still_needed }
 
 // How much has been bought of each item, counting no more than is needed.
 type Units = List<Int>
@@ -127,12 +90,4 @@ fn baskets_at(seller: Shop, items: [Item], wanted: Preferences) -> Set<(Units, I
   }
 
   baskets
-}
-
-test "on small lists, the two models agree" (seed: u32) {
-  set_time_limit(120s)
-  (catalog, wanted) = brute_force.small_problem(seed)
-  for list in [catalog, with_placed(catalog, seed)] {
-    expect best(list, wanted) == brute_force.best(list, wanted)
-  }
 }

@@ -1,15 +1,15 @@
 import json
 import test_tabs { BrowserTab, css, role }
 import time
+import ../drawn { small_problem }
 import ../fixtures { catalog_of, january, offer }
-import ../pages {
-  choose_cap, open_pasted, open_with, place_only, read, settle, total, use, usual_shops, workshop,
-}
+import ../pages { choose_cap, open_pasted, open_with, place_only, read, settle, total, use, usual_shops, workshop }
 import ../rules/catalog { Item, Shop }
 import ../rules/money { Money }
 import ../rules/preferences { Preferences }
 import ../rules/project { SavedProject }
-import ../search/brute_force { Outcome }
+import ../search/brute_force
+import ../search/outcomes { Outcome }
 
 with test_tabs
 
@@ -162,7 +162,7 @@ fn fair_words(tighter: [Outcome], looser: [Outcome]) -> List<Text> {
 
 test "each preference shows what dropping it saves, and what it costs on its own" (seed: u32) {
   set_time_limit(240s)
-  catalog = brute_force.small_problem(seed).0
+  catalog = small_problem(seed).0
   pins = catalog.items[1..].map(it => Preferences {
     pins: Map.of([it], _ => (it.id, it.offers[0].shop)),
   })
