@@ -3,6 +3,8 @@ import time
 import ./rules/catalog { Catalog, Days, Item, Offer, Quantity, Shop, Stock }
 import ./rules/money { Price }
 import ./rules/order { Line, Order }
+import ./rules/preferences { Preferences }
+import ./rules/project { Project }
 
 pub fn january(day: Int) -> time.Date { time.Date.of(2027, 1, day) else panic("not in January") }
 
@@ -28,6 +30,15 @@ pub fn catalog_of(shops: [Shop], items: [Item]) -> Catalog {
   var made = Catalog()
   for one in shops { made.put_shop(one) }
   for one in items { made.put_item(one) }
+  made
+}
+
+pub fn project_of(catalog: Catalog, wanted: Preferences) -> Project {
+  var made = Project(catalog)
+  for pinned, trusted in wanted.pins { made.toggle_pin(pinned, trusted) }
+  made.cap_parcels(wanted.max_parcels)
+  made.set_deadline(wanted.deadline)
+  expect made.wanted == wanted
   made
 }
 

@@ -1,13 +1,13 @@
 // At each step of a checkout, a preference costs what she finds when she really drops it.
-import json
 import random
-import ../fixtures { catalog_of, item, january, offer, shop }
+import ../fixtures { catalog_of, item, january, offer, project_of, shop }
 import ../rules/catalog { Item, Offer }
 import ../rules/money { Money }
-import ../rules/order { LineId }
+import ../rules/order { Line }
 import ../rules/plan { Plan }
 import ../rules/preferences { Preference, Preferences }
-import ../rules/project { Project, SavedProject }
+import ../rules/project { Project }
+import ./checkout { place, plan_for, report_for }
 import ./report { Cost, Report }
 
 // The cap is usually too tight for the list. Each offer has one pack, and its own bit in the odd
@@ -31,11 +31,7 @@ fn capped_project(edit dice: random.Rng) -> Project {
   }
 
   if dice.below(3) == 0 { wanted.deadline = january(5) }
-  json.decode<Project>(json.encode(SavedProject { catalog: catalog_of(shops, items), wanted }))
-}
-
-fn report_for(project: Project) -> Report {
-  Report.of(project.catalog, project.wanted, january(1), kept: project.kept)
+  project_of(catalog_of(shops, items), wanted)
 }
 
 fn plan_without(take project: Project, dropped: [Preference]) -> Plan {
@@ -47,7 +43,7 @@ fn plan_without(take project: Project, dropped: [Preference]) -> Plan {
     }
   }
 
-  report_for(project).plan
+  plan_for(project)
 }
 
 fn change_between(with_it: Plan, without: Plan) -> Cost {
@@ -70,7 +66,7 @@ fn expect_true_costs(project: Project, report: Report) {
   for rung in report.ladder {
     var raised = copy project
     raised.cap_parcels(rung.cap)
-    plan = report_for(raised).plan
+    plan = plan_for(raised)
     expect (rung.unavailable, rung.total) == (plan.unavailable.size, plan.total)
     if rung.cap == project.wanted.max_parcels { break }
   }
@@ -84,14 +80,13 @@ test "whatever has been placed, each cost is what dropping that preference chang
     expect_true_costs(project, report)
     if report.plan.orders.is_empty() { return }
 
-    basket = report.plan.orders[dice.below(report.plan.orders.size)]
-    var left_out = List<LineId>()
-    for line in basket.lines[1..] {
-      if dice.below(2) == 0 { left_out.push(line.id()) }
+    at = dice.below(report.plan.orders.size)
+    var left_out = List<Line>()
+    for line in report.plan.orders[at].lines[1..] {
+      if dice.below(2) == 0 { left_out.push(line) }
     }
 
-    id = project.catalog.placed.size
-    project.place(basket, report.plan, report.wanted, id, january(1), left_out: left_out)
+    place(edit project, report.plan, at, left_out: left_out)
   }
 }
 
@@ -106,8 +101,8 @@ test "a cost names the half-paid item that a new search would give up on a tie" 
     Project(catalog_of([shop(1, shipping: 9.00, free_from: 12.00), shop(2), shop(3)], items))
   project.cap_parcels(2)
   project.toggle_pin(1, 1)
-  first = report_for(project)
-  project.place(first.plan.orders[0], first.plan, first.wanted, 0, january(1))
+  first = plan_for(project)
+  place(edit project, first, 0)
 
   report = report_for(project)
   expect report.costs.get(:pin(1)) == :items([items[2]], [project.catalog.items[1]])

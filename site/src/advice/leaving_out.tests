@@ -1,27 +1,18 @@
 // What's planned after she places a basket without some of its lines.
-import json
 import random
 import ../drawn { roomy_problem, small_problem }
-import ../fixtures { catalog_of, item, january, offer, shop }
+import ../fixtures { catalog_of, item, january, offer, project_of, shop }
 import ../rules/catalog { Catalog, Item, Offer }
 import ../rules/money { Money }
 import ../rules/order { Line }
 import ../rules/plan { Plan }
 import ../rules/preferences { Parcels, Preferences }
-import ../rules/project { Project, SavedProject }
+import ../rules/project { Project }
 import ../search/brute_force
 import ../search/outcomes { Outcome, still_needed }
 import ../search/shop_by_shop
+import ./checkout { flagged, place, plan_for, report_for }
 import ./report { Report }
-
-// Places the basket at this position without these lines, reloads the page, and plans the rest.
-fn after_placing(first: Report, at: Int, left_out: [Line]) -> Report {
-  (plan, wanted) = (first.plan, first.wanted)
-  var project = json.decode<Project>(json.encode(SavedProject { catalog: plan.catalog, wanted }))
-  project.place(plan.orders[at], plan, wanted, 0, january(1), left_out: left_out.map(it => it.id()))
-  project = json.decode<Project>(json.encode(project))
-  Report.of(project.catalog, wanted, january(1), kept: project.kept)
-}
 
 // Returns the ids of the items that the other baskets finish, unless one of those baskets is under
 // its minimum without the rest.
@@ -50,17 +41,20 @@ test "on drawn lists, the rest is the best plan that has the other baskets' item
   (catalog, as_drawn) = if is_small { small_problem(seed) } else { roomy_problem(seed) }
 
   wanted = Preferences { ..as_drawn, max_parcels: each(as_drawn.max_parcels, some(2)) }
-  first = Report.of(catalog, wanted, january(1))
-  for at, basket in first.plan.orders {
+  fresh = project_of(catalog, wanted)
+  first = plan_for(fresh)
+  for at, basket in first.orders {
     var left_out = List<Line>()
     for line in basket.lines {
       if dice.below(2) == 0 { left_out.push(line) }
     }
 
     if basket.without(left_out.map(it => it.id())) is none { continue }
-    report = after_placing(first, at, left_out)
+    var project = copy fresh
+    place(edit project, first, at, left_out: left_out)
+    report = report_for(project)
     later = report.plan.catalog
-    keeping = items_to_keep(first.plan, at, later)
+    keeping = items_to_keep(first, at, later)
     best = if is_small {
       brute_force.best(later, wanted, keeping: keeping)
     } else {
@@ -75,11 +69,14 @@ test "on drawn lists, the rest is the best plan that has the other baskets' item
   }
 }
 
-fn first_report(catalog: Catalog, cap: Parcels?) -> Report {
-  Report.of(catalog, Preferences { max_parcels: cap }, january(1))
+fn capped(catalog: Catalog, cap: Parcels) -> Project {
+  project_of(catalog, Preferences { max_parcels: cap })
 }
 
-fn flagged(report: Report) -> List<Int> { report.plan.unavailable.map(it => it.id) }
+fn with_first_line_placed(take project: Project, plan: Plan, at: Int) -> Project {
+  place(edit project, plan, at, left_out: plan.orders[at].lines[1..])
+  project
+}
 
 // Each of thirty items is sold at up to three of twenty shops, which have no minimums.
 fn scattered_list(seed: u32) -> Catalog {
@@ -98,10 +95,11 @@ fn scattered_list(seed: u32) -> Catalog {
 
 test "with too many shops to try every set, no item is flagged that a basket's shop sells" {
   set_time_limit(240s)
-  first = first_report(scattered_list(u32(each(0..10))), 3)
-  for at, basket in first.plan.orders {
-    plan = after_placing(first, at, basket.lines[1..]).plan
-    expect not items_to_keep(first.plan, at, plan.catalog).any(id => plan.lacks(id))
+  fresh = capped(scattered_list(u32(each(0..10))), 3)
+  first = plan_for(fresh)
+  for at in 0..first.orders.size {
+    plan = plan_for(with_first_line_placed(fresh, first, at))
+    expect not items_to_keep(first, at, plan.catalog).any(id => plan.lacks(id))
     for sold in plan.unavailable.flat_map(it => it.offers) {
       expect plan.orders.all(order => order.shop.id != sold.shop)
     }
@@ -116,15 +114,15 @@ test "under a cap, another basket isn't given up for what she left out, but take
     item(3, 1, [offer(1, 3.00)]),
     item(4, 1, [offer(2, 10.00)]),
   ]
-  first = first_report(catalog_of([shop(1), shop(2)], items), 2)
-  report = after_placing(first, 0, first.plan.orders[0].lines[1..])
-  expect flagged(report) == [3] and report.plan.total == 43.00
+  fresh = capped(catalog_of([shop(1), shop(2)], items), 2)
+  plan = plan_for(with_first_line_placed(fresh, plan_for(fresh), 0))
+  expect flagged(plan) == [3] and plan.total == 43.00
 }
 
 test "a tighter cap is priced as usual, though it gives up another basket's item" {
   items = List.filled_by(4, at => item(at, 1, [offer(if at < 3 { 1 } else { 2 }, 1.00)]))
-  first = first_report(catalog_of([shop(1), shop(2)], items), none)
-  report = after_placing(first, 0, first.plan.orders[0].lines[1..])
+  fresh = Project(catalog_of([shop(1), shop(2)], items))
+  report = report_for(with_first_line_placed(fresh, plan_for(fresh), 0))
   expect report.ladder.map(rung => rung.unavailable) == [0, 0, 1, 3]
 }
 
@@ -137,8 +135,9 @@ test "leaving out half of a split item doesn't free the rest of the other basket
     item(3, 1, [offer(2, 5.00)]),
     item(4, 1, [offer(3, 1.00)]),
   ]
-  first = first_report(catalog_of([shop(1), shop(2), shop(3)], items), 2)
+  fresh = capped(catalog_of([shop(1), shop(2), shop(3)], items), 2)
+  first = plan_for(fresh)
   expect flagged(first) == [4]
-  report = after_placing(first, 0, first.plan.orders[0].lines[1..])
-  expect flagged(report) == [2, 4] and report.plan.total == 14.00
+  plan = plan_for(with_first_line_placed(fresh, first, 0))
+  expect flagged(plan) == [2, 4] and plan.total == 14.00
 }

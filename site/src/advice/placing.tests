@@ -1,33 +1,16 @@
 // Placing a basket, with nothing else changed, doesn't raise the total or lose an item.
-import json
 import random
 import ../drawn { bulk_problem, hard_list, roomy_problem, small_problem }
-import ../fixtures { catalog_of, item, january, offer, shop }
-import ../rules/catalog { Catalog, Item }
+import ../fixtures { catalog_of, item, january, offer, project_of, shop }
+import ../rules/catalog { Item }
 import ../rules/order { Line }
 import ../rules/plan { Plan }
 import ../rules/preferences { Preferences }
-import ../rules/project { Project, SavedProject }
+import ../rules/project { Project }
 import ../search/outcomes { still_needed }
 import ../search/resume { resume }
+import ./checkout { flagged, place, plan_for }
 import ./report { Report }
-
-fn project_of(catalog: Catalog, wanted: Preferences) -> Project {
-  json.decode<Project>(json.encode(SavedProject { catalog, wanted }))
-}
-
-fn plan_for(project: Project) -> Plan {
-  Report.of(project.catalog, project.wanted, january(1), kept: project.kept).plan
-}
-
-// She reloads the page afterward.
-fn place(edit project: Project, plan: Plan, at: Int) {
-  wanted = copy project.wanted
-  project.place(plan.orders[at], plan, wanted, project.catalog.placed.size, january(1))
-  project = json.decode<Project>(json.encode(project))
-}
-
-fn flagged(plan: Plan) -> List<Int> { plan.unavailable.map(it => it.id) }
 
 test "on drawn lists, baskets placed in any order leave the total and the items as they were" (
   seed: u32,
