@@ -1,6 +1,6 @@
 import test_tabs { becomes_true, css, open_tab, role, wait }
 import ./fixtures { catalog_of, item, offer, shop }
-import ./pages { open_with, read, settle, workshop }
+import ./pages { choose_cap, open_with, pin, read, settle, total, workshop }
 
 with test_tabs
 
@@ -55,7 +55,7 @@ test "one item is split three ways, so that two of its parcels ship free" {
   ]
   offers = [offer(1, 2.00, stock: 15), offer(2, 1.50, stock: 15), offer(3, 1.50, stock: 15)]
   tab = open_with(catalog_of(shops, [item(1, 36, offers)]))
-  expect read(tab, ".grand-total strong") == ["$66.50"]
+  expect total(tab) == "$66.50"
   expect read(tab, ".basket dd") is ["$30.00", "Free", _, _, "$5.00", _, _, "Free", _]
 }
 
@@ -161,7 +161,7 @@ test "a saved offer from an unknown shop isn't blamed on a date" {
   tab.reload()
   settle()
   expect read(tab, ".unavailable li") == ["Wire: no shop offers it yet"]
-  expect read(tab, ".grand-total strong") == ["$20.50"]
+  expect total(tab) == "$20.50"
 }
 
 test "every screen fits a phone" {
@@ -192,8 +192,7 @@ test "on a phone, the baskets come before the preferences, which are one press a
   expect 0.0 <= tab.bounding_box(css(".preferences h2")).y < 400.0
 
   // The baskets above it change in length, and mustn't push it off the screen.
-  tab.click(css(".ladder .title", text: "At most 1"))
-  settle()
+  choose_cap(tab, "At most 1")
   expect 0.0 <= tab.bounding_box(css(".preferences h2")).y < 400.0
 }
 
@@ -233,5 +232,5 @@ test "a list can be built up from nothing" {
   tab.click(role(:tab, "Baskets"))
   settle()
   expect read(tab, ".summary h2") == ["1 item in 1 parcel, here by Tue, Mar 2"]
-  expect read(tab, ".grand-total strong") == ["$4.49"]
+  expect total(tab) == "$4.49"
 }

@@ -1,10 +1,10 @@
 // What the page tests share. Their clock starts on Monday, March 1, 2027.
 import json
 import test_tabs { BrowserTab, css, open_blank_tab, role, wait }
-import ./fixtures { catalog_of, offer }
+import ./fixtures { catalog_of, offer, project_of }
 import ./rules/catalog { Catalog, Item, Shop }
 import ./rules/pasted { with_rows }
-import ./rules/project { Project }
+import ./rules/preferences { Preferences }
 
 // By hand, the best plan takes two packs of screws, the paint and a spare glue from Alder, for
 // 20.50 and no shipping. The wire is only at Birch, for 6.00 and 3.00 shipping.
@@ -27,13 +27,24 @@ pub fn workshop() -> Catalog {
   )
 }
 
-pub fn open_with(catalog: Catalog, language: Str = "en-US", zone: Str = "UTC") -> BrowserTab {
+pub fn open_with(
+  catalog: Catalog,
+  wanted: Preferences = Preferences {},
+  language: Str = "en-US",
+  zone: Str = "UTC",
+) -> BrowserTab {
   tab = open_blank_tab()
   tab.set_language(language)
   tab.set_time_zone(zone)
-  tab.store(:local, "project", json.encode(Project(catalog)))
+  tab.store(:local, "project", json.encode(project_of(catalog, wanted)))
   tab.visit("/")
   settle()
+  tab
+}
+
+pub fn open_workshop_list() -> BrowserTab {
+  tab = open_with(workshop())
+  tab.click(role(:tab, "Shopping list"))
   tab
 }
 
@@ -52,15 +63,30 @@ pub fn use(tab: BrowserTab, buttons: [Str]) {
   }
 }
 
-// Pastes the rows, and goes back to the baskets.
-pub fn paste(tab: BrowserTab, rows: Str) {
+// Stays on the shopping list, where the form is still open if it refused the rows.
+pub fn submit_rows(tab: BrowserTab, rows: Str) {
   tab.click(role(:tab, "Shopping list"))
   tab.click("Paste rows")
   tab.type("Rows", rows)
   tab.click("Add to the list")
+  settle()
+}
+
+// Adds the rows, and goes back to the baskets.
+pub fn paste(tab: BrowserTab, rows: Str) {
+  submit_rows(tab, rows)
+  tab.click(role(:tab, "Baskets"))
+}
+
+// Pins the item from the shopping list, and goes back to the baskets.
+pub fn pin(tab: BrowserTab, item: Str, shop: Str) {
+  tab.click(role(:tab, "Shopping list"))
+  tab.click("Pin {item} to {shop}")
   tab.click(role(:tab, "Baskets"))
   settle()
 }
+
+pub fn set_currency(tab: BrowserTab, code: Str) { use(tab, ["Menu", "Currency", code]) }
 
 pub const usual_shops = [
   Shop { id: 1, name: "Alder", shipping: 5.00, days: 2 },

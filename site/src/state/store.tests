@@ -1,15 +1,9 @@
 import json
 import test_tabs { BrowserTab, css, open_tab, role }
 import ../fixtures { item, shop }
-import ../pages { open_with, read, settle, workshop }
+import ../pages { open_with, open_workshop_list, read, settle, submit_rows, workshop }
 
 with test_tabs
-
-fn open_list() -> BrowserTab {
-  tab = open_with(workshop())
-  tab.click(role(:tab, "Shopping list"))
-  tab
-}
 
 // Another tab adds Item 9, and this one doesn't hear of it, as when the browser has frozen it.
 fn add_item_unheard(tab: BrowserTab) {
@@ -19,17 +13,14 @@ fn add_item_unheard(tab: BrowserTab) {
 }
 
 test "a paste keeps what another tab has only just saved" {
-  tab = open_list()
+  tab = open_workshop_list()
   add_item_unheard(tab)
-  tab.click("Paste rows")
-  tab.type("Rows", "Tape, 2, Birch, 0.75")
-  tab.click("Add to the list")
-  settle()
+  submit_rows(tab, "Tape, 2, Birch, 0.75")
   expect read(tab, ".item button") == ["Screws", "Paint", "Glue", "Wire", "Item 9", "Tape"]
 }
 
 test "an undo keeps what another tab saved just before the change" {
-  tab = open_list()
+  tab = open_workshop_list()
   add_item_unheard(tab)
   tab.click("Pin Glue to Alder")
   settle()
@@ -42,7 +33,7 @@ test "an undo keeps what another tab saved just before the change" {
 
 test "neither undo nor redo erases what another tab has saved since" {
   button = each("Undo", "Redo")
-  tab = open_list()
+  tab = open_workshop_list()
   tab.click("Pin Glue to Alder")
   if button == "Redo" { tab.click("Undo") }
   settle()

@@ -1,8 +1,6 @@
 import test_tabs { BrowserTab, css, open_tab, role, wait }
 import ../fixtures { catalog_of, offer }
-import ../pages {
-  open_pasted, open_saw_list, open_with, paste, read, settle, total, use, usual_shops,
-}
+import ../pages { open_pasted, open_saw_list, open_with, paste, pin, read, settle, total, use, usual_shops }
 import ../rules/catalog { Item, Shop }
 
 with test_tabs
@@ -73,9 +71,7 @@ test "a placed order is still shown once every item is gone, and she's asked bef
 test "pins and the date bind only new orders, and a late one says so" {
   tab = open_saw_list()
   use(tab, ["Mark as placed: Birch"])
-  tab.click(role(:tab, "Shopping list"))
-  tab.click("Pin Paint to Alder")
-  tab.click(role(:tab, "Baskets"))
+  pin(tab, "Paint", "Alder")
   tab.type("Arrive by", "2027-03-06")
   settle()
   expect not tab.is_visible("Arrives after your date")

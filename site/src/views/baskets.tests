@@ -1,9 +1,6 @@
 import test_tabs { BrowserTab, css, open_tab, role }
 import ../fixtures { catalog_of, item, offer, shop }
-import ../pages {
-  choose_cap, open_pasted, open_saw_list, open_with, paste, place_only, read, settle, total, use,
-  usual_shops,
-}
+import ../pages { choose_cap, open_pasted, open_saw_list, open_with, paste, pin, place_only, read, settle, total, use, usual_shops }
 import ../rules/catalog { Shop }
 
 with test_tabs
@@ -27,14 +24,12 @@ test "placed orders count toward the cap, and no lower one is offered" {
   expect read(tab, ".ladder .title") == ["No limit", "At most 2", "At most 1"]
   expect read(tab, ".ladder .outcome") == ["$45.00", "$45.00", "1 missing $31.00"]
 
-  tab.click(css(".ladder .title", text: "At most 1"))
-  settle()
+  choose_cap(tab, "At most 1")
   expect read(tab, ".unavailable li") == ["Paint: left out to keep to your parcel limit"]
   expect read(tab, ".parcels .cost") == ["Loses 1 item"]
   expect read(tab, ".progress p") == ["$31.00 placed", "$0.00 still to order"]
 
-  tab.click(css(".ladder .title", text: "No limit"))
-  settle()
+  choose_cap(tab, "No limit")
   use(tab, ["Mark as placed: Birch"])
   expect read(tab, ".progress p")
     == ["$45.00 placed", "$0.00 still to order", "Everything is ordered"]
@@ -162,10 +157,7 @@ test "with a pin, the saving says that the other plan keeps to it too" {
     usual_shops,
     "Glue,1,Alder,20\nGlue,1,Birch,5\nPaint,1,Alder,10\nPaint,1,Birch,9",
   )
-  tab.click(role(:tab, "Shopping list"))
-  tab.click("Pin Glue to Alder")
-  tab.click(role(:tab, "Baskets"))
-  settle()
+  pin(tab, "Glue", "Alder")
   expect total(tab) == "$35.00" and read(tab, ".pins .badge") == ["+$17.00"]
   expect read(tab, ".saving") == ["$3.00 less {cheapest}, in a plan that keeps to your pin too."]
 }

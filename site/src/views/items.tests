@@ -1,16 +1,10 @@
-import test_tabs { BrowserTab, css, open_tab, role }
-import ../pages { open_with, read, settle, workshop }
+import test_tabs { css, open_tab, role }
+import ../pages { open_with, open_workshop_list, pin, read, settle, submit_rows, total, workshop }
 
 with test_tabs
 
-fn open_list() -> BrowserTab {
-  tab = open_with(workshop())
-  tab.click(role(:tab, "Shopping list"))
-  tab
-}
-
 test "the list marks the chosen offers, and a pin moves an item and has its cost" {
-  tab = open_list()
+  tab = open_workshop_list()
   expect read(tab, ".chosen span") == ["2 × $4.00", "$9.50", "2 × $1.50", "2 × $3.00"]
   expect read(tab, ".chosen small") == ["for 10", "for 250 ml", "for 1", "2 in stock", "for 5 m"]
 
@@ -19,17 +13,17 @@ test "the list marks the chosen offers, and a pin moves an item and has its cost
   tab.click("Pin Paint to Alder")
   settle()
   expect read(tab, ".chosen span") == ["$11.25", "$9.50", "$1.50", "2 × $3.00"]
-  expect read(tab, ".grand-total strong") == ["$36.25"]
+  expect total(tab) == "$36.25"
   expect read(tab, ".pins .cost") == ["+$6.75", "No extra cost"]
   expect read(tab, ".together .cost") == ["+$6.75"]
 
   tab.click("Clear all preferences")
   settle()
-  expect read(tab, ".grand-total strong") == ["$29.50"]
+  expect total(tab) == "$29.50"
 }
 
 test "items can be added one after another, with two pack sizes at a shop" {
-  tab = open_list()
+  tab = open_workshop_list()
   tab.click("Add item")
   tab.type("Name", "Tape")
   tab.type("Needed", "4")
@@ -44,11 +38,11 @@ test "items can be added one after another, with two pack sizes at a shop" {
   tab.press("enter")
   settle()
   expect read(tab, ".item small")[4..] == ["Need 4", "Need 1 Unavailable"]
-  expect read(tab, ".grand-total strong") == ["$31.20"]
+  expect total(tab) == "$31.20"
 }
 
 test "a half-filled offer stops the form until it's cleared" {
-  tab = open_list()
+  tab = open_workshop_list()
   tab.click("Edit Paint")
   tab.type("Pack size at Birch", "100")
   tab.click("Save")
@@ -60,7 +54,7 @@ test "a half-filled offer stops the form until it's cleared" {
 }
 
 test "saving an item untouched keeps its offers, and less stock changes the spare pack" {
-  tab = open_list()
+  tab = open_workshop_list()
   before = read(tab, ".tag")
   tab.click("Edit Glue")
   tab.click("Save")
@@ -75,19 +69,16 @@ test "saving an item untouched keeps its offers, and less stock changes the spar
 }
 
 test "a stock of 0 means that there's none, whether it's typed or pasted" {
-  tab = open_list()
+  tab = open_workshop_list()
   tab.click("Edit Glue")
   tab.type("Stock at Alder", "0")
   tab.click("Save")
-  tab.click("Paste rows")
-  tab.type("Rows", "Wire, 10, Birch, 3.00, 5, 0")
-  tab.click("Add to the list")
-  settle()
+  submit_rows(tab, "Wire, 10, Birch, 3.00, 5, 0")
   expect read(tab, ".item small")[2..] == ["Need 1 Unavailable", "Need 10 m Unavailable"]
 }
 
 test "a removed item takes its pin along" {
-  tab = open_list()
+  tab = open_workshop_list()
   tab.click("Pin Wire to Birch")
   tab.type("Find an item", "wir")
   settle()
@@ -95,12 +86,12 @@ test "a removed item takes its pin along" {
   tab.click("Edit Wire")
   tab.click("Remove")
   settle()
-  expect read(tab, ".grand-total strong") == ["$20.50"] and not tab.is_visible("Unpin Wire")
+  expect total(tab) == "$20.50" and not tab.is_visible("Unpin Wire")
 }
 
 test "she's warned if another tab changes the item that she's editing" {
   warning = "Another tab has changed this item. Saving will replace that."
-  tab = open_list()
+  tab = open_workshop_list()
   tab.click("Edit Glue")
   expect not tab.is_visible(warning)
 
@@ -114,18 +105,15 @@ test "she's warned if another tab changes the item that she's editing" {
 }
 
 test "pasted rows are added all together or not at all" {
-  tab = open_list()
-  tab.click("Paste rows")
-  tab.type("Rows", "Tape, 2, Birch, 0.75\nNails, 1, Cedar, 2")
-  tab.click("Add to the list")
-  settle()
+  tab = open_workshop_list()
+  submit_rows(tab, "Tape, 2, Birch, 0.75\nNails, 1, Cedar, 2")
   expect tab.is_visible("Nothing was added. On line 2, “Cedar” isn't one of your shops yet.")
-  expect read(tab, ".grand-total strong") == ["$29.50"]
+  expect total(tab) == "$29.50"
 
   tab.type("Rows", "Tape, 2, Birch, 0.75\nNails, 1, Birch, 2")
   tab.click("Add to the list")
   settle()
-  expect read(tab, ".grand-total strong") == ["$33.00"]
+  expect total(tab) == "$33.00"
 }
 
 test "saving a form untouched changes nothing, even where a comma marks decimals" {
@@ -137,7 +125,7 @@ test "saving a form untouched changes nothing, even where a comma marks decimals
 }
 
 test "a pin to a shop that's too slow loses the item" {
-  tab = open_list()
+  tab = open_workshop_list()
   tab.click("Pin Screws to Birch")
   tab.type("Arrive by", "2027-03-09")
   settle()

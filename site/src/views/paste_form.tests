@@ -1,6 +1,6 @@
 import test_tabs { BrowserTab, css, open_tab, role }
 import ../fixtures { catalog_of }
-import ../pages { open_with, read, settle, usual_shops }
+import ../pages { open_with, read, set_currency, settle, submit_rows, total, usual_shops }
 import ../rules/catalog { Shop }
 
 with test_tabs
@@ -10,33 +10,25 @@ fn open_empty_list() -> BrowserTab {
   open_with(catalog_of([alder, Shop { ..alder, id: 2, name: "Birch" }], []))
 }
 
-fn paste(tab: BrowserTab, rows: Str) {
-  tab.click(role(:tab, "Shopping list"))
-  tab.click("Paste rows")
-  tab.type("Rows", rows)
-  tab.click("Add to the list")
-  settle()
-}
-
 fn expect_accepted(tab: BrowserTab, rows: Str) {
-  paste(tab, rows)
+  submit_rows(tab, rows)
   expect tab.count(css("dialog")) == 0
 }
 
 fn expect_refused(tab: BrowserTab, rows: Str, reason: Str) {
   saved = tab.stored(:local, "project")
-  paste(tab, rows)
+  submit_rows(tab, rows)
   expect read(tab, "dialog .alert") == ["Nothing was added. {reason}"]
   expect tab.value("Rows") == rows
   expect tab.stored(:local, "project") == saved
   tab.click("Cancel")
 }
 
-fn expect_only_basket(tab: BrowserTab, shop: Str, line: Str, total: Str) {
+fn expect_baskets(tab: BrowserTab, shops: [Text], lines: [Text], amount: Str) {
   tab.click(role(:tab, "Baskets"))
-  expect read(tab, ".basket h3") == [shop]
-  expect read(tab, ".lines small") == [line]
-  expect read(tab, ".grand-total strong") == [total]
+  expect read(tab, ".basket h3") == shops
+  expect read(tab, ".lines small") == lines
+  expect total(tab) == amount
 }
 
 test "the dialog says how units and stock work" {
@@ -62,14 +54,14 @@ test "a pasted unit matches whatever its case and spaces, and the item keeps its
   tab = open_empty_list()
   expect_accepted(tab, "Resin,1000,Alder,12.00,1000,,ml\nResin,,Birch,2.50,250,, ML")
   expect read(tab, ".item small") == ["Need 1,000 ml"]
-  expect_only_basket(tab, "Birch", "4 × 250 ml at $2.50", "$10.00")
+  expect_baskets(tab, ["Birch"], ["4 × 250 ml at $2.50"], "$10.00")
 }
 
 test "a later row with a blank unit is in the item's own" {
   tab = open_empty_list()
   expect_accepted(tab, "Resin,500,Alder,12.00,1000,,ml\nResin,500,Birch,4.00,250")
   expect read(tab, ".item small") == ["Need 500 ml"]
-  expect_only_basket(tab, "Birch", "2 × 250 ml at $4.00", "$8.00")
+  expect_baskets(tab, ["Birch"], ["2 × 250 ml at $4.00"], "$8.00")
 }
 
 test "a paste can't give a unit to an item that's counted in pieces" {
@@ -80,7 +72,7 @@ test "a paste can't give a unit to an item that's counted in pieces" {
     "Screws,,Birch,3.00,200,,g",
     "On line 1, the unit is “g”, but Screws is counted in pieces.",
   )
-  expect_only_basket(tab, "Alder", "1 × pack of 100 at $4.00", "$4.00")
+  expect_baskets(tab, ["Alder"], ["1 × pack of 100 at $4.00"], "$4.00")
 }
 
 test "a pasted bag in kg doesn't turn the example's grams into kilograms" {
@@ -93,7 +85,7 @@ test "a pasted bag in kg doesn't turn the example's grams into kilograms" {
   tab.type("Find an item", "Granite ballast")
   settle()
   expect read(tab, ".item small") == ["Need 500 g"]
-  expect read(tab, ".grand-total strong") == ["$272.30"]
+  expect total(tab) == "$272.30"
 }
 
 test "a row in another unit stops the whole paste, even if it has no offer" {
@@ -106,7 +98,7 @@ test "a row in another unit stops the whole paste, even if it has no offer" {
   )
   expect read(tab, ".item button") == ["Resin"]
   expect read(tab, ".item small") == ["Need 1,000 ml"]
-  expect read(tab, ".grand-total strong") == ["$12.00"]
+  expect total(tab) == "$12.00"
 }
 
 test "the item's own form still changes its unit, which later pastes go by" {
@@ -118,14 +110,7 @@ test "the item's own form still changes its unit, which later pastes go by" {
   tab.type("Pack size at Alder", "1000")
   tab.click("Save")
   expect_accepted(tab, "Resin,,Birch,4.00,250,,ml")
-  expect_only_basket(tab, "Alder", "1 × 1,000 ml at $12.00", "$12.00")
-}
-
-fn expect_baskets(tab: BrowserTab, shops: [Text], lines: [Text], total: Str) {
-  tab.click(role(:tab, "Baskets"))
-  expect read(tab, ".basket h3") == shops
-  expect read(tab, ".lines small") == lines
-  expect read(tab, ".grand-total strong") == [total]
+  expect_baskets(tab, ["Alder"], ["1 × 1,000 ml at $12.00"], "$12.00")
 }
 
 test "a new price keeps the offer's stock, until a row says that it's unlimited" {
@@ -136,14 +121,14 @@ test "a new price keeps the offer's stock, until a row says that it's unlimited"
   expect_accepted(tab, "Glue,,Alder,3.50")
   expect_baskets(tab, both, ["2 at $3.50 · 5 in all", "3 at $6.00 · 5 in all"], "$25.00")
   expect_accepted(tab, "Glue,,Alder,3.50,1,Unlimited")
-  expect_only_basket(tab, "Alder", "5 at $3.50", "$17.50")
+  expect_baskets(tab, ["Alder"], ["5 at $3.50"], "$17.50")
 }
 
 test "a new price leaves an offer sold out, but a new pack size is unlimited" {
   tab = open_empty_list()
   expect_accepted(tab, "Glue,5,Alder,4.00,1,0\nGlue,,Birch,6.00")
   expect_accepted(tab, "Glue,,Alder,3.50")
-  expect_only_basket(tab, "Birch", "5 at $6.00", "$30.00")
+  expect_baskets(tab, ["Birch"], ["5 at $6.00"], "$30.00")
   expect_accepted(tab, "Glue,,Alder,7.00,2")
   lines: List<Text> = ["2 × pack of 2 at $7.00 · 5 in all", "1 at $6.00 · 5 in all"]
   expect_baskets(tab, ["Alder", "Birch"], lines, "$20.00")
@@ -158,9 +143,9 @@ test "two quantities for an item are refused in one paste, but a later paste upd
   )
   expect read(tab, ".item button").is_empty()
   expect_accepted(tab, "Screws,100,Alder,0.05\nScrews,100,Birch,0.06")
-  expect_only_basket(tab, "Alder", "100 at $0.05", "$5.00")
+  expect_baskets(tab, ["Alder"], ["100 at $0.05"], "$5.00")
   expect_accepted(tab, "Screws,20")
-  expect_only_basket(tab, "Alder", "20 at $0.05", "$1.00")
+  expect_baskets(tab, ["Alder"], ["20 at $0.05"], "$1.00")
 }
 
 test "two prices or two stocks for an offer are refused, but a repeat is one offer" {
@@ -181,12 +166,6 @@ test "two prices or two stocks for an offer are refused, but a repeat is one off
   expect read(tab, ".unavailable li") == ["Glue: only 2 in stock, of 5"]
 }
 
-fn set_currency(tab: BrowserTab, code: Str) {
-  tab.click("Menu")
-  tab.click("Currency")
-  tab.click(code)
-}
-
 test "a price is refused unless its sign is that of the list's currency" {
   set_time_limit(120s)
   tab = open_empty_list()
@@ -194,7 +173,7 @@ test "a price is refused unless its sign is that of the list's currency" {
   expect_refused(tab, pounds, "On line 1, the price is in “£”, but your list is in USD.")
   set_currency(tab, "GBP")
   expect_accepted(tab, pounds)
-  expect_only_basket(tab, "Alder", "1 at £4.50", "£4.50")
+  expect_baskets(tab, ["Alder"], ["1 at £4.50"], "£4.50")
   expect_refused(tab, dollars, "On line 1, the price is in “$”, but your list is in GBP.")
   set_currency(tab, "CAD")
   expect_accepted(tab, dollars)
@@ -225,7 +204,7 @@ test "rows between two bare inch marks aren't swallowed, and quoted marks are re
   expect_refused(tab, text, "On line 1, its quotes don't match up.")
   expect_accepted(tab, text.replace(`"`, `""""`))
   expect read(tab, ".item button") == ["Dowel", "Glue", "Tape", "Brass rod"]
-  expect read(tab, ".grand-total strong") == ["$21.20"]
+  expect total(tab) == "$21.20"
 }
 
 test "ditto marks are refused, but a name can have an inch mark, in quotes or not" {
@@ -234,5 +213,5 @@ test "ditto marks are refused, but a name can have an inch mark, in quotes or no
   expect_refused(tab, dittos.join("\n"), "On line 2, its quotes don't match up.")
   expect_accepted(tab, [`"1/4"" dowel, oak",1,Birch,2`, `1/2" rod,1,Birch,3`].join("\n"))
   expect read(tab, ".item button") == [`1/4" dowel, oak`, `1/2" rod`]
-  expect read(tab, ".grand-total strong") == ["$9.00"]
+  expect total(tab) == "$9.00"
 }

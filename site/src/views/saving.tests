@@ -1,14 +1,12 @@
 // The saving is true of the plan that its words describe, whatever she has set or placed.
-import json
 import random
-import test_tabs { open_blank_tab }
+import test_tabs
 import time
 import ../fixtures { catalog_of, item, offer, with_order }
-import ../pages { read, settle, total, usual_shops }
+import ../pages { open_with, read, total, usual_shops }
 import ../rules/catalog { Item, Offer }
 import ../rules/money { Money }
 import ../rules/preferences { Preferences }
-import ../rules/project { SavedProject }
 
 with test_tabs
 
@@ -63,10 +61,7 @@ test "the saving is the difference from buying as its words say" {
     deadline: if has_date { time.Date.of(2027, 3, 6) } else { none },
   }
 
-  tab = open_blank_tab()
-  tab.store(:local, "project", json.encode(SavedProject { catalog, wanted }))
-  tab.visit("/")
-  settle()
+  tab = open_with(catalog, wanted: wanted)
   words = read(tab, ".saving")[0]
   (hers, compared) = if words.contains("on what's left to order") {
     (read(tab, ".progress p")[1].cut(' ').0, items[1..])

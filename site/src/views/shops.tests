@@ -1,5 +1,5 @@
 import test_tabs { css, role }
-import ../pages { open_with, read, settle, workshop }
+import ../pages { open_with, read, settle, total, workshop }
 
 with test_tabs
 
@@ -24,7 +24,7 @@ test "a new minimum order changes the total, and is explained" {
   tab.press("escape")
   tab.click(role(:tab, "Baskets"))
   settle()
-  expect read(tab, ".grand-total strong") == ["$32.50"]
+  expect total(tab) == "$32.50"
   expect read(tab, ".shop-1 .stretches :is(h4, li)")
     == ["To reach the minimum order", "Wire 1 extra pack, for $3.00 more"]
 }

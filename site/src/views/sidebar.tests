@@ -1,13 +1,11 @@
-import json
 import test_tabs { BrowserTab, css, role }
 import time
 import ../drawn { small_problem }
 import ../fixtures { catalog_of, january, offer }
-import ../pages { choose_cap, open_pasted, open_with, place_only, read, settle, total, use, usual_shops, workshop }
+import ../pages { choose_cap, open_pasted, open_with, pin, place_only, read, settle, total, use, usual_shops, workshop }
 import ../rules/catalog { Item, Shop }
 import ../rules/money { Money }
 import ../rules/preferences { Preferences }
-import ../rules/project { SavedProject }
 import ../search/brute_force
 import ../search/outcomes { Outcome }
 
@@ -20,8 +18,7 @@ test "each cap shows its total, and the cap of one parcel loses the wire" {
   expect read(tab, ".ladder .title") == ["No limit", "At most 2", "At most 1"]
   expect read(tab, ".ladder .outcome") == ["$29.50", "$29.50", "1 missing $20.50"]
 
-  tab.click(css(".ladder .title", text: "At most 1"))
-  settle()
+  choose_cap(tab, "At most 1")
   expect read(tab, ".basket h3") == ["Alder"]
   expect read(tab, ".ladder :checked + .title") == ["At most 1"]
   expect tab.attribute(css(".parcels .badge"), "data-tip") == "Wire"
@@ -46,7 +43,7 @@ test "a deadline rules out the slow shop, until it's cleared" {
 test "clearing all preferences clears the pins, the cap and the date" {
   tab = open_with(workshop())
   tab.click("Pin Glue to Alder")
-  tab.click(css(".ladder .title", text: "At most 1"))
+  choose_cap(tab, "At most 1")
   tab.type("Arrive by", "2027-03-09")
   settle()
 
@@ -55,7 +52,7 @@ test "clearing all preferences clears the pins, the cap and the date" {
   expect read(tab, ".alone") == ["On its own: Loses 1 item", "On its own: Loses 1 item"]
   tab.click("Clear all preferences")
   settle()
-  expect read(tab, ".cost").is_empty() and read(tab, ".grand-total strong") == ["$29.50"]
+  expect read(tab, ".cost").is_empty() and total(tab) == "$29.50"
 }
 
 test "a date in the past is pointed out" {
@@ -97,7 +94,7 @@ test "two pins to one shop each show the shipping that they bring on their own" 
   tab.click("Pin Glue to Birch")
   tab.click("Pin Tape to Birch")
   settle()
-  expect read(tab, ".grand-total strong") == ["$17.00"]
+  expect total(tab) == "$17.00"
   expect read(tab, ".pins .badge")
     == ["No extra cost", "On its own: +$9.00", "No extra cost", "On its own: +$9.00"]
   expect read(tab, ".together .badge") == ["+$9.00"]
@@ -112,7 +109,7 @@ fn open_saw_or_glue() -> BrowserTab {
   saw = Item { id: 1, name: "Saw", needed: 1, offers: [offer(1, 30.00)] }
   glue = Item { id: 2, name: "Glue", needed: 1, offers: [offer(2, 20.00)] }
   tab = open_with(catalog_of([alder, birch], [saw, glue]))
-  tab.click(css(".ladder .title", text: "At most 1"))
+  choose_cap(tab, "At most 1")
   tab.type("Arrive by", "2027-03-06")
   settle()
   tab
@@ -174,10 +171,8 @@ test "each preference shows what dropping it saves, and what it costs on its own
   }
 
   // The model orders on January 1, and the page on March 1.
-  tab = open_with(catalog)
   in_march = Preferences { ..wanted, deadline: time.Date.of(2027, 3, 4) }
-  tab.store(:local, "project", json.encode(SavedProject { catalog, wanted: in_march }))
-  settle()
+  tab = open_with(catalog, wanted: in_march)
 
   (with_all, with_none) =
     (brute_force.best(catalog, wanted), brute_force.best(catalog, Preferences {}))
@@ -200,13 +195,7 @@ test "after placing under a cap, a pin or a date costs what dropping it changes"
   rows = "Saw,1,Alder,25\nGlue,1,Alder,6\nTape,1,Alder,3\nPaint,1,Birch,10\nPaint,1,Cedar,2"
   tab = open_pasted(usual_shops, rows)
   (place, drop) = each((".pins", "Unpin Paint"), (".deadline", "Clear the date"))
-  if place == ".pins" {
-    tab.click(role(:tab, "Shopping list"))
-    tab.click("Pin Paint to Birch")
-    tab.click(role(:tab, "Baskets"))
-  } else {
-    tab.type("Arrive by", "2027-03-06")
-  }
+  if place == ".pins" { pin(tab, "Paint", "Birch") } else { tab.type("Arrive by", "2027-03-06") }
 
   settle()
   choose_cap(tab, "At most 2")

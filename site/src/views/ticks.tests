@@ -1,7 +1,7 @@
 // Placing a basket without some of its lines.
 import test_tabs { BrowserTab, css, open_blank_tab, open_tab, role, wait }
 import ../fixtures { catalog_of, offer }
-import ../pages { open_with, paste, read, settle, total, use }
+import ../pages { choose_cap, open_with, paste, read, set_currency, settle, total, use }
 import ../rules/catalog { Item, Shop }
 
 with test_tabs
@@ -14,7 +14,7 @@ const tape = "Tape, 1 at $3.00, from Alder"
 const saw = "Saw, 1 at $25.00, from Alder"
 
 // The plan is Glue, Tape and the Saw from Alder for 39.00, and Paint from Birch for 14.00.
-fn open_list(first_shop: Shop = alder) -> BrowserTab {
+fn open_two_baskets(first_shop: Shop = alder) -> BrowserTab {
   items = [
     Item { id: 1, name: "Glue", needed: 1, offers: [offer(1, 6.00), offer(2, 8.00)] },
     Item { id: 2, name: "Tape", needed: 1, offers: [offer(1, 3.00, stock: 4)] },
@@ -41,14 +41,14 @@ fn on_the_list(tab: BrowserTab, ending: Str) -> List<Text> {
 }
 
 test "only a basket of two or more lines can be placed in part" {
-  tab = open_list()
+  tab = open_two_baskets()
   expect baskets(tab) == ["Alder", "Glue", "Tape", "Saw", "$39.00", "Birch", "Paint", "$14.00"]
   expect read(tab, ".checkout button") == ["Mark as placed", "Place only some", "Mark as placed"]
   expect tick_boxes(tab) == 0 and total(tab) == "$53.00"
 }
 
 test "a line that's left out goes to another shop, and placing is one step to undo" {
-  tab = open_list()
+  tab = open_two_baskets()
   untick(tab, [glue])
   expect tab.is_visible("Mark as placed for $33.00") and total(tab) == "$53.00"
   expect read(tab, ".ticked") == ["2 of 3 lines: $28.00 of goods + $5.00 shipping"]
@@ -63,7 +63,7 @@ test "a line that's left out goes to another shop, and placing is one step to un
 }
 
 test "a line that's left out keeps its stock, and can come from the same shop" {
-  tab = open_list()
+  tab = open_two_baskets()
   untick(tab, [tape])
   use(tab, ["Mark as placed for $36.00: Alder"])
   for _ in 0..2 {
@@ -81,9 +81,8 @@ test "a line that's left out keeps its stock, and can come from the same shop" {
 }
 
 test "under a cap, a line that's left out may be flagged" {
-  tab = open_list()
-  tab.click(css(".ladder .title", text: "At most 1"))
-  settle()
+  tab = open_two_baskets()
+  choose_cap(tab, "At most 1")
   expect read(tab, ".unavailable b") == ["Paint:"] and total(tab) == "$39.00"
   untick(tab, [glue])
   use(tab, ["Mark as placed for $33.00: Alder"])
@@ -95,7 +94,7 @@ test "under a cap, a line that's left out may be flagged" {
 }
 
 test "with none ticked nothing can be placed, and with all ticked it's the whole basket" {
-  tab = open_list()
+  tab = open_two_baskets()
   use(tab, ["Mark as placed: Alder"])
   whole = tab.stored(:local, "project") else panic("it was just stored")
   use(tab, ["Undo"])
@@ -113,7 +112,7 @@ fn without_order_id(saved: Str) -> Text {
 }
 
 test "another tab's change drops the ticks" {
-  tab = open_list()
+  tab = open_two_baskets()
   untick(tab, [glue])
   expect tick_boxes(tab) == 3
   paste(open_tab("/"), "Tape,,Alder,3.50")
@@ -134,7 +133,7 @@ test "one of an item's two lines can be left out" {
 }
 
 test "the ticked lines pay for shipping if they miss the threshold" {
-  tab = open_list(first_shop: Shop { ..alder, free_from: 31.00 })
+  tab = open_two_baskets(first_shop: Shop { ..alder, free_from: 31.00 })
   untick(tab, [tape])
   expect tab.is_visible("Mark as placed for $31.00")
   use(tab, [tape, glue, "Mark as placed for $33.00: Alder"])
@@ -142,7 +141,7 @@ test "the ticked lines pay for shipping if they miss the threshold" {
 }
 
 test "the ticked lines can't be placed if they're under the minimum" {
-  tab = open_list(first_shop: Shop { ..alder, minimum: 31.00 })
+  tab = open_two_baskets(first_shop: Shop { ..alder, minimum: 31.00 })
   untick(tab, [glue])
   expect tab.is_disabled("Mark as placed: Alder")
   expect read(tab, ".ticked") == ["The ticked lines are under this shop's minimum order of $31.00."]
@@ -151,7 +150,7 @@ test "the ticked lines can't be placed if they're under the minimum" {
 }
 
 test "ticking and backing out change no figure, nothing that's saved or copied, and no undo" {
-  tab = open_list()
+  tab = open_two_baskets()
   figures = ":is(.grand-total, .summary, .preferences, .basket dl, .lines)"
   (before, saved) = (read(tab, figures), tab.stored(:local, "project"))
   tab.click("Copy the basket for Alder")
@@ -171,7 +170,7 @@ test "ticking and backing out change no figure, nothing that's saved or copied, 
 }
 
 test "a change that leaves the basket as it was drops the ticks, and undoing it doesn't restore them" {
-  tab = open_list()
+  tab = open_two_baskets()
   untick(tab, [glue])
   changer = if each(true, false) { tab } else { open_tab("/") }
   settle()
@@ -185,9 +184,9 @@ test "a change that leaves the basket as it was drops the ticks, and undoing it 
 }
 
 test "a reload or another currency drops the ticks" {
-  tab = open_list()
+  tab = open_two_baskets()
   untick(tab, [glue])
-  if each(true, false) { tab.reload() } else { use(tab, ["Menu", "Currency", "EUR"]) }
+  if each(true, false) { tab.reload() } else { set_currency(tab, "EUR") }
   settle()
   expect tick_boxes(tab) == 0 and tab.is_visible("Place only some")
 }
@@ -207,7 +206,7 @@ test "ticks outlast a look at the list, and each basket has its own" {
 }
 
 test "ticks don't carry over to a basket that a new day has changed" {
-  tab = open_list(first_shop: Shop { ..alder, days: 1 })
+  tab = open_two_baskets(first_shop: Shop { ..alder, days: 1 })
   paste(tab, "Paint,,Alder,20")
   tab.type("Arrive by", "2027-03-06")
   settle()
@@ -219,7 +218,7 @@ test "ticks don't carry over to a basket that a new day has changed" {
 }
 
 test "a tab that missed another's save can't place its ticked lines" {
-  tab = open_list()
+  tab = open_two_baskets()
   untick(tab, [glue])
   newer = (tab.stored(:local, "project") else panic("it was just stored")).replace("3.00", "3.50")
   tab.store(:local, "project", newer, is_heard: false)
@@ -229,7 +228,7 @@ test "a tab that missed another's save can't place its ticked lines" {
 }
 
 test "when two tabs have ticks on one basket, placing in one drops the other's" {
-  first = open_list()
+  first = open_two_baskets()
   second = open_tab("/")
   settle()
   untick(first, [glue])
@@ -241,7 +240,7 @@ test "when two tabs have ticks on one basket, placing in one drops the other's" 
 }
 
 test "it can all be done by keyboard, and a second Enter doesn't place what was left out" {
-  tab = open_list()
+  tab = open_two_baskets()
   tab.press_in("Place only some: Alder", "enter")
   expect tab.is_focused(glue)
   tab.press_in("Back to the whole basket: Alder", "enter")

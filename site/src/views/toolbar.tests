@@ -1,5 +1,5 @@
 import test_tabs { css, open_tab }
-import ../pages { open_with, read, settle, workshop }
+import ../pages { open_with, read, set_currency, settle, total, workshop }
 
 with test_tabs
 
@@ -10,10 +10,10 @@ test "a change can be undone and redone, by the buttons or the keys" {
   settle()
   tab.click("Undo")
   settle()
-  expect read(tab, ".grand-total strong") == ["$29.50"] and tab.value("Arrive by") == ""
+  expect total(tab) == "$29.50" and tab.value("Arrive by") == ""
   tab.press("ctrl+shift+z")
   settle()
-  expect read(tab, ".grand-total strong") == ["$20.50"] and tab.is_disabled("Redo")
+  expect total(tab) == "$20.50" and tab.is_disabled("Redo")
 }
 
 test "two tabs keep each other's changes, and neither can undo the other's" {
@@ -37,7 +37,7 @@ test "the example is cleared without a question" {
   expect tab.is_visible("Let's split a list") and not tab.is_visible("Start my own list")
   tab.click("See an example")
   settle()
-  expect read(tab, ".grand-total strong") == ["$272.30"]
+  expect total(tab) == "$272.30"
 }
 
 test "her own list is only replaced if she agrees, and that can be undone" {
@@ -57,9 +57,7 @@ test "her own list is only replaced if she agrees, and that can be undone" {
 
 test "another currency changes the sign and not the amounts" {
   tab = open_with(workshop())
-  tab.click("Menu")
-  tab.click("Currency")
-  tab.click("EUR")
+  set_currency(tab, "EUR")
   expect read(tab, ".grand-total strong, .total dd") == ["€29.50", "€20.50", "€9.00"]
 }
 
@@ -70,7 +68,7 @@ test "the currency outlasts starting a new list and loading the example" {
     settle()
   }
 
-  expect read(tab, ".grand-total strong") == ["€272.30"]
+  expect total(tab) == "€272.30"
 }
 
 test "a saved file opens in another browser, and any other file is refused" {
@@ -84,10 +82,10 @@ test "a saved file opens in another browser, and any other file is refused" {
   phone.type(css("input[type=file]"), "other.json")
   settle()
   expect phone.is_visible("That file isn't a list that was saved from this page.")
-  expect read(phone, ".grand-total strong") == ["$272.30"]
+  expect total(phone) == "$272.30"
 
   phone.add_file("list.json", "application/json", tab.downloads()[0].body)
   phone.type(css("input[type=file]"), "list.json")
   settle()
-  expect read(phone, ".grand-total strong") == ["$29.50"] and phone.is_visible("Unpin Glue")
+  expect total(phone) == "$29.50" and phone.is_visible("Unpin Glue")
 }
