@@ -1,191 +1,65 @@
-import test_tabs { BrowserTab, css, open_tab, role, wait }
-import ../fixtures { catalog_of, offer }
-import ../pages { open_pasted, open_saw_list, open_with, paste, pin, read, settle, total, use, usual_shops }
-import ../rules/catalog { Item, Shop }
+// What one basket shows, and copying it. Placing it is in placed_orders.tests and ticks.tests.
+import test_tabs { css }
+import ../fixtures { catalog_of, item, offer, shop }
+import ../pages { open_pasted, open_with, read, settle, total, usual_shops, workshop }
+import ../rules/catalog { Shop }
 
 with test_tabs
 
-fn receipt(tab: BrowserTab) -> List<Text> {
-  read(tab, ".receipt :is(h3, p, .name, small, .amount)")
-}
-
-const alder_receipt: List<Text> = [
-  "Alder", "Placed Mon, Mar 1", "Arrives Wed, Mar 3",
-  "Glue", "1 at $6.00", "$6.00",
-  "Saw", "1 at $25.00", "$25.00",
-  "$31.00", "Free", "$31.00",
-]
-
-test "a placed order stays as it was, whatever happens to its shop, its items and the date" {
-  tab = open_saw_list()
-  use(tab, ["Mark as placed: Alder"])
-  expect receipt(tab) == alder_receipt and read(tab, ".basket h3") == ["Birch"]
-  expect tab.is_visible("Moved the order from Alder to Placed.")
-
-  tab.click(role(:tab, "Shops"))
-  tab.click("Edit Alder")
-  tab.type("Free shipping from", "100")
-  tab.type("Days to arrive", "9")
-  tab.click("Save")
-  paste(tab, "Saw,,Alder,40.00")
-  wait(24h)
-  tab.reload()
-  settle()
-  expect receipt(tab) == alder_receipt and total(tab) == "$45.00"
-
-  tab.click(role(:tab, "Shopping list"))
-  tab.click("Edit Glue")
-  tab.type("Unit", "ml")
-  saved = tab.stored(:local, "project")
-  tab.click("Save")
-  expect read(tab, "dialog .alert") == [
-    "The unit can't be changed, since this item is in a placed order and units aren't converted.",
+test "each basket shows its packs, its totals and how it stands for free shipping" {
+  tab = open_with(workshop())
+  expect read(tab, ".basket h3") == ["Alder", "Birch"]
+  expect read(tab, ".lines .name") == ["Screws", "Paint", "Glue", "Wire"]
+  expect read(tab, ".lines small") == [
+    "2 × pack of 10 at $4.00 · 5 spare",
+    "1 × 250 ml at $9.50",
+    "2 at $1.50 · 1 spare",
+    "2 × 5 m at $3.00",
   ]
-  expect tab.stored(:local, "project") == saved and tab.is_focused("Unit")
-
-  use(tab, ["Cancel", "Edit Saw", "Remove"])
-  tab.click(role(:tab, "Shops"))
-  use(tab, ["Edit Alder", "Remove with its offers"])
-  tab.click(role(:tab, "Baskets"))
-  expect receipt(tab) == alder_receipt and total(tab) == "$45.00"
-
-  paste(tab, "Saw,1,Birch,20.00")
-  expect read(tab, ".basket :is(h3, .name, .total dd)") == ["Birch", "Paint", "Saw", "$34.00"]
-  expect receipt(tab) == alder_receipt and total(tab) == "$65.00"
+  expect read(tab, ".lines .amount") == ["$8.00", "$9.50", "$3.00", "$6.00"]
+  expect read(tab, ".basket dd") == ["$20.50", "Free", "$20.50", "$6.00", "$3.00", "$9.00"]
+  expect read(tab, ".threshold")
+    == ["Ships free, having reached $20.00", "$34.00 short of free shipping at $40.00"]
+  expect tab.attribute(css(".shop-1 .track div"), "style") == "width: 15%;"
+  expect read(tab, ".stretches h4") == ["To earn free shipping"]
+  expect read(tab, ".stretches li") == ["Glue 1 extra pack, for $1.50 more"]
 }
 
-test "a placed order is still shown once every item is gone, and she's asked before it's cleared" {
-  tab = open_saw_list()
-  use(tab, ["Mark as placed: Alder"])
-  tab.click(role(:tab, "Shopping list"))
-  for name in ["Glue", "Paint", "Saw"] { use(tab, ["Edit {name}", "Remove"]) }
-  tab.click(role(:tab, "Baskets"))
-  expect receipt(tab) == alder_receipt and total(tab) == "$31.00"
-
-  use(tab, ["Menu", each("Start a new list", "Load the example")])
-  expect tab.is_visible("Its items, shops, placed orders and preferences will be removed.")
-  use(tab, ["Replace"])
-  expect receipt(tab).is_empty()
+test "packs that a minimum order calls for aren't put down to free shipping alone" {
+  seller = shop(1, shipping: 3.00, free_from: 30.00, minimum: 25.00)
+  tab = open_with(catalog_of([seller], [item(1, 1, [offer(1, 10.00)])]))
+  expect read(tab, ".stretches :is(h4, li)")
+    == ["To reach the minimum order and free shipping", "Item 1 2 extra packs, for $20.00 more"]
 }
 
-test "pins and the date bind only new orders, and a late one says so" {
-  tab = open_saw_list()
-  use(tab, ["Mark as placed: Birch"])
-  pin(tab, "Paint", "Alder")
-  tab.type("Arrive by", "2027-03-06")
-  settle()
-  expect not tab.is_visible("Arrives after your date")
-
-  tab.type("Arrive by", "2027-03-04")
-  settle()
-  expect read(tab, ".receipt .badge") == ["Arrives after your date"]
-  expect read(tab, ".basket .name") == ["Glue", "Saw"] and read(tab, ".unavailable li").is_empty()
-  expect total(tab) == "$45.00"
-  expect read(tab, ":is(.pins, .deadline) .badge") == ["No extra cost", "No extra cost"]
+test "one basket can have a stretch for free shipping, and another for its minimum too" {
+  seller = shop(1, shipping: 3.00, free_from: 32.00, minimum: 25.00)
+  items = [item(1, 1, [offer(1, 10.00)]), item(2, 1, [offer(1, 1.00, stock: 2)])]
+  expect read(open_with(catalog_of([seller], items)), ".stretches :is(h4, li)") == [
+    "To earn free shipping",
+    "Item 2 1 extra pack, for $1.00 more",
+    "To reach the minimum order and free shipping",
+    "Item 1 2 extra packs, for $20.00 more",
+  ]
 }
 
-test "cancelling plans the items again with no stock given back, and can be undone" {
-  tab = open_saw_list()
-  use(tab, ["Mark as placed: Alder"])
-  expect tab.has_text(css(".placed"), "It gives no stock back, since the shop may have sold it.")
-  use(tab, ["Cancel order from Alder"])
-  expect read(tab, ".unavailable li") == ["Saw: out of stock everywhere"]
-  expect read(tab, ".basket :is(h3, .name)") == ["Birch", "Glue", "Paint"]
-  expect receipt(tab).is_empty() and total(tab) == "$19.00"
-
-  tab.press("ctrl+z")
-  settle()
-  expect receipt(tab) == alder_receipt and total(tab) == "$45.00"
-}
-
-test "a basket can't be placed while a search is running" {
-  tab = open_saw_list()
-  tab.click("Mark as placed: Alder")
-  saved = tab.stored(:local, "project") else panic("it was just stored")
-  settle()
-  expect tab.is_enabled("Mark as placed: Birch")
-  tab.store(:local, "project", saved.replace("10.00", "11.00"))
-  expect tab.is_disabled("Mark as placed: Birch")
-    and tab.is_disabled("Mark sold out: Paint at Birch")
-}
-
-test "a tab that missed another's save can't place the same basket again" {
-  tab = open_saw_list()
-  before = tab.stored(:local, "project") else panic("it was just stored")
-  use(tab, ["Mark as placed: Birch"])
-  after = tab.stored(:local, "project") else panic("it was just stored")
-  tab.store(:local, "project", before)
-  settle()
-
-  tab.store(:local, "project", after, is_heard: false)
-  use(tab, ["Mark as placed: Birch"])
-  expect tab.is_visible("That basket was out of date, so nothing was changed.")
-  expect tab.stored(:local, "project") == after and read(tab, ".receipt h3") == ["Birch"]
-}
-
-test "two tabs each place a basket, and both show both orders" {
-  first = open_saw_list()
-  second = open_tab("/")
-  settle()
-  use(first, ["Mark as placed: Alder"])
-  use(second, ["Mark as placed: Birch"])
-  for tab in [first, second] {
-    expect read(tab, ".receipt h3") == ["Alder", "Birch"] and total(tab) == "$45.00"
-  }
-}
-
-test "just after midnight, yesterday's basket isn't placed" {
-  tab = open_saw_list()
-  wait(30s)
-  tab.reload()
-  wait(14h + 59m + 40s)
-  expect read(tab, ".basket hgroup p")[0] == "Arrives Wed, Mar 3"
-  use(tab, ["Mark as placed: Alder"])
-  expect receipt(tab).is_empty()
-  use(tab, ["Mark as placed: Alder"])
-  expect read(tab, ".receipt p") == ["Placed Tue, Mar 2", "Arrives Thu, Mar 4"]
-}
-
-test "after a line sells out, the same shop gets a new parcel, and each step can be undone" {
-  tab = open_saw_list()
-  before = tab.stored(:local, "project")
-  use(tab, ["Mark as placed: Alder"])
-  expect total(tab) == "$45.00"
-  expect read(tab, ".progress p") == ["$31.00 placed", "$14.00 still to order"]
-
-  expect read(tab, ".sold-out") == ["Mark sold out"]
-  use(tab, ["Mark sold out: Paint at Birch"])
-  expect read(tab, ".basket :is(h3, .name, dd)") == ["Alder", "Paint", "$16.00", "$5.00", "$21.00"]
-  expect receipt(tab) == alder_receipt and total(tab) == "$52.00"
-  expect read(tab, ".summary h2") == ["3 items in 2 parcels, here by Wed, Mar 3"]
-
-  use(tab, ["Undo", "Undo"])
-  expect receipt(tab).is_empty() and total(tab) == "$45.00"
-  expect tab.stored(:local, "project") == before
-}
-
-test "only the remainder is planned, from the stock that's left or that she enters later" {
+test "one item is split three ways, so that two of its parcels ship free" {
   shops = [
-    Shop { id: 1, name: "Alder", shipping: 0, days: 2 },
-    Shop { id: 2, name: "Birch", shipping: 0, days: 5 },
+    shop(1, shipping: 9.00, free_from: 30.00),
+    shop(2, shipping: 5.00, free_from: 30.00),
+    shop(3, shipping: 10.00, free_from: 20.00),
   ]
-  glue = Item { id: 1, name: "Glue", needed: 5, offers: [offer(1, 4.00, stock: 2), offer(2, 6.00)] }
-  tab = open_with(catalog_of(shops, [glue]))
-  basket = ".basket :is(h3, .lines small)"
-  use(tab, ["Mark as placed: Alder"])
-  expect read(tab, basket) == ["Birch", "3 at $6.00 · 5 in all"] and total(tab) == "$26.00"
-  tab.click(role(:tab, "Shopping list"))
-  expect tab.is_visible("0 in stock") and tab.is_visible("Need 5 · 2 ordered")
+  offers = [offer(1, 2.00, stock: 15), offer(2, 1.50, stock: 15), offer(3, 1.50, stock: 15)]
+  tab = open_with(catalog_of(shops, [item(1, 36, offers)]))
+  expect total(tab) == "$66.50"
+  expect read(tab, ".basket dd") is ["$30.00", "Free", _, _, "$5.00", _, _, "Free", _]
+}
 
-  paste(tab, "Glue,6")
-  expect read(tab, basket) == ["Birch", "4 at $6.00 · 6 in all"] and total(tab) == "$32.00"
-
-  use(tab, ["Mark sold out: Glue at Birch"])
-  expect read(tab, ".unavailable li") == ["Glue: out of stock everywhere (2 of 6 ordered)"]
-  expect total(tab) == "$8.00"
-
-  paste(tab, "Glue,,Alder,4.00,1,4")
-  expect read(tab, basket) == ["Alder", "4 at $4.00 · 6 in all"] and total(tab) == "$24.00"
+test "a shop that always ships free isn't said to have had its threshold reached" {
+  seller = each(shop(1, free_from: 50.00), shop(1, shipping: 4.00, free_from: 0))
+  tab = open_with(catalog_of([seller], [item(1, 1, [offer(1, 2.00)])]))
+  expect read(tab, ".basket dd") == ["$2.00", "Free", "$2.00"]
+  expect tab.count(css(".threshold")) == 0
 }
 
 test "two baskets that are padded with one item don't both name its spare packs" {
@@ -194,4 +68,21 @@ test "two baskets that are padded with one item don't both name its spare packs"
   expect read(tab, ".lines small").count(it => it == "3 at $2.00 · 6 in all") == 2
   expect total(tab) == "$40.00"
   expect read(tab, ".stretches li") == ["Glue 3 extra packs, for $6.00 more"]
+}
+
+test "a basket can be copied as text" {
+  tab = open_with(workshop())
+  tab.click("Copy the basket for Birch")
+  expect tab.copied() == "Birch\nWire: 2 × 5 m at $3.00 = $6.00\nShipping: $3.00\nTotal: $9.00"
+  tab.click("Copy the basket for Alder")
+  expect tab.copied() is some(text) and text.ends_with("\nShipping: $0.00\nTotal: $20.50")
+}
+
+test "a basket can't be copied while it's for an older list" {
+  tab = open_with(workshop())
+  saved = tab.stored(:local, "project") else panic("it was just stored")
+  tab.store(:local, "project", saved.replace(`"stock":2`, `"stock":1`))
+  expect tab.is_visible("Searching…") and tab.is_disabled("Copy the basket for Alder")
+  settle()
+  expect tab.is_visible("Cheapest found") and tab.is_enabled("Copy the basket for Alder")
 }

@@ -1,9 +1,53 @@
-import test_tabs { BrowserTab, css, open_tab, role }
+import test_tabs { css, open_tab, role }
 import ../fixtures { catalog_of, item, offer, shop }
-import ../pages { choose_cap, open_pasted, open_saw_list, open_with, paste, pin, place_only, read, settle, total, use, usual_shops }
-import ../rules/catalog { Shop }
+import ../pages { choose_cap, open_saw_list, open_with, paste, pin, read, settle, total, use, workshop }
 
 with test_tabs
+
+test "the summary has each shop's share, and the saving" {
+  tab = open_with(workshop())
+  expect read(tab, ".legend li") == ["Alder $20.50", "Birch $9.00"]
+  expect tab.attribute(css(".shares .shop-1"), "style") == "flex-grow: 900;"
+  expect read(tab, ".saving b") == ["$3.50 less"]
+}
+
+test "a split item is marked in both baskets, and unavailable ones are flagged" {
+  tab = open_with(
+    catalog_of(
+      [shop(1), shop(2)],
+      [
+        item(1, 5, [offer(1, 1.00, stock: 3), offer(2, 2.00)]),
+        item(2, 5, [offer(1, 1.00, of: 2, stock: 2)]),
+        item(3, 1, []),
+      ],
+    )
+  )
+  expect read(tab, ".lines small") == ["3 at $1.00 · 5 in all", "2 at $2.00 · 5 in all"]
+  expect read(tab, ".unavailable li")
+    == ["Item 2: only 4 in stock, of 5", "Item 3: no shop offers it yet"]
+  expect tab.has_text(css(".summary h2"), "1 of 3 items in 2 parcels")
+}
+
+test "no stock, a pin and a minimum that's out of reach are each given as a reason" {
+  tab = open_with(
+    catalog_of(
+      [shop(1), shop(2), shop(3, minimum: 9.00)],
+      [
+        item(1, 1, [offer(1, 1.00, stock: 0)]),
+        item(2, 5, [offer(1, 1.00, stock: 3), offer(2, 2.00)]),
+        item(3, 1, [offer(3, 4.00, stock: 2)]),
+      ],
+    )
+  )
+  tab.click("Pin Item 2 to Shop 1")
+  settle()
+  expect read(tab, ".unavailable li") == [
+    "Item 1: out of stock everywhere",
+    "Item 2: the shop it's pinned to hasn't enough",
+    "Item 3: its shop's minimum order is out of reach",
+  ]
+  expect read(tab, ".summary h2") == ["Nothing can be ordered yet"]
+}
 
 test "the figures include placed orders, and say how much is still to order" {
   tab = open_saw_list()
@@ -97,76 +141,4 @@ test "an older list opens with none placed" {
   settle()
   use(tab, ["Replace"])
   expect read(tab, ".receipt").is_empty() and total(tab) == "$6.50"
-}
-
-// She has placed one of two Wire. Planned afresh, Brush would take the other one's parcel.
-fn open_half_paid(wire: Str, date: Str = "") -> BrowserTab {
-  alder = Shop { ..usual_shops[0], shipping: 10.00, free_from: 28.00 }
-  tab = open_pasted([alder] + usual_shops[1..], "Saw,1,Alder,25\n{wire}\nBrush,1,Cedar,5")
-  tab.type("Arrive by", date)
-  choose_cap(tab, "At most 2")
-  use(tab, ["Mark as placed: Alder"])
-  tab
-}
-
-const wire_rows = ["Wire,2,Alder,3,1,1", "Wire,2,Birch,8,1,1"]
-
-fn expect_wire_kept(tab: BrowserTab) {
-  expect read(tab, ".basket :is(h3, .name, .lines small)")
-    == ["Birch", "Wire", "1 at $8.00 · 2 in all"]
-  expect read(tab, ".unavailable b") == ["Brush:"] and total(tab) == "$40.00"
-}
-
-// The form lists offers by shop, and a paste puts its own last, so either may reorder them.
-test "saving or pasting what's already there keeps the basket for a half-paid item" {
-  set_time_limit(240s)
-  tab = open_half_paid(each(wire_rows.join("\n"), wire_rows.reversed().join("\n")))
-  saved = tab.stored(:local, "project")
-  for (screen, name) in [("Shopping list", "Saw"), ("Shopping list", "Wire"), ("Shops", "Cedar")] {
-    tab.click(role(:tab, screen))
-    use(tab, ["Edit {name}", "Save"])
-    tab.click(role(:tab, "Baskets"))
-    expect_wire_kept(tab)
-  }
-
-  for row in ["Saw,1,Alder,25", "Wire,2,Alder,3"] {
-    paste(tab, row)
-    expect_wire_kept(tab)
-  }
-
-  tab.reload()
-  settle()
-  expect_wire_kept(tab)
-  expect tab.stored(:local, "project") == saved
-
-  paste(tab, "Saw,1,Alder,26")
-  expect read(tab, ".basket .name") == ["Brush"] and total(tab) == "$37.00"
-}
-
-test "typing the same date again keeps that basket too" {
-  tab = open_half_paid(wire_rows.join("\n"), date: "2027-03-20")
-  for day in ["2027-03-02", "2027-03-20"] { tab.type("Arrive by", day) }
-  settle()
-  expect_wire_kept(tab)
-}
-
-const cheapest = "than buying each item wherever it's cheapest"
-
-test "with a pin, the saving says that the other plan keeps to it too" {
-  tab = open_pasted(
-    usual_shops,
-    "Glue,1,Alder,20\nGlue,1,Birch,5\nPaint,1,Alder,10\nPaint,1,Birch,9",
-  )
-  pin(tab, "Glue", "Alder")
-  expect total(tab) == "$35.00" and read(tab, ".pins .badge") == ["+$17.00"]
-  expect read(tab, ".saving") == ["$3.00 less {cheapest}, in a plan that keeps to your pin too."]
-}
-
-test "with an order placed, the saving is said to be on what's left" {
-  rows = "Saw,1,Alder,25\nTape,1,Alder,3\nGlue,1,Alder,6\nGlue,1,Birch,5\nPaint,1,Alder,10\nPaint,1,Birch,9"
-  tab = open_pasted(usual_shops, rows)
-  expect total(tab) == "$49.00" and read(tab, ".saving") == ["$2.00 less {cheapest}."]
-  place_only(tab, "Saw", "Alder")
-  expect total(tab) == "$54.00"
-  expect read(tab, ".saving") == ["$2.00 less on what's left to order {cheapest}."]
 }

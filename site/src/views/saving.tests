@@ -3,7 +3,7 @@ import random
 import test_tabs
 import time
 import ../fixtures { catalog_of, item, offer, with_order }
-import ../pages { open_with, read, total, usual_shops }
+import ../pages { open_pasted, open_with, pin, place_only, read, total, usual_shops }
 import ../rules/catalog { Item, Offer }
 import ../rules/money { Money }
 import ../rules/preferences { Preferences }
@@ -72,4 +72,25 @@ test "the saving is the difference from buying as its words say" {
   expect cents_in(hers) + cents_in(words.cut(' ').0) == cents_as_worded(words, compared, wanted)
   expect words.contains("pin") == (pins > 0) and words.contains("pins") == (pins > 1)
   expect words.contains("date") == has_date and words.contains("left") == has_placed
+}
+
+const cheapest = "than buying each item wherever it's cheapest"
+
+test "with a pin, the saving says that the other plan keeps to it too" {
+  tab = open_pasted(
+    usual_shops,
+    "Glue,1,Alder,20\nGlue,1,Birch,5\nPaint,1,Alder,10\nPaint,1,Birch,9",
+  )
+  pin(tab, "Glue", "Alder")
+  expect total(tab) == "$35.00" and read(tab, ".pins .badge") == ["+$17.00"]
+  expect read(tab, ".saving") == ["$3.00 less {cheapest}, in a plan that keeps to your pin too."]
+}
+
+test "with an order placed, the saving is said to be on what's left" {
+  rows = "Saw,1,Alder,25\nTape,1,Alder,3\nGlue,1,Alder,6\nGlue,1,Birch,5\nPaint,1,Alder,10\nPaint,1,Birch,9"
+  tab = open_pasted(usual_shops, rows)
+  expect total(tab) == "$49.00" and read(tab, ".saving") == ["$2.00 less {cheapest}."]
+  place_only(tab, "Saw", "Alder")
+  expect total(tab) == "$54.00"
+  expect read(tab, ".saving") == ["$2.00 less on what's left to order {cheapest}."]
 }
