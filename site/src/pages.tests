@@ -3,6 +3,7 @@ import json
 import test_tabs { BrowserTab, css, open_blank_tab, role, wait }
 import ./fixtures { catalog_of, offer, project_of }
 import ./rules/catalog { Catalog, Item, Shop }
+import ./rules/money { Price }
 import ./rules/pasted { with_rows }
 import ./rules/preferences { Preferences }
 
@@ -93,6 +94,12 @@ pub const usual_shops = [
   Shop { id: 2, name: "Birch", shipping: 4.00, days: 2 },
   Shop { id: 3, name: "Cedar", shipping: 4.00, days: 9 },
 ]
+
+// The usual shops, but all delivering in three days, and with these terms at Alder.
+pub fn three_day_shops(shipping: Price = 5.00, free_from: Price? = none) -> List<Shop> {
+  alder = Shop { ..usual_shops[0], shipping, free_from }
+  [alder, usual_shops[1], usual_shops[2]].map(it => Shop { ..it, days: 3 })
+}
 
 // The plan is Glue and the Saw from Alder for 31.00, and Paint from Birch for 14.00.
 pub fn open_saw_list() -> BrowserTab {

@@ -1,7 +1,7 @@
 // What one basket shows, and copying it. Placing it is in placed_orders.tests and ticks.tests.
 import test_tabs { css }
 import ../fixtures { catalog_of, item, offer, shop }
-import ../pages { open_pasted, open_with, read, settle, total, usual_shops, workshop }
+import ../pages { open_pasted, open_with, read, settle, three_day_shops, total, use, usual_shops, workshop }
 import ../rules/catalog { Shop }
 
 with test_tabs
@@ -41,6 +41,33 @@ test "one basket can have a stretch for free shipping, and another for its minim
     "To reach the minimum order and free shipping",
     "Item 1 2 extra packs, for $20.00 more",
   ]
+}
+
+test "a bigger pack for free shipping is named, and its spare is only shown until it's placed" {
+  rows = "Resin,10,Alder,18,10,,g\nResin,10,Alder,21,15,,g"
+  tab = open_pasted(three_day_shops(free_from: 20.00), rows)
+  expect total(tab) == "$21.00"
+  expect read(tab, ".stretches :is(h4, li)")
+    == ["To earn free shipping", "Resin a bigger pack, for $3.00 more"]
+  expect read(tab, ".basket .lines small") == ["1 × 15 g at $21.00 · 5 g spare"]
+  use(tab, ["Mark as placed: Alder"])
+  expect read(tab, ".receipt .lines small") == ["1 × 15 g at $21.00"]
+}
+
+test "a dearer mix of packs for free shipping is named" {
+  rows = "Resin,10,Alder,18,10,,g\nResin,10,Alder,10,5,,g"
+  tab = open_pasted(three_day_shops(free_from: 20.00), rows)
+  expect total(tab) == "$20.00"
+  expect read(tab, ".stretches :is(h4, li)")
+    == ["To earn free shipping", "Resin a different mix of packs, for $2.00 more"]
+}
+
+test "an item that's moved for free shipping says where it's cheaper" {
+  rows = "Saw,1,Alder,16\nGlue,1,Alder,4\nGlue,1,Birch,3.10\nTape,1,Birch,1"
+  tab = open_pasted(three_day_shops(free_from: 20.00), rows)
+  expect total(tab) == "$25.00" and read(tab, ".saving b") == ["$4.10 less"]
+  expect read(tab, ".basket :is(h3, .stretches li, .name)")
+    == ["Alder", "Glue $0.90 more than at Birch", "Saw", "Glue", "Birch", "Tape"]
 }
 
 test "one item is split three ways, so that two of its parcels ship free" {

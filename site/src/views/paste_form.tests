@@ -1,6 +1,8 @@
 import test_tabs { BrowserTab, css, open_tab, role }
 import ../fixtures { catalog_of }
-import ../pages { open_with, read, set_currency, settle, submit_rows, total, usual_shops }
+import ../pages {
+  open_with, read, set_currency, settle, submit_rows, three_day_shops, total, usual_shops,
+}
 import ../rules/catalog { Shop }
 
 with test_tabs
@@ -214,4 +216,17 @@ test "ditto marks are refused, but a name can have an inch mark, in quotes or no
   expect_accepted(tab, [`"1/4"" dowel, oak",1,Birch,2`, `1/2" rod,1,Birch,3`].join("\n"))
   expect read(tab, ".item button") == [`1/4" dowel, oak`, `1/2" rod`]
   expect total(tab) == "$9.00"
+}
+
+test "under a heading, semicolons can separate cells that have decimal commas" {
+  tab = open_with(catalog_of(three_day_shops(), []))
+  expect_accepted(tab, "Item;Needed;Shop;Price\nGlue;1;Alder;4,50\nTape;2;Birch;3,20;10")
+  expect read(tab, ".item button") == ["Glue", "Tape"] and total(tab) == "$16.70"
+}
+
+test "a quoted cell can't hold a line break, and a blank line counts in the line's number" {
+  tab = open_with(catalog_of(three_day_shops(), []))
+  lines = ["Glue,1,Alder,6", "", `"Tape`, `wide",1,Birch,2`]
+  expect_refused(tab, lines.join("\n"), "On line 3, its quotes don't match up.")
+  expect read(tab, ".item button").is_empty()
 }

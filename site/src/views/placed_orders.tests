@@ -1,7 +1,7 @@
 // Placing a whole basket, cancelling its order, and marking a line sold out.
 import test_tabs { BrowserTab, css, open_tab, role, wait }
 import ../fixtures { catalog_of, offer }
-import ../pages { open_saw_list, open_with, paste, pin, read, settle, total, use }
+import ../pages { open_pasted, open_saw_list, open_with, paste, pin, read, settle, three_day_shops, total, use }
 import ../rules/catalog { Item, Shop }
 
 with test_tabs
@@ -187,4 +187,14 @@ test "only the remainder is planned, from the stock that's left or that she ente
 
   paste(tab, "Glue,,Alder,4.00,1,4")
   expect read(tab, basket) == ["Alder", "4 at $4.00 · 6 in all"] and total(tab) == "$24.00"
+}
+
+test "marking a line sold out moves none of its item's offers" {
+  tab = open_pasted(three_day_shops(), "Glue,1,Alder,10,4\nGlue,1,Alder,3\nGlue,1,Alder,5,2")
+  use(tab, ["Mark sold out: Glue at Alder"])
+  expect read(tab, ".lines small") == ["1 × pack of 2 at $5.00 · 1 spare"]
+  expect total(tab) == "$10.00"
+  tab.click(role(:tab, "Shopping list"))
+  expect read(tab, ".tag :is(.amount, small)")
+    == ["$10.00", "for 4", "$3.00", "for 1", "0 in stock", "$5.00", "for 2"]
 }

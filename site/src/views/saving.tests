@@ -3,7 +3,7 @@ import random
 import test_tabs
 import time
 import ../fixtures { catalog_of, item, offer, with_order }
-import ../pages { open_pasted, open_with, pin, place_only, read, total, usual_shops }
+import ../pages { open_pasted, open_with, pin, place_only, read, settle, three_day_shops, total, usual_shops }
 import ../rules/catalog { Item, Offer }
 import ../rules/money { Money }
 import ../rules/preferences { Preferences }
@@ -86,11 +86,24 @@ test "with a pin, the saving says that the other plan keeps to it too" {
   expect read(tab, ".saving") == ["$3.00 less {cheapest}, in a plan that keeps to your pin too."]
 }
 
+const saw_rows = "Saw,1,Alder,25\nTape,1,Alder,3\nGlue,1,Alder,6\nGlue,1,Birch,5\n"
+  + "Paint,1,Alder,10\nPaint,1,Birch,9"
+
 test "with an order placed, the saving is said to be on what's left" {
-  rows = "Saw,1,Alder,25\nTape,1,Alder,3\nGlue,1,Alder,6\nGlue,1,Birch,5\nPaint,1,Alder,10\nPaint,1,Birch,9"
-  tab = open_pasted(usual_shops, rows)
+  tab = open_pasted(usual_shops, saw_rows)
   expect total(tab) == "$49.00" and read(tab, ".saving") == ["$2.00 less {cheapest}."]
   place_only(tab, "Saw", "Alder")
   expect total(tab) == "$54.00"
   expect read(tab, ".saving") == ["$2.00 less on what's left to order {cheapest}."]
+}
+
+test "with pins, a date and an order placed, the saving names them all" {
+  tab = open_pasted(three_day_shops(), saw_rows)
+  for name in ["Saw", "Tape"] { pin(tab, name, "Alder") }
+  tab.type("Arrive by", "2027-03-21")
+  settle()
+  place_only(tab, "Saw", "Alder")
+  expect total(tab) == "$54.00"
+  terms = "in a plan that keeps to your pins and your date too"
+  expect read(tab, ".saving") == ["$2.00 less on what's left to order {cheapest}, {terms}."]
 }
