@@ -10,8 +10,9 @@ import ../rules/money { Money }
 import ../rules/placed { KeptLine }
 import ../rules/plan { Plan, lack_the_same }
 import ../rules/preferences { Parcels, Preference, Preferences, is_set, suits }
+import ../search/budget { SharedBudget }
 import ../search/resume { build_on, resume }
-import ../search/search { cheapest_of_each, full_effort, improve, search }
+import ../search/search { cheapest_of_each, improve, search }
 
 // Totals for different items can't be compared, so a preference that loses items costs those.
 // Under a cap on parcels, it may gain others in their place.
@@ -161,8 +162,7 @@ pub fn Report.of(
 
 // `wanted` is what she has set, and `left` is the best plan with the items of the baskets that were
 // left when she placed one. `passed_over` has what a new search found, and any plan that beats
-// `left` by giving up one of those items. `patience` is the effort that its searches share for
-// trying everything on a small list.
+// `left` by giving up one of those items.
 type Pool {
   catalog: Catalog,
   today: Date,
@@ -171,7 +171,7 @@ type Pool {
   plans: List<Plan>,
   passed_over: List<Plan> = [],
   searched: List<Preferences>,
-  patience: Int = full_effort,
+  shared: SharedBudget = SharedBudget(),
 }
   claim every plan in @plans { plan.catalog == @catalog }
   claim every plan in @passed_over { plan.catalog == @catalog }
@@ -213,7 +213,6 @@ fn Pool.afresh(self) -> Pool {
   Pool { ..self, left: none, plans: @passed_over + @plans, passed_over: [] }
 }
 
-// The searches share their effort, so that many pins don't mean a long wait.
 fn Pool.search_all(edit self, variants: [Preferences]) {
   claim @catalog == old @catalog and @today == old @today
   claim every plan in old @plans { @plans.has(plan) }
@@ -221,9 +220,10 @@ fn Pool.search_all(edit self, variants: [Preferences]) {
   for variant in variants {
     if @searched.has(variant) { continue }
     @searched.push(variant)
-    effort = full_effort / variants.size.ceil_div(3)
+    var budget = @shared.lend(variants.size)
     start = @best(variant)
-    found = improve(start, variant, @today, effort, edit @patience)
+    found = improve(start, variant, @today, edit budget)
+    @shared.take_back(budget)
     @add(found)
   }
 }

@@ -11,7 +11,7 @@ const max_effort = 1_500_000
 const max_open_choices = 200
 
 // The best cart so far, the total in cents that the next has to be under, and how much effort is
-// left. Effort is counted in rough steps and not in time, so a list gets the same answer anywhere.
+// left.
 pub data Progress { best: Cart? = none, ceiling: Int, effort: Int }
 
 pub fn Progress.consider(edit self, cart: Cart, market: Market) {

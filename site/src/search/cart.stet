@@ -71,8 +71,6 @@ pub fn Cart.meet_minimums(edit self, market: Market) -> Bool {
   true
 }
 
-pub fn Cart.parcels(self) -> Int { @packs_at.count(packs => packs > 0) }
-
 // Returns the cost in cents with shipping, or none if an order is under its shop's minimum.
 pub fn Cart.total(self, market: Market) -> Int? {
   var total = 0

@@ -10,6 +10,6 @@ test "an order is topped up to its minimum with the cheapest spare packs in stoc
   expect cart.total(market) is none
   expect cart.meet_minimums(market)
   expect cart.lines(market, catalog).map(line => line.packs) == [2, 2]
-  expect cart.total(market) == 1020 and cart.parcels() == 1
+  expect cart.total(market) == 1020 and cart.packs_at == [4, 0]
   expect not cart.top_up(market, 0, 1721) and cart.top_up(market, 0, 1720)
 }

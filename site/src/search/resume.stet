@@ -5,10 +5,12 @@ import ../rules/order { Line }
 import ../rules/placed { KeptLine }
 import ../rules/plan { Plan, is_all_or_nothing }
 import ../rules/preferences { Preferences }
+import ./budget { Budget, full_effort }
 import ./cart { Cart }
+import ./lineups { lineups }
 import ./market { Market }
 import ./polish { polish }
-import ./search { full_effort, improve }
+import ./search { improve_within, most_shops }
 
 // Returns the plan that has those baskets, less anything that the placed order has made needless.
 // Returns none if they won't do, as when a day has passed and one would now be late.
@@ -47,6 +49,25 @@ pub fn build_on(left: Plan, found: Plan, wanted: Preferences, today: Date) -> Pl
 
   if not found.is_better_than(left) { return left }
   if found.unavailable.all(item => left.lacks(item.id)) { return found }
-  var patience = 2 * full_effort
-  improve(left, wanted, today, full_effort, edit patience, keeps_items: true)
+  improve_keeping_items(left, wanted, today)
+}
+
+// Only tries shops that can supply every item that the plan gets, and always tries the plan's own.
+fn improve_keeping_items(plan: Plan, wanted: Preferences, today: Date) -> Plan {
+  claim result.catalog == plan.catalog
+
+  whole = Market.of(plan.catalog, wanted, today)
+  var candidates =
+    lineups(whole, most_shops(whole, plan.catalog, wanted), also: whole.shops_of(plan))
+  candidates.retain(lineup => can_supply(whole.limited_to(lineup.shops), plan))
+
+  var budget = Budget.of(full_effort)
+  improve_within(plan, whole, candidates, edit budget)
+}
+
+fn can_supply(market: Market, plan: Plan) -> Bool {
+  met = market.needs.map(need => plan.catalog.items[need.item].id)
+  plan.catalog.items.all(
+    item => met.has(item.id) or plan.lacks(item.id) or plan.catalog.remainder(item) == 0
+  )
 }

@@ -5,15 +5,13 @@ import ../rules/catalog { Catalog }
 import ../rules/plan { Plan }
 import ../rules/preferences { Preferences }
 import ./assign { Progress }
+import ./budget { Budget, full_effort }
 import ./cart { Cart }
 import ./exhaust { exhaust }
 import ./goals { explore }
 import ./lineups { Lineup, lineups }
 import ./market { Market }
 import ./polish { polish }
-
-// Forty items from six shops seldom need a third of this.
-pub const full_effort = 20_000_000
 
 // A list is small if it has no more than this to choose from.
 const small_items = 10
@@ -25,52 +23,45 @@ pub fn search(
   today: Date,
   effort: Int = full_effort,
 ) -> Plan {
-  var patience = 2 * effort
-  improve(Plan.buy_nothing(catalog), wanted, today, effort, edit patience)
+  var budget = Budget.of(effort)
+  improve(Plan.buy_nothing(catalog), wanted, today, edit budget)
 }
 
-// Starts from a plan that meets the preferences. The better that is, the less has to be tried. With
-// `keeps_items`, it only tries shops that can supply every item that this plan gets, and always
-// tries the plan's own.
-//
-// On a small list it first tries everything, for as long as half of `patience` lasts. That's effort
-// which several searches can share, since most need very little of it.
-pub fn improve(
-  take best: Plan,
-  wanted: Preferences,
-  today: Date,
-  effort: Int,
-  edit patience: Int,
-  keeps_items: Bool = false,
-) -> Plan {
+// Starts from a plan that meets the preferences. The better that is, the less has to be tried.
+pub fn improve(take best: Plan, wanted: Preferences, today: Date, edit budget: Budget) -> Plan {
   claim result.catalog == old best.catalog
 
   whole = Market.of(best.catalog, wanted, today)
-  room = wanted.max_parcels.map(cap => max(0, cap - best.catalog.placed.size))
-  own = if keeps_items { some(whole.shops_of(best)) } else { none }
-  var candidates = lineups(whole, room else whole.shops.size, also: own)
-  if keeps_items {
-    candidates.retain(lineup => can_supply(whole.limited_to(lineup.shops), best))
-  }
+  candidates = lineups(whole, most_shops(whole, best.catalog, wanted))
+  improve_within(best, whole, candidates, edit budget)
+}
+
+// Placed orders count toward her cap.
+internal fn most_shops(whole: Market, catalog: Catalog, wanted: Preferences) -> Int {
+  cap = wanted.max_parcels else return whole.shops.size
+  max(0, cap - catalog.placed.size)
+}
+
+// Tries just these sets of shops, and leaves in `budget` what it doesn't spend.
+internal fn improve_within(
+  take best: Plan,
+  whole: Market,
+  candidates: [Lineup],
+  edit budget: Budget,
+) -> Plan {
+  claim result.catalog == old best.catalog
 
   if whole.needs.size <= small_items and whole.needs.sum(it => it.sources.size) <= small_offers {
     // Even with no effort, this gets as much of the list as it can, and gives a total to beat.
     _ = try_each(edit best, whole, candidates, 0, explore)
-    allowed = patience / 2
-    left = try_each(edit best, whole, candidates, allowed, exhaust)
-    patience -= allowed - max(0, left)
-    if left > 0 { return best }
+    budget.to_exhaust = try_each(edit best, whole, candidates, budget.to_exhaust, exhaust)
+
+    // With effort to spare, it has tried everything.
+    if budget.to_exhaust > 0 { return best }
   }
 
-  _ = try_each(edit best, whole, candidates, effort, explore)
+  budget.to_explore = try_each(edit best, whole, candidates, budget.to_explore, explore)
   best
-}
-
-fn can_supply(market: Market, plan: Plan) -> Bool {
-  met = market.needs.map(need => plan.catalog.items[need.item].id)
-  plan.catalog.items.all(
-    item => met.has(item.id) or plan.lacks(item.id) or plan.catalog.remainder(item) == 0
-  )
 }
 
 // Looks for a better plan in each lineup, and returns how much of the effort is left.
@@ -103,7 +94,7 @@ fn try_each(
     best = Plan.of(catalog, cart.lines(market, catalog)) else panic("the search broke a rule")
   }
 
-  effort_left
+  max(0, effort_left)
 }
 
 // The obvious plan, to compare with: each item where it's cheapest, topped up to any minimums.

@@ -3,14 +3,15 @@ import ../drawn { bulk_problem, roomy_problem, small_problem, with_placed }
 import ../fixtures { catalog_of, item, january, offer, shop }
 import ../rules/catalog { Item, Offer, Shop }
 import ./brute_force
+import ./budget { SharedBudget }
 import ./offer_by_offer
 import ./outcomes { Outcome, cents_spent, still_needed }
 import ./shop_by_shop
 
-// With no patience, a small list is searched as a long one is.
+// With no effort for trying everything, a small list is searched as a long one is.
 fn search_as_long(catalog: Catalog, wanted: Preferences, today: Date) -> Plan {
-  var patience = 0
-  improve(Plan.buy_nothing(catalog), wanted, today, full_effort, edit patience)
+  var budget = Budget { to_exhaust: 0, to_explore: full_effort }
+  improve(Plan.buy_nothing(catalog), wanted, today, edit budget)
 }
 
 // Gives each order as "shop: item×units", and then the total.
@@ -218,21 +219,22 @@ test "a large quantity is split just where a minimum is met" {
   expect solve(shops, items) == "Shop 1: 1×600, Shop 2: 1×400 = 104.00"
 }
 
-test "a quantity that's too large to try in full is still split well, and leaves some patience" {
+test "a quantity that's too large to try in full is split well, on half of the shared effort" {
   shops = [shop(1), shop(2, minimum: 44_000.00)]
   items = [item(1, 1_000_000, [offer(1, 0.10, stock: 700_000), offer(2, 0.11)])]
-  var patience = full_effort
+  var shared = SharedBudget(), budget = shared.lend(1)
   nothing = Plan.buy_nothing(catalog_of(shops, items))
-  plan = improve(nothing, Preferences {}, january(8), full_effort, edit patience)
-  expect plan.total == 104_000.00 and patience == full_effort / 2
+  plan = improve(nothing, Preferences {}, january(8), edit budget)
+  shared.take_back(budget)
+  expect plan.total == 104_000.00 and shared.to_exhaust == full_effort / 2
 }
 
 test "a list of eleven items spends no time on trying everything" {
   items = List.filled_by(each(10, 11), id => item(id, 1, [offer(1, 1.00)]))
-  var patience = full_effort
+  var budget = Budget.of(full_effort)
   nothing = Plan.buy_nothing(catalog_of([shop(1)], items))
-  _ = improve(nothing, Preferences {}, january(8), full_effort, edit patience)
-  expect (patience == full_effort) == (items.size == 11)
+  _ = improve(nothing, Preferences {}, january(8), edit budget)
+  expect (budget.to_exhaust == full_effort) == (items.size == 11)
 }
 
 // Shops 0 to 3 each have a quarter of the list. The others have all but one item of each quarter.
