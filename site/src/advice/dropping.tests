@@ -8,7 +8,8 @@ import ../rules/plan { Plan }
 import ../rules/preferences { Preference, Preferences }
 import ../rules/project { Project }
 import ./checkout { place, plan_for, report_for }
-import ./report { Cost, Report }
+import ./costs { Cost }
+import ./report { Report }
 
 // The cap is usually too tight for the list. Each offer has one pack, and its own bit in the odd
 // cents of its price, so no two purchases tie.

@@ -1,5 +1,5 @@
 // The choice of a cap on parcels, with what each cap would come to.
-import ../advice/report { Rung }
+import ../advice/ladder { Rung }
 import ../state/planner
 import ../state/store
 import ./words { price }

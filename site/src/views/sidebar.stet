@@ -1,7 +1,7 @@
 // The total, and each preference beside what it costs.
 import icons { Icon }
 import locale
-import ../advice/report { Cost }
+import ../advice/costs { Cost }
 import ../rules/catalog { Item }
 import ../rules/preferences { Preference }
 import ../state/planner
