@@ -92,7 +92,7 @@ test "any change to the list or a preference lets the rest be planned afresh" {
   expect project.kept.is_empty()
 }
 
-// The order of an item's offers settles ties, and the baskets that were left name offers by it.
+// The order of an item's offers settles ties, and the kept baskets name offers by it.
 test "on drawn lists, saving or pasting what's already there changes nothing" (seed: u32) {
   set_time_limit(120s)
   (catalog, wanted) = roomy_problem(seed)
@@ -133,14 +133,14 @@ test "one more of an offer that she already has is a real change" {
   expect project.catalog.items.has(twice) and project.kept.is_empty()
 }
 
-test "the baskets that were left aren't used once they'd be late" {
+test "the kept baskets aren't used once they'd be late" {
   project = half_placed()
   wanted = Preferences { deadline: january(4) }
   expect resume(project.catalog, project.kept, wanted, january(1))?.total == 15.00
   expect resume(project.catalog, project.kept, wanted, january(2)) is none
 }
 
-test "what the placed order has made needless is taken out of the baskets that were left" {
+test "what the placed order has made needless is taken out of the kept baskets" {
   tape = item(1, 1, [offer(1, 1.00), offer(2, 0), offer(2, 2.00), offer(3, 1.00)])
   glue = item(2, 1, [offer(2, 5.00)])
   catalog = catalog_of([shop(1), shop(2), shop(3, minimum: 1.00)], [tape, glue])
@@ -150,6 +150,6 @@ test "what the placed order has made needless is taken out of the baskets that w
 
   var project = Project(catalog)
   place(edit project, Plan.of(catalog, lines) else panic("these lines keep the rules"), 0)
-  left = resume(project.catalog, project.kept, Preferences {}, january(1))
-  expect left.map(plan => plan.orders.flat_map(it => it.lines)) == some([lines[4]])
+  kept_plan = resume(project.catalog, project.kept, Preferences {}, january(1))
+  expect kept_plan.map(plan => plan.orders.flat_map(it => it.lines)) == some([lines[4]])
 }

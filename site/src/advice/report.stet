@@ -1,8 +1,6 @@
 // The best plan that was found, and what each preference costs.
 //
-// A preference is priced by searching again without it, and with it alone. The plans from all those
-// searches go in one pool, and every figure is the pool's best for its own preferences. So the
-// figures agree with each other, even where one search was luckier than another. After she places a
+// A preference is priced by searching again without it, and with it alone. After she places a
 // basket, some plans may not be shown, but they still count toward what a preference costs.
 import time { Date }
 import ../rules/catalog { Catalog }
@@ -10,9 +8,8 @@ import ../rules/money { Money }
 import ../rules/placed { KeptLine }
 import ../rules/plan { Plan }
 import ../rules/preferences { Parcels, Preference, Preferences, is_set, suits }
-import ../search/budget { SharedBudget }
-import ../search/resume { build_on, resume }
-import ../search/search { cheapest_of_each, improve, search }
+import ../search/resume { resume }
+import ../search/search { cheapest_of_each }
 import ./costs {
   Cost, cost_against, costs_of_each, costs_of_each_alone, is_believable, is_no_gain,
   prices_alone_at, prices_at,
@@ -21,8 +18,9 @@ import ./ladder {
   Rung, caps_to_offer, describes, has_as_rung, is_tighter, loosens, make_a_ladder, may_offer,
   rung_for,
 }
-import ./pool { Pool, is_no_worse }
+import ./pool { is_no_worse }
 import ./saving { is_saving, saving_over }
+import ./survey { Survey }
 
 // `costs` has what dropping each preference would save, and `costs_alone` what it would cost if it
 // were her only one. `saving` is against buying each item where it's cheapest.
@@ -72,7 +70,7 @@ pub fn Report.cost_alone(self, one: Preference) -> Cost? {
   if alone == @costs.get(one) { none } else { alone }
 }
 
-// `kept` has the baskets that were left when she placed one, if she has changed nothing since.
+// `kept` has the other baskets from when she last placed one, if she has changed nothing since.
 pub fn Report.of(
   catalog: Catalog,
   wanted: Preferences,
@@ -86,9 +84,9 @@ pub fn Report.of(
     if suits(plain, wanted, today) { is_no_worse(result.plan, plain) }
   }
 
-  // Nor does she do worse than with the baskets that were left.
-  claim if resume(catalog, kept, wanted, today) returns some(left) {
-    if suits(left, wanted, today) { is_no_worse(result.plan, left) }
+  // Nor does she do worse than with the kept baskets.
+  claim if resume(catalog, kept, wanted, today) returns some(kept_plan) {
+    if suits(kept_plan, wanted, today) { is_no_worse(result.plan, kept_plan) }
   }
 
   // A saving is the difference from buying each item where it's cheapest, for the same items.
@@ -96,24 +94,8 @@ pub fn Report.of(
     is_saving(result.saving, result.plan, plain)
   }
 
-  // The first plan wins a tie, so the baskets that were left only change for a better plan.
-  left = resume(catalog, kept, wanted, today)
-  found = search(catalog, wanted, today)
-  built = left.map(plan => build_on(plan, found, wanted, today))
-  var survey = Survey {
-    wanted,
-    left: built,
-    pool: Pool.of(catalog, today, []),
-    passed_over: [found],
-    searched: [wanted],
-  }
-
-  if left is some(plan) { survey.pool.add(plan) }
-  if built is some(plan) { survey.pool.add(plan) }
-  survey.add(found)
   obvious = cheapest_of_each(catalog, wanted, today)
-  if obvious is some(plan) { survey.pool.add(plan) }
-
+  var survey = Survey.start(catalog, wanted, today, kept, obvious)
   survey.search_all(wanted.each().map(one => wanted.without(one)) + [Preferences {}])
   caps = caps_to_offer(survey.pool.best(wanted.without(:parcel_cap)), wanted)
   survey.search_all(caps.map(cap => Preferences { ..wanted, max_parcels: cap }))
@@ -125,58 +107,7 @@ pub fn Report.of(
   report_on(survey, caps, obvious)
 }
 
-// `wanted` is what she has set, and `left` is the best plan with the items of the baskets that were
-// left when she placed one. `passed_over` has what a new search found, and any plan that beats
-// `left` by giving up one of those items.
-type Survey {
-  wanted: Preferences,
-  left: Plan?,
-  pool: Pool,
-  passed_over: List<Plan>,
-  searched: List<Preferences>,
-  shared: SharedBudget = SharedBudget(),
-}
-  claim every plan in @passed_over { plan.catalog == @pool.catalog }
-
-// Under a cap, placing a basket can make it cheaper to give up an item that's half paid for, and
-// get another. Placing mustn't lose her an item, so such a plan isn't allowed to win.
-fn Survey.add(edit self, take plan: Plan) {
-  proved require plan.catalog == @pool.catalog
-  claim @pool.catalog == old @pool.catalog and @pool.today == old @pool.today
-  claim every other in old @pool.plans { @pool.plans.has(other) }
-  claim @pool.plans.has(old plan) or @passed_over.has(old plan)
-
-  if @left is some(left) and plan.is_better_than(left) and @wanted.are_met_by(plan, @pool.today) {
-    if plan.unavailable.any(item => not left.lacks(item.id)) { return @passed_over.push(plan) }
-  }
-
-  @pool.add(plan)
-}
-
-// Dropping or loosening a preference gives up the baskets that were left, so then any plan may win,
-// and a tie goes to the new search.
-fn Survey.afresh(self) -> Pool {
-  claim result.plans == @passed_over + @pool.plans
-  claim result.catalog == @pool.catalog and result.today == @pool.today
-
-  @pool.led_by(@passed_over)
-}
-
-fn Survey.search_all(edit self, variants: [Preferences]) {
-  claim @pool.catalog == old @pool.catalog and @pool.today == old @pool.today
-  claim @wanted == old @wanted
-  claim every plan in old @pool.plans { @pool.plans.has(plan) }
-
-  for variant in variants {
-    if @searched.has(variant) { continue }
-    @searched.push(variant)
-    var budget = @shared.lend(variants.size)
-    found = improve(@pool.best(variant), variant, @pool.today, edit budget)
-    @shared.take_back(budget)
-    @add(found)
-  }
-}
-
+// Reads each figure off the survey's plans.
 fn report_on(survey: Survey, caps: [Parcels?], obvious: Plan?) -> Report {
   proved require make_a_ladder(caps, survey.wanted)
   proved require every cap in caps { may_offer(cap, survey.pool.catalog, survey.wanted) }

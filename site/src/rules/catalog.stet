@@ -175,10 +175,10 @@ pub fn Catalog.put_item(edit self, item: Item) {
   claim @has_saved(item) and @shops == old @shops and @placed == old @placed
   claim every other in old @items { other.id == item.id or @items.has(other) }
 
-  kept = sold_only_at(@shops, item)
+  saved = sold_only_at(@shops, item)
   match @items.find_where(other => other.id == item.id) {
-    some(at) => if not is_same_item(@items[at], kept) { @items[at] = kept }
-    none => @items.push(kept)
+    some(at) => if not is_same_item(@items[at], saved) { @items[at] = saved }
+    none => @items.push(saved)
   }
 }
 

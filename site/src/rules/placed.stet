@@ -64,11 +64,11 @@ pub fn Placed.of(order: Order, id: OrderId, today: Date) -> Placed {
   }
 }
 
-spec fn is_copy(kept: PlacedLine, line: Line) -> Bool {
-  (kept.item, kept.name, kept.unit) == (line.item.id, line.item.name, line.item.unit)
-    and kept.pack_size == line.offer.pack_size
-    and kept.price == line.offer.price
-    and kept.packs == line.packs
+spec fn is_copy(placed: PlacedLine, line: Line) -> Bool {
+  (placed.item, placed.name, placed.unit) == (line.item.id, line.item.name, line.item.unit)
+    and placed.pack_size == line.offer.pack_size
+    and placed.price == line.offer.price
+    and placed.packs == line.packs
 }
 
 pub spec fn cents_paid(order: Placed) -> Int {

@@ -217,6 +217,9 @@ pub fn Plan.packs_of(self, item: ItemId, position: Int) -> Int {
 
 pub fn Plan.lacks(self, item: ItemId) -> Bool { @unavailable.any(other => other.id == item) }
 
+// Whether it gets every item that the other plan gets.
+pub fn Plan.has_items_of(self, other: Plan) -> Bool { @unavailable.all(it => other.lacks(it.id)) }
+
 // If `other` lacks all that `plan` does, and no greater number, then they lack the same items.
 pub proof fn lack_the_same(plan: Plan, other: Plan) {
   require plan.catalog == other.catalog, other.unavailable.size <= plan.unavailable.size

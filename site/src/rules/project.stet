@@ -9,7 +9,7 @@ import ./placed { KeptLine, OrderId, Placed }
 import ./plan { Plan, units_listed }
 import ./preferences { Parcels, Preferences }
 
-// `kept` has the baskets that were left when she placed one, until she changes the list or a
+// `kept` has the other baskets from when she last placed one, until she changes the list or a
 // preference. A new search might not find them again, and placing mustn't make the plan worse.
 pub type Project {
   pub readonly catalog: Catalog,
@@ -23,7 +23,7 @@ pub type Project {
   // What's ordered of an item is in the item's own unit. Otherwise it couldn't count toward her
   // need.
   claim every item in @catalog.items { fits_placed(item, @catalog.placed) }
-  // The baskets that were left are given up just when the list or a preference really changes.
+  // The kept baskets are given up just when the list or a preference really changes.
   claim every pub method except [place] {
     if @catalog == old @catalog and @wanted == old @wanted {
       @kept == old @kept

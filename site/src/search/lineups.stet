@@ -49,9 +49,9 @@ type Trimmer {
   effort: Int = trimming_effort,
 }
 
-// Tries dropping each shop after the first `kept`. `spare` has their supply of each need, less
+// Tries dropping each shop after the first `settled`. `spare` has their supply of each need, less
 // what's needed. Dropping a shop never meets more, so shops that already meet too few are given up.
-fn Trimmer.trim(edit self, shops: [Int], kept: Int, spare: [Int]) {
+fn Trimmer.trim(edit self, shops: [Int], settled: Int, spare: [Int]) {
   @effort -= spare.size
   unmet = spare.count(units => units < 0)
   if unmet >= @unmet or @effort < 0 { return }
@@ -61,7 +61,7 @@ fn Trimmer.trim(edit self, shops: [Int], kept: Int, spare: [Int]) {
     return
   }
 
-  for at in kept..=@max_size {
+  for at in settled..=@max_size {
     less = List.filled_by(spare.size, need => spare[need] - @quotes[need].supply[shops[at]])
     @trim(shops[..at] + shops[at + 1..], at, less)
   }

@@ -1,4 +1,4 @@
-// Takes up the baskets that were left when she placed one.
+// Takes up the kept baskets, which are the others from when she last placed one.
 import time { Date }
 import ../rules/catalog { Catalog }
 import ../rules/order { Line }
@@ -41,15 +41,15 @@ pub fn resume(catalog: Catalog, kept: [KeptLine], wanted: Preferences, today: Da
   Plan.of(catalog, cart.lines(market, catalog)) else panic("the search broke a rule")
 }
 
-// The baskets that were left lack any lines that she left out. This returns the best plan found
-// that has all of their items, given what a new search `found`.
-pub fn build_on(left: Plan, found: Plan, wanted: Preferences, today: Date) -> Plan {
-  proved require found.catalog == left.catalog
-  claim result.catalog == left.catalog
+// The kept baskets lack any lines that she left out. This returns the best plan found that has all
+// of their items, given the `fresh` plan from a new search.
+pub fn build_on(kept_plan: Plan, fresh: Plan, wanted: Preferences, today: Date) -> Plan {
+  proved require fresh.catalog == kept_plan.catalog
+  claim result.catalog == kept_plan.catalog
 
-  if not found.is_better_than(left) { return left }
-  if found.unavailable.all(item => left.lacks(item.id)) { return found }
-  improve_keeping_items(left, wanted, today)
+  if not fresh.is_better_than(kept_plan) { return kept_plan }
+  if fresh.has_items_of(kept_plan) { return fresh }
+  improve_keeping_items(kept_plan, wanted, today)
 }
 
 // Only tries shops that can supply every item that the plan gets, and always tries the plan's own.
