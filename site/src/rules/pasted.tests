@@ -1,4 +1,7 @@
 import ../fixtures { catalog_of, item, offer, shop }
+import ./catalog { Shop, Stock }
+import ./cells { headings }
+import ./money { Money, Price }
 
 const typed_in =
   catalog_of([shop(1), shop(2)], [item(5, 3, [offer(1, 9.00), offer(1, 20.00, of: 3)])])
@@ -117,26 +120,10 @@ test "every pasted number stays in the unit that it was given in" (pastes: List<
   }
 }
 
-expect read_price("1,500") is none and read_price("1,500.00") is none
-expect read_price("£1500") == 1500
-
 test "a price with its sign in the middle isn't read as a hundred times as much" {
   expect paste(typed_in, "Glue\t1\tShop 1\t4€50") fails BadRow {
     line: 1,
     problem: "“4€50” isn't a price",
-  }
-}
-
-test "a price may have one sign, before it or after it, and is then read exactly" (cents: u16) {
-  amount = Money.units(cents)
-  written = "{amount}".replace(".", each(".", ","))
-  sign = each("$", "€", "£", " € ")
-  expect read_price(written) == amount
-  for at in 0..=written.size {
-    signed = "{written[..at]}{sign}{written[at..]}"
-    is_outside = at == 0 or at == written.size
-    expect read_price(signed.trim())?.units == if is_outside { some(Int(cents)) } else { none }
-    expect read_price("£{signed}".trim()) is none
   }
 }
 
@@ -342,4 +329,18 @@ test "each line becomes an item, or the first with an open quote is named" (rows
     expect after.items[at].name.strip_prefix("Rod {at + 1}") == row.name.ending
     expect after.items[at].unit.strip_prefix("m") == row.unit?.ending
   }
+}
+
+test "a row with several faults is refused for the first of them" {
+  (row, problem) = each(
+    ("Item 5,0,Shop 9,x,0,y,kg,more", "it has too many columns"),
+    ("Item 5,0,Shop 9,x,0,y,kg", "the unit is “kg”, but Item 5 is counted in pieces"),
+    (",0,Shop 9,x,0,y", "the item has no name"),
+    ("Item 5,-1,Shop 9,x,0,y", "“-1” isn't a whole number from 1 to 1000000"),
+    ("Item 5,1,Shop 9,x,0,y", "“Shop 9” isn't one of your shops yet"),
+    ("Item 5,1,Shop 1,x,0,y", "“x” isn't a price"),
+    ("Item 5,1,Shop 1,2,0,y", "“0” isn't a whole number from 1 to 1000000"),
+    ("Item 5,1,Shop 1,2,1,y", "“y” isn't a number of packs in stock"),
+  )
+  expect paste(typed_in, row) fails BadRow { line: 1, problem }
 }

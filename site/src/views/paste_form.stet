@@ -1,5 +1,5 @@
 import widgets/dialog
-import ../rules/pasted { headings }
+import ../rules/cells { headings }
 import ../state/store
 
 pub view PasteForm(on.close) {
