@@ -60,8 +60,8 @@ test "with numbers of any size, the search keeps the rules and can be explained"
   plan = search(catalog, wanted, january(1), effort: 1_000_000)
   expect wanted.are_met_by(plan, january(1))
   expect cheapest_of_each(catalog, wanted, january(1)) is not none
-  for order in plan.orders {
-    expect stretches(order, plan, wanted).all(it => 0 < it.extra <= order.goods)
+  for stretch in stretches(plan, wanted) {
+    expect plan.orders.any(it => it.shop.id == stretch.shop and 0 < stretch.extra <= it.goods)
   }
 
   if wanted.max_parcels is not none { return }

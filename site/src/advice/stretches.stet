@@ -11,8 +11,35 @@ pub type Aim = free_shipping | minimum | both
 
 pub type Tactic = spare_packs(count: Int) | bigger_pack | other_packs | moved_from(shop: Text)
 
-// `spare_units` is how much less of the item she'd have without it.
-pub data Stretch { item: Item, tactic: Tactic, extra: Money, aim: Aim, spare_units: Int = 0 }
+// `shop` says whose order it's in.
+pub data Stretch { shop: ShopId, item: Item, tactic: Tactic, extra: Money, aim: Aim }
+
+// A stretch that could be undone within its own order, and how much of the item's surplus that
+// would use up.
+data Padding { stretch: Stretch, units: Int }
+
+// Returns only the stretches that an order would miss its minimum or free shipping without, in the
+// order of her list.
+pub fn stretches(plan: Plan, wanted: Preferences) -> List<Stretch> {
+  plan.catalog.items.flat_map(item => stretches_of(item, plan, wanted))
+}
+
+// The orders that have the item share its surplus, so that she can do without all their padding at
+// once. The one where it's dearest takes its share first.
+fn stretches_of(item: Item, plan: Plan, wanted: Preferences) -> List<Stretch> {
+  var surplus = plan.units_of(item.id) - plan.catalog.remainder(item), found = List<Stretch>()
+  sharing = plan.orders.filter(order => order.lines.any(line => line.item.id == item.id))
+  for order in sharing.sorted_by(it => -unit_price(lines_for(item, it))) {
+    if padding_in(order, item, surplus) is some(padding) {
+      found.push(padding.stretch)
+      surplus -= padding.units
+    } else if not wanted.pins.has(item.id) {
+      if move_into(order, item, plan) is some(stretch) { found.push(stretch) }
+    }
+  }
+
+  found
+}
 
 // Returns what the order would miss if its goods dropped by this much.
 fn aim_of(order: Order, drop: Money) -> Aim? {
@@ -25,38 +52,8 @@ fn aim_of(order: Order, drop: Money) -> Aim? {
   if loses_free_shipping { :free_shipping } else { none }
 }
 
-// Returns only the stretches that the order would miss its minimum or free shipping without.
-pub fn stretches(order: Order, plan: Plan, wanted: Preferences) -> List<Stretch> {
-  var found = List<Stretch>()
-  for item in plan.catalog.items {
-    lines = lines_for(item, order)
-    if lines.is_empty() { continue }
-
-    if within_shop(item, order, surplus_for(item, order, plan)) is some(stretch) {
-      found.push(stretch)
-    } else if not wanted.pins.has(item.id) {
-      if between_shops(item, lines, order, plan) is some(stretch) { found.push(stretch) }
-    }
-  }
-
-  found
-}
-
-// Returns how much of the item this order may call extra. The orders that have it share one
-// surplus, and the one where it's dearest counts first.
-fn surplus_for(item: Item, order: Order, plan: Plan) -> Int {
-  var surplus = plan.units_of(item.id) - plan.catalog.remainder(item)
-  sharing = plan.orders.filter(it => it.lines.any(line => line.item.id == item.id))
-  for other in sharing.sorted_by(it => -unit_price(lines_for(item, it))) {
-    if other.shop.id == order.shop.id { break }
-    surplus -= within_shop(item, other, surplus)?.spare_units else 0
-  }
-
-  surplus
-}
-
 // Compares the order with the cheapest way for the same shop to supply its part of the item.
-fn within_shop(item: Item, order: Order, surplus: Int) -> Stretch? {
+fn padding_in(order: Order, item: Item, surplus: Int) -> Padding? {
   lines = lines_for(item, order)
   offers = offers_at(item, order.shop.id)
   plain = try cheapest_mix(offers.map(pack_of), units_of(lines) - surplus)
@@ -77,8 +74,11 @@ fn within_shop(item: Item, order: Order, surplus: Int) -> Stretch? {
   }
 
   extra = cost_of(lines) - Money.units(plain.cents)
-  spare_units = max(units_in_spares, units_of(lines) - plain_units)
-  Stretch { item, tactic, extra, aim: try aim_of(order, extra), spare_units }
+  stretch = Stretch { shop: order.shop.id, item, tactic, extra, aim: try aim_of(order, extra) }
+
+  // She may undo it by taking out the packs that it names, or by changing to the mix that it's
+  // priced against. She has to have enough either way, so it uses up the larger amount.
+  Padding { stretch, units: max(units_in_spares, units_of(lines) - plain_units) }
 }
 
 // Returns the number of packs, and how much is in them.
@@ -95,12 +95,14 @@ fn count_spares(lines: [Line], surplus: Int) -> (Int, Int) {
 
 // Looks for a lower price on all that's left of the item, at another shop that's sending a parcel
 // anyway.
-fn between_shops(item: Item, lines: [Line], order: Order, plan: Plan) -> Stretch? {
+fn move_into(order: Order, item: Item, plan: Plan) -> Stretch? {
+  lines = lines_for(item, order)
   aim = try aim_of(order, cost_of(lines))
   others = plan.orders.map(it => it.shop).filter(shop => shop.id != order.shop.id)
   rivals = others.filter_map(shop => {
     mix = try cheapest_mix(offers_at(item, shop.id).map(pack_of), plan.catalog.remainder(item))
     some(Stretch {
+      shop: order.shop.id,
       item,
       tactic: :moved_from(shop.name),
       extra: cost_of(lines) - Money.units(mix.cents),

@@ -5,11 +5,15 @@ import ../rules/catalog { Shop }
 import ../rules/money { Price }
 import ../search/search { search }
 
+fn stretches_in(order: Order, plan: Plan, wanted: Preferences) -> List<Stretch> {
+  stretches(plan, wanted).filter(it => it.shop == order.shop.id)
+}
+
 // Shop 1 ships free from 20.00, and its order is the one that's explained.
 fn explain(items: [Item], wanted: Preferences = Preferences {}) -> List<(Int, Tactic, Money)> {
   catalog = catalog_of([shop(1, shipping: 5.00, free_from: 20.00), shop(2)], items)
   plan = search(catalog, wanted, january(8))
-  stretches(plan.orders[0], plan, wanted).map(it => (it.item.id, it.tactic, it.extra))
+  stretches_in(plan.orders[0], plan, wanted).map(it => (it.item.id, it.tactic, it.extra))
 }
 
 test "spare packs, a bigger pack and a dearer mix are told apart" {
@@ -36,7 +40,7 @@ test "spare packs and moved items are counted from what's left to order" {
   others = [item(3, 1, [offer(1, 13.50)]), item(4, 1, [offer(2, 1.00)])]
   fresh = catalog_of([shop(1, shipping: 5.00, free_from: 20.00), shop(2)], [tape, glue] + others)
   plan = search(with_order(with_order(fresh, tape, 1, 3), glue, 1, 8), Preferences {}, january(8))
-  expect stretches(plan.orders[0], plan, Preferences {})
+  expect stretches_in(plan.orders[0], plan, Preferences {})
       .map(it => (it.item.id, it.tactic, it.extra))
     == [(1, :spare_packs(2), 2.50), (2, :moved_from("Shop 2"), 0.90)]
 }
@@ -75,7 +79,7 @@ fn stretched_for(threshold: Price) -> List<Int> {
 
   catalog = catalog_of([shop(1, shipping: 5.00, free_from: threshold), shop(2)], items)
   plan = Plan.of(catalog, lines) else panic("these lines keep the rules")
-  stretches(plan.orders[0], plan, Preferences {}).map(it => it.item.id)
+  stretches_in(plan.orders[0], plan, Preferences {}).map(it => it.item.id)
 }
 
 test "nothing is said to earn free shipping that the order would have earned without it" {
@@ -89,7 +93,7 @@ test "what's only for free shipping can be left out, and the shop still takes th
   (catalog, wanted) = roomy_problem(seed)
   plan = search(catalog, wanted, january(1))
   for order in plan.orders {
-    for stretch in stretches(order, plan, wanted) {
+    for stretch in stretches_in(order, plan, wanted) {
       whole_item = order.lines.filter(it => it.item == stretch.item).sum(it => it.cost())
       rest = order.goods - if stretch.tactic is :moved_from(_) { whole_item } else { stretch.extra }
       expect (stretch.aim == :free_shipping) == (rest >= order.shop.minimum)
@@ -146,7 +150,7 @@ test "she can do without all the extra packs, or all the extra money, at once" (
   for order in plan.orders {
     sizes = order.lines.flat_map(it => List.filled(it.packs, it.offer.pack_size)).sorted()
     extra =
-      stretches(order, plan, Preferences {}).first_where(it => it.tactic is not :moved_from(_))
+      stretches_in(order, plan, Preferences {}).first_where(it => it.tactic is not :moved_from(_))
     named = if extra?.tactic is some(:spare_packs(count)) { count } else { 0 }
     without_packs += sizes[named..].sum()
     without_money += if extra is some(stretch) {
@@ -173,7 +177,7 @@ test "all the spare packs are named, starting where they're dearest" {
   shops = [1, 2].map(id => shop(id, shipping: 9.00, free_from: 20.00))
   plan = search(catalog_of(shops, items), Preferences {}, january(8))
   for at, order in plan.orders {
-    expect stretches(order, plan, Preferences {}).map(it => it.tactic)
+    expect stretches_in(order, plan, Preferences {}).map(it => it.tactic)
       == if named[at] == 0 { [] } else { [Tactic.spare_packs(named[at])] }
   }
 }

@@ -2,7 +2,7 @@
 import icons { Icon }
 import widgets/toasts
 import ../advice/report { Report }
-import ../advice/stretches { Aim, Stretch, stretches }
+import ../advice/stretches { Aim, Stretch }
 import ../rules/catalog { Shop }
 import ../rules/money { Money }
 import ../rules/order { Line, LineId, Order }
@@ -15,8 +15,7 @@ import ./pin_button { PinButton }
 import ./shop_name { color_of }
 import ./words { price, quantity }
 
-pub view Basket(order: Order, report: Report) {
-  found = stretches(order, report.plan, report.wanted)
+pub view Basket(order: Order, report: Report, stretches: [Stretch]) {
   left_out = ticks.left_out(order)
 
   <article class="basket shop-{color_of(order.shop.id)}" aria-label={order.shop.name}>
@@ -29,7 +28,7 @@ pub view Basket(order: Order, report: Report) {
     </header>
     <Threshold order={order}/>
     for aim in Aim.all {
-      <Stretches aim={aim} found={found.filter(it => it.aim == aim)}/>
+      <Stretches aim={aim} found={stretches.filter(it => it.aim == aim)}/>
     }
     <ul class="lines">
       for line in order.lines key (line.item.id, line.position) {

@@ -2,6 +2,7 @@
 // she has placed.
 import ../advice/reasons { reason_for }
 import ../advice/report { Report }
+import ../advice/stretches { stretches }
 import ../rules/catalog { Item }
 import ../state/planner
 import ../state/store
@@ -14,17 +15,27 @@ pub view Baskets() {
     <div class="answer" class.stale={planner.is_stale} tabindex="-1">
       <Summary report={report}/>
       if not report.plan.unavailable.is_empty() { <Unavailable report={report}/> }
-      // With no more columns than baskets, one or two spread out to fill the width.
-      <div class="baskets" style.column-count="{max(1, report.plan.orders.size)}">
-        for order in report.plan.orders key order.shop.id {
-          <Basket order={order} report={report}/>
-        }
-      </div>
+      <NewOrders report={report}/>
     </div>
   } else {
     <p class="empty">"Comparing the shops…"</p>
   }
   <PlacedOrders/>
+}
+
+view NewOrders(report: Report) {
+  live found = stretches(report.plan, report.wanted)
+
+  // With no more columns than baskets, one or two spread out to fill the width.
+  <div class="baskets" style.column-count="{max(1, report.plan.orders.size)}">
+    for order in report.plan.orders key order.shop.id {
+      <Basket
+        order={order}
+        report={report}
+        stretches={@found.filter(it => it.shop == order.shop.id)}
+      />
+    }
+  </div>
 }
 
 // These don't wait for a search, since none can change them.

@@ -1,6 +1,8 @@
 import test_tabs { css, open_tab, role }
 import ../fixtures { catalog_of, item, offer, shop }
-import ../pages { choose_cap, open_saw_list, open_with, paste, pin, read, settle, total, use, workshop }
+import ../pages {
+  choose_cap, open_saw_list, open_with, paste, pin, read, settle, total, use, workshop,
+}
 
 with test_tabs
 
