@@ -9,6 +9,8 @@ import ./placed { KeptLine, OrderId, Placed }
 import ./plan { Plan, units_listed }
 import ./preferences { Parcels, Preferences }
 
+part saved_project
+
 // `kept` has the other baskets from when she last placed one, until she changes the list or a
 // preference. A new search might not find them again, and placing mustn't make the plan worse.
 pub type Project {
@@ -40,41 +42,6 @@ fn can_pin(catalog: Catalog, item: ItemId, shop: ShopId) -> Bool {
   catalog.items.any(it => it.id == item) and catalog.shops.any(it => it.id == shop)
 }
 
-// A project as it's saved, where it may be edited by hand.
-pub data SavedProject {
-  catalog: Catalog,
-  wanted: Preferences = Preferences {},
-  kept: List<KeptLine>? = none,
-  currency: Currency = :usd,
-  is_example: Bool = false,
-}
-
-pub SavedProject is Json
-
-pub Project is StandIn {
-  fn stand_in(self) -> SavedProject {
-    SavedProject {
-      catalog: @catalog,
-      wanted: @wanted,
-      kept: if @kept.is_empty() { none } else { some(@kept) },
-      currency: @currency,
-      is_example: @is_example,
-    }
-  }
-
-  // A pin whose item or shop is unknown is dropped, as it would be if she had removed that.
-  fn from_stand_in(take saved: SavedProject) -> Project? {
-    saved.wanted.pins.retain((item, shop) => can_pin(saved.catalog, item, shop))
-    SavedProject { catalog, wanted, kept, currency, is_example } = take saved
-    if not catalog.items.all(item => fits_placed(item, catalog.placed)) { return none }
-    Project { catalog, wanted, kept: kept else [], currency, is_example }
-  }
-}
-
-pub proof fn project_reads_back(project: Project) {
-  claim Project.from_stand_in(project.stand_in()) == project
-}
-
 pub fn Project.new(
   catalog: Catalog,
   currency: Currency = :usd,
@@ -89,7 +56,10 @@ spec fn differ_only_in_pins(a: Preferences, b: Preferences) -> Bool {
   a.max_parcels == b.max_parcels and a.deadline == b.deadline
 }
 
-fn Project.plan_afresh_if_changed(edit self, before: Project) {
+// Every change but placing goes through here, and gives up the kept baskets if it alters anything.
+fn Project.change<E>(edit self, make: fn(edit Catalog, edit Preferences) fails E) fails E {
+  before = copy self
+  make(edit @catalog, edit @wanted)
   if @catalog != before.catalog or @wanted != before.wanted { @kept = [] }
 }
 
@@ -105,38 +75,31 @@ pub fn Project.toggle_pin(edit self, item: ItemId, shop: ShopId) {
 
   claim @catalog == old @catalog and differ_only_in_pins(@wanted, old @wanted)
 
-  before = copy self
-  if @wanted.pins.get(item) == shop {
-    @wanted = @wanted.without(:pin(item))
-  } else if can_pin(@catalog, item, shop) {
-    @wanted.pins[item] = shop
-  }
-
-  @plan_afresh_if_changed(before)
+  @change((catalog, edit wanted) => {
+    if wanted.pins.get(item) == shop {
+      wanted = wanted.without(:pin(item))
+    } else if can_pin(catalog, item, shop) {
+      wanted.pins[item] = shop
+    }
+  })
 }
 
 pub fn Project.cap_parcels(edit self, cap: Parcels?) {
   claim @catalog == old @catalog and @wanted == Preferences { ..old @wanted, max_parcels: cap }
 
-  before = copy self
-  @wanted.max_parcels = cap
-  @plan_afresh_if_changed(before)
+  @change((_, edit wanted) => wanted.max_parcels = cap)
 }
 
 pub fn Project.set_deadline(edit self, day: Date?) {
   claim @catalog == old @catalog and @wanted == Preferences { ..old @wanted, deadline: day }
 
-  before = copy self
-  @wanted.deadline = day
-  @plan_afresh_if_changed(before)
+  @change((_, edit wanted) => wanted.deadline = day)
 }
 
 pub fn Project.clear_preferences(edit self) {
   claim @catalog == old @catalog
 
-  before = copy self
-  @wanted = Preferences {}
-  @plan_afresh_if_changed(before)
+  @change((_, edit wanted) => wanted = Preferences {})
 }
 
 // The item is in a placed order, in another unit.
@@ -148,18 +111,14 @@ pub fn Project.put_item(edit self, item: Item) {
   claim identical(@wanted, old @wanted) and @catalog.placed == old @catalog.placed
 
   if not fits_placed(item, @catalog.placed) { fail UnitInUse {} }
-  before = copy self
-  @catalog.put_item(item)
-  @plan_afresh_if_changed(before)
+  @change((edit catalog, _) => catalog.put_item(item))
 }
 
 pub fn Project.put_shop(edit self, shop: Shop) {
   claim @catalog.shops.has(shop) and @catalog.placed == old @catalog.placed
   claim identical(@wanted, old @wanted)
 
-  before = copy self
-  @catalog.put_shop(shop)
-  @plan_afresh_if_changed(before)
+  @change((edit catalog, _) => catalog.put_shop(shop))
 }
 
 pub fn Project.remove_item(edit self, item: ItemId) {
@@ -167,10 +126,10 @@ pub fn Project.remove_item(edit self, item: ItemId) {
   claim every other, shop in old @wanted.pins { other == item or @wanted.pins.get(other) == shop }
   claim differ_only_in_pins(@wanted, old @wanted) and @catalog.placed == old @catalog.placed
 
-  before = copy self
-  @catalog.remove_item(item)
-  @wanted = @wanted.without(:pin(item))
-  @plan_afresh_if_changed(before)
+  @change((edit catalog, edit wanted) => {
+    catalog.remove_item(item)
+    wanted = wanted.without(:pin(item))
+  })
 }
 
 pub fn Project.remove_shop(edit self, shop: ShopId) {
@@ -178,19 +137,18 @@ pub fn Project.remove_shop(edit self, shop: ShopId) {
   claim every item, other in old @wanted.pins { other == shop or @wanted.pins.get(item) == other }
   claim differ_only_in_pins(@wanted, old @wanted) and @catalog.placed == old @catalog.placed
 
-  before = copy self
-  @catalog.remove_shop(shop)
-  @wanted.pins.retain((_, trusted) => trusted != shop)
-  @plan_afresh_if_changed(before)
+  @change((edit catalog, edit wanted) => {
+    catalog.remove_shop(shop)
+    wanted.pins.retain((_, trusted) => trusted != shop)
+  })
 }
 
 pub fn Project.add_rows(edit self, text: Str) {
   claim identical(@wanted, old @wanted) and @catalog.placed == old @catalog.placed
   claim if fails { identical(self, old self) }
 
-  before = copy self
-  @catalog = with_rows(copy @catalog, text, @currency)
-  @plan_afresh_if_changed(before)
+  currency = @currency
+  @change((edit catalog, _) => catalog = with_rows(copy catalog, text, currency))
 }
 
 // She pressed a button on a basket that was planned for an earlier list.
@@ -268,9 +226,7 @@ pub fn Project.cancel(edit self, id: OrderId) {
   claim @catalog.placed == (old @catalog.placed).filter(order => order.id != id)
   claim @catalog.items == old @catalog.items and identical(@wanted, old @wanted)
 
-  before = copy self
-  @catalog.cancel(id)
-  @plan_afresh_if_changed(before)
+  @change((edit catalog, _) => catalog.cancel(id))
 }
 
 // Sets the stock of the line's offer to 0. Its position means nothing once the item has been
@@ -284,9 +240,7 @@ pub fn Project.sell_out(edit self, line: Line) {
   claim every other in old @catalog.items { other.id == line.item.id or @catalog.items.has(other) }
 
   if not @catalog.items.has(line.item) { fail OutOfDate {} }
-  before = copy self
-  @catalog.put_item(sold_out(line))
-  @plan_afresh_if_changed(before)
+  @change((edit catalog, _) => catalog.put_item(sold_out(line)))
 }
 
 fn sold_out(line: Line) -> Item {
