@@ -104,6 +104,9 @@ pub fn Report.of(
   freest = survey.pool.best(Preferences {})
   singles = wanted.each().map(one => wanted.only(one))
   survey.search_all(singles.filter(single => not single.are_met_by(freest, today)))
+
+  // The kept plan is still in the pool, so the pool's best is no worse. Saying so speeds the proof.
+  prove if resume(catalog, kept, wanted, today) returns some(plan) { survey.pool.plans.has(plan) }
   report_on(survey, caps, obvious)
 }
 

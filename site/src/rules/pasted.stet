@@ -54,15 +54,16 @@ spec fn keeps_stock(earlier: [Item], later: [Item]) -> Bool {
   }
 }
 
+// `Row.read` claims that each row fits the list, and has the right unit and name.
 fn add_row(edit catalog: Catalog, row: Row) {
-  proved require row.is_about(catalog)
+  proved require row.fits(catalog)
   claim keeps_units(old catalog.items, catalog.items)
   claim are_unordered(catalog, old catalog.items.size)
   claim catalog.shops == old catalog.shops and catalog.placed == old catalog.placed
 
   // A row that gives a unit can only add or change an item that's counted in that unit.
   spec unit = row.cells.at(:unit)
-  claim if not unit.is_blank() {
+  claim if row.has_right_unit() and not unit.is_blank() {
     every listed in catalog.items {
       old catalog.items.has(listed) or listed.unit == unit or is_counted_in(listed, unit)
     }
@@ -70,10 +71,12 @@ fn add_row(edit catalog: Catalog, row: Row) {
 
   // It can only change an item if it names that one, and no other.
   spec name = row.cells.at(:item)
-  claim every listed in old catalog.items {
-    catalog.items.has(listed)
-      or (is_same_name(listed.name, name)
-        and (old catalog.items).count(it => is_same_name(it.name, name)) == 1)
+  claim if row.has_right_name(old catalog) {
+    every listed in old catalog.items {
+      catalog.items.has(listed)
+        or (is_same_name(listed.name, name)
+          and (old catalog.items).count(it => is_same_name(it.name, name)) == 1)
+    }
   }
 
   // A row that gives no stock changes none.

@@ -10,21 +10,29 @@ pub data Row { cells: Cells, item: Item, needed: Quantity?, offer: Offer? }
 // If it doesn't, its offer has no limit, but that mustn't replace a stock that she has entered.
 pub fn Row.gives_stock(self) -> Bool { not @cells.at(:stock).is_empty() }
 
-// Its item is the only listed one of that name, or has an id that's new. Either way, the item is
-// counted in any unit that the row gives.
-pub spec fn Row.is_about(self, catalog: Catalog) -> Bool {
-  (name, unit) = (@cells.at(:item), @cells.at(:unit))
-  (unit.is_blank() or @item.unit == unit or is_counted_in(@item, unit))
-    and if catalog.items.has(@item) {
-      is_same_name(@item.name, name) and catalog.items.count(it => is_same_name(it.name, name)) == 1
-    } else {
-      is_unused(@item.id, catalog)
-    }
+// Its item is on the list as it stands, or has an id that's new.
+pub spec fn Row.fits(self, catalog: Catalog) -> Bool {
+  catalog.items.has(@item) or is_unused(@item.id, catalog)
+}
+
+// Its item is counted in any unit that it gives.
+pub spec fn Row.has_right_unit(self) -> Bool {
+  unit = @cells.at(:unit)
+  unit.is_blank() or @item.unit == unit or is_counted_in(@item, unit)
+}
+
+// If its item is on the list, that's the only one with the name that it gives.
+pub spec fn Row.has_right_name(self, catalog: Catalog) -> Bool {
+  name = @cells.at(:item)
+  if catalog.items.has(@item) {
+    is_same_name(@item.name, name) and catalog.items.count(it => is_same_name(it.name, name)) == 1
+  }
 }
 
 // Fails at the first cell that doesn't make sense. Items and shops are matched by name.
 pub fn Row.read(cells: Cells, catalog: Catalog, currency: Currency) -> Row {
-  claim if succeeds { result.cells == cells and result.is_about(catalog) }
+  claim if succeeds { result.cells == cells and result.fits(catalog) }
+  claim if succeeds { result.has_right_unit() and result.has_right_name(catalog) }
 
   item = listed_item(cells, catalog) else new_item(cells, catalog)
   needed = read_quantity(cells.at(:needed))
