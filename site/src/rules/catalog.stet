@@ -4,7 +4,7 @@ import fields
 import json { Json }
 import time { Date }
 import ./money { Money, Price }
-import ./order { Order }
+import ./order { Line, Order }
 import ./placed { OrderId, Placed, cents_paid }
 import ./plan { packs_in, packs_listed, units_listed }
 
@@ -158,21 +158,31 @@ pub fn Catalog.put_shop(edit self, shop: Shop) {
   }
 }
 
-// The item is there as she entered it, with every offer whose shop exists, in some order.
+spec fn Catalog.known_offers(self, item: Item) -> [Offer] {
+  item.offers.filter(offer => @shops.any(shop => shop.id == offer.shop))
+}
+
+// The item is there as she entered it, with every offer whose shop exists, in the order given.
 pub spec fn Catalog.has_saved(self, item: Item) -> Bool {
   any listed in @items {
+    listed == Item { ..item, offers: listed.offers } and listed.offers == @known_offers(item)
+  }
+}
+
+// The same, but its offers may be in another order.
+pub spec fn Catalog.has_in_any_order(self, item: Item) -> Bool {
+  any listed in @items {
     listed == Item { ..item, offers: listed.offers }
-      and is_permutation(
-        listed.offers,
-        item.offers.filter(offer => @shops.any(shop => shop.id == offer.shop)),
-      )
+      and is_permutation(listed.offers, @known_offers(item))
   }
 }
 
 // Replaces the item that has this id, or else adds it. Another tab may have removed a shop while
 // the item was being edited, so offers from unknown shops are dropped.
 pub fn Catalog.put_item(edit self, item: Item) {
-  claim @has_saved(item) and @shops == old @shops and @placed == old @placed
+  // Its offers are in the order given, unless it was there already and nothing has changed.
+  claim @has_saved(item) or (self == old self and @has_in_any_order(item))
+  claim @shops == old @shops and @placed == old @placed
   claim every other in old @items { other.id == item.id or @items.has(other) }
 
   saved = sold_only_at(@shops, item)
@@ -252,6 +262,27 @@ fn left_after(order: Order, item: Item) -> Item {
   })
 
   Item { ..item, offers }
+}
+
+// Sets the stock of the line's offer to 0, where it stands.
+pub fn Catalog.sell_out(edit self, line: Line) {
+  require line.position < line.item.offers.size, @items.has(line.item)
+  claim @has_sold_out(line) and @shops == old @shops and @placed == old @placed
+  claim every other in old @items { other.id == line.item.id or @items.has(other) }
+
+  at = @items.find_where(item => item.id == line.item.id) else panic("the item is on the list")
+  @items[at].offers[line.position].stock = 0
+}
+
+// The line's item has each offer in its old place, and only the line's own has changed.
+pub spec fn Catalog.has_sold_out(self, line: Line) -> Bool {
+  any listed in @items {
+    listed == Item { ..line.item, offers: listed.offers }
+      and listed.offers.size == line.item.offers.size
+      and every at, offer in line.item.offers {
+        listed.offers[at] == if at == line.position { Offer { ..offer, stock: 0 } } else { offer }
+      }
+  }
 }
 
 // No stock is given back, since the shop may have sold it.

@@ -1,7 +1,7 @@
 // Everything that's saved, and the changes that can be made to it.
 import json { Json }
 import time { Date }
-import ./catalog { Catalog, Item, ItemId, Offer, Shop, ShopId, is_left_after, units_placed }
+import ./catalog { Catalog, Item, ItemId, Shop, ShopId, is_left_after, units_placed }
 import ./money { Currency }
 import ./order { Line, LineId, Order }
 import ./pasted { with_rows }
@@ -107,7 +107,11 @@ pub data UnitInUse {}
 
 pub fn Project.put_item(edit self, item: Item) {
   claim succeeds == fits_placed(item, old @catalog.placed)
-  claim if succeeds { @catalog.has_saved(item) } else { identical(self, old self) }
+  claim if fails { identical(self, old self) }
+  claim if succeeds {
+    @catalog.has_saved(item) or (@catalog == old @catalog and @catalog.has_in_any_order(item))
+  }
+
   claim identical(@wanted, old @wanted) and @catalog.placed == old @catalog.placed
 
   if not fits_placed(item, @catalog.placed) { fail UnitInUse {} }
@@ -236,21 +240,9 @@ pub fn Project.sell_out(edit self, line: Line) {
   claim succeeds == old @catalog.items.has(line.item)
   claim if fails { identical(self, old self) }
   claim identical(@wanted, old @wanted) and @catalog.placed == old @catalog.placed
-  claim if succeeds { @catalog.has_saved(sold_out(line)) }
+  claim if succeeds { @catalog.has_sold_out(line) }
   claim every other in old @catalog.items { other.id == line.item.id or @catalog.items.has(other) }
 
   if not @catalog.items.has(line.item) { fail OutOfDate {} }
-  @change((edit catalog, _) => catalog.put_item(sold_out(line)))
-}
-
-fn sold_out(line: Line) -> Item {
-  require line.position < line.item.offers.size
-  claim result == Item { ..line.item, offers: result.offers }
-  claim result.offers.size == line.item.offers.size and every at, offer in line.item.offers {
-    result.offers[at] == if at == line.position { Offer { ..offer, stock: 0 } } else { offer }
-  }
-
-  var item = copy line.item
-  item.offers[line.position].stock = 0
-  item
+  @change((edit catalog, _) => catalog.sell_out(line))
 }
