@@ -1,7 +1,9 @@
 // What one basket shows, and copying it. Placing it is in placed_orders.tests and ticks.tests.
 import test_tabs { css }
 import ../fixtures { catalog_of, item, offer, shop }
-import ../pages { open_pasted, open_with, read, settle, three_day_shops, total, use, usual_shops, workshop }
+import ../pages {
+  open_pasted, open_with, read, settle, three_day_shops, total, use, usual_shops, workshop,
+}
 import ../rules/catalog { Shop }
 
 with test_tabs

@@ -1,6 +1,8 @@
 // After she places a basket, the others are kept until something really changes.
 import test_tabs { BrowserTab, css, open_blank_tab, role }
-import ../pages { choose_cap, open_pasted, paste, pin, read, set_currency, settle, three_day_shops, total, use }
+import ../pages {
+  choose_cap, open_pasted, paste, pin, read, set_currency, settle, three_day_shops, total, use,
+}
 
 with test_tabs
 

@@ -1,7 +1,9 @@
 // Placing a whole basket, cancelling its order, and marking a line sold out.
 import test_tabs { BrowserTab, css, open_tab, role, wait }
 import ../fixtures { catalog_of, offer }
-import ../pages { open_pasted, open_saw_list, open_with, paste, pin, read, settle, three_day_shops, total, use }
+import ../pages {
+  open_pasted, open_saw_list, open_with, paste, pin, read, settle, three_day_shops, total, use,
+}
 import ../rules/catalog { Item, Shop }
 
 with test_tabs

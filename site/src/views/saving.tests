@@ -3,7 +3,9 @@ import random
 import test_tabs
 import time
 import ../fixtures { catalog_of, item, offer, with_order }
-import ../pages { open_pasted, open_with, pin, place_only, read, settle, three_day_shops, total, usual_shops }
+import ../pages {
+  open_pasted, open_with, pin, place_only, read, settle, three_day_shops, total, usual_shops,
+}
 import ../rules/catalog { Item, Offer }
 import ../rules/money { Money }
 import ../rules/preferences { Preferences }

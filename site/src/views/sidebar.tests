@@ -2,7 +2,10 @@ import test_tabs { BrowserTab, css, role }
 import time
 import ../drawn { small_problem }
 import ../fixtures { catalog_of, january, offer }
-import ../pages { choose_cap, open_pasted, open_with, pin, place_only, read, settle, total, use, usual_shops, workshop }
+import ../pages {
+  choose_cap, open_pasted, open_with, pin, place_only, read, settle, total, use, usual_shops,
+  workshop,
+}
 import ../rules/catalog { Item, Shop }
 import ../rules/money { Money }
 import ../rules/preferences { Preferences }
