@@ -203,17 +203,24 @@ pub fn Project.place(
 
   if plan.catalog != @catalog or wanted != @wanted { fail OutOfDate {} }
   chosen = order.without(left_out) else panic("the shop takes this order")
+
+  // For the claim on lines that are left out: the chosen order has just the ticked ones.
   prove every item: ItemId {
     units_listed(chosen.lines, item) == units_ticked(order, left_out, item)
   }
 
+  // The other three steps are for Project's claim that an item is in the unit it was ordered in.
+  // Each chosen line is for a listed item, and no other item has that id, so their units agree.
   prove every line in chosen.lines { @catalog.items.has(line.item) }
   prove every item in @catalog.items {
     every line in chosen.lines { line.item.id != item.id or line.item.unit == item.unit }
   }
 
   @catalog.place(chosen, id, today)
+
+  // So the items as they were fit the new order too, and placing has only changed their stock.
   prove every item in old @catalog.items { fits_placed(item, @catalog.placed) }
+
   others = plan.orders.filter(it => it.shop.id != order.shop.id).flat_map(it => it.lines)
   @kept =
     others.map(line => KeptLine { item: line.item.id, position: line.position, packs: line.packs })
