@@ -1,6 +1,6 @@
 import test_tabs { becomes_true, css, open_tab, role, wait }
 import ./fixtures { catalog_of, item, offer, shop }
-import ./pages { choose_cap, open_with, read, settle, total, workshop }
+import ./pages { choose_cap, open_with, paste, read, settle, total, use, workshop }
 
 with test_tabs
 
@@ -115,4 +115,34 @@ test "a list can be built up from nothing" {
   settle()
   expect read(tab, ".summary h2") == ["1 item in 1 parcel, here by Tue, Mar 2"]
   expect total(tab) == "$4.49"
+}
+
+test "the README's example runs as it's shown" {
+  tab = open_tab("/")
+  use(tab, ["Start my own list"])
+  tab.click(role(:tab, "Shops"))
+  for (name, shipping, free_from) in [("Alder", "5.00", "20.00"), ("Birch", "4.00", "")] {
+    use(tab, ["Add shop"])
+    tab.type("Name", name)
+    tab.type("Shipping charge", shipping)
+    tab.type("Free shipping from", free_from)
+    tab.type("Days to arrive", "3")
+    use(tab, ["Save"])
+  }
+
+  rows = """
+    Item,Needed,Shop,Price,Pack size
+    Saw,1,Alder,16.00
+    Glue,1,Alder,4.00
+    Glue,1,Birch,3.10
+    Screws,25,Birch,1.50,10
+    """
+  paste(tab, rows)
+  expect total(tab) == "$28.50" and read(tab, ".saving b") == ["$4.10 less"]
+  expect read(tab, ".basket :is(h3, .name, dd)") == [
+    "Alder", "Saw", "Glue", "$20.00", "Free", "$20.00",
+    "Birch", "Screws", "$4.50", "$4.00", "$8.50",
+  ]
+  expect read(tab, ".lines small")[2] == "3 × pack of 10 at $1.50 · 5 spare"
+  expect read(tab, ".stretches li") == ["Glue $0.90 more than at Birch"]
 }
