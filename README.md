@@ -236,7 +236,7 @@ never tells a shop anything.
 - **Proved:** Saving an item is refused just when it was ordered in another unit, even "mL" for
   "ml".
 - **Proved:** A plan only counts as "Everything is ordered" if placed orders cover every item's
-  need. That it also waits until no basket is left isn't proved.
+  need, so that none is flagged. It also needs no basket to be left, but that isn't proved.
 - **Proved:** An item that a paste adds starts with nothing ordered, even if it has a removed one's
   name. So does one from the form, but that isn't proved, and rests on its random id being new.
 
