@@ -25,6 +25,9 @@ pub fn with_rows(take catalog: Catalog, text: Str, currency: Currency) -> Catalo
       cells = Cells.of(written, separator) else continue
       row = Row.read(cells, catalog, currency)
       statements.add(row, line)
+
+      // So all of `add_row`'s claims apply to every row that's pasted.
+      prove row.has_right_unit() and row.has_right_name(catalog)
       add_row(edit catalog, row)
     } catch e {
       fail BadRow { line, problem: e.problem }
@@ -54,7 +57,6 @@ spec fn keeps_stock(earlier: [Item], later: [Item]) -> Bool {
   }
 }
 
-// `Row.read` claims that each row fits the list, and has the right unit and name.
 fn add_row(edit catalog: Catalog, row: Row) {
   proved require row.fits(catalog)
   claim keeps_units(old catalog.items, catalog.items)
